@@ -1,0 +1,14 @@
+# Notes
+
+## Open questions about the spec
+- **Which break is "best"?** We take the last end of a word that fits, unless that would waste more than half of the room. Sentence ends get no preference, since "St. Ives" looks like one.
+- **What is a hashtag or a mention?** The spec doesn't say, and services differ. We read them generously, because a tag that's wrongly protected only shortens a preview, while one that's cut may link to something else.
+- **Who supplies the table?** The caller may. Otherwise it's Unicode's, which has more than marks, modifiers and flag letters, so that Korean and Indic text is counted as people see it too.
+
+## Rules that must always hold
+1. My caption's length is the number of characters that I see, and it matches a plain version that examines every character.
+2. My cursor stops before and after each character that I see, and never inside one.
+3. A preview never exceeds the limit, ellipsis included.
+4. A preview never splits a character that I see.
+5. A hashtag or a mention is kept whole or left out.
+6. A caption that fits is shown unchanged. Any other is shown as its own beginning and an ellipsis, cut at the best available break.
