@@ -5,9 +5,16 @@ pub module
 
 import ./src/join_table
 import ./src/rules
+import ./src/standard
 
 // Says which code points join their neighbors. Build one with `JoinTable.new(entries)`.
 pub type JoinTable = join_table.JoinTable
 pub type Entry = join_table.Entry
 pub type Role = rules.Role
 pub type TableError = join_table.TableError
+
+// Unicode 17's table, which is built when your program is.
+pub const standard_joins: JoinTable = standard.joins
+
+// Returns the entries of `standard_joins`, for a table that only differs from it in a few places.
+pub fn standard_entries() -> List<Entry> { standard.entries() }
