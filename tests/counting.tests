@@ -1,0 +1,104 @@
+import captions { Entry, JoinTable, Role, cursor_stops, length, standard_joins }
+import random
+import unicode
+import ./plain
+import ./samples { char_with, chars_with, family, keycap, scotland }
+
+fn seen(caption: Str) -> Int { length(caption) }
+
+test seen {
+  ""                           => 0
+  "Sunset"                     => 6
+  "café"                       => 4
+  "cafe\u{301}"                => 4
+  "\u{301}\u{302}"             => 1
+  "a\r\nb\n\r"                 => 5
+  family                       => 1
+  "{family}{family}"           => 2
+  "👍🏽👍"                       => 2
+  "a\u{200d}👩"                => 2
+  "🇯🇵🇫🇷"                       => 2
+  "🇯🇵🇫"                        => 2
+  scotland                     => 1
+  keycap                       => 1
+  "\u{1112}\u{1161}\u{11ab}글" => 2
+  "नमस्ते"                       => 3
+  "น้ำ"                         => 1
+}
+
+expect cursor_stops("") == [0]
+expect cursor_stops("e\u{301}{family}!") == [0, 3, 28, 29]
+
+test "a caller's table decides what joins" {
+  joins = JoinTable.new([Entry { first: '①', last: '⑨', role: :flag_letter }])
+  expect length("①②③④⑤", joins) == 3
+  expect length("e\u{301}", joins) == 2
+
+  kept_apart = Entry { first: '\u{1f3fb}', last: '\u{1f3ff}', role: :plain }
+  expect length("👍🏽e\u{301}", JoinTable.new(captions.standard_entries() + [kept_apart])) == 3
+}
+
+test "the samples have the roles that they stand for" {
+  role = each(Role.all)
+  expect chars_with(role).char_list().all(char => standard_joins.role(char) == role)
+}
+
+fn expect_plain_answers(caption: Str, joins: JoinTable = standard_joins) {
+  expected = plain.cursor_stops(caption, joins)
+  expect cursor_stops(caption, joins) == expected
+  expect length(caption, joins) == expected.size - 1
+}
+
+// Stet's own segmenter has its own tables and rules, so it checks ours.
+fn expect_unicode_answers(caption: Str) {
+  var expected: List<Size> = [0]
+  for grapheme in unicode.graphemes(caption) {
+    expected.push(expected[expected.size - 1] + grapheme.size)
+  }
+
+  expect cursor_stops(caption) == expected
+}
+
+test "every run of four roles is split as the plain version and Unicode split it" {
+  set_time_limit(120s)
+  chars = Role.all.map(role => char_with(role))
+  for a in chars {
+    for b in chars {
+      for c in chars {
+        caption = chars.map(d => "{a}{b}{c}{d}").join("\t")
+        expect_plain_answers(caption)
+        expect_unicode_answers(caption)
+      }
+    }
+  }
+}
+
+// A caption is drawn from only a few roles, so that long chains of them come up.
+test "long captions are split as the plain version and Unicode split them" (seed: u64) {
+  var rng = random.new(seed), caption = ""
+  roles = rng.sample(Role.all, rng.between(1, 6))
+  for _ in 0..rng.below(200) {
+    caption.push_char(char_with(roles[rng.below(roles.size)], rng.below(100)))
+    if rng.chance(0.03) {
+      caption.add("{char_with(:plain, rng.below(100))}".repeat(rng.below(80)))
+    }
+  }
+
+  expect_plain_answers(caption)
+  expect_unicode_answers(caption)
+}
+
+test "any text is split as the plain version splits it" (caption: Text) {
+  expect_plain_answers(caption)
+}
+
+// Between them, these settings tell apart any two roles that behave differently.
+test "every code point joins as Unicode says" {
+  set_time_limit(120s)
+  for code in 0..0x110000 {
+    c = Char.of(u32(code)) else continue
+    expect_unicode_answers(
+      "a{c}{c}{c}a{c}\u{301}👩{c}\u{200d}👩\u{200d}{c}क{c}क्{c}क\u{1100}{c}\u{1161}{c}\u{11a8}"
+    )
+  }
+}

@@ -1,0 +1,36 @@
+// Pieces of captions that the tests share.
+
+import captions { Role }
+
+pub const family = "👨\u{200d}👩\u{200d}👧\u{200d}👦"
+pub const scotland = "🏴\u{e0067}\u{e0062}\u{e0073}\u{e0063}\u{e0074}\u{e007f}"
+pub const keycap = "#\u{fe0f}\u{20e3}"
+
+// Code points that have a role in the standard table, in as many sizes as it comes in.
+pub table chars_with(role: Role) -> Str {
+  :plain                  => "a é猫𝒜"
+  :control                => "\t\u{ad}\u{200b}\u{e0001}"
+  :carriage_return        => "\r"
+  :line_feed              => "\n"
+  :mark                   => "\u{301}\u{5c1}\u{610}\u{64e}\u{20e3}\u{3099}\u{fe0f}\u{1d167}\u{e0067}"
+  :modifier               => "\u{1f3fd}"
+  :spacing_mark           => "\u{93e}\u{11000}"
+  :prefix                 => "\u{600}\u{d4e}\u{110bd}"
+  :flag_letter            => "\u{1f1ef}\u{1f1f5}"
+  :pictograph             => "👩❤©"
+  :joiner                 => "\u{200d}"
+  :consonant              => "क\u{11103}"
+  :linker                 => "\u{94d}\u{11133}"
+  :non_joiner             => "\u{200c}"
+  :hangul_lead            => "\u{1112}\u{a960}"
+  :hangul_vowel           => "\u{1161}\u{d7b0}"
+  :hangul_tail            => "\u{11ab}"
+  :hangul_open_syllable   => "하"
+  :hangul_closed_syllable => "한"
+}
+
+// Returns a code point with the role. `choice` picks among the samples.
+pub fn char_with(role: Role, choice: Size = 0) -> Char {
+  chars = chars_with(role).char_list()
+  chars[choice % chars.size]
+}
