@@ -5,6 +5,7 @@ pub module
 
 import ./src/join_table
 import ./src/rules
+import ./src/scan
 import ./src/standard
 
 // Says which code points join their neighbors. Build one with `JoinTable.new(entries)`.
@@ -21,20 +22,11 @@ pub fn standard_entries() -> List<Entry> { standard.entries() }
 
 // Returns the number of characters that a person sees.
 pub fn length(caption: Str, joins: JoinTable = standard_joins) -> Size {
-  cursor_stops(caption, joins).size - 1
+  scan.count(caption, joins)
 }
 
 // Returns the byte offsets where a cursor can stand, in order: the start of each visible character,
 // and then the end of the caption.
 pub fn cursor_stops(caption: Str, joins: JoinTable = standard_joins) -> List<Size> {
-  var stops = List<Size>(), state = rules.State.closed, at: Size = 0
-  for char in caption.chars {
-    role = joins.role(char)
-    if not rules.continues(state, role) { stops.push(at) }
-    state = rules.next_state(state, role)
-    at += char.utf8_size()
-  }
-
-  stops.push(caption.size)
-  stops
+  scan.stops(caption, joins)
 }

@@ -73,3 +73,20 @@ pub table next_state(state: State, role: Role) -> State {
   _                 | :hangul_tail or :hangul_closed_syllable  => :after_tail
   _                 | _                                        => :open
 }
+
+// Every join has an active code point on at least one side, so text without any can be skipped.
+pub table is_active(role: Role) -> Bool {
+  :plain or :control or :line_feed => false
+  :pictograph or :consonant        => false
+  :hangul_open_syllable or :hangul_closed_syllable => false
+  else                             => true
+}
+
+// This is why skipping is safe. Whatever came before a code point that isn't active is forgotten,
+// and the next one can only join it by being active.
+pub proof fn skipping_is_safe(state: State, first: Role, second: Role) {
+  require not is_active(first)
+
+  claim next_state(state, first) == next_state(:closed, first)
+  claim is_active(second) or not continues(next_state(state, first), second)
+}

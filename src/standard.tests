@@ -31,3 +31,19 @@ test "an entry added after the standard ones overrides them" {
   custom = JoinTable.new(entries() + [Entry { first: '\u{301}', last: '\u{301}', role: :plain }])
   expect custom.role('\u{301}') is :plain and custom.role('\u{302}') is :mark
 }
+
+fn is_suspect(char: Char) -> Bool {
+  join_table.suspects(joins, "{char}".bytes + List.filled(67 - char.utf8_size(), u8('x'))) != 0
+}
+
+test "the filter passes every code point that can cause a join" {
+  for code in u32(0)..0x110000 {
+    if Char.of(code) is some(char) and rules.is_active(role(char)) { expect is_suspect(char) }
+  }
+}
+
+// A filter that passed everything would give right answers, but slowly.
+test "the filter skips everyday text" {
+  text = "it’s “déjà vu” — Ελλάδα закат שלום غروب جميل Việt 今日は、コーヒー。 오늘 한국 😍🔥❤✨\n"
+  expect text.char_list().filter(is_suspect) == []
+}

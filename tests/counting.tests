@@ -102,3 +102,44 @@ test "every code point joins as Unicode says" {
     )
   }
 }
+
+test "a join is found wherever the edge of a block falls in it" {
+  set_time_limit(120s)
+  chars = Role.all.flat_map(role => chars_with(role).char_list())
+  pairs = chars.flat_map(a => chars.map(b => "{a}{b}"))
+  for piece in pairs + [family, scotland, "🇯🇵🇫🇷🇯", "क्\u{200d}षि"] {
+    for offset in max(64 - piece.size - 3, 0)..=65 {
+      expect_plain_answers("x".repeat(offset) + piece)
+      expect_plain_answers("x".repeat(offset) + piece + "y".repeat(70))
+    }
+  }
+}
+
+test "what came before a skipped stretch doesn't affect what comes after it" {
+  (before, after) =
+    each(("👩\u{200d}", "👩"), ("🇯", "🇵"), ("क्", "क"), ("\r", "\n"), ("\t", "\u{301}"))
+  filler = each("x", "é", "猫")
+  for offset in 55..66 {
+    for gap in 0..140 {
+      expect_plain_answers("x".repeat(offset) + before + filler.repeat(gap) + after)
+    }
+  }
+}
+
+test "a character or a run of flags can span many blocks" {
+  expect length("e" + "\u{301}".repeat(10_000)) == 1
+  expect length("👩" + "\u{200d}👩".repeat(10_000)) == 1
+  expect length("x" + "🇯".repeat(10_001)) == 5002
+}
+
+test "any table gives the plain version's answers" (seed: u64) {
+  var rng = random.new(seed), caption = ""
+  codes = List.filled_by(12, _ => rng.between(0x80, [0x7ff, 0xffff, 0x10ffff][rng.below(3)]))
+  chars = codes.filter_map(code => Char.of(u32(code))).filter(char => char != '…')
+  entries =
+    chars.map(char => Entry { first: char, last: char, role: Role.all[rng.below(Role.all.size)] })
+  alphabet = chars + ['a', '\r', '\n']
+  for _ in 0..rng.below(300) { caption.push_char(alphabet[rng.below(alphabet.size)]) }
+
+  expect_plain_answers(caption, JoinTable.new(entries))
+}
