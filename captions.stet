@@ -7,6 +7,7 @@ import ./src/join_table
 import ./src/rules
 import ./src/scan
 import ./src/standard
+import ./src/trimming
 
 // Says which code points join their neighbors. Build one with `JoinTable.new(entries)`.
 pub type JoinTable = join_table.JoinTable
@@ -28,5 +29,21 @@ pub fn length(caption: Str, joins: JoinTable = standard_joins) -> Size {
 // Returns the byte offsets where a cursor can stand, in order: the start of each visible character,
 // and then the end of the caption.
 pub fn cursor_stops(caption: Str, joins: JoinTable = standard_joins) -> List<Size> {
-  scan.stops(caption, joins)
+  scan.first_stops(caption, caption.size + 1, joins)
+}
+
+// Returns the caption if it has at most `limit` visible characters. Otherwise returns its beginning
+// and an ellipsis (…), which have at most `limit` between them, or nothing if the limit is 0.
+//
+// The cut is at the end of a word, unless that would waste over half of the room. It's never inside
+// a visible character, a hashtag or a mention.
+pub fn preview(caption: Str, limit: Size, joins: JoinTable = standard_joins) -> Text {
+  if caption.size <= limit { return caption }
+  if limit == 0 { return "" }
+
+  stops = scan.first_stops(caption, limit + 2, joins)
+  if stops.size - 1 <= limit { return caption }
+
+  kept = trimming.best_cut(caption, stops, limit - 1, joins)
+  "{caption[..stops[kept]]}{join_table.ellipsis}"
 }

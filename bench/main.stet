@@ -52,7 +52,7 @@ fn print_row(cells: [Str]) {
 }
 
 fn main() {
-  print_row(["feed", "grapheme_count", "length", "cursor_stops"])
+  print_row(["feed", "grapheme_count", "length", "cursor_stops", "preview of 125"])
   for feed in Feed.all {
     texts = make_captions(feed)
     if texts.any(text => captions.length(text) != unicode.grapheme_count(text)) {
@@ -64,6 +64,7 @@ fn main() {
       measure(texts, text => unicode.grapheme_count(text)),
       measure(texts, text => captions.length(text)),
       measure(texts, text => captions.cursor_stops(text).size),
+      measure(texts, text => captions.preview(text, 125).size),
     ])
   }
 }

@@ -21,15 +21,19 @@ pub simd fn count(caption: Str, joins: JoinTable) -> Size {
   total
 }
 
-pub simd fn stops(caption: Str, joins: JoinTable) -> List<Size> {
+// Returns the first `wanted` cursor stops, or all of them if there are fewer, and scans no further.
+pub simd fn first_stops(caption: Str, wanted: Int, joins: JoinTable) -> List<Size> {
+  require wanted >= 0
+
   var found = List<Size>()
-  found.reserve(caption.size + group_size)
+  found.reserve(min(caption.size, wanted + block_size) + group_size)
   each_block(caption, joins, (at, starts) => {
     push_offsets(edit found, at, starts)
-    true
+    found.size < wanted
   })
 
   found.push(caption.size)
+  found.truncate(wanted)
   found
 }
 
