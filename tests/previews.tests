@@ -1,5 +1,8 @@
-import captions { Entry, JoinTable, preview }
-import ./samples { family }
+import captions { Entry, JoinTable, Role, length, preview, standard_joins }
+import random
+import unicode
+import ./plain_preview
+import ./samples { char_with, family, keycap, scotland }
 
 fn shown(caption: Str, limit: Size) -> Text { preview(caption, limit) }
 
@@ -57,4 +60,117 @@ test whole_tags {
 test "a preview follows the caller's table" {
   joins = JoinTable.new([Entry { first: '①', last: '⑨', role: :flag_letter }])
   expect preview("①②③④⑤⑥⑦", 3, joins) == "①②③④…"
+}
+
+// Checks what would hurt a creator, with Stet's own segmenter as the judge of what people see.
+// Returns how many bytes of the caption the preview kept.
+fn expect_harmless_preview(caption: Str, limit: Size) -> Int {
+  text = preview(caption, limit)
+  expect unicode.grapheme_count(text) <= limit
+  expect (text == caption) == (unicode.grapheme_count(caption) <= limit)
+  if text == caption or limit == 0 { return text.size }
+
+  characters = unicode.graphemes(text).list()
+  kept = characters[..characters.size - 1]
+  expect characters.last() == "…"
+  expect kept == unicode.graphemes(caption).list()[..kept.size]
+  text.size - "…".size
+}
+
+const sample_tags: List<Text> = [
+  "#a",
+  "#sunset",
+  "#golden_hour_2027",
+  "#t-shirt",
+  "#cafe\u{301}",
+  "#夕焼け",
+  "＃猫",
+  "#नमस्ते",
+  "#pizza🍕",
+  "#{family}🇯🇵",
+  "@b",
+  "@ann.lee",
+  "@_.ann._",
+  "＠アン・リー",
+]
+
+const sample_words: List<Text> = [
+  "a",
+  "lovely",
+  "day.",
+  " ",
+  " ",
+  " ",
+  "\r\n",
+  "\u{a0}",
+  "\u{200b}",
+  ".",
+  "-",
+  "(",
+  "#",
+  "@",
+  "…",
+  "e\u{301}",
+  "夕日",
+  "ね",
+  "。",
+  "한국",
+  "क्षि",
+  "\u{600}",
+  "🇯🇵",
+  "👍🏽",
+  family,
+  keycap,
+  scotland,
+]
+
+// The test knows where the tags are because it put them there, and not by parsing.
+test "no preview is too long, or splits a character or a tag" (seed: u64) {
+  var rng = random.new(seed), caption = "", spans = List<(Int, Int)>()
+  for _ in 0..rng.below(30) {
+    caption.add(sample_words[rng.below(sample_words.size)])
+    if rng.chance(0.3) {
+      tag = sample_tags[rng.below(sample_tags.size)]
+      spans.push((caption.size, caption.size + tag.size))
+      caption.add(tag)
+    }
+  }
+
+  for limit in 0..=length(caption) + 1 {
+    kept = expect_harmless_preview(caption, limit)
+    expect not spans.any(((start, end)) => start < kept < end)
+  }
+}
+
+test "a preview of any text is harmless" (caption: Text, limit: u8) {
+  _ = expect_harmless_preview(caption, limit % 16)
+}
+
+test "previews match the plain version" (seed: u64) {
+  var rng = random.new(seed), caption = ""
+  pieces = rng.sample(sample_words + sample_tags.filter(tag => not tag.contains("・")), 8)
+  for _ in 0..rng.below(20) {
+    caption.add(pieces[rng.below(pieces.size)])
+    if rng.chance(0.2) {
+      caption.push_char(char_with(Role.all[rng.below(Role.all.size)], rng.below(100)))
+    }
+  }
+
+  // The second table takes emoji apart, and makes the no-break space a mark.
+  custom = JoinTable.new([Entry { first: '\u{a0}', last: '\u{a0}', role: :mark }])
+  for limit in 0..=length(caption) + 1 {
+    expect preview(caption, limit) == plain_preview.preview(caption, limit, standard_joins)
+    expect preview(caption, limit, custom) == plain_preview.preview(caption, limit, custom)
+  }
+}
+
+// Work that grew with the square of the caption's size would take hours on these.
+test "a huge caption is shortened in one pass" {
+  n = 200_000
+  expect preview("a".repeat(n), n - 1) == "a".repeat(n - 2) + "…"
+  expect preview("猫".repeat(n), n - 1) == "猫".repeat(n - 2) + "…"
+  expect preview("a #" + "猫".repeat(n), n) == "a…"
+  expect preview("a" + " ".repeat(n), n) == "a…"
+  expect preview("\u{600}#a".repeat(n), n) == "\u{600}#a".repeat(n / 2 - 1) + "…"
+  expect preview("e" + "\u{301}".repeat(n) + "xy", 2) == "e" + "\u{301}".repeat(n) + "…"
 }

@@ -1,0 +1,76 @@
+// A plain version of `preview`, written from the README. It finds every tag, and then tries every
+// cut. It leaves out the punctuation that a few languages write inside words.
+
+import captions { JoinTable, standard_joins }
+import unicode
+import ./plain
+
+pub fn preview(caption: Str, limit: Size, joins: JoinTable) -> Text {
+  stops = plain.cursor_stops(caption, joins)
+  if stops.size - 1 <= limit { return caption }
+  if limit == 0 { return "" }
+
+  tags = tag_spans(caption)
+  var last_cut = 0, last_word_end: Int? = none
+  for kept in 1..limit {
+    at = stops[kept]
+    if tags.any(((start, end)) => start < at < end) { continue }
+    if is_space(caption[..at].char_list().last() else ' ') { continue }
+    if plain.cursor_stops("{caption[..at]}…", joins).size != kept + 2 { continue }
+
+    last_cut = at
+    before = caption[stops[kept - 1]..].char_list()[0]
+    if 2 * kept >= limit - 1 and ends_word(before, caption[at..].char_list()[0]) {
+      last_word_end = at
+    }
+  }
+
+  "{caption[..last_word_end else last_cut]}…"
+}
+
+// Returns the byte offsets where each tag starts and ends.
+fn tag_spans(caption: Str) -> List<(Int, Int)> {
+  chars = caption.char_list() + [' ', ' ']
+  var spans = List<(Int, Int)>()
+  for start, sign in chars {
+    is_hashtag = sign is '#' | '＃' and chars[start + 1] is not '\u{fe0f}' | '\u{20e3}'
+    if not is_hashtag and sign is not '@' | '＠' { continue }
+
+    is_part = chars.map(char => is_in_word(char) or (is_hashtag and is_in_emoji(char)))
+    var end = start + 1
+    loop {
+      is_link = chars[end] == '-' or (chars[end] == '.' and not is_hashtag)
+      if not (is_part[end] or (is_link and is_part[end - 1] and is_part[end + 1])) { break }
+      end += 1
+    }
+
+    spans.push((byte_size(chars[..start]), byte_size(chars[..end])))
+  }
+
+  spans
+}
+
+fn ends_word(before: Char, after: Char) -> Bool {
+  if after is '\u{a0}' | '\u{2007}' | '\u{202f}' { return false }
+
+  begins_another = after is '#' | '＃' | '@' | '＠' or needs_no_spaces(after)
+  is_space(after) or needs_no_spaces(before) or (is_in_word(before) and begins_another)
+}
+
+fn needs_no_spaces(char: Char) -> Bool {
+  standard_joins.role(char) is :pictograph | :flag_letter
+    or ["Hani", "Hira", "Kana"].has(unicode.script(char).label)
+}
+
+fn is_in_word(char: Char) -> Bool {
+  label = unicode.category(char).label
+  label[0] is 'L' | 'M' | 'N' or label == "Pc" or char is '\u{200c}' | '\u{200d}'
+}
+
+fn is_in_emoji(char: Char) -> Bool {
+  standard_joins.role(char) is :pictograph | :flag_letter | :modifier | :mark
+}
+
+fn is_space(char: Char) -> Bool { char.is_space() or char == '\u{200b}' }
+
+fn byte_size(chars: [Char]) -> Int { chars.sum(char => char.utf8_size()) }
