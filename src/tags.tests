@@ -25,5 +25,6 @@ test bracketed {
   "#می\u{200c}روم"                    => "[#می\u{200c}روم]"
   "#pizza🍕 #🇯🇵 #👍🏽 @ann🎉"           => "[#pizza🍕] [#🇯🇵] [#👍🏽] [@ann]🎉"
   "#\u{fe0f}\u{20e3}one #\u{20e3}two" => "#\u{fe0f}\u{20e3}one #\u{20e3}two"
+  "#col·legi #צה\u{05f4}ל #བོད་ཡིག"     => "[#col·legi] [#צה\u{05f4}ל] [#བོད་ཡིག]"
   "ann@example.com"                   => "ann[@example.com]"
 }
