@@ -66,7 +66,7 @@ Proved:
 - The function that chooses a preview's cut never keeps more characters than it's given room for, and never cuts where the tag finder reports a hashtag or a mention. Finding the characters and the tags, allowing for the ellipsis and choosing the best break are only tested.
 
 Tested:
-- Lengths and cursor stops match a plain version that examines every code point: for every run of four roles, for joins that cross the edge of a block, and for generated captions and tables. They match Stet's `unicode.graphemes` for every code point, each in a range of settings.
+- Lengths and cursor stops match a plain version that examines every code point: for every run of four roles, for joins that cross the edge of a block, and for generated captions and tables. The stops also match Stet's `unicode.graphemes` for every code point, each in a range of settings.
 - On generated captions, at every limit, a preview is within the limit, splits no character or tag, and matches a plain version that tries every cut.
 
 The SIMD code isn't proved. Its indexes and sums are checked at run time wherever the compiler can't show that they're safe.
