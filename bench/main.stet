@@ -18,13 +18,21 @@ table Feed | words: Str {
   korean   | "오늘 호수에서 가장 좋아하는 사람들과 노을을 봤어요 😍 #노을"
   hindi    | "झील के किनारे अपने प्रिय लोगों के साथ सूर्यास्त #शाम"
   emoji    | "👨‍👩‍👧‍👦 👍🏽 🇯🇵🇫🇷 ❤️ 🏳️‍🌈 🔥🔥 👩🏾‍💻"
+  bengali  | "হ্রদের ধারে প্রিয় মানুষদের সঙ্গে সূর্যাস্ত #সন্ধ্যা"
+  tamil    | "ஏரிக்கரையில் என் அன்பானவர்களுடன் சூரிய அஸ்தமனம் #மாலை"
+  pointed  | "שְׁקִיעָה עַל הָאֲגַם עִם הָאֲנָשִׁים שֶׁלִּי #עֶרֶב"
+  jamo     | "\u{1112}\u{1161}\u{11ab} \u{1102}\u{1169}\u{110b}\u{1173}\u{11af} \u{1112}\u{1169}"
+  tiny     | "Hi ❤️ ok 😍"
 }
 
-// Most captions are a line or two, and one in ten runs up to 2,200 code points.
+// Most captions are a line or two, and one in ten runs up to 2,200 code points. A tiny one is a
+// word.
 fn make_captions(feed: Feed) -> List<Text> {
   var rng = random.new(1)
   words = feed.words.split(' ').list()
   List.filled_by(captions_per_feed, _ => {
+    if feed is :tiny { return words[rng.below(words.size)] }
+
     var caption = "", left = rng.between(10, if rng.chance(0.1) { 2200 } else { 200 })
     while left > 0 {
       word = words[rng.below(words.size)]
