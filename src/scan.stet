@@ -8,6 +8,7 @@ import masks
 import ./join_filter { block_size, window_size }
 import ./join_table { JoinTable }
 import ./rules { Role, State }
+import ./utf8
 
 const group_size = 8
 
@@ -145,7 +146,7 @@ inline fn find_joins(window: [u8], studied: u64, joins: JoinTable, edit state: S
   var left = studied, joined: u64 = 0
   while left != 0 {
     k = masks.first_set_bit(left)
-    step = steps[join_table.role_index(joins, window[k..k + 4])][Int(state)]
+    step = steps[join_table.role_index(joins, utf8.decode(window.load_be32(k)))][Int(state)]
     state = step.next
     joined |= u64(step.continues) << k
     left = masks.clear_first_set_bit(left)
