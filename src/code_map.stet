@@ -6,7 +6,8 @@ const row_count = 0x110000 / row_size
 
 pub type Row = [u8; row_size]
 
-// `places` says where each row is in `rows`. Rows that are alike can share a place.
+// `places` says where each row is in `rows`. Rows that are alike share a place, and place 0 is the
+// blank row's.
 pub type CodeMap { places: List<u16>, rows: List<Row> }
 
 // Gives the code points from `first` to `last`, inclusive, a value.
@@ -14,7 +15,7 @@ pub data Span { first: Int, last: Int, value: u8 }
 
 // Builds a map whose bytes start at 0. Each span in turn changes its bytes to `merge(old, value)`.
 pub fn CodeMap.new(spans: [Span], merge: fn(u8, u8) -> u8) -> CodeMap {
-  // Only the blank row, at place 0, is shared until the end.
+  // Only the blank row is shared until the end.
   var map = CodeMap { places: List.filled(row_count, u16(0)), rows: [[0; row_size]] }
   for span in spans {
     for number in span.first / row_size..=span.last / row_size {
@@ -44,6 +45,20 @@ fn CodeMap.share_rows(edit self) {
 
   for edit place in @places { place = moved[place] }
   @rows = kept.keys()
+}
+
+// Gives `visit` each character whose byte isn't 0, and that byte.
+pub fn CodeMap.each_nonzero(self, visit: fn(Char, u8)) {
+  for number, place in @places {
+    if place == 0 { continue }
+
+    for column, value in @rows[place] {
+      // The surrogates in the middle of a span aren't characters.
+      if value != 0 and Char.of(u32(number * row_size + column)) is some(char) {
+        visit(char, value)
+      }
+    }
+  }
 }
 
 pub inline fn CodeMap.get(self, code: Size) -> u8 { @row(code / row_size)[code % row_size] }

@@ -1,60 +1,90 @@
-// Finds the code points in a block that may join a neighbor, without decoding any of them.
-//
-// The filter has eight buckets, one for each bit of a byte. A bucket is a set of first bytes, a set
-// of second bytes and a set of third bytes, and a code point passes if one bucket has all of its
-// bytes. So every code point that was added passes, along with some that weren't.
+// Sorts a block's code points into those that can't affect a join, the everyday marks, and suspects
+// that need closer study.
 
 import masks
+import ./code_map { CodeMap }
+import ./rules { Role }
+import ./sieve { Bucket, Sieve }
+import ./utf8
+import ./window { Window }
 
-pub const block_size = 64
+// `fine` has the everyday marks in its low four buckets, and in the others the suspects that lie
+// among everyday text. The remaining suspects can be told by two bytes, and are in `coarse`.
+pub type JoinFilter { fine: Sieve, coarse: Sieve }
 
-// A block, and the rest of a code point that starts in its last byte.
-pub const window_size = block_size + 3
+const mark_buckets: u8 = 0x0f
 
-// Each array is indexed by the low six bits of a byte, and is small enough for a vector shuffle.
-pub type JoinFilter { first: [u8; 64], second: [u8; 64], third: [u8; 64] }
-
-pub fn JoinFilter.new() -> JoinFilter {
-  JoinFilter { first: [0; 64], second: [0; 64], third: [0; 64] }
+// A bucket of these holds exactly the code points that are listed for it.
+table EverydayMarks   | bucket: Bucket | first: Int | last: Int {
+  accents             | 0              | 0x300      | 0x32f
+  more_accents        | 0              | 0x340      | 0x36f
+  arabic_vowels       | 1              | 0x64b      | 0x65f
+  variation_selectors | 2              | 0xfe00     | 0xfe0f
+  skin_tones          | 3              | 0x1f3fb    | 0x1f3ff
 }
 
-// Adds a code point, given its bytes.
-pub fn JoinFilter.add(edit self, bytes: [u8]) {
-  require bytes.size >= 2
+// What the filter found in a block, as masks. The `marks` are surely marks or modifiers. Any other
+// code point that's active, or is a control outside ASCII, is among the `suspects`.
+pub data Sifted { marks: u64, suspects: u64 }
 
-  bucket = u8(1) << bucket_of(bytes[0], bytes[1])
-  @first[Int(bytes[0] & 63)] |= bucket
-  @second[Int(bytes[1] & 63)] |= bucket
-  if bytes.size > 2 { @third[Int(bytes[2] & 63)] |= bucket }
-}
+// `roles` holds positions in `Role.all`.
+pub fn JoinFilter.new(roles: CodeMap) -> JoinFilter {
+  var filter = JoinFilter { fine: Sieve.new(), coarse: Sieve.new() }
+  for bucket in 0..4 {
+    groups = EverydayMarks.all.filter(group => group.bucket == bucket)
+    chars = groups.flat_map(group => utf8.chars_between(group.first, group.last))
+    if chars.all(char => Role.all[roles.get(Int(char))] is :mark | :modifier) {
+      for char in chars { filter.fine.add(bucket, char) }
+    }
+  }
 
-// Any choice of buckets gives right answers. This one keeps the marks in Unicode's table from
-// letting through everyday letters, punctuation and emoji.
-table bucket_of(first: u8, second: u8) -> Int {
-  0xe2         | 0x80 => 1  // The joiners, which are beside the curly quotes.
-  0xd7         | _    => 1  // Hebrew
-  0xd8         | _    => 2  // Arabic
-  0xd9         | _    => 3
-  0xe1 or 0xed | _    => 4  // Parts of Korean syllables, and scripts of Southeast Asia
-  0xf0         | 0x9f => 5  // Flags and skin tones
-  0xe3         | _    => 5  // Japanese
-  0xea or 0xf0 | _    => 6
-  0xe2 or 0xef | _    => 7  // Keycaps and variation selectors
-  _            | _    => 0  // Accents, and scripts in which most letters have a mark
-}
-
-// Returns a bit for each code point that starts in the block and passes. A carriage return always
-// does, and nothing else in ASCII.
-pub inline fn JoinFilter.suspects(self, window: [u8]) -> u64 {
-  require window.size == window_size
-
-  first = @first
-  second = @second
-  third = @third
-  masks.bitmask_x64(k => {
-    lead = window[k]
-    by_third = third[Int(window[k + 2] & 63)] | if lead < 0xe0 { 0xff } else { 0 }
-    buckets = first[Int(lead & 63)] & second[Int(window[k + 1] & 63)] & by_third
-    ((lead >= 0xc0) & (buckets != 0)) | (lead == '\r')
+  roles.each_nonzero((char, role) => {
+    if Int(char) >= 128
+        and is_suspect(Role.all[role])
+        and (filter.fine.buckets_of(char) & mark_buckets) == 0 {
+      filter.add_suspect(char)
+    }
   })
+
+  filter
+}
+
+// A control matters because a mark doesn't join it.
+fn is_suspect(role: Role) -> Bool { rules.is_active(role) or role is :control | :line_feed }
+
+fn JoinFilter.add_suspect(edit self, char: Char) {
+  bytes = utf8.encode(char)
+  match place_of(bytes[0], bytes[1]) {
+    :fine(bucket) => @fine.add(bucket, char)
+    :coarse(bucket) => @coarse.add(bucket, char)
+  }
+}
+
+type Place = fine(Bucket) | coarse(Bucket)
+
+// Any choice that avoids the marks' buckets gives right answers. This one keeps the suspects in
+// Unicode's table from letting through everyday letters, punctuation and emoji.
+table place_of(first: u8, second: u8) -> Place {
+  0xe2         | 0x80 => :fine(4)  // The joiners, which are beside the curly quotes.
+  0xe3         | 0x80 => :fine(5)  // Japanese
+  0xe3         | _    => :fine(6)
+  0xf0         | 0x9f => :fine(7)    // Flags
+  0xc2         | _    => :coarse(1)  // Controls, which are beside Latin punctuation.
+  0xd8         | _    => :coarse(2)  // Arabic
+  0xd9         | _    => :coarse(3)
+  0xe1         | _    => :coarse(4)  // Parts of Korean syllables, and scripts of Southeast Asia
+  0xed         | _    => :coarse(5)
+  0xea or 0xf0 | _    => :coarse(6)
+  0xd7         | _    => :coarse(7)  // Hebrew
+  0xe2 or 0xef | _    => :coarse(7)  // Keycaps and variation selectors
+  _            | _    => :coarse(0)  // Accents, and scripts in which most letters have a mark
+}
+
+// Of ASCII, only a carriage return is a suspect.
+pub inline fn JoinFilter.sift(self, window: Window) -> Sifted {
+  fine = @fine.buckets(window)
+  coarse = @coarse.buckets_by_two_bytes(window)
+  marks = masks.bitmask_x64(k => (fine[k] & mark_buckets) != 0)
+  passed = masks.bitmask_x64(k => ((fine[k] | coarse[k]) != 0) | (window.first[k] == '\r'))
+  Sifted { marks, suspects: passed ^ marks }
 }

@@ -1,9 +1,9 @@
 // A table that gives each code point its role.
 
 import ./code_map { CodeMap, Span }
-import ./join_filter { JoinFilter }
+import ./join_filter { JoinFilter, Sifted }
 import ./rules { Role }
-import ./utf8
+import ./window { Window }
 
 pub const ellipsis: Char = '…'
 
@@ -29,19 +29,13 @@ pub type JoinTable { roles: CodeMap, filter: JoinFilter }
 // Builds a table. The entries can be in any order, and where they overlap the later one wins.
 pub fn JoinTable.new(entries: [Entry]) -> JoinTable fails TableError {
   var spans = List.filled_by(128, code => span_of(code, code, ascii_role(code)))
-  var filter = JoinFilter.new()
   for index, entry in entries {
     check_entry(entry, index)
     spans.push(span_of(Int(entry.first), Int(entry.last), entry.role))
-    if not rules.is_active(entry.role) { continue }
-
-    for code in u32(Int(entry.first))..=u32(Int(entry.last)) {
-      // The surrogates in the middle of a range aren't characters.
-      if Char.of(code) is some(char) { filter.add(utf8.encode(char)[..char.utf8_size()]) }
-    }
   }
 
-  JoinTable { roles: CodeMap.new(spans, (_, later) => later), filter }
+  roles = CodeMap.new(spans, (_, later) => later)
+  JoinTable { filter: JoinFilter.new(roles), roles }
 }
 
 fn span_of(first: Int, last: Int, role: Role) -> Span { Span { first, last, value: u8(Int(role)) } }
@@ -66,9 +60,4 @@ pub fn JoinTable.role(self, char: Char) -> Role { Role.all[role_index(self, Int(
 // Returns the position of a code point's role in `Role.all`.
 pub inline fn role_index(joins: JoinTable, code: Size) -> u8 { joins.roles.get(code) }
 
-// Returns a bit for each code point that starts in the block and may be active.
-pub inline fn suspects(joins: JoinTable, window: [u8]) -> u64 {
-  require window.size == join_filter.window_size
-
-  joins.filter.suspects(window)
-}
+pub inline fn sift(joins: JoinTable, window: Window) -> Sifted { joins.filter.sift(window) }

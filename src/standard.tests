@@ -1,3 +1,6 @@
+import ./join_filter { Sifted }
+import ./window { Window }
+
 // If this fails, bring the lists in standard.stet up to the new version.
 expect unicode.version == "17.0.0"
 
@@ -32,18 +35,27 @@ test "an entry added after the standard ones overrides them" {
   expect custom.role('\u{301}') is :plain and custom.role('\u{302}') is :mark
 }
 
-fn is_suspect(char: Char) -> Bool {
-  join_table.suspects(joins, "{char}".bytes + List.filled(67 - char.utf8_size(), u8('x'))) != 0
-}
+fn sifted(char: Char) -> Sifted { join_table.sift(joins, Window.new("{char}xxx")) }
 
-test "the filter passes every code point that can cause a join" {
+fn is_suspect(char: Char) -> Bool { sifted(char).suspects != 0 }
+
+test "the filter passes every code point that can cause a join or stop one" {
   for code in u32(0)..0x110000 {
-    if Char.of(code) is some(char) and rules.is_active(role(char)) { expect is_suspect(char) }
+    char = Char.of(code) else continue
+    if rules.is_active(role(char)) or (code >= 128 and role(char) is :control) {
+      expect (sifted(char).marks | sifted(char).suspects) == 1
+    }
   }
 }
 
 // A filter that passed everything would give right answers, but slowly.
 test "the filter skips everyday text" {
-  text = "it’s “déjà vu” — Ελλάδα закат שלום غروب جميل Việt 今日は、コーヒー。 오늘 한국 😍🔥❤✨\n"
+  text = "it’s “déjà vu” — «¡sí!» Ελλάδα закат שלום غروب جميل Việt 今日は、「カフェ」。 오늘 커피 😍🔥❤✨\n"
   expect text.char_list().filter(is_suspect) == []
+}
+
+test "the filter is sure of everyday marks" {
+  for char in "\u{301}\u{323}\u{64b}\u{fe0f}\u{1f3fd}".chars {
+    expect sifted(char) == Sifted { marks: 1, suspects: 0 }
+  }
 }

@@ -4,7 +4,8 @@ test "every code point is encoded as Stet does it, and decoded whatever follows 
     char = Char.of(u32(code)) else continue
     var bytes = encode(char)
     expect bytes[..char.utf8_size()] == "{char}".bytes
+    expect code_at(bytes[..char.utf8_size()], 0) == code
     bytes[char.utf8_size()..].fill(0xff)
-    expect decode(bytes.load_be32(0)) == code
+    expect code_at(bytes, 0) == code
   }
 }

@@ -1,0 +1,79 @@
+// A block of 64 bytes, laid out so that a vector's lane sees a whole code point.
+
+import masks
+
+pub const block_size = 64
+const max_code_point_size = 4
+
+// A block, and the rest of a code point that starts in its last byte.
+pub const window_size = block_size + max_code_point_size - 1
+
+pub type Lanes = [u8; block_size]
+
+// Lane k of `first` is the block's byte k, and the other rows have the three bytes that follow it.
+// Past the caption's end they're zeros.
+pub data Window { first: Lanes, second: Lanes, third: Lanes, fourth: Lanes }
+
+// Returns the window of the block that `bytes` begins with.
+pub inline fn Window.new(bytes: [u8]) -> Window {
+  if bytes.size >= window_size {
+    return Window {
+      first: load(bytes, 0),
+      second: load(bytes, 1),
+      third: load(bytes, 2),
+      fourth: load(bytes, 3),
+    }
+  }
+
+  size = min(bytes.size, block_size)
+  first = load_padded(bytes[..size])
+  next = load_padded(bytes[size..])
+  Window {
+    first,
+    second: shifted(first, next, 1),
+    third: shifted(first, next, 2),
+    fourth: shifted(first, next, 3),
+  }
+}
+
+inline fn load(bytes: [u8], from: Size) -> Lanes {
+  require from + block_size <= bytes.size
+
+  var lanes = [u8(0); block_size]
+  for k in 0..block_size { lanes[k] = bytes[from + k] }
+  lanes
+}
+
+// With AVX-512 this is one masked load.
+inline fn load_padded(bytes: [u8]) -> Lanes {
+  require bytes.size <= block_size
+
+  var lanes = [u8(0); block_size]
+  lanes[..bytes.size].copy_from(bytes)
+  lanes
+}
+
+inline fn shifted(block: Lanes, next: Lanes, distance: Size) -> Lanes {
+  require distance < block_size
+
+  var lanes = [u8(0); block_size]
+  for k in 0..block_size {
+    lanes[k] = if k + distance < block_size {
+      block[k + distance]
+    } else {
+      next[k + distance - block_size]
+    }
+  }
+
+  lanes
+}
+
+// As signed numbers, UTF-8's continuation bytes are the lowest 64.
+pub inline fn Window.code_point_starts(self) -> u64 {
+  masks.bitmask_x64(k => i8.wrap(@first[k]) >= -64)
+}
+
+// Returns a mask of a block's first `count` bytes, or all of them if it has fewer.
+pub inline fn first_bits(count: Size) -> u64 {
+  if count < block_size { (u64(1) << count) - 1 } else { u64.max_value() }
+}
