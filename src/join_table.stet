@@ -1,9 +1,9 @@
 // A table that gives each code point its role.
 
 import ./code_map { CodeMap, Span }
-import ./join_filter { JoinFilter, Sifted }
+import ./emoji { EmojiSieves }
+import ./join_filter { JoinFilter }
 import ./rules { Role }
-import ./window { Window }
 
 pub const ellipsis: Char = '…'
 
@@ -24,7 +24,7 @@ TableError is Shown {
 }
 
 // `roles` holds positions in `Role.all`, whose first is `:plain`.
-pub type JoinTable { roles: CodeMap, filter: JoinFilter }
+pub type JoinTable { roles: CodeMap, filter: JoinFilter, emoji: EmojiSieves }
 
 // Builds a table. The entries can be in any order, and where they overlap the later one wins.
 pub fn JoinTable.new(entries: [Entry]) -> JoinTable fails TableError {
@@ -35,7 +35,7 @@ pub fn JoinTable.new(entries: [Entry]) -> JoinTable fails TableError {
   }
 
   roles = CodeMap.new(spans, (_, later) => later)
-  JoinTable { filter: JoinFilter.new(roles), roles }
+  JoinTable { filter: JoinFilter.new(roles), emoji: EmojiSieves.new(roles), roles }
 }
 
 fn span_of(first: Int, last: Int, role: Role) -> Span { Span { first, last, value: u8(Int(role)) } }
@@ -60,4 +60,6 @@ pub fn JoinTable.role(self, char: Char) -> Role { Role.all[role_index(self, Int(
 // Returns the position of a code point's role in `Role.all`.
 pub inline fn role_index(joins: JoinTable, code: Size) -> u8 { joins.roles.get(code) }
 
-pub inline fn sift(joins: JoinTable, window: Window) -> Sifted { joins.filter.sift(window) }
+// These aren't methods or public fields, which the package's callers could reach.
+pub inline fn filter_of(joins: JoinTable) -> read JoinFilter { joins.filter }
+pub inline fn emoji_of(joins: JoinTable) -> read EmojiSieves { joins.emoji }

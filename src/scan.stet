@@ -5,6 +5,8 @@
 // it also finds a suspect needs the rules.
 
 import masks
+import ./emoji
+import ./join_filter { Sifted }
 import ./join_table { JoinTable }
 import ./machine { Machine }
 import ./window { Window, block_size, first_bits }
@@ -64,23 +66,63 @@ inline fn each_block(caption: Str, joins: JoinTable, visit: fn(Size, u64) -> Boo
   bytes = caption.bytes
 
   // A mark at the start of a caption stands alone, as it does after a control.
-  var machine = Machine {}, is_pending = false, follows_control: u64 = 1
+  var study = Study {}, pending: u64 = 0, follows_control: u64 = 1
   for at in 0..bytes.size by block_size {
     window = Window.new(bytes[at..])
-    starts = window.code_point_starts() & first_bits(bytes.size - at)
-    sifted = join_table.sift(joins, window)
+    inside = ~window.code_point_starts()
+    starts = ~inside & first_bits(bytes.size - at)
+    Sifted { marks, suspects } = join_table.filter_of(joins).sift(window)
     controls = controls_or_leads(window) & starts
-    stray_marks = sifted.marks & ((controls <<% 1) | follows_control)
+    after_controls = (controls <<% 1) | follows_control
     follows_control = controls >> 63
 
-    var joined = sifted.marks
-    if (sifted.suspects | stray_marks | u64(Int(is_pending))) != 0 {
-      joined = machine.find_joins(caption, at, starts, sifted.marks | sifted.suspects, joins)
-      is_pending = machine.is_pending()
+    var joined = marks
+    if (suspects | (marks & after_controls) | pending) != 0 {
+      block = Block { at, starts, inside, marks, suspects, after_controls }
+      joined = study.find_joins(caption, window, block, joins)
+      pending = study.pending()
     }
 
     if not visit(at, starts ^ joined) { return }
   }
+}
+
+// What's known of the block at byte `at`. `starts` has its code points, `inside` has their other
+// bytes, and `after_controls` has any mark that follows one of ASCII's controls.
+data Block { at: Size, starts: u64, inside: u64, marks: u64, suspects: u64, after_controls: u64 }
+
+// What the study of one block leaves for the next.
+data Study {
+  machine: Machine = Machine {},
+  needs_machine: Bool = false,
+  emoji: emoji.Carry = emoji.Carry {},
+}
+
+// Returns 1 if the next block has to be studied, even if it has no suspect.
+inline fn Study.pending(self) -> u64 { u64(Int(@needs_machine)) | @emoji.any() }
+
+// Returns the code points that continue a character. Masks settle the usual joins, and if they
+// leave any doubt, the machine does the whole block.
+inline fn Study.find_joins(
+  edit self,
+  caption: Str,
+  window: Window,
+  block: Block,
+  joins: JoinTable,
+) -> u64 {
+  if not @needs_machine {
+    found = join_table.emoji_of(joins).find_joins(window, block.inside, block.marks, @emoji)
+    @emoji = found.carry
+    joined = block.marks | found.joined
+    if (found.doubtful | (block.suspects & ~found.settled) | (joined & block.after_controls)) == 0 {
+      return joined
+    }
+  }
+
+  joined = @machine.find_joins(caption, block.at, block.starts, block.marks | block.suspects, joins)
+  @needs_machine = @machine.is_pending()
+  @emoji = emoji.Carry {}
+  joined
 }
 
 // Adding 1 makes DEL negative, so one comparison finds all of ASCII's controls. It finds the bytes

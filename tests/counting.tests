@@ -126,6 +126,27 @@ test "what came before a skipped stretch doesn't affect what comes after it" {
   }
 }
 
+test "a run of emoji is split as the plain version splits it, wherever it starts" (seed: u64) {
+  var rng = random.new(seed), run = ""
+  pieces = [
+    "👩",
+    "❤",
+    "©",
+    "\u{200d}",
+    "\u{200d}👧",
+    "\u{fe0f}",
+    "🏽",
+    "🇯",
+    "🇵🇫",
+    family,
+    "\n",
+    "é",
+  ]
+  chosen = rng.sample(pieces, rng.between(1, 5))
+  for _ in 0..rng.below(40) { run.add(chosen[rng.below(chosen.size)]) }
+  for offset in 0..64 { expect_plain_answers("x".repeat(offset) + run) }
+}
+
 test "a character or a run of flags can span many blocks" {
   expect length("e" + "\u{301}".repeat(10_000)) == 1
   expect length("👩" + "\u{200d}👩".repeat(10_000)) == 1
