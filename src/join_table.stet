@@ -61,5 +61,6 @@ pub fn JoinTable.role(self, char: Char) -> Role { Role.all[role_index(self, Int(
 pub inline fn role_index(joins: JoinTable, code: Size) -> u8 { joins.roles.get(code) }
 
 // These aren't methods or public fields, which the package's callers could reach.
+pub inline fn roles_of(joins: JoinTable) -> read CodeMap { joins.roles }
 pub inline fn filter_of(joins: JoinTable) -> read JoinFilter { joins.filter }
 pub inline fn emoji_of(joins: JoinTable) -> read EmojiSieves { joins.emoji }

@@ -4,8 +4,9 @@
 // `bits` is a mask of this block, and `carry` is 1 if one more bit falls in the next block.
 pub data Reached { bits: u64, carry: u64 }
 
-// From each of `starts`, passes over the bytes of `through`. Returns the bytes of `through` that no
-// run passed over, and the first byte after each run. No start may be inside another's run.
+// From each of `starts`, passes over the bytes of `through`. Outside `through`, it returns the
+// first byte after each run. Inside it, if no start is in another's run, it returns the bytes that
+// no run passed over.
 pub inline fn from(starts: u64, through: u64) -> Reached {
   sum = starts +% through
   Reached { bits: sum, carry: u64(Int(sum < through)) }

@@ -9,6 +9,7 @@ import ./emoji
 import ./join_filter { Sifted }
 import ./join_table { JoinTable }
 import ./machine { Machine }
+import ./script
 import ./window { Window, block_size, first_bits }
 
 const group_size = 8
@@ -96,10 +97,13 @@ data Study {
   machine: Machine = Machine {},
   needs_machine: Bool = false,
   emoji: emoji.Carry = emoji.Carry {},
+  script: script.Carry = script.Carry {},
 }
 
 // Returns 1 if the next block has to be studied, even if it has no suspect.
-inline fn Study.pending(self) -> u64 { u64(Int(@needs_machine)) | @emoji.any() }
+inline fn Study.pending(self) -> u64 {
+  u64(Int(@needs_machine)) | @emoji.any() | @script.consonant | @script.linked_consonant
+}
 
 // Returns the code points that continue a character. Masks settle the usual joins, and if they
 // leave any doubt, the machine does the whole block.
@@ -110,19 +114,56 @@ inline fn Study.find_joins(
   block: Block,
   joins: JoinTable,
 ) -> u64 {
-  if not @needs_machine {
-    found = join_table.emoji_of(joins).find_joins(window, block.inside, block.marks, @emoji)
-    @emoji = found.carry
-    joined = block.marks | found.joined
-    if (found.doubtful | (block.suspects & ~found.settled) | (joined & block.after_controls)) == 0 {
-      return joined
-    }
+  if not @needs_machine and @joins_by_masks(caption, window, block, joins) is some(joined) {
+    return joined
   }
 
-  joined = @machine.find_joins(caption, block.at, block.starts, block.marks | block.suspects, joins)
-  @needs_machine = @machine.is_pending()
-  @emoji = emoji.Carry {}
+  var machine = @machine
+  joined = machine.find_joins(caption, block.at, block.starts, block.marks | block.suspects, joins)
+  self = Study { machine, needs_machine: machine.is_pending() }
   joined
+}
+
+inline fn Study.joins_by_masks(
+  edit self,
+  caption: Str,
+  window: Window,
+  block: Block,
+  joins: JoinTable,
+) -> u64? {
+  var joined = block.marks, unsettled = block.suspects, doubtful: u64 = 0
+
+  // Joiners and flag letters come after the scripts that have many marks.
+  if ((unsettled & masks.bitmask_x64(k => window.first[k] >= 0xe2)) | @emoji.any()) != 0 {
+    found = join_table.emoji_of(joins).find_joins(window, block.inside, block.marks, @emoji)
+    joined |= found.joined
+    unsettled &= ~found.settled
+    doubtful |= found.doubtful
+    @emoji = found.carry
+  }
+
+  if unsettled != 0 {
+    suspect = caption.bytes[block.at + masks.first_set_bit(unsettled)..]
+    if suspect[0] is not 0xc0..=0xef { return none }
+
+    found = script.find_joins(
+      join_table.roles_of(joins),
+      suspect,
+      window,
+      block.inside,
+      block.marks,
+      @script,
+    )
+    joined |= found.joined
+    unsettled &= ~found.settled
+    doubtful |= found.doubtful
+    @script = found.carry
+  } else {
+    doubtful |= @script.linked_consonant
+    @script = script.Carry {}
+  }
+
+  if (doubtful | unsettled | (joined & block.after_controls)) == 0 { joined } else { none }
 }
 
 // Adding 1 makes DEL negative, so one comparison finds all of ASCII's controls. It finds the bytes

@@ -147,6 +147,32 @@ test "a run of emoji is split as the plain version splits it, wherever it starts
   for offset in 0..64 { expect_plain_answers("x".repeat(offset) + run) }
 }
 
+test "a run of Indic text is split as the plain version splits it, wherever it starts" (seed: u64) {
+  var rng = random.new(seed), run = ""
+  hindi = ["क", "क्", "\u{094d}", "ि", "\u{0941}", "अ", "।"]
+  others = ["ক", "ক্", "น้ำ", "שׁ", "\u{301}", "\u{200c}", "\u{200d}", "🇯", family, " ", "\n", "’"]
+  chosen = rng.sample(hindi, rng.between(1, 5)) + rng.sample(others, rng.below(3))
+  for _ in 0..rng.below(60) { run.add(chosen[rng.below(chosen.size)]) }
+  for offset in 0..64 { expect_plain_answers("x".repeat(offset) + run) }
+}
+
+// These code points share rows of the table, or are among those that the masks know by heart.
+test "any roles for everyday code points give the plain version's answers" (seed: u64) {
+  var rng = random.new(seed), caption = ""
+  everyday = "कखग्ि\u{5d0}\u{5d1}\u{5b8}\u{301}\u{64b}\u{fe0f}\u{200d}\u{200c}’🏽🇯🇵👩👧❤".char_list()
+  chars = rng.sample(everyday, rng.between(2, 8))
+  changes = rng.sample(chars, rng.between(1, 2)).map(char => {
+    Entry { first: char, last: char, role: Role.all[rng.below(Role.all.size)] }
+  })
+
+  nearby = captions.standard_entries()
+    .filter(entry => everyday.any(char => entry.first <= char <= entry.last))
+  alphabet = chars + chars + ['a', '\n']
+  for _ in 0..rng.below(100) { caption.push_char(alphabet[rng.below(alphabet.size)]) }
+
+  expect_plain_answers(caption, JoinTable.new(nearby + changes))
+}
+
 test "a character or a run of flags can span many blocks" {
   expect length("e" + "\u{301}".repeat(10_000)) == 1
   expect length("👩" + "\u{200d}👩".repeat(10_000)) == 1
