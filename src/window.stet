@@ -11,23 +11,37 @@ pub const window_size = block_size + max_code_point_size - 1
 pub type Lanes = [u8; block_size]
 
 // Lane k of `first` is the block's byte k, and the other rows have the three bytes that follow it.
-// Past the caption's end they're zeros.
+// Past the caption's end they're continuation bytes, so no code point starts there.
 pub data Window { first: Lanes, second: Lanes, third: Lanes, fourth: Lanes }
+
+const padding: u8 = 0x80
 
 // Returns the window of the block that `bytes` begins with.
 pub inline fn Window.new(bytes: [u8]) -> Window {
-  if bytes.size >= window_size {
-    return Window {
-      first: load(bytes, 0),
-      second: load(bytes, 1),
-      third: load(bytes, 2),
-      fourth: load(bytes, 3),
-    }
+  if bytes.size >= window_size { Window.whole(bytes) } else { Window.padded(bytes) }
+}
+
+pub inline fn Window.whole(bytes: [u8]) -> Window {
+  require bytes.size >= window_size
+
+  Window {
+    first: load(bytes, 0),
+    second: load(bytes, 1),
+    third: load(bytes, 2),
+    fourth: load(bytes, 3),
+  }
+}
+
+pub inline fn Window.padded(bytes: [u8]) -> Window {
+  require bytes.size < window_size
+
+  first = load_padded(bytes.first_items(block_size))
+  next = if bytes.size > block_size {
+    load_padded(bytes[block_size..])
+  } else {
+    [padding; block_size]
   }
 
-  size = min(bytes.size, block_size)
-  first = load_padded(bytes[..size])
-  next = load_padded(bytes[size..])
   Window {
     first,
     second: shifted(first, next, 1),
@@ -48,7 +62,7 @@ inline fn load(bytes: [u8], from: Size) -> Lanes {
 inline fn load_padded(bytes: [u8]) -> Lanes {
   require bytes.size <= block_size
 
-  var lanes = [u8(0); block_size]
+  var lanes = [padding; block_size]
   lanes[..bytes.size].copy_from(bytes)
   lanes
 }
@@ -73,7 +87,9 @@ pub inline fn Window.code_point_starts(self) -> u64 {
   masks.bitmask_x64(k => i8.wrap(@first[k]) >= -64)
 }
 
-// Returns a mask of a block's first `count` bytes, or all of them if it has fewer.
-pub inline fn first_bits(count: Size) -> u64 {
-  if count < block_size { (u64(1) << count) - 1 } else { u64.max_value() }
+// Returns the bytes that follow one of ASCII's controls in the block, and some continuation bytes.
+// Adding 1 makes DEL negative, so one comparison finds all of those controls, along with the
+// bytes outside ASCII.
+pub inline fn Window.after_controls(self) -> u64 {
+  (masks.bitmask_x64(k => i8.wrap(@first[k] +% 1) <= 0x20) & @code_point_starts()) <<% 1
 }

@@ -1,0 +1,85 @@
+// Finds where characters start in a caption that has suspects. Masks settle the usual joins, and
+// if they leave any doubt, the machine does the whole block.
+
+import hint
+import masks
+import ./emoji
+import ./join_filter { Sifted }
+import ./join_table { JoinTable }
+import ./machine { Machine }
+import ./script
+import ./window { Window, block_size }
+
+// Gives `visit` the offset of each block from byte `from` on, and the mask of its characters'
+// starts, until it returns false. No earlier block may have had a suspect.
+pub simd fn each_block(caption: Str, from: Size, joins: JoinTable, visit: fn(Size, u64) -> Bool) {
+  // Inlined, this would take the registers of the loop that most captions never leave.
+  hint.no_inline()
+  bytes = caption.bytes
+  var machine = Machine {}, carry = Carry {}
+  for at in from..bytes.size by block_size {
+    window = Window.new(bytes[at..])
+    starts = window.code_point_starts()
+    sifted = join_table.filter_of(joins).sift(window)
+    joined = joins_by_masks(bytes, at, window, sifted, joins, edit carry) else {
+      found = machine.find_joins(caption, at, starts, sifted.marks | sifted.suspects, joins)
+      carry = Carry { needs_machine: machine.is_pending() }
+      found
+    }
+
+    if not visit(at, starts ^ joined) { return }
+  }
+}
+
+// What one block leaves for the next.
+data Carry {
+  needs_machine: Bool = false,
+  emoji: emoji.Carry = emoji.Carry {},
+  script: script.Carry = script.Carry {},
+}
+
+// Returns the code points that continue a character, or none if there's any doubt.
+inline fn joins_by_masks(
+  bytes: [u8],
+  at: Size,
+  window: Window,
+  sifted: Sifted,
+  joins: JoinTable,
+  edit carry: Carry,
+) -> u64? {
+  require at < bytes.size
+
+  if carry.needs_machine { return none }
+
+  inside = ~window.code_point_starts()
+  var joined = sifted.marks, unsettled = sifted.suspects, doubtful: u64 = 0
+
+  // Joiners and flag letters come after the scripts that have many marks.
+  if ((unsettled & masks.bitmask_x64(k => window.first[k] >= 0xe2)) | carry.emoji.any()) != 0 {
+    found = join_table.emoji_of(joins).find_joins(window, inside, sifted.marks, carry.emoji)
+    joined |= found.joined
+    unsettled &= ~found.settled
+    doubtful |= found.doubtful
+    carry.emoji = found.carry
+  }
+
+  if unsettled != 0 {
+    suspect = bytes[at + masks.first_set_bit(unsettled)..]
+    if suspect[0] is not 0xc0..=0xef { return none }
+
+    roles = join_table.roles_of(joins)
+    found = script.find_joins(roles, suspect, window, inside, sifted.marks, carry.script)
+    joined |= found.joined
+    unsettled &= ~found.settled
+    doubtful |= found.doubtful
+    carry.script = found.carry
+  } else {
+    doubtful |= carry.script.linked_consonant
+    carry.script = script.Carry {}
+  }
+
+  // A mark stands alone after a control, and at the start of a caption.
+  follows_control = at == 0 or bytes[at - 1] is 0..=0x1f | 0x7f
+  doubtful |= joined & (window.after_controls() | u64(Int(follows_control)))
+  if (doubtful | unsettled) == 0 { joined } else { none }
+}
