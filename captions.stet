@@ -29,7 +29,7 @@ pub fn length(caption: Str, joins: JoinTable = standard_joins) -> Size {
 // Returns the byte offsets where a cursor can stand, in order: the start of each visible character,
 // and then the end of the caption.
 pub fn cursor_stops(caption: Str, joins: JoinTable = standard_joins) -> List<Size> {
-  scan.first_stops(caption, caption.size + 1, joins)
+  scan.stops(caption, joins)
 }
 
 // Returns the caption if it has at most `limit` visible characters. Otherwise returns its beginning
@@ -41,9 +41,6 @@ pub fn preview(caption: Str, limit: Size, joins: JoinTable = standard_joins) -> 
   if caption.size <= limit { return caption }
   if limit == 0 { return "" }
 
-  stops = scan.first_stops(caption, limit + 2, joins)
-  if stops.size - 1 <= limit { return caption }
-
-  kept = trimming.best_cut(caption, stops, limit - 1, joins)
-  "{caption[..stops[kept]]}{join_table.ellipsis}"
+  end = trimming.cut(caption, limit, joins) else return caption
+  "{caption[..end]}{join_table.ellipsis}"
 }

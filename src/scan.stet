@@ -22,20 +22,33 @@ pub simd fn count(caption: Str, joins: JoinTable) -> Size {
   total
 }
 
-// Returns the first `wanted` cursor stops, or all of them if there are fewer, and scans no further.
-pub simd fn first_stops(caption: Str, wanted: Int, joins: JoinTable) -> List<Size> {
-  require wanted >= 0
-
+// Returns the start of each character, and then the caption's end.
+pub simd fn stops(caption: Str, joins: JoinTable) -> List<Size> {
   var found = List<Size>()
-  found.reserve(min(caption.size, wanted + block_size) + group_size)
+  found.reserve(caption.size + group_size)
   each_block(caption, joins, (at, starts) => {
     push_offsets(edit found, at, starts)
-    found.size < wanted
+    true
   })
 
   found.push(caption.size)
-  found.truncate(wanted)
   found
+}
+
+// How many blocks were scanned, and how many characters start in them.
+pub data Scanned { blocks: Int, characters: Int }
+
+// Puts the characters' starts in `bitmap`, until there are more than `limit`, or it's full.
+pub inline fn record(caption: Str, limit: Size, joins: JoinTable, edit bitmap: [u64]) -> Scanned {
+  var blocks = 0, characters = 0
+  each_block(caption, joins, (_, starts) => {
+    bitmap[blocks] = starts
+    blocks += 1
+    characters += starts.count_ones()
+    characters <= limit and blocks < bitmap.size
+  })
+
+  Scanned { blocks, characters }
 }
 
 inline fn push_offsets(edit found: List<Size>, at: Size, starts: u64) {

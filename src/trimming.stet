@@ -1,56 +1,95 @@
 // Chooses where a preview ends.
 //
-// A cut is named by the number of visible characters that it keeps, so `stops[kept]` is its byte
-// offset, and no cut can fall inside a character.
+// A cut is a byte offset. `starts` is a bitmap of the offsets where visible characters start, and
+// every cut is one of those.
 
 import unicode
+import ./bitmap
 import ./join_table { JoinTable }
+import ./scan
 import ./standard
 import ./tags
+import ./window { block_size }
 
-// Returns how many characters to keep, when there's only room for `room` of them. It's the last
-// clean cut at the end of a word, unless that wastes over half of the room, and otherwise the last
-// clean cut of any kind.
-pub fn best_cut(caption: Str, stops: [Size], room: Size, joins: JoinTable) -> Size {
-  require room + 1 < stops.size
+// Nearly every preview ends within this many blocks, whose bitmap is kept on the stack.
+const usual_blocks = 16
 
-  claim result <= room
-  claim result == 0 or tags.start_around(caption, stops[result]) is none
+// Returns where to cut a caption so that it and an ellipsis have at most `limit` characters, or
+// none if the whole caption fits.
+pub fn cut(caption: Str, limit: Size, joins: JoinTable) -> Size? {
+  require limit > 0
 
-  var kept = room
-  while kept > 0 and 2 * kept >= room {
-    decreases kept
+  var near = [u64(0); usual_blocks], blocks = usual_blocks
+  var outcome = cut_within(caption, limit, joins, edit near)
+  loop {
+    match outcome {
+      :fits => return none
+      :cut_at(end) => return end
+      :needs_more_blocks => blocks = min(16 * blocks, caption.size.ceil_div(block_size))
+    }
 
-    if ends_word(first_char(caption[stops[kept - 1]..]), first_char(caption[stops[kept]..])) {
-      clean = last_clean_cut(caption, stops, kept, joins)
-      if clean == kept { return kept }
-      kept = clean
+    var far = List.filled(blocks, u64(0))
+    outcome = cut_within(caption, limit, joins, edit far)
+  }
+}
+
+type Outcome = fits | cut_at(Size) | needs_more_blocks
+
+// Scans no more blocks than `starts` has room for.
+simd fn cut_within(caption: Str, limit: Size, joins: JoinTable, edit starts: [u64]) -> Outcome {
+  require limit > 0
+
+  scanned = scan.record(caption, limit, joins, edit starts)
+  if scanned.characters <= limit {
+    return if scanned.blocks * block_size >= caption.size { :fits } else { :needs_more_blocks }
+  }
+
+  most = bitmap.select_from_end(starts[..scanned.blocks], scanned.characters - limit)
+  :cut_at(best_cut(caption, starts, most, limit - 1, joins))
+}
+
+// Returns the best cut up to `most`, which keeps `room` characters. It's the last clean cut at the
+// end of a word, unless that wastes over half of the room, and otherwise the last clean cut of any
+// kind.
+fn best_cut(caption: Str, starts: [u64], most: Size, room: Size, joins: JoinTable) -> Size {
+  tested claim result <= most
+  tested claim result == 0 or tags.start_around(caption, result) is none
+
+  var at = most, wasted = 0
+  while at > 0 and 2 * wasted <= room {
+    decreases at
+
+    previous = bitmap.last_up_to(starts, at - 1)
+    if ends_word(first_char(caption[previous..]), first_char(caption[at..])) {
+      clean = last_clean_cut(caption, starts, at, joins)
+      if clean == at { return at }
+      wasted += bitmap.count_between(starts, clean, at)
+      at = clean
     } else {
-      kept -= 1
+      wasted += 1
+      at = previous
     }
   }
 
-  last_clean_cut(caption, stops, room, joins)
+  last_clean_cut(caption, starts, most, joins)
 }
 
 // Returns the last cut, up to `most`, that's outside every tag and can be followed by an ellipsis.
-fn last_clean_cut(caption: Str, stops: [Size], most: Size, joins: JoinTable) -> Size {
-  require most < stops.size
+fn last_clean_cut(caption: Str, starts: [u64], most: Size, joins: JoinTable) -> Size {
+  tested claim result <= most
+  tested claim result == 0 or tags.start_around(caption, result) is none
 
-  claim result <= most
-  claim result == 0 or tags.start_around(caption, stops[result]) is none
+  var at = most
+  while at > 0 {
+    decreases at
 
-  var kept = most
-  while kept > 0 {
-    decreases kept
-
-    if not can_precede_ellipsis(last_char(caption[..stops[kept]]), joins) {
-      kept -= 1
-    } else if tags.start_around(caption, stops[kept]) is some(start) {
+    if not can_precede_ellipsis(last_char(caption[..at]), joins) {
+      at = bitmap.last_up_to(starts, at - 1)
+    } else if tags.start_around(caption, at) is some(start) {
       // Going back over the whole tag at once means that it's only read once.
-      kept = stops[..kept].find_last_where(stop => stop <= start) else panic("the first stop is 0")
+      at = bitmap.last_up_to(starts, start)
     } else {
-      return kept
+      return at
     }
   }
 

@@ -164,6 +164,16 @@ test "previews match the plain version" (seed: u64) {
   }
 }
 
+test "a preview can end in any block" {
+  caption = "{family}{family} e\u{301}".repeat(400)
+  for limit in [
+    1, 70, 72, 73, 74, 75, 76, 77, 78, 79, 80, 1170, 1171, 1172, 1173, 1174, 1599, 1600,
+  ] {
+    _ = expect_harmless_preview(caption, limit)
+    expect length(preview(caption, limit)) >= limit - 1
+  }
+}
+
 // Work that grew with the square of the caption's size would take hours on these.
 test "a huge caption is shortened in one pass" {
   n = 200_000
