@@ -99,7 +99,8 @@ fn hangul_syllables() -> List<Entry> {
   syllables
 }
 
-fn property(name: Str) -> List<Int> {
+// Returns the first and last code point of each range that has a property.
+pub fn property(name: Str) -> List<Int> {
   unicode.property_ranges(name) else panic("Unicode has no property called {name}")
 }
 

@@ -1,8 +1,7 @@
 // Recognizes hashtags and mentions. They're read as code points, as a service that links them does,
 // so a caller's table doesn't change them.
 
-import unicode
-import ./standard
+import ./letters
 
 type Kind = hashtag | mention
 
@@ -58,36 +57,10 @@ table kind_of(char: Char) -> Kind? {
 }
 
 fn is_part(kind: Kind, char: Char) -> Bool {
-  is_word_part(char) or (kind is :hashtag and is_emoji_part(char))
+  if kind is :hashtag { letters.is_word_or_emoji_part(char) } else { letters.is_word_part(char) }
 }
 
 // These only count between two parts, as in @ann.lee, and not at the end of a sentence.
 fn is_inner_punctuation(kind: Kind, char: Char) -> Bool {
   char == '-' or (kind is :mention and char == '.')
-}
-
-pub fn is_word_part(char: Char) -> Bool {
-  if char < '\u{80}' { return char is 'a'..='z' | 'A'..='Z' | '0'..='9' | '_' }
-
-  match unicode.category(char) {
-    :uppercase_letter | :lowercase_letter | :titlecase_letter => true
-    :modifier_letter | :other_letter => true
-    :nonspacing_mark | :spacing_mark | :enclosing_mark => true
-    :decimal_number | :letter_number | :other_number | :connector_punctuation => true
-    else => is_spelled_with(char)
-  }
-}
-
-// Says whether a language writes this inside its words, though it's no letter, mark or number.
-table is_spelled_with(char: Char) -> Bool {
-  '\u{200c}' or '\u{200d}'            => true                         // Persian and Indic joiners
-  '\u{b7}'                            => true                         // Catalan
-  '\u{5be}' or '\u{5f3}' or '\u{5f4}' => true                         // Hebrew
-  '\u{f0b}' or '\u{f0c}'              => true                         // Tibetan
-  '\u{3003}' or '〜' or '～' or '゛' or '゜' or '゠' or '・' => true  // Japanese
-  else                                => false
-}
-
-fn is_emoji_part(char: Char) -> Bool {
-  standard.joins.role(char) is :pictograph | :flag_letter | :modifier | :mark
 }

@@ -3,11 +3,10 @@
 // A cut is a byte offset. `starts` is a bitmap of the offsets where visible characters start, and
 // every cut is one of those.
 
-import unicode
 import ./bitmap
 import ./join_table { JoinTable }
+import ./letters { is_no_break_space, is_space, is_word_alone, is_word_part }
 import ./scan
-import ./standard
 import ./tags
 import ./window { block_size }
 
@@ -106,21 +105,8 @@ fn ends_word(before: Char, after: Char) -> Bool {
   if is_space(after) { return not is_no_break_space(after) }
   if is_word_alone(before) { return true }
 
-  (tags.is_sign(after) or is_word_alone(after)) and tags.is_word_part(before)
+  (tags.is_sign(after) or is_word_alone(after)) and is_word_part(before)
 }
-
-// Emoji, Chinese and Japanese are written without spaces, and can be cut anywhere.
-fn is_word_alone(char: Char) -> Bool {
-  if char < '\u{80}' { return false }
-  if standard.joins.role(char) is :pictograph | :flag_letter { return true }
-
-  unicode.script(char) is :han | :hiragana | :katakana
-}
-
-// Thai and Khmer may mark the ends of words with a space that has no width.
-fn is_space(char: Char) -> Bool { char.is_space() or char == '\u{200b}' }
-
-fn is_no_break_space(char: Char) -> Bool { char is '\u{a0}' | '\u{2007}' | '\u{202f}' }
 
 fn first_char(text: Str) -> Char {
   var rest = text

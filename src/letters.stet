@@ -1,0 +1,67 @@
+// What code points are to words and tags. Unicode decides this, and not a caller's table. It's all
+// kept in one map, since that's much quicker to read than Unicode's own properties.
+
+import ./code_map { CodeMap, Span }
+import ./standard
+import ./utf8
+
+const word_part: u8 = 1
+const emoji_part: u8 = 2
+const word_alone: u8 = 4
+const space: u8 = 8
+
+// Languages write these inside their words, though they're no letters, marks or numbers.
+const spelled_with = [
+  '\u{200c}', '\u{200d}',                          // Persian and Indic joiners
+  '\u{b7}',                                        // Catalan
+  '\u{5be}', '\u{5f3}', '\u{5f4}',                 // Hebrew
+  '\u{f0b}', '\u{f0c}',                            // Tibetan
+  '\u{3003}', '〜', '～', '゛', '゜', '゠', '・',  // Japanese
+]
+
+// Thai and Khmer may mark the ends of words with a space that has no width.
+const zero_width_space = '\u{200b}'
+
+const kinds: CodeMap = CodeMap.new(spans(), (so_far, kind) => so_far | kind)
+
+fn spans() -> List<Span> {
+  var all = spelled_with.map(char => span_of(char, word_part)) + [span_of(zero_width_space, space)]
+  all.append(with_properties(["L", "M", "N", "Pc"], word_part))
+  all.append(with_properties(["Han", "Hiragana", "Katakana"], word_alone))
+  all.append(with_properties(["White_Space"], space))
+  for entry in standard.entries() {
+    kind = match entry.role {
+      :pictograph | :flag_letter => emoji_part | word_alone
+      :modifier | :mark => emoji_part
+      else => continue
+    }
+
+    // A later entry may override part of this one.
+    for char in utf8.chars_between(Int(entry.first), Int(entry.last)) {
+      if standard.joins.role(char) == entry.role { all.push(span_of(char, kind)) }
+    }
+  }
+
+  all
+}
+
+fn span_of(char: Char, value: u8) -> Span { Span { first: Int(char), last: Int(char), value } }
+
+fn with_properties(names: [Str], value: u8) -> List<Span> {
+  ranges = names.flat_map(name => standard.property(name))
+  ranges.chunks(2).map(range => Span { first: range[0], last: range[1], value })
+}
+
+inline fn has(char: Char, kind: u8) -> Bool { (kinds.get(Int(char)) & kind) != 0 }
+
+// Letters, marks, digits and underscores, in any script.
+pub fn is_word_part(char: Char) -> Bool { has(char, word_part) }
+
+pub fn is_word_or_emoji_part(char: Char) -> Bool { has(char, word_part | emoji_part) }
+
+// Emoji, Chinese and Japanese are written without spaces, and can be cut anywhere.
+pub fn is_word_alone(char: Char) -> Bool { has(char, word_alone) }
+
+pub fn is_space(char: Char) -> Bool { has(char, space) }
+
+pub fn is_no_break_space(char: Char) -> Bool { char is '\u{a0}' | '\u{2007}' | '\u{202f}' }
