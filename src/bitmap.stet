@@ -45,6 +45,10 @@ pub inline fn select(mask: u64, rank: Int) -> Size {
   shift + Int(bit_positions[(mask >> shift) & 0xff][rank - below])
 }
 
+pub inline fn has(masks: [u64], offset: Size) -> Bool {
+  ((masks[offset / 64] >> (offset % 64)) & 1) == 1
+}
+
 // Returns the offset that has `rank` others after it.
 pub inline fn select_from_end(masks: [u64], rank: Size) -> Size {
   var block = masks.size - 1, left = rank

@@ -6,6 +6,7 @@ test "a bitmap answers as a list of its offsets does" (a: u64, b: u64, c: u64, g
   }
 
   for at in 0..192 {
+    expect has(masks, at) == offsets.has(at)
     expect last_up_to(masks, at) == offsets.last_where(offset => offset <= at)
     expect count_between(masks, at / 3, at) == offsets.count(offset => at / 3 <= offset < at)
   }

@@ -48,6 +48,8 @@ fn is_keycap_ending(text: Str) -> Bool {
   text.starts_with("\u{fe0f}") or text.starts_with("\u{20e3}")
 }
 
+pub const wide_signs: List<Char> = ['＃', '＠']
+
 pub fn is_sign(char: Char) -> Bool { kind_of(char) is not none }
 
 table kind_of(char: Char) -> Kind? {

@@ -5,7 +5,8 @@
 
 import ./bitmap
 import ./join_table { JoinTable }
-import ./letters { is_no_break_space, is_space, is_word_alone, is_word_part }
+import ./letters { can_precede_ellipsis, is_no_break_space, is_space, is_word_alone, is_word_part }
+import ./quick_cut
 import ./scan
 import ./tags
 import ./window { block_size }
@@ -44,7 +45,11 @@ simd fn cut_within(caption: Str, limit: Size, joins: JoinTable, edit starts: [u6
   }
 
   most = bitmap.select_from_end(starts[..scanned.blocks], scanned.characters - limit)
-  :cut_at(best_cut(caption, starts, most, limit - 1, joins))
+  room = limit - 1
+  :cut_at(
+    quick_cut.at_space(caption, starts, most, room, joins)
+      else best_cut(caption, starts, most, room, joins)
+  )
 }
 
 // Returns the best cut up to `most`, which keeps `room` characters. It's the last clean cut at the
@@ -93,11 +98,6 @@ fn last_clean_cut(caption: Str, starts: [u64], most: Size, joins: JoinTable) -> 
   }
 
   0
-}
-
-// A space would leave the ellipsis adrift, and a prefix would join it.
-fn can_precede_ellipsis(char: Char, joins: JoinTable) -> Bool {
-  not is_space(char) and joins.role(char) is not :prefix
 }
 
 // Says whether a word ends between two visible characters, given the first code point of each.

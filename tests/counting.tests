@@ -1,6 +1,7 @@
 import captions { Entry, JoinTable, Role, cursor_stops, length, standard_joins }
 import random
 import unicode
+import ../bench/feed
 import ./plain
 import ./samples { char_with, chars_with, family, keycap, scotland }
 
@@ -86,6 +87,10 @@ test "long captions are split as the plain version and Unicode split them" (seed
 
   expect_plain_answers(caption)
   expect_unicode_answers(caption)
+}
+
+test "a made-up feed is split as the plain version splits it" (seed: u64) {
+  for caption in feed.make(10, seed) { expect_plain_answers(caption) }
 }
 
 test "any text is split as the plain version splits it" (caption: Text) {

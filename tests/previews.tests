@@ -1,6 +1,7 @@
 import captions { Entry, JoinTable, Role, length, preview, standard_joins }
 import random
 import unicode
+import ../bench/feed
 import ./plain_preview
 import ./samples { char_with, family, keycap, scotland }
 
@@ -60,6 +61,14 @@ test whole_tags {
 test "a preview follows the caller's table" {
   joins = JoinTable.new([Entry { first: '①', last: '⑨', role: :flag_letter }])
   expect preview("①②③④⑤⑥⑦", 3, joins) == "①②③④…"
+}
+
+test "a preview matches the plain version, whatever the role of what comes before a space" {
+  joins = JoinTable.new([Entry { first: 'é', last: 'é', role: each(Role.all) }])
+  caption = "one café{each(" ", "\n", "\n ", " é ", " \u{301}")}and more"
+  for limit in 0..20 {
+    expect preview(caption, limit, joins) == plain_preview.preview(caption, limit, joins)
+  }
 }
 
 // Checks what would hurt a creator, with Stet's own segmenter as the judge of what people see.
@@ -161,6 +170,30 @@ test "previews match the plain version" (seed: u64) {
   for limit in 0..=length(caption) + 1 {
     expect preview(caption, limit) == plain_preview.preview(caption, limit, standard_joins)
     expect preview(caption, limit, custom) == plain_preview.preview(caption, limit, custom)
+  }
+}
+
+test "previews of a made-up feed match the plain version" (seed: u64) {
+  for caption in feed.make(3, seed) {
+    for limit in [40, 125] {
+      expect preview(caption, limit) == plain_preview.preview(caption, limit, standard_joins)
+    }
+  }
+}
+
+// Most of these end at a space, beside everything that could keep that from being the best cut.
+test "previews of words and spaces match the plain version" (seed: u64) {
+  var rng = random.new(seed), caption = ""
+  oddities = rng.sample(sample_words + ["\n", "\t", "\r", "\u{301}", "\u{3000}", "＃", "©", "é"], 3)
+  for _ in 0..rng.below(12) {
+    caption.add(["a", "я", "한"][rng.below(3)].repeat(rng.below(rng.between(1, 30))))
+    for _ in 0..rng.between(1, 3) {
+      caption.add(if rng.chance(0.6) { " " } else { oddities[rng.below(3)] })
+    }
+  }
+
+  for limit in rng.sample(List.filled_by(length(caption) + 1, i => i), 20) {
+    expect preview(caption, limit) == plain_preview.preview(caption, limit, standard_joins)
   }
 }
 

@@ -1,0 +1,28 @@
+import ./standard
+
+fn cut_before(caption: Str, rest: Str, room: Size) -> Size? {
+  starts = [Window.new(caption + rest).code_point_starts()]
+  at_space(caption + rest, starts, caption.size, room, standard.joins)
+}
+
+// A cut that always gave up would give right answers, but slowly.
+test cut_before {
+  "it’s gol", "den", 8       => 6
+  "golden", " hour", 6       => 6
+  "golden\n\n#ho", "ur", 11  => 6
+  "hôm nay trờ", "i", 11     => 8
+  "오늘은 호", "수", 5       => 9
+  "golden 😍", "hour", 8     => none
+  "golden a#", "b", 9        => none
+  "golden\u{a0} h", "our", 9 => none
+  "a golden", "hour", 8      => none
+}
+
+test "every code point that a word can end beside is an edge" {
+  for code in u32(128)..0x110000 {
+    char = Char.of(code) else continue
+    if letters.is_space(char) or letters.is_word_alone(char) or tags.is_sign(char) {
+      expect word_edges.buckets_of(char) != 0
+    }
+  }
+}
