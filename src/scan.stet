@@ -8,7 +8,7 @@ import masks
 import ./join_filter { Sifted }
 import ./join_table { JoinTable }
 import ./study
-import ./window { Window, block_size, window_size }
+import ./window { Window, block_size, prefetch_beyond, window_size }
 
 const group_size = 8
 
@@ -79,6 +79,7 @@ inline fn each_block(caption: Str, joins: JoinTable, visit: fn(Size, u64) -> Boo
   bytes = caption.bytes
   var at: Size = 0
   while at <= bytes.size - window_size {
+    prefetch_beyond(bytes, at)
     starts = simple_starts(Window.whole(bytes[at..]), joins)
       else return study.each_block(caption, at, joins, visit)
     if not visit(at, starts) { return }
@@ -86,6 +87,7 @@ inline fn each_block(caption: Str, joins: JoinTable, visit: fn(Size, u64) -> Boo
   }
 
   while at < bytes.size {
+    prefetch_beyond(bytes, at)
     starts = simple_starts(Window.padded(bytes[at..]), joins)
       else return study.each_block(caption, at, joins, visit)
     if not visit(at, starts) { return }

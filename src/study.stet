@@ -8,7 +8,7 @@ import ./join_filter { Sifted }
 import ./join_table { JoinTable }
 import ./machine { Machine }
 import ./script
-import ./window { Window, block_size }
+import ./window { Window, block_size, prefetch_beyond }
 
 // Gives `visit` the offset of each block from byte `from` on, and the mask of its characters'
 // starts, until it returns false. No earlier block may have had a suspect.
@@ -18,6 +18,7 @@ pub simd fn each_block(caption: Str, from: Size, joins: JoinTable, visit: fn(Siz
   bytes = caption.bytes
   var machine = Machine {}, carry = Carry {}
   for at in from..bytes.size by block_size {
+    prefetch_beyond(bytes, at)
     window = Window.new(bytes[at..])
     starts = window.code_point_starts()
     sifted = join_table.filter_of(joins).sift(window)

@@ -50,6 +50,15 @@ pub inline fn Window.padded(bytes: [u8]) -> Window {
   }
 }
 
+// Captions are mostly read in the order that they were stored, so what lies past this one is likely
+// to be wanted soon. The processor doesn't see that by itself, since the heap keeps captions of
+// each size in a place of their own. The far hint fetches from memory, and the near one from the
+// outer caches.
+pub inline fn prefetch_beyond(bytes: [u8], at: Size) {
+  bytes.prefetch(at + 512)
+  bytes.prefetch(at + 4096)
+}
+
 inline fn load(bytes: [u8], from: Size) -> Lanes {
   require from + block_size <= bytes.size
 
