@@ -85,6 +85,7 @@ pub inline fn JoinFilter.sift(self, window: Window) -> Sifted {
   fine = @fine.buckets(window)
   coarse = @coarse.buckets_by_two_bytes(window)
   marks = masks.bitmask_x64(k => (fine[k] & mark_buckets) != 0)
-  passed = masks.bitmask_x64(k => ((fine[k] | coarse[k]) != 0) | (window.first[k] == '\r'))
-  Sifted { marks, suspects: passed ^ marks }
+  passed = masks.bitmask_x64(k => (fine[k] | coarse[k]) != 0)
+  returns = masks.bitmask_x64(k => window.first[k] == '\r')
+  Sifted { marks, suspects: (passed ^ marks) | returns }
 }

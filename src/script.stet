@@ -2,7 +2,7 @@
 // looks the whole block up in one row of the table, which is the row of its first suspect.
 
 import masks
-import ./code_map { CodeMap }
+import ./code_map { CodeMap, Row, row_size }
 import ./rules { Role }
 import ./runs
 import ./window { Lanes, Window }
@@ -39,19 +39,61 @@ pub data Carry { consonant: u64 = 0, linked_consonant: u64 = 0 }
 // only hold if nothing is `doubtful`.
 pub data Joins { joined: u64, settled: u64, doubtful: u64, carry: Carry }
 
-// `suspect` begins with a code point of two or three bytes. `inside` has the block's continuation
-// bytes, and `marks` has code points that are surely marks.
+// The traits of the 128 code points in one row of the table. Those have two or three bytes, and
+// only differ in the last one and in one bit before it. `lead` and `second` are the first two bytes
+// of one.
+pub type Script { lead: u8, second: u8, traits: Row }
+
+// This has no code points, since none starts with 0xc0 or 0xc1.
+pub inline fn Script.empty() -> Script { Script { lead: 0xc0, second: 0, traits: [0; row_size] } }
+
+// Returns the row of the code point that `bytes` begins with, if that has two or three bytes.
+pub inline fn Script.of(bytes: [u8], roles: CodeMap) -> Script? {
+  [lead, second, ..] = bytes else return none
+  number: Size = match lead {
+    0xc0..=0xdf => (lead & 31) >> 1
+    0xe0..=0xef => (Int(lead & 15) << 5) | Int((second & 63) >> 1)
+    else => return none
+  }
+
+  row = roles.row(number)
+  by_role = traits_by_role
+  var traits = [u8(0); row_size]
+  for k in 0..row_size { traits[k] = by_role[row[k] & 63] }
+  Script { lead, second, traits }
+}
+
+// Returns the traits of the block's code points that are in the row, and 0 for all else.
+pub inline fn Script.look_up(self, window: Window) -> Lanes {
+  row = @traits
+  var traits = [u8(0); 64]
+  if @lead < 0xe0 {
+    for k in 0..64 {
+      found = row[column(window.first[k], window.second[k])]
+      traits[k] = if (window.first[k] | 1) == (@lead | 1) { found } else { 0 }
+    }
+  } else {
+    for k in 0..64 {
+      found = row[column(window.second[k], window.third[k])]
+      is_in_row = (window.first[k] == @lead) & ((window.second[k] | 1) == (@second | 1))
+      traits[k] = if is_in_row { found } else { 0 }
+    }
+  }
+
+  traits
+}
+
+// Returns the code points that `find_joins` accounts for.
+pub inline fn settled(traits: Lanes) -> u64 { having(traits, is_known) }
+
+// `inside` has the block's continuation bytes, and `marks` has code points that are surely marks.
 pub inline fn find_joins(
-  roles: CodeMap,
-  suspect: [u8],
+  traits: Lanes,
   window: Window,
   inside: u64,
   marks: u64,
   carry: Carry,
 ) -> Joins {
-  require suspect.size >= 2
-
-  traits = traits_in_row(roles, suspect[0], suspect[1], window)
   known = having(traits, is_known)
   through = inside | marks | having(traits, keeps_link)
   linkers = having(traits, is_linker)
@@ -71,28 +113,5 @@ pub inline fn find_joins(
 }
 
 inline fn having(traits: Lanes, bit: u8) -> u64 { masks.bitmask_x64(k => (traits[k] & bit) != 0) }
-
-// Returns the traits of each code point that shares a row with the one that begins with these two
-// bytes, and 0 for all else. A row's code points differ in their last byte and one bit before it.
-inline fn traits_in_row(roles: CodeMap, lead: u8, second: u8, window: Window) -> Lanes {
-  var traits = [u8(0); 64]
-  by_role = traits_by_role
-  if lead < 0xe0 {
-    row = roles.row((lead & 31) >> 1)
-    for k in 0..64 {
-      found = by_role[row[column(window.first[k], window.second[k])] & 63]
-      traits[k] = if (window.first[k] | 1) == (lead | 1) { found } else { 0 }
-    }
-  } else {
-    row = roles.row((Int(lead & 15) << 5) | Int((second & 63) >> 1))
-    for k in 0..64 {
-      found = by_role[row[column(window.second[k], window.third[k])] & 63]
-      is_in_row = (window.first[k] == lead) & ((window.second[k] | 1) == (second | 1))
-      traits[k] = if is_in_row { found } else { 0 }
-    }
-  }
-
-  traits
-}
 
 inline fn column(before_last: u8, last: u8) -> u8 { ((before_last & 1) << 6) | (last & 63) }

@@ -7,7 +7,7 @@ import ./emoji
 import ./join_filter { Sifted }
 import ./join_table { JoinTable }
 import ./machine { Machine }
-import ./script
+import ./script { Script }
 import ./window { Window, block_size, prefetch_beyond }
 
 // Gives `visit` the offset of each block from byte `from` on, and the mask of its characters'
@@ -16,13 +16,13 @@ pub simd fn each_block(caption: Str, from: Size, joins: JoinTable, visit: fn(Siz
   // Inlined, this would take the registers of the loop that most captions never leave.
   hint.no_inline()
   bytes = caption.bytes
-  var machine = Machine {}, carry = Carry {}
+  var machine = Machine {}, carry = Carry {}, current = Script.empty()
   for at in from..bytes.size by block_size {
     prefetch_beyond(bytes, at)
     window = Window.new(bytes[at..])
     starts = window.code_point_starts()
     sifted = join_table.filter_of(joins).sift(window)
-    joined = joins_by_masks(bytes, at, window, sifted, joins, edit carry) else {
+    joined = joins_by_masks(bytes, at, window, sifted, joins, edit carry, edit current) else {
       found = machine.find_joins(caption, at, starts, sifted.marks | sifted.suspects, joins)
       carry = Carry { needs_machine: machine.is_pending() }
       found
@@ -47,6 +47,7 @@ inline fn joins_by_masks(
   sifted: Sifted,
   joins: JoinTable,
   edit carry: Carry,
+  edit current: Script,
 ) -> u64? {
   require at < bytes.size
 
@@ -65,11 +66,14 @@ inline fn joins_by_masks(
   }
 
   if unsettled != 0 {
-    suspect = bytes[at + masks.first_set_bit(unsettled)..]
-    if suspect[0] is not 0xc0..=0xef { return none }
+    var traits = current.look_up(window)
+    if (script.settled(traits) & unsettled) == 0 {
+      current =
+        try Script.of(bytes[at + masks.first_set_bit(unsettled)..], join_table.roles_of(joins))
+      traits = current.look_up(window)
+    }
 
-    roles = join_table.roles_of(joins)
-    found = script.find_joins(roles, suspect, window, inside, sifted.marks, carry.script)
+    found = script.find_joins(traits, window, inside, sifted.marks, carry.script)
     joined |= found.joined
     unsettled &= ~found.settled
     doubtful |= found.doubtful
