@@ -86,6 +86,5 @@ pub inline fn JoinFilter.sift(self, window: Window) -> Sifted {
   coarse = @coarse.buckets_by_two_bytes(window)
   marks = masks.bitmask_x64(k => (fine[k] & mark_buckets) != 0)
   passed = masks.bitmask_x64(k => (fine[k] | coarse[k]) != 0)
-  returns = masks.bitmask_x64(k => window.first[k] == '\r')
-  Sifted { marks, suspects: (passed ^ marks) | returns }
+  Sifted { marks, suspects: (passed ^ marks) | window.bytes_equal_to('\r') }
 }

@@ -2,8 +2,6 @@
 // kept in one map, since that's much quicker to read than Unicode's own properties.
 
 import ./code_map { CodeMap, Span }
-import ./join_table { JoinTable }
-import ./rules { Role }
 import ./standard
 import ./utf8
 
@@ -67,11 +65,6 @@ pub fn is_word_alone(char: Char) -> Bool { has(char, word_alone) }
 pub fn is_space(char: Char) -> Bool { has(char, space) }
 
 pub fn is_no_break_space(char: Char) -> Bool { char is '\u{a0}' | '\u{2007}' | '\u{202f}' }
-
-// A space would leave the ellipsis adrift, and a prefix would join it.
-pub inline fn can_precede_ellipsis(char: Char, joins: JoinTable) -> Bool {
-  not is_space(char) and join_table.role_index(joins, Int(char)) != u8(Int(Role.prefix))
-}
 
 pub fn spaces_and_words_alone() -> List<Char> {
   var found = List<Char>()

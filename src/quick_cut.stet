@@ -3,8 +3,8 @@
 
 import masks
 import ./bitmap { bits_through, last_set_bit }
-import ./join_table { JoinTable }
 import ./letters
+import ./runs
 import ./sieve { Bucket, Sieve }
 import ./tags
 import ./utf8
@@ -26,55 +26,56 @@ fn make_word_edges() -> Sieve {
   edges
 }
 
-// Any choice gives right answers. This one keeps curly quotes and the letters of other scripts out.
+// Any choice gives right answers if it puts the spaces in `space_buckets`. This one keeps curly
+// quotes and the letters of other scripts out.
 table bucket_of(first: u8, second: u8) -> Bucket {
-  0xc2 | _    => 0
-  0xe1 | _    => 1
-  0xe2 | 0x80 => 2
-  0xe2 | _    => 3
-  0xe3 | _    => 4
-  0xef | _    => 5
-  0xf0 | _    => 6
-  _    | _    => 7
+  0xc2 or 0xe1 | _    => 0
+  0xe2         | 0x80 => 1
+  0xe2         | 0x81 => 2
+  0xe3         | 0x80 => 3
+  0xe2         | _    => 4
+  0xef         | _    => 5
+  0xf0         | _    => 6
+  _            | _    => 7
 }
+
+const space_buckets: u8 = 0x0f
 
 // Returns what `trimming.best_cut` would for the same arguments, or none if it takes a
 // closer look to tell.
-pub inline fn at_space(
-  caption: Str,
-  character_starts: [u64],
-  most: Size,
-  room: Size,
-  joins: JoinTable,
-) -> Size? {
+pub inline fn at_space(caption: Str, starts: [u64], most: Size, room: Size) -> Size? {
   require most < caption.size
 
   bytes = caption.bytes
   from = max(most - reach, 0)
   window = Window.padded(bytes[from..].first_items(block_size))
-  spaces = masks.bitmask_x64(k => (window.first[k] == ' ') | (window.first[k] == '\n'))
-  signs = masks.bitmask_x64(k => (window.first[k] == '#') | (window.first[k] == '@'))
+  fitting = bits_through(most - from)
+  spaces = window.bytes_equal_to(' ') & fitting
+  if spaces == 0 { return none }
+
+  // The cut goes before the last run of spaces, where no tag can be split.
+  position = last_set_bit(spaces & ~(spaces <<% 1))
+  dropped = fitting & (u64.max_value() <<% position)
+
+  // A word can only end beside a space, a sign or an edge, and doesn't end between a space and a
+  // sign.
   buckets = word_edges.buckets(window)
-  others = masks.bitmask_x64(k => (buckets[k] != 0) | (window.first[k] < ' '))
+  controls = masks.bitmask_x64(k => window.first[k] < ' ')
+  edges = masks.bitmask_x64(k => buckets[k] != 0) | controls
+  signs = window.bytes_equal_to('#') | window.bytes_equal_to('@')
+  if ((edges | (signs & ~(spaces <<% 1))) & dropped) != 0 { return none }
 
-  // A word can only end beside one of those, and doesn't end between a space and a sign.
-  edges = (spaces | others | (signs & ~(spaces <<% 1))) & bits_through(most - from)
+  // Another kind of space mustn't come before the cut, and it's unknown what's before the window.
+  code_points = window.code_point_starts()
+  other_spaces = masks.bitmask_x64(k => (buckets[k] & space_buckets) != 0) | controls
+  if (runs.after(other_spaces, ~code_points, 1).bits & code_points & dropped) != 0 { return none }
 
-  // Of two masks that share no bit, the greater one has the last.
-  if (edges & spaces) <= (edges & ~spaces) { return none }
-
-  // The cut goes before the whole run of spaces, where no tag can be split.
-  starts = window.code_point_starts()
-  before = starts & ~spaces & bits_through(last_set_bit(edges))
-  if before == 0 { return none }
-
-  // Each code point from the cut up to `most` wastes one character at most.
-  last = last_set_bit(before)
-  dropped = starts & ~bits_through(last) & bits_through(most - from)
-  if 2 * (dropped.count_ones() - 1) > room { return none }
-  if not letters.can_precede_ellipsis(utf8.char_at(bytes, from + last), joins) { return none }
-
-  // A caller's table can have its own carriage return, which would join a line feed here.
-  cut = from + masks.first_set_bit(dropped)
-  if bitmap.has(character_starts, cut) { cut } else { none }
+  // Each code point that's dropped wastes one character at most. A prefix would have joined the
+  // space.
+  cut = from + position
+  if 2 * ((code_points & dropped).count_ones() - 1) <= room and bitmap.has(starts, cut) {
+    cut
+  } else {
+    none
+  }
 }

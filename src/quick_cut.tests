@@ -1,15 +1,13 @@
-import ./standard
-
 fn cut_before(caption: Str, rest: Str, room: Size) -> Size? {
   starts = [Window.new(caption + rest).code_point_starts()]
-  at_space(caption + rest, starts, caption.size, room, standard.joins)
+  at_space(caption + rest, starts, caption.size, room)
 }
 
 // A cut that always gave up would give right answers, but slowly.
 test cut_before {
   "it’s gol", "den", 8       => 6
   "golden", " hour", 6       => 6
-  "golden\n\n#ho", "ur", 11  => 6
+  "golden  #ho", "ur", 11    => 6
   "hôm nay trờ", "i", 11     => 8
   "오늘은 호", "수", 5       => 9
   "golden 😍", "hour", 8     => none
@@ -24,5 +22,7 @@ test "every code point that a word can end beside is an edge" {
     if letters.is_space(char) or letters.is_word_alone(char) or tags.is_sign(char) {
       expect word_edges.buckets_of(char) != 0
     }
+
+    if letters.is_space(char) { expect (word_edges.buckets_of(char) & space_buckets) != 0 }
   }
 }

@@ -5,7 +5,7 @@
 
 import ./bitmap
 import ./join_table { JoinTable }
-import ./letters { can_precede_ellipsis, is_no_break_space, is_space, is_word_alone, is_word_part }
+import ./letters { is_no_break_space, is_space, is_word_alone, is_word_part }
 import ./quick_cut
 import ./scan
 import ./tags
@@ -47,7 +47,7 @@ simd fn cut_within(caption: Str, limit: Size, joins: JoinTable, edit starts: [u6
   most = bitmap.select_from_end(starts[..scanned.blocks], scanned.characters - limit)
   room = limit - 1
   :cut_at(
-    quick_cut.at_space(caption, starts, most, room, joins)
+    quick_cut.at_space(caption, starts, most, room)
       else best_cut(caption, starts, most, room, joins)
   )
 }
@@ -98,6 +98,11 @@ fn last_clean_cut(caption: Str, starts: [u64], most: Size, joins: JoinTable) -> 
   }
 
   0
+}
+
+// A space would leave the ellipsis adrift, and a prefix would join it.
+fn can_precede_ellipsis(char: Char, joins: JoinTable) -> Bool {
+  not is_space(char) and joins.role(char) is not :prefix
 }
 
 // Says whether a word ends between two visible characters, given the first code point of each.

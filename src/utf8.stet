@@ -44,9 +44,3 @@ pub inline fn code_at(bytes: [u8], at: Size) -> Size {
   pairs = (bits & 0x00ff00ff) | ((bits & 0xff00ff00) >> 2)
   ((pairs & 0xffff) | ((pairs >> 16) << 12)) >> excess[kind]
 }
-
-pub inline fn char_at(bytes: [u8], at: Size) -> Char {
-  require at < bytes.size
-
-  Char.of(u32(code_at(bytes, at))) else panic("a character starts here")
-}

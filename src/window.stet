@@ -91,6 +91,10 @@ inline fn shifted(block: Lanes, next: Lanes, distance: Size) -> Lanes {
   lanes
 }
 
+pub inline fn Window.bytes_equal_to(self, byte: u8) -> u64 {
+  masks.bitmask_x64(k => @first[k] == byte)
+}
+
 // As signed numbers, UTF-8's continuation bytes are the lowest 64.
 pub inline fn Window.code_point_starts(self) -> u64 {
   masks.bitmask_x64(k => i8.wrap(@first[k]) >= -64)
