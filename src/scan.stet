@@ -4,7 +4,7 @@
 // to start a character, apart from the everyday marks that the filter finds. From the first block
 // in which it also finds a suspect, the rest of the caption gets closer study.
 
-import masks
+import ./bitmap
 import ./join_filter { Sifted }
 import ./join_table { JoinTable }
 import ./study
@@ -38,39 +38,31 @@ pub simd fn stops(caption: Str, joins: JoinTable) -> List<Size> {
 // How many blocks were scanned, and how many characters start in them.
 pub data Scanned { blocks: Int, characters: Int }
 
-// Puts the characters' starts in `bitmap`, until there are more than `limit`, or it's full.
-pub inline fn record(caption: Str, limit: Size, joins: JoinTable, edit bitmap: [u64]) -> Scanned {
+// Puts the characters' starts in `masks`, until there are more than `limit`, or it's full.
+pub inline fn record(caption: Str, limit: Size, joins: JoinTable, edit masks: [u64]) -> Scanned {
   var blocks = 0, characters = 0
   each_block(caption, joins, (_, starts) => {
-    bitmap[blocks] = starts
+    masks[blocks] = starts
     blocks += 1
     characters += starts.count_ones()
-    characters <= limit and blocks < bitmap.size
+    characters <= limit and blocks < masks.size
   })
 
   Scanned { blocks, characters }
 }
 
+// Writing whole groups, and then dropping the excess, saves a branch for each offset.
 inline fn push_offsets(edit found: List<Size>, at: Size, starts: u64) {
-  if starts == u64.max_value() {
-    for k in 0..block_size { found.push(at + k) }
-    return
-  }
-
-  // Writing whole groups, and then dropping the excess, saves a branch for each offset.
-  size = found.size + starts.count_ones()
-  var left = starts
-  for _ in 0..starts.count_ones() by group_size {
+  for first in 0..block_size by group_size {
+    bits = u8.wrap(starts >> first)
+    positions = bitmap.bit_positions[bits]
     var group: [Size; group_size] = [0; group_size]
-    for k in 0..group_size {
-      group[k] = at + masks.first_set_bit(left)
-      left = masks.clear_first_set_bit(left)
-    }
+    for k in 0..group_size { group[k] = at + first + Int(positions[k]) }
 
+    size = found.size + bits.count_ones()
     found.extend(group)
+    found.truncate(size)
   }
-
-  found.truncate(size)
 }
 
 // Gives `visit` each block's offset and the mask of its characters' starts, until it returns false.
