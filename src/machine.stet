@@ -4,8 +4,7 @@
 import masks
 import ./join_table { JoinTable }
 import ./rules { Role, State }
-import ./utf8
-import ./window { block_size }
+import ./window { Window, block_size }
 
 // `state` is the state after all the code points that start before byte `at`.
 pub data Machine { at: Size = 0, state: State = :closed }
@@ -20,7 +19,8 @@ pub simd fn Machine.find_joins(
   suspects: u64,
   joins: JoinTable,
 ) -> u64 {
-  @catch_up(caption.bytes, at, joins)
+  if @at < at { @catch_up(caption, at, joins) }
+  codes = Window.new(caption.bytes[at..]).decode()
 
   // The first and last code points have neighbors in other blocks. A gap between the studied ones
   // needs no care, since neither of its ends is active (`rules.skipping_is_safe`).
@@ -29,7 +29,7 @@ pub simd fn Machine.find_joins(
   var left = with_neighbors(suspects, starts) | first | last, state = @state, joined: u64 = 0
   while left != 0 {
     k = masks.first_set_bit(left)
-    step = steps[role_at(caption.bytes, at + k, joins)][Int(state)]
+    step = steps[join_table.role_index(joins, codes[k])][Int(state)]
     state = step.next
     joined |= u64(step.continues) << k
     left = masks.clear_first_set_bit(left)
@@ -39,30 +39,24 @@ pub simd fn Machine.find_joins(
   joined
 }
 
-// Says whether the next block could be misread without the machine, even if it has no suspect.
-pub fn Machine.is_pending(self) -> Bool {
-  @state is :closed | :after_return | :after_prefix | :half_flag | :joined_emoji | :linked_consonant
-    | :after_lead
-}
+// Says whether the next block should go to the machine too. After most states it could be misread
+// otherwise, and after part of a Korean syllable it would probably end up here anyway.
+pub fn Machine.is_pending(self) -> Bool { @state is not :open | :emoji | :consonant }
 
 // Moves on to byte `to`, over blocks that were settled without the machine. It only has to read
 // from the last code point that isn't active, since that one makes it forget what came before.
-inline fn Machine.catch_up(edit self, bytes: [u8], to: Size, joins: JoinTable) {
-  var from = to
-  while from > @at {
-    from -= 1
-    if utf8.is_start(bytes[from]) and not rules.is_active(Role.all[role_at(bytes, from, joins)]) {
-      break
-    }
-  }
+fn Machine.catch_up(edit self, caption: Str, to: Size, joins: JoinTable) {
+  skipped = caption[next_boundary(caption, @at)..next_boundary(caption, to)]
+  var before = skipped
+  while before.next_back() is some(char) and rules.is_active(joins.role(char)) {}
 
-  for at in from..to {
-    if utf8.is_start(bytes[at]) { @state = steps[role_at(bytes, at, joins)][Int(@state)].next }
-  }
+  for char in skipped[before.size..].chars { @state = rules.next_state(@state, joins.role(char)) }
 }
 
-inline fn role_at(bytes: [u8], at: Size, joins: JoinTable) -> u8 {
-  join_table.role_index(joins, utf8.code_at(bytes, at))
+fn next_boundary(caption: Str, from: Size) -> Size {
+  var at = from
+  while not caption.is_boundary(at) { at += 1 }
+  at
 }
 
 // Adds the code points on both sides of each suspect, as far as they start in this block.

@@ -1,11 +1,16 @@
+import ./window { Window }
+
 test "every code point is encoded as Stet does it, and decoded whatever follows it" {
   set_time_limit(120s)
-  for code in 0..0x110000 {
-    char = Char.of(u32(code)) else continue
-    var bytes = encode(char)
-    expect bytes[..char.utf8_size()] == "{char}".bytes
-    expect code_at(bytes[..char.utf8_size()], 0) == code
-    bytes[char.utf8_size()..].fill(0xff)
-    expect code_at(bytes, 0) == code
+  for first in 0..0x110000 by 16 {
+    chars = chars_between(first, first + 15)
+    text = Text.from_chars(chars)
+    codes = Window.new(text).decode()
+    var at = 0
+    for char in chars {
+      expect encode(char)[..char.utf8_size()] == text.bytes[at..at + char.utf8_size()]
+      expect codes[at] == u32(Int(char))
+      at += char.utf8_size()
+    }
   }
 }

@@ -106,3 +106,25 @@ pub inline fn Window.code_point_starts(self) -> u64 {
 pub inline fn Window.after_controls(self) -> u64 {
   (masks.bitmask_x64(k => i8.wrap(@first[k] +% 1) <= 0x20) & @code_point_starts()) <<% 1
 }
+
+// Returns the code point that starts at each byte. A continuation byte gets a number of no meaning.
+pub inline fn Window.decode(self) -> [u32; block_size] {
+  var codes = [u32(0); block_size]
+  for k in 0..block_size {
+    lead = u32(@first[k])
+    two = ((lead & 31) << 6) | u32(@second[k] & 63)
+    three = ((two & 0x3ff) << 6) | u32(@third[k] & 63)
+    four = ((three & 0x7fff) << 6) | u32(@fourth[k] & 63)
+    codes[k] = if lead < 0x80 {
+      lead
+    } else if lead < 0xe0 {
+      two
+    } else if lead < 0xf0 {
+      three
+    } else {
+      four
+    }
+  }
+
+  codes
+}
