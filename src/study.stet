@@ -68,9 +68,11 @@ inline fn joins_by_masks(
   if unsettled != 0 {
     var traits = current.look_up(window)
     if (script.settled(traits) & unsettled) == 0 {
-      current =
-        try Script.of(bytes[at + masks.first_set_bit(unsettled)..], join_table.roles_of(joins))
-      traits = current.look_up(window)
+      suspect = bytes[at + masks.first_set_bit(unsettled)..]
+      if Script.of(suspect, join_table.roles_of(joins)) is some(next) {
+        current = next
+        traits = current.look_up(window)
+      }
     }
 
     found = script.find_joins(traits, window, inside, sifted.marks, carry.script)
@@ -86,5 +88,11 @@ inline fn joins_by_masks(
   // A mark stands alone after a control, and at the start of a caption.
   follows_control = at == 0 or bytes[at - 1] is 0..=0x1f | 0x7f
   doubtful |= joined & (window.after_controls() | u64(Int(follows_control)))
-  if (doubtful | unsettled) == 0 { joined } else { none }
+  if (doubtful | unsettled) == 0 { return joined }
+
+  // A carriage return in the last byte stays unsettled, since its line feed is in the next block.
+  returns = window.bytes_equal_to('\r') & (u64.max_value() >> 1)
+  if (doubtful | (unsettled ^ returns)) != 0 { return none }
+
+  joined | ((returns << 1) & window.bytes_equal_to('\n'))
 }
