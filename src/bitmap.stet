@@ -62,7 +62,7 @@ pub inline fn select_from_end(masks: [u64], rank: Size) -> Size {
 
 // Returns the last offset in the set that's at most `most`. The set has to hold 0.
 pub inline fn last_up_to(masks: [u64], most: Size) -> Size {
-  tested claim result <= most
+  claim result <= most
 
   var block = most / 64, mask = masks[block] & bits_through(most % 64)
   while mask == 0 {

@@ -56,8 +56,8 @@ simd fn cut_within(caption: Str, limit: Size, joins: JoinTable, edit starts: [u6
 // end of a word, unless that wastes over half of the room, and otherwise the last clean cut of any
 // kind.
 fn best_cut(caption: Str, starts: [u64], most: Size, room: Size, joins: JoinTable) -> Size {
-  tested claim result <= most
-  tested claim result == 0 or tags.start_around(caption, result) is none
+  claim result <= most
+  claim result == 0 or tags.start_around(caption, result) is none
 
   var at = most, wasted = 0
   while at > 0 and 2 * wasted <= room {
@@ -80,8 +80,8 @@ fn best_cut(caption: Str, starts: [u64], most: Size, room: Size, joins: JoinTabl
 
 // Returns the last cut, up to `most`, that's outside every tag and can be followed by an ellipsis.
 fn last_clean_cut(caption: Str, starts: [u64], most: Size, joins: JoinTable) -> Size {
-  tested claim result <= most
-  tested claim result == 0 or tags.start_around(caption, result) is none
+  claim result <= most
+  claim result == 0 or tags.start_around(caption, result) is none
 
   var at = most
   while at > 0 {
