@@ -59,3 +59,11 @@ test "the filter is sure of everyday marks" {
     expect sifted(char) == Sifted { marks: 1, suspects: 0 }
   }
 }
+
+test "the filter is sure of nothing but marks" {
+  set_time_limit(120s)
+  for code in u32(0)..0x110000 {
+    char = Char.of(code) else continue
+    if sifted(char).marks != 0 { expect role(char) is :mark | :modifier }
+  }
+}

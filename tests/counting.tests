@@ -108,6 +108,17 @@ test "every code point joins as Unicode says" {
   }
 }
 
+// The test above has jamo, so the machine reads it. In these settings the masks get their turn.
+test "every code point of up to three bytes joins as Unicode says, with only one script near it" {
+  set_time_limit(120s)
+  for code in 0..0x10000 {
+    c = Char.of(u32(code)) else continue
+    for caption in ["a{c}{c}a", "क{c}\u{094d}क", "क्{c}क", "{c}\u{094d}क", "👩{c}\u{200d}{c}"] {
+      expect_unicode_answers(caption)
+    }
+  }
+}
+
 test "a join is found wherever the edge of a block falls in it" {
   set_time_limit(120s)
   chars = Role.all.flat_map(role => chars_with(role).char_list())
