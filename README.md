@@ -47,26 +47,36 @@ Console.print("{captions.length("👍🏽", joins)}")  // 2
 `JoinTable.new` fails if an entry ends before it begins, or covers ASCII or the ellipsis, whose roles are fixed.
 
 ## Speed
-A caption is read 64 bytes at a time. SIMD masks find where its code points start, and which of them may join a neighbor, and only those and their neighbors are looked up.
+A caption is read 64 bytes at a time. SIMD masks find where its code points start, and which of them are everyday marks such as accents and skin tones, and that settles most text. Flags, joined emoji and scripts with many marks take some more arithmetic on masks. Only what's left, such as Korean that's stored in parts, is looked up one code point at a time.
 
-These are nanoseconds for a caption of about 200 code points, on a 2.1 GHz Xeon with AVX-512. `unicode.grapheme_count` is Stet's own counter. With only AVX2, `length` takes 1.2 to 3 times as long. To measure them yourself, build with `stet build bench/main.stet -o tmp/bench`, and run `tmp/bench`.
+Take a feed of a million captions in eleven languages, in which each is counted and given a preview, and some get a second preview or their cursor stops. That takes 150 to 250 ns a caption, depending on how busy the machine is. To measure it, build with `stet build bench/load.stet -o tmp/load`, and run `tmp/load`. A large feed is quickest to read in the order that it was stored, since each call prefetches the memory that follows its caption.
+
+These are nanoseconds for a caption of about 200 code points, from bench/main.stet. `unicode.grapheme_count` is Stet's own counter.
 
 | Text | `unicode.grapheme_count` | `length` | `cursor_stops` | `preview` of 125 |
 |-|-:|-:|-:|-:|
-| ASCII | 210 | 30 | 80 | 80 |
-| English with emoji | 430 | 130 | 290 | 140 |
-| Russian | 1,270 | 70 | 230 | 240 |
-| Japanese | 1,430 | 280 | 490 | 360 |
-| Hindi | 1,870 | 1,010 | 890 | 590 |
-| Mostly joined emoji | 1,950 | 1,020 | 1,130 | 700 |
+| ASCII | 150 | 25 | 90 | 35 |
+| English with emoji | 410 | 30 | 70 | 40 |
+| Russian | 930 | 35 | 140 | 45 |
+| Japanese | 970 | 50 | 170 | 90 |
+| Hindi | 1,560 | 120 | 330 | 140 |
+| Mostly joined emoji | 1,750 | 220 | 310 | 120 |
+| Korean stored in parts | 1,570 | 920 | 860 | 620 |
+
+All of those times are from a 2.7 GHz Xeon, and depend on AVX-512's byte shuffles. With only AVX2, the feed takes a little over three times as long, and `length` takes 4 to 10 times as long on most text.
+
+`length` allocates nothing. `preview` allocates only its answer, unless it has to read more than 1 KB of the caption, and then it needs about a bit for each of the caption's bytes at most. The list from `cursor_stops` has room for a stop at every byte, so call `shrink_to_fit` on one that you keep.
 
 ## What's proved, and what's tested
 Proved:
 - The joining rules allow skipping. Two code points whose roles the scan may skip never join, and nothing before such a code point affects what comes after it. That the scan skips only those is tested.
-- The function that chooses a preview's cut never keeps more characters than it's given room for, and never cuts where the tag finder reports a hashtag or a mention. Finding the characters and the tags, allowing for the ellipsis and choosing the best break are only tested.
+- A preview's cut is chosen by a quick search for the last space, or by a full search if that one can't tell. Neither cuts later than the offset that it's given as the last that fits. The full search never cuts where the tag finder reports a hashtag or a mention, and for the quick one that's only tested.
+
+Finding the characters, the tags and the last offset that fits, cutting only between characters, allowing for the ellipsis and choosing the best break are only tested.
 
 Tested:
 - Lengths and cursor stops match a plain version that examines every code point: for every run of four roles, for joins that cross the edge of a block, and for generated captions and tables. The stops also match Stet's `unicode.graphemes` for every code point, each in a range of settings.
 - On generated captions, at every limit, a preview is within the limit, splits no character or tag, and matches a plain version that tries every cut.
+- All three calls match the plain versions on samples of the benchmark's feed.
 
 The SIMD code isn't proved. Its indexes and sums are checked at run time wherever the compiler can't show that they're safe.

@@ -1,5 +1,5 @@
 // Finds the joins in a block of a script with many marks, such as Hindi or Thai, all at once. It
-// looks the whole block up in one row of the table, which is the row of its first suspect.
+// looks the whole block up in one row of the table, and leaves what's in other rows unsettled.
 
 import masks
 import ./code_map { CodeMap, Row, row_size }

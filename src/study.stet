@@ -56,7 +56,7 @@ inline fn joins_by_masks(
   inside = ~window.code_point_starts()
   var joined = sifted.marks, unsettled = sifted.suspects, doubtful: u64 = 0
 
-  // Joiners and flag letters come after the scripts that have many marks.
+  // Joiners and flag letters start with a higher byte than most scripts that have many marks do.
   if ((unsettled & masks.bitmask_x64(k => window.first[k] >= 0xe2)) | carry.emoji.any()) != 0 {
     found = join_table.emoji_of(joins).find_joins(window, inside, sifted.marks, carry.emoji)
     joined |= found.joined
@@ -65,6 +65,7 @@ inline fn joins_by_masks(
     carry.emoji = found.carry
   }
 
+  // The row that served the last block usually serves this one too.
   if unsettled != 0 {
     var traits = current.look_up(window)
     if (script.settled(traits) & unsettled) == 0 {
