@@ -44,7 +44,7 @@ const space_buckets: u8 = 0x0f
 // Returns what `trimming.best_cut` would for the same arguments, or none if it takes a closer
 // look to tell.
 pub inline fn at_space(caption: Str, starts: [u64], most: Size, room: Size) -> Size? {
-  require most < caption.size
+  require most < caption.size, most / block_size < starts.size
 
   claim if result is some(cut) { cut <= most }
   tested claim if result is some(cut) { tags.start_around(caption, cut) is none }

@@ -1,6 +1,12 @@
 fn cut_before(caption: Str, rest: Str, room: Size) -> Size? {
-  starts = [Window.new(caption + rest).code_point_starts()]
-  at_space(caption + rest, starts, caption.size, room)
+  require not rest.is_empty()
+
+  whole = caption + rest
+  starts = List.filled_by(whole.size.ceil_div(block_size), block => {
+    Window.new(whole.bytes[block * block_size..]).code_point_starts()
+  })
+
+  at_space(whole, starts, caption.size, room)
 }
 
 // A cut that always gave up would give right answers, but slowly.
