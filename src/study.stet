@@ -1,7 +1,6 @@
 // Finds where characters start in a caption that has suspects. Masks settle the usual joins, and
 // if they leave any doubt, the machine does the whole block.
 
-import hint
 import masks
 import ./emoji
 import ./join_filter { Sifted }
@@ -13,8 +12,6 @@ import ./window { Window, block_size, prefetch_beyond }
 // Gives `visit` the offset of each block from byte `from` on, and the mask of its characters'
 // starts, until it returns false. No earlier block may have had a suspect.
 pub simd fn each_block(caption: Str, from: Size, joins: JoinTable, visit: fn(Size, u64) -> Bool) {
-  // Inlined, this would take the registers of the loop that most captions never leave.
-  hint.no_inline()
   bytes = caption.bytes
   var machine = Machine {}, carry = Carry {}, current = Script.empty()
   for at in from..bytes.size by block_size {
