@@ -131,6 +131,20 @@ test "a join is found wherever the edge of a block falls in it" {
   }
 }
 
+// The masks tell ASCII's controls by their bytes, in one way inside a block and another at its
+// edge.
+test "a mark joins each ASCII character but the controls, wherever the edge of a block falls" {
+  mark = each("\u{301}", "\u{093f}", "\u{200d}", "🏽")
+  for code in u8(0)..128 {
+    is_control = code < 0x20 or code == 0x7f
+    for offset in [0, 1, 61, 62, 63, 64, 127] {
+      caption = "{"x".repeat(offset)}{Char(code)}{mark}"
+      expect length(caption) == offset + 1 + Int(is_control)
+      expect_plain_answers(caption + "y".repeat(70))
+    }
+  }
+}
+
 test "what came before a skipped stretch doesn't affect what comes after it" {
   (before, after) =
     each(("👩\u{200d}", "👩"), ("🇯", "🇵"), ("क्", "क"), ("\r", "\n"), ("\t", "\u{301}"))

@@ -28,6 +28,9 @@ test at_word {
   "abcd efghijklm", 9                   => "abcd…"
   "abcd efghijklm", 10                  => "abcd efgh…"
   "We hiked 10\u{a0}km", 13             => "We hiked…"
+  "only 10\u{2007}000 left", 10         => "only 10\u{2007}0…"
+  "only 10\u{202f}000 left", 10         => "only 10\u{202f}0…"
+  "only 10\u{2009}000 left", 10         => "only 10…"
   "We don't know", 8                    => "We don'…"
   "So tasty🍕🍕🍕", 9                   => "So tasty…"
   "So tasty🍕🍕🍕", 10                  => "So tasty🍕…"
@@ -197,6 +200,19 @@ test "previews of words and spaces match the plain version" (seed: u64) {
   }
 }
 
+test "previews match the plain version beside every kind of space" {
+  for code in u32(0)..=0x3000 {
+    space = Char.of(code) else continue
+    if not space.is_space() and space != '\u{200b}' { continue }
+
+    for caption in ["only 10{space}000 left", "only 10{space} left", "only {space}#10{space}left"] {
+      for limit in 0..16 {
+        expect preview(caption, limit) == plain_preview.preview(caption, limit, standard_joins)
+      }
+    }
+  }
+}
+
 test "a preview can end in any block" {
   caption = "{family}{family} e\u{301}".repeat(400)
   for limit in [
@@ -204,6 +220,19 @@ test "a preview can end in any block" {
   ] {
     _ = expect_harmless_preview(caption, limit)
     expect length(preview(caption, limit)) >= limit - 1
+  }
+}
+
+// The bitmap has room for 1 KB at first, and for 16 times as much at each further try.
+test "a caption that ends at the edge of the bitmap is only shown whole if it fits" {
+  edge = each(64, 1024, 16 * 1024, 256 * 1024)
+  for first in ["a", "é", family] {
+    for size in edge - 1..=edge + 2 {
+      rest = size - first.size
+      caption = first + "a".repeat(rest)
+      expect preview(caption, rest + 1) == caption
+      expect preview(caption, rest) == first + "a".repeat(rest - 2) + "…"
+    }
   }
 }
 
