@@ -1,9 +1,10 @@
 // A plain version of `preview`, written from the README. It finds every tag, and then tries every
-// cut. It leaves out the punctuation that a few languages write inside words.
+// cut.
 
 import captions { JoinTable, standard_joins }
 import unicode
 import ./plain
+import ./samples { inside_words }
 
 pub fn preview(caption: Str, limit: Size, joins: JoinTable) -> Text {
   stops = plain.cursor_stops(caption, joins)
@@ -64,7 +65,7 @@ fn needs_no_spaces(char: Char) -> Bool {
 
 fn is_in_word(char: Char) -> Bool {
   label = unicode.category(char).label
-  label[0] is 'L' | 'M' | 'N' or label == "Pc" or char is '\u{200c}' | '\u{200d}'
+  label[0] is 'L' | 'M' | 'N' or label == "Pc" or inside_words.char_list().has(char)
 }
 
 fn is_in_emoji(char: Char) -> Bool {

@@ -3,7 +3,7 @@ import random
 import unicode
 import ../bench/feed
 import ./plain_preview
-import ./samples { char_with, family, keycap, scotland }
+import ./samples { char_with, family, inside_words, keycap, scotland }
 
 fn shown(caption: Str, limit: Size) -> Text { preview(caption, limit) }
 
@@ -61,6 +61,18 @@ test whole_tags {
   "ab\u{600}#sunset", 6           => "ab…"
 }
 
+test "a tag is whole with any punctuation that's written inside words" {
+  sign = each('#', '@', '＃', '＠')
+  for inner in inside_words.chars {
+    expect preview("Hi {sign}ab{inner}cdef", 8) == "Hi…"
+    for caption in ["Hi {sign}ab{inner}cd ef", "Hi abc{inner}{sign}de", "Hi abc{inner}猫def"] {
+      for limit in 0..14 {
+        expect preview(caption, limit) == plain_preview.preview(caption, limit, standard_joins)
+      }
+    }
+  }
+}
+
 test "a preview follows the caller's table" {
   joins = JoinTable.new([Entry { first: '①', last: '⑨', role: :flag_letter }])
   expect preview("①②③④⑤⑥⑦", 3, joins) == "①②③④…"
@@ -100,6 +112,9 @@ const sample_tags: List<Text> = [
   "#नमस्ते",
   "#pizza🍕",
   "#{family}🇯🇵",
+  "#col·legi",
+  "#צה\u{5f4}ל",
+  "#བོད་ཡིག",
   "@b",
   "@ann.lee",
   "@_.ann._",
@@ -126,6 +141,8 @@ const sample_words: List<Text> = [
   "夕日",
   "ね",
   "。",
+  "・",
+  "·",
   "한국",
   "क्षि",
   "\u{600}",
@@ -160,7 +177,7 @@ test "a preview of any text is harmless" (caption: Text, limit: u8) {
 
 test "previews match the plain version" (seed: u64) {
   var rng = random.new(seed), caption = ""
-  pieces = rng.sample(sample_words + sample_tags.filter(tag => not tag.contains("・")), 8)
+  pieces = rng.sample(sample_words + sample_tags, 8)
   for _ in 0..rng.below(20) {
     caption.add(pieces[rng.below(pieces.size)])
     if rng.chance(0.2) {
