@@ -22,11 +22,20 @@ fn make_bit_positions() -> [[u8; 8]; 256] {
 pub inline fn bits_through(last: Int) -> u64 {
   require 0 <= last < 64
 
+  claim every k in 0..64 { has_bit(result, k) == (k <= last) }
+
   u64.max_value() >> (63 - last)
 }
 
 // Returns the position of the highest set bit, or -1 if there's none.
-pub inline fn last_set_bit(mask: u64) -> Int { 63 - mask.leading_zeros() }
+pub inline fn last_set_bit(mask: u64) -> Int {
+  claim if mask == 0 { result == -1 } else { has_bit(mask, result) }
+  claim every k in 0..64 {
+    if has_bit(mask, k) { k <= result }
+  }
+
+  63 - mask.leading_zeros()
+}
 
 // Returns the position of the set bit that has `rank` others below it.
 pub inline fn select(mask: u64, rank: Int) -> Size {

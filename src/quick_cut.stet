@@ -46,8 +46,8 @@ const space_buckets: u8 = 0x0f
 pub inline fn at_space(caption: Str, starts: [u64], most: Size, room: Size) -> Size? {
   require most < caption.size, most / block_size < starts.size
 
-  claim if result is some(cut) { cut <= most }
-  tested claim if result is some(cut) { tags.start_around(caption, cut) is none }
+  claim if result is some(cut) { cut <= most and caption[cut] == ' ' }
+  claim if result is some(cut) { not tags.splits_a_tag(caption, cut) }
 
   bytes = caption.bytes
   from = max(most - reach, 0)
@@ -58,6 +58,9 @@ pub inline fn at_space(caption: Str, starts: [u64], most: Size, room: Size) -> S
 
   // The cut goes before the last run of spaces, where no tag can be split.
   position = last_set_bit(spaces & ~(spaces <<% 1))
+  prove has_bit(spaces, position)
+  prove position <= most - from and caption[from + position] == ' '
+  proof tags.space_splits_no_tag(caption, from + position)
   dropped = fitting & (u64.max_value() <<% position)
 
   // A word can only end beside a space, a sign or an edge, and doesn't end between a space and a

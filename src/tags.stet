@@ -1,20 +1,74 @@
 // Recognizes hashtags and mentions. They're read as code points, as a service that links them does,
 // so a caller's table doesn't change them.
 
+part proofs/tags
+
 import ./letters
+import ./utf8 { char_at }
 
 type Kind = hashtag | mention
+
+// Says whether a cut at byte `at` would leave part of any tag.
+pub spec fn splits_a_tag(caption: Str, at: Int) -> Bool {
+  any start in 0..at { tag_reaches(caption, start, at) }
+}
+
+// Says whether a tag starts at byte `start`, and its body has the code point at byte `at`.
+pub spec fn tag_reaches(caption: Str, start: Int, at: Int) -> Bool {
+  sign = char_at(caption, start) else return false
+  body = start + sign.utf8_size()
+  is_hashtag = sign is '#' | '＃' and not ends_keycap(caption, body)
+  (is_hashtag or sign is '@' | '＠')
+    and body <= at < caption.size
+    and every i in body..at + 1 { fits_body(caption, is_hashtag, body, i) }
+}
+
+spec fn ends_keycap(caption: Str, at: Int) -> Bool {
+  char_at(caption, at) is some(char) and char is '\u{fe0f}' | '\u{20e3}'
+}
+
+// A body has parts, and between two of them it may have a hyphen, or in a mention a dot.
+spec fn fits_body(caption: Str, is_hashtag: Bool, body: Int, at: Int) -> Bool {
+  char = char_at(caption, at) else return true
+  is_link = char == '-' or (char == '.' and not is_hashtag)
+  has_part(caption, is_hashtag, at)
+    or (is_link and at > body and has_part(caption, is_hashtag, at + 1))
+}
+
+spec fn has_part(caption: Str, is_hashtag: Bool, at: Int) -> Bool {
+  char = char_at(caption, at) else return false
+  if is_hashtag { letters.is_word_or_emoji_part(char) } else { letters.is_word_part(char) }
+}
 
 // Returns where a tag starts, if cutting the caption at byte `at` would leave part of it.
 pub fn start_around(caption: Str, at: Size) -> Size? {
   require caption.is_boundary(at)
 
+  claim if result is some(start) {
+    tag_reaches(caption, start, at)
+  } else {
+    not splits_a_tag(caption, at)
+  }
+
   // No tag holds a second sign, so only the nearest one matters.
   var before = caption[..at]
   while before.next_back() is some(char) {
+    invariant before.size <= at
+      and before == caption.bytes[..before.size]
+      and caption.is_boundary(before.size)
+    invariant every i in before.size..at { not tag_reaches(caption, i, at) }
+
+    prove char_at(caption, before.size) == char
+    proof punctuation_is_not_a_part(char)
+    prove if not (is_part(:hashtag, char) or is_inner_punctuation(:mention, char)) {
+      every i in 0..before.size { not tag_reaches(caption, i, at) }
+    } by {
+      ends_every_tag(caption, before.size, at)
+    }
+
     if kind_of(char) is some(kind) {
       body = before.size + char.utf8_size()
-      return if is_body_longer(kind, caption[body..], at - body) { before.size } else { none }
+      return if body_reaches(caption, kind, body, at) { before.size } else { none }
     }
 
     if not (is_part(:hashtag, char) or is_inner_punctuation(:mention, char)) { return none }
@@ -23,15 +77,52 @@ pub fn start_around(caption: Str, at: Size) -> Size? {
   none
 }
 
-// Says whether the tag whose sign is followed by `text` takes more than `size` bytes of it.
-fn is_body_longer(kind: Kind, text: Str, size: Int) -> Bool {
+// Says whether the body that starts at byte `body` has the code point at byte `at`.
+fn body_reaches(caption: Str, kind: Kind, body: Size, at: Size) -> Bool {
+  require body <= at, caption.is_boundary(body), caption.is_boundary(at)
+
+  spec is_hashtag = kind is :hashtag
+  claim result
+    == (at < caption.size
+      and not (is_hashtag and ends_keycap(caption, body))
+      and every i in body..at + 1 { fits_body(caption, is_hashtag, body, i) })
+
+  text = caption[body..]
   if kind is :hashtag and is_keycap_ending(text) { return false }
 
-  var taken = 0, follows_part = false
+  var end = body, follows_part = false
   for char in text.chars {
-    taken += char.utf8_size()
+    invariant body <= end <= caption.size
+      and _rest == caption.bytes[end..]
+      and caption.is_boundary(end)
+    invariant if follows_part {
+      body < end <= at
+    } else {
+      end == body
+        or (body < end - 1 <= at
+          and (caption[end - 1] == '-' or (caption[end - 1] == '.' and not is_hashtag))
+          and not has_part(caption, is_hashtag, end - 1))
+    }
+
+    invariant every i in body..end {
+      fits_body(caption, is_hashtag, body, i) or (i == end - 1 and not follows_part)
+    }
+
+    prove char_at(caption, end) == char
+    prove every i in end + 1..end + char.utf8_size() { char_at(caption, i) is none }
+    prove has_part(caption, is_hashtag, end) == is_part(kind, char)
+    prove if end > body and not follows_part {
+      fits_body(caption, is_hashtag, body, end - 1) == is_part(kind, char)
+    }
+
+    prove fits_body(caption, is_hashtag, body, end)
+      == (is_part(kind, char)
+        or (is_inner_punctuation(kind, char)
+          and end > body
+          and has_part(caption, is_hashtag, end + 1)))
+    end += char.utf8_size()
     if is_part(kind, char) {
-      if taken > size { return true }
+      if end > at { return true }
       follows_part = true
     } else if follows_part and is_inner_punctuation(kind, char) {
       follows_part = false

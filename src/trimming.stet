@@ -57,7 +57,7 @@ simd fn cut_within(caption: Str, limit: Size, joins: JoinTable, edit starts: [u6
 // kind.
 fn best_cut(caption: Str, starts: [u64], most: Size, room: Size, joins: JoinTable) -> Size {
   claim result <= most
-  claim result == 0 or tags.start_around(caption, result) is none
+  claim not tags.splits_a_tag(caption, result)
 
   var at = most, wasted = 0
   while at > 0 and 2 * wasted <= room {
@@ -81,7 +81,7 @@ fn best_cut(caption: Str, starts: [u64], most: Size, room: Size, joins: JoinTabl
 // Returns the last cut, up to `most`, that's outside every tag and can be followed by an ellipsis.
 fn last_clean_cut(caption: Str, starts: [u64], most: Size, joins: JoinTable) -> Size {
   claim result <= most
-  claim result == 0 or tags.start_around(caption, result) is none
+  claim not tags.splits_a_tag(caption, result)
 
   var at = most
   while at > 0 {

@@ -16,13 +16,31 @@ pub data Window { first: Lanes, second: Lanes, third: Lanes, fourth: Lanes }
 
 const padding: u8 = 0x80
 
+// Says whether this is the window of the block at byte `at`.
+pub spec fn Window.shows(self, bytes: [u8], at: Int) -> Bool {
+  every k in 0..block_size {
+    @first[k] == byte_at(bytes, at + k)
+      and @second[k] == byte_at(bytes, at + k + 1)
+      and @third[k] == byte_at(bytes, at + k + 2)
+      and @fourth[k] == byte_at(bytes, at + k + 3)
+  }
+}
+
+pub spec fn byte_at(bytes: [u8], at: Int) -> u8 {
+  if 0 <= at < bytes.size { bytes[at] } else { padding }
+}
+
 // Returns the window of the block that `bytes` begins with.
 pub inline fn Window.new(bytes: [u8]) -> Window {
+  claim result.shows(bytes, 0)
+
   if bytes.size >= window_size { Window.whole(bytes) } else { Window.padded(bytes) }
 }
 
 pub inline fn Window.whole(bytes: [u8]) -> Window {
   require bytes.size >= window_size
+
+  claim result.shows(bytes, 0)
 
   Window {
     first: load(bytes, 0),
@@ -34,6 +52,8 @@ pub inline fn Window.whole(bytes: [u8]) -> Window {
 
 pub inline fn Window.padded(bytes: [u8]) -> Window {
   require bytes.size < window_size
+
+  claim result.shows(bytes, 0)
 
   first = load_padded(bytes.first_items(block_size))
   next = if bytes.size > block_size {
@@ -62,6 +82,8 @@ pub inline fn prefetch_beyond(bytes: [u8], at: Size) {
 inline fn load(bytes: [u8], from: Size) -> Lanes {
   require from + block_size <= bytes.size
 
+  claim every k in 0..block_size { result[k] == bytes[from + k] }
+
   var lanes = [u8(0); block_size]
   for k in 0..block_size { lanes[k] = bytes[from + k] }
   lanes
@@ -71,6 +93,8 @@ inline fn load(bytes: [u8], from: Size) -> Lanes {
 inline fn load_padded(bytes: [u8]) -> Lanes {
   require bytes.size <= block_size
 
+  claim every k in 0..block_size { result[k] == byte_at(bytes, k) }
+
   var lanes = [padding; block_size]
   lanes[..bytes.size].copy_from(bytes)
   lanes
@@ -78,6 +102,8 @@ inline fn load_padded(bytes: [u8]) -> Lanes {
 
 inline fn shifted(block: Lanes, next: Lanes, distance: Size) -> Lanes {
   require distance < block_size
+
+  claim every k in 0..block_size { result[k] == (block + next)[k + distance] }
 
   var lanes = [u8(0); block_size]
   for k in 0..block_size {
@@ -92,11 +118,15 @@ inline fn shifted(block: Lanes, next: Lanes, distance: Size) -> Lanes {
 }
 
 pub inline fn Window.bytes_equal_to(self, byte: u8) -> u64 {
+  claim every k in 0..block_size { has_bit(result, k) == (@first[k] == byte) }
+
   masks.bitmask_x64(k => @first[k] == byte)
 }
 
 // As signed numbers, UTF-8's continuation bytes are the lowest 64.
 pub inline fn Window.code_point_starts(self) -> u64 {
+  claim every k in 0..block_size { has_bit(result, k) == (@first[k] is not 0x80..=0xbf) }
+
   masks.bitmask_x64(k => i8.wrap(@first[k]) >= -64)
 }
 

@@ -1,0 +1,42 @@
+// Why a space, a sign or any other stray code point ends a tag.
+
+part of tags
+
+// A proof can't read the map of letters, so the build looks these up.
+const punctuation_is_no_part: Bool = not letters.is_word_or_emoji_part('#')
+  and not letters.is_word_or_emoji_part('＃')
+  and not letters.is_word_or_emoji_part('@')
+  and not letters.is_word_or_emoji_part('＠')
+  and not letters.is_word_or_emoji_part('-')
+  and not letters.is_word_or_emoji_part('.')
+  and not letters.is_word_or_emoji_part(' ')
+
+proof fn punctuation_is_not_a_part(char: Char) {
+  claim if char is '#' | '＃' | '@' | '＠' | '-' | '.' | ' ' {
+    not letters.is_word_or_emoji_part(char) and not letters.is_word_part(char)
+  }
+
+  prove punctuation_is_no_part
+}
+
+pub proof fn space_splits_no_tag(caption: Str, at: Int) {
+  require 0 <= at < caption.size, caption[at] == ' '
+
+  claim not splits_a_tag(caption, at)
+
+  punctuation_is_not_a_part(' ')
+  prove char_at(caption, at) == ' '
+}
+
+proof fn ends_every_tag(caption: Str, stop: Int, at: Int) {
+  require stop <= at,
+    char_at(caption, stop) is some(char)
+      and not letters.is_word_or_emoji_part(char)
+      and char is not '-' | '.'
+
+  claim every start in 0..stop { not tag_reaches(caption, start, at) }
+
+  prove every body in 0..stop + 1 {
+    not fits_body(caption, true, body, stop) and not fits_body(caption, false, body, stop)
+  }
+}
