@@ -1,64 +1,160 @@
 // A byte for every code point. The bytes are kept in rows of 128, which is the room that Unicode
 // gives most scripts, and is small enough for a vector shuffle.
 
+pub const code_count = 0x110000
 pub const row_size = 128
-const row_count = 0x110000 / row_size
+const row_count = code_count / row_size
 
+pub type Code = Int where 0 <= it < code_count
 pub type Row = [u8; row_size]
 
 // `places` says where each row is in `rows`. Rows that are alike share a place, and place 0 is the
 // blank row's.
 pub type CodeMap { places: List<u16>, rows: List<Row> }
+  claim @places.size == row_count, every place in @places { place < @rows.size }
+  claim 0 < @rows.size <= row_count + 1 and @rows[0] == [0; row_size]
 
 // Gives the code points from `first` to `last`, inclusive, a value.
-pub data Span { first: Int, last: Int, value: u8 }
+pub data Span { first: Code, last: Code, value: u8 }
+
+// Returns what `merge` makes of the values of the spans that cover a code point.
+pub spec fn merged(spans: [Span], code: Int, merge: fn(u8, u8) -> u8) -> u8 {
+  span = spans.last() else return 0
+  so_far = merged(spans[..spans.size - 1], code, merge)
+  if span.first <= code <= span.last { merge(so_far, span.value) } else { so_far }
+}
 
 // Builds a map whose bytes start at 0. Each span in turn changes its bytes to `merge(old, value)`.
 pub fn CodeMap.new(spans: [Span], merge: fn(u8, u8) -> u8) -> CodeMap {
-  // Only the blank row is shared until the end.
-  var map = CodeMap { places: List.filled(row_count, u16(0)), rows: [[0; row_size]] }
-  for span in spans {
-    for number in span.first / row_size..=span.last / row_size {
-      if map.places[number] == 0 {
-        map.places[number] = u16(map.rows.size)
-        map.rows.push([0; row_size])
-      }
+  claim every code in 0..code_count { result.get(code) == merged(spans, code, merge) }
 
-      start = number * row_size
-      edit row = map.rows[map.places[number]]
-      for column in max(span.first - start, 0)..=min(span.last - start, row_size - 1) {
-        row[column] = merge(row[column], span.value)
-      }
-    }
+  var map = CodeMap { places: List.filled(row_count, u16(0)), rows: [[0; row_size]] }
+  for done, span in spans {
+    invariant map.is_unshared()
+    invariant every code in 0..code_count { map.get(code) == merged(spans[..done], code, merge) }
+
+    map.apply(span, merge)
   }
 
   map.share_rows()
   map
 }
 
-fn CodeMap.share_rows(edit self) {
-  var kept = Map<Row, u16>()
-  moved = @rows.map(row => {
-    next = u16(kept.size)
-    kept.get_or_insert(row, next)
-  })
-
-  for edit place in @places { place = moved[place] }
-  @rows = kept.keys()
+// While a map is built, only the blank row is shared.
+spec fn CodeMap.is_unshared(self) -> Bool {
+  @rows.size == 1 + @places.count(place => place != 0) and every i, a in @places {
+    every j, b in @places { a == 0 or a != b or i == j }
+  }
 }
 
-// Gives `visit` each character whose byte isn't 0, and that byte.
-pub fn CodeMap.each_nonzero(self, visit: fn(Char, u8)) {
-  for number, place in @places {
-    if place == 0 { continue }
+fn CodeMap.apply(edit self, span: Span, merge: fn(u8, u8) -> u8) {
+  proved require @is_unshared()
 
-    for column, value in @rows[place] {
-      // The surrogates in the middle of a span aren't characters.
-      if value != 0 and Char.of(u32(number * row_size + column)) is some(char) {
-        visit(char, value)
+  claim @is_unshared()
+  claim every code in 0..code_count {
+    was = (old self).get(code)
+    @get(code) == if span.first <= code <= span.last { merge(was, span.value) } else { was }
+  }
+
+  for number in span.first / row_size..span.last / row_size + 1 {
+    invariant @is_unshared()
+    invariant every code in 0..code_count {
+      was = (old self).get(code)
+      @get(code)
+        == if span.first <= code <= span.last and code / row_size < number {
+          merge(was, span.value)
+        } else {
+          was
+        }
+    }
+
+    @apply_in_row(number, span, merge)
+  }
+}
+
+fn CodeMap.apply_in_row(edit self, number: Size, span: Span, merge: fn(u8, u8) -> u8) {
+  require number < row_count
+  proved require @is_unshared()
+
+  claim @is_unshared()
+  claim every code in 0..code_count {
+    was = (old self).get(code)
+    @get(code)
+      == if span.first <= code <= span.last and code / row_size == number {
+        merge(was, span.value)
+      } else {
+        was
       }
+  }
+
+  start = number * row_size
+  var row: Row = @row(number)
+  for column in max(span.first - start, 0)..min(span.last - start + 1, row_size) {
+    row[column] = merge(row[column], span.value)
+  }
+
+  prove every k in 0..row_size {
+    row[k]
+      == if span.first <= start + k <= span.last {
+        merge(@row(number)[k], span.value)
+      } else {
+        @row(number)[k]
+      }
+  }
+
+  if @places[number] == 0 {
+    @places[number] = u16(@rows.size)
+    @rows.push(row)
+  } else {
+    @rows[@places[number]] = row
+  }
+}
+
+fn CodeMap.share_rows(edit self) {
+  claim every code in 0..code_count { @get(code) == (old self).get(code) }
+
+  var kept = Map<Row, u16>(), moved = List<u16>()
+  for done, row in @rows {
+    invariant moved.size == done
+      and kept.size <= done
+      and (done == 0 or kept.size > 0 and kept.entry_list()[0].key == @rows[0])
+    invariant every place, entry in kept.entry_list() { entry.value == place }
+    invariant every i, place in moved {
+      place < kept.size and kept.entry_list()[place].key == @rows[i]
+    }
+
+    next = u16(kept.size)
+    moved.push(kept.get_or_insert(row, next))
+  }
+
+  self = CodeMap { places: @places.map(place => moved[place]), rows: kept.keys() }
+}
+
+// Returns the first character, from code point `from` on, whose byte isn't 0.
+pub fn CodeMap.next_nonzero(self, from: Size) -> Char? {
+  claim if result is some(char) { Int(char) >= from and @get(Int(char)) != 0 }
+  claim every char: Char {
+    if Int(char) >= from and @get(Int(char)) != 0 { result is some(first) and first <= char }
+  }
+
+  var code = from
+  while code < code_count {
+    invariant code >= from
+    invariant every char: Char {
+      if from <= Int(char) < code { @get(Int(char)) == 0 }
+    }
+
+    if @places[code / row_size] == 0 {
+      code = (code / row_size + 1) * row_size
+    } else if @get(code) != 0 and Char.of(u32(code)) is some(char) {
+      // The surrogates in the middle of a span aren't characters.
+      return char
+    } else {
+      code += 1
     }
   }
+
+  none
 }
 
 pub inline fn CodeMap.get(self, code: Size) -> u8 { @row(code / row_size)[code % row_size] }

@@ -38,13 +38,15 @@ pub fn JoinFilter.new(roles: CodeMap) -> JoinFilter {
     }
   }
 
-  roles.each_nonzero((char, role) => {
-    if Int(char) >= 128
-        and is_suspect(Role.all[role])
+  var from: Size = 128
+  while roles.next_nonzero(from) is some(char) {
+    if is_suspect(Role.all[roles.get(Int(char))])
         and (filter.fine.buckets_of(char) & mark_buckets) == 0 {
       filter.add_suspect(char)
     }
-  })
+
+    from = Int(char) + 1
+  }
 
   filter
 }

@@ -1,6 +1,7 @@
 // A table that gives each code point its role.
 
-import ./code_map { CodeMap, Span }
+import ./characters
+import ./code_map { Code, CodeMap, Span, code_count, merged }
 import ./emoji { EmojiSieves }
 import ./join_filter { JoinFilter }
 import ./rules { Role }
@@ -25,20 +26,66 @@ TableError is Shown {
 
 // `roles` holds positions in `Role.all`, whose first is `:plain`.
 pub type JoinTable { roles: CodeMap, filter: JoinFilter, emoji: EmojiSieves }
+  claim characters.is_role_map(@roles)
 
 // Builds a table. The entries can be in any order, and where they overlap the later one wins.
 pub fn JoinTable.new(entries: [Entry]) -> JoinTable fails TableError {
+  claim fails == entries.any(
+    entry => entry.first > entry.last or Int(entry.first) < 128 or entry.first <= '…' <= entry.last
+  )
+  claim if succeeds {
+    every char: Char {
+      if Int(char) >= 128 { result.role(char) == listed_role(entries, Int(char)) }
+    }
+  }
+
   var spans = List.filled_by(128, code => span_of(code, code, ascii_role(code)))
+  prove every size in 0..129 {
+    every code in 0..code_count {
+      merged(spans[..size], code, later)
+        == if code < size { Int(characters.role_of_ascii(code)) } else { 0 }
+    }
+  }
+
   for index, entry in entries {
+    invariant every e in entries[..index] {
+      128 <= Int(e.first) <= Int(e.last) and not e.first <= '…' <= e.last
+    }
+
+    invariant listed_role(entries[..index], 0x2026) is :plain
+    invariant every code in 0..code_count {
+      merged(spans, code, later) == Int(
+        if code < 128 {
+          characters.role_of_ascii(code)
+        } else {
+          listed_role(entries[..index], code)
+        }
+      )
+    }
+
     check_entry(entry, index)
     spans.push(span_of(Int(entry.first), Int(entry.last), entry.role))
   }
 
-  roles = CodeMap.new(spans, (_, later) => later)
+  roles = CodeMap.new(spans, later)
   JoinTable { filter: JoinFilter.new(roles), emoji: EmojiSieves.new(roles), roles }
 }
 
-fn span_of(first: Int, last: Int, role: Role) -> Span { Span { first, last, value: u8(Int(role)) } }
+// Returns the role that the last entry to cover a code point gives it.
+pub spec fn listed_role(entries: [Entry], code: Int) -> Role {
+  entry = entries.last() else return :plain
+  if Int(entry.first) <= code <= Int(entry.last) {
+    entry.role
+  } else {
+    listed_role(entries[..entries.size - 1], code)
+  }
+}
+
+fn later(_so_far: u8, value: u8) -> u8 { value }
+
+fn span_of(first: Code, last: Code, role: Role) -> Span {
+  Span { first, last, value: u8(Int(role)) }
+}
 
 table ascii_role(code: Int) -> Role {
   0x0a        => :line_feed

@@ -67,10 +67,11 @@ pub fn is_space(char: Char) -> Bool { has(char, space) }
 pub fn is_no_break_space(char: Char) -> Bool { char is '\u{a0}' | '\u{2007}' | '\u{202f}' }
 
 pub fn spaces_and_words_alone() -> List<Char> {
-  var found = List<Char>()
-  kinds.each_nonzero((char, kind) => {
-    if (kind & (space | word_alone)) != 0 { found.push(char) }
-  })
+  var found = List<Char>(), from: Size = 0
+  while kinds.next_nonzero(from) is some(char) {
+    if has(char, space | word_alone) { found.push(char) }
+    from = Int(char) + 1
+  }
 
   found
 }
