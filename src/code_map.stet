@@ -157,7 +157,13 @@ pub fn CodeMap.next_nonzero(self, from: Size) -> Char? {
   none
 }
 
-pub inline fn CodeMap.get(self, code: Size) -> u8 { @row(code / row_size)[code % row_size] }
+pub inline fn CodeMap.get(self, code: Size) -> u8 {
+  require code < code_count
+
+  claim never panics
+
+  @row(code / row_size)[code % row_size]
+}
 
 // Returns the bytes of the code points from `number * row_size` on.
 pub inline fn CodeMap.row(self, number: Size) -> read Row { @rows[@places[number]] }

@@ -1,11 +1,14 @@
 // Finds the joins in a block's flags and joined emoji, all at once.
 
+part proofs/emoji
+
 import masks
-import ./code_map { CodeMap }
+import ./characters { is_role_map, role_of }
+import ./code_map { Code, CodeMap }
 import ./rules { Role }
 import ./runs
-import ./sieve { Sieve }
-import ./utf8
+import ./sieve { Bucket, Sieve }
+import ./utf8 { digit }
 import ./window { Window }
 
 // The first code points of the pages of 64 from which joined emoji are made. The code points of a
@@ -26,20 +29,96 @@ const flag_bucket = 7
 // one.
 pub type EmojiSieves { sieves: [Sieve; 3] }
 
-// `roles` holds positions in `Role.all`.
+// Says whether all that the sieves hold has the role of its bucket.
+pub spec fn EmojiSieves.fits(self, roles: CodeMap) -> Bool {
+  opaque
+
+  every i in 0..3 {
+    every bucket in 0..8 {
+      holds_only(@sieves[i], bucket, bucket_role(i, bucket), roles)
+    }
+  }
+}
+
+spec fn bucket_role(sieve: Int, bucket: Int) -> Role {
+  if sieve < 2 or bucket < joiner_bucket {
+    :pictograph
+  } else if bucket == joiner_bucket {
+    :joiner
+  } else {
+    :flag_letter
+  }
+}
+
+spec fn holds_only(sieve: Sieve, bucket: Int, role: Role, roles: CodeMap) -> Bool {
+  every char: Char {
+    if sieve.holds(bucket, char) {
+      role_of(roles, Int(char)) == role and (role is not :flag_letter or char.utf8_size() == 4)
+    }
+  }
+}
+
 pub fn EmojiSieves.new(roles: CodeMap) -> EmojiSieves {
+  proved require is_role_map(roles)
+
+  claim result.fits(roles)
+
   var sieves = [Sieve.new(); 3]
-  for i, page in pictograph_pages {
-    for char in with_role(:pictograph, page, roles) { sieves[i / 8].add(i % 8, char) }
+  for done, page in pictograph_pages {
+    invariant every i in 0..3 {
+      every bucket in 0..8 {
+        if 8 * i + bucket < done {
+          holds_only(sieves[i], bucket, :pictograph, roles)
+        } else {
+          sieves[i].is_empty(bucket)
+        }
+      }
+    }
+
+    add_page(edit sieves[done / 8], done % 8, page, :pictograph, roles)
   }
 
-  for char in with_role(:joiner, joiner_page, roles) { sieves[2].add(joiner_bucket, char) }
-  for char in with_role(:flag_letter, flag_page, roles) { sieves[2].add(flag_bucket, char) }
+  add_page(edit sieves[2], joiner_bucket, joiner_page, :joiner, roles)
+  add_page(edit sieves[2], flag_bucket, flag_page, :flag_letter, roles)
   EmojiSieves { sieves }
 }
 
-fn with_role(role: Role, page: Int, roles: CodeMap) -> List<Char> {
-  utf8.chars_between(page, page + 63).filter(char => Role.all[roles.get(Int(char))] == role)
+// Fills a bucket with the code points of a page that have a role.
+fn add_page(edit sieve: Sieve, bucket: Bucket, page: Int, role: Role, roles: CodeMap) {
+  require 0x800 <= page <= 0x10ffc0, page % 64 == 0
+  proved require sieve.is_empty(bucket),
+    is_role_map(roles),
+    role is not :flag_letter or page >= 0x10000
+
+  claim holds_only(sieve, bucket, role, roles)
+  claim every other in 0..8 { other == bucket or sieve.has_same(old sieve, other) }
+
+  spec last = if page < 0x10000 { 2 } else { 3 }
+  for char in utf8.chars_between(page, page + 63) {
+    invariant every place in 0..last {
+      every k in 0..64 {
+        if sieve.has_digit(bucket, place, k) { k == page_digit(page, place) }
+      }
+    }
+
+    invariant every k in 0..64 {
+      if sieve.has_digit(bucket, last, k) { role_of(roles, page + k) == role }
+    }
+
+    invariant every other in 0..8 { other == bucket or sieve.has_same(old sieve, other) }
+
+    proof page_shares_digits(page, char)
+    prove page <= Int(char) < page + 64
+    if Role.all[roles.get(Int(char))] == role { sieve.add(bucket, char) }
+  }
+
+  prove every char: Char {
+    if sieve.holds(bucket, char) {
+      page <= Int(char) < page + 64 and role_of(roles, Int(char)) == role
+    }
+  } by {
+    page_shares_digits(page, char)
+  }
 }
 
 // What a block leaves unfinished. Each field is 1 if the block is known to end in that

@@ -1,6 +1,6 @@
 // A table that gives each code point its role.
 
-import ./characters
+import ./characters { is_role_map, role_of }
 import ./code_map { Code, CodeMap, Span, code_count, merged }
 import ./emoji { EmojiSieves }
 import ./join_filter { JoinFilter }
@@ -24,9 +24,23 @@ TableError is Shown {
   }
 }
 
-// `roles` holds positions in `Role.all`, whose first is `:plain`.
-pub type JoinTable { roles: CodeMap, filter: JoinFilter, emoji: EmojiSieves }
-  claim characters.is_role_map(@roles)
+// `roles` holds positions in `Role.all`, whose first is `:plain`. Having a proof-only field also
+// lets a constant table rest on the proof of `new`. Without one, the prover would try to check
+// these claims on the constant's bytes, and give up.
+pub type JoinTable {
+  roles: CodeMap,
+  filter: JoinFilter,
+  emoji: EmojiSieves,
+  entries: ProofOnly<List<Entry>>,
+}
+  claim is_role_map(@roles), has_listed_roles(@roles, @entries)
+  claim @filter.fits(@roles), @emoji.fits(@roles)
+
+spec fn has_listed_roles(roles: CodeMap, entries: [Entry]) -> Bool {
+  opaque
+
+  every code in 128..code_count { role_of(roles, code) == listed_role(entries, code) }
+}
 
 // Builds a table. The entries can be in any order, and where they overlap the later one wins.
 pub fn JoinTable.new(entries: [Entry]) -> JoinTable fails TableError {
@@ -68,7 +82,12 @@ pub fn JoinTable.new(entries: [Entry]) -> JoinTable fails TableError {
   }
 
   roles = CodeMap.new(spans, later)
-  JoinTable { filter: JoinFilter.new(roles), emoji: EmojiSieves.new(roles), roles }
+  JoinTable {
+    filter: JoinFilter.new(roles),
+    emoji: EmojiSieves.new(roles),
+    roles,
+    entries: proof_only(entries),
+  }
 }
 
 // Returns the role that the last entry to cover a code point gives it.
@@ -102,7 +121,11 @@ fn check_entry(entry: Entry, index: Size) fails TableError {
   if entry.first <= ellipsis <= entry.last { fail :covers_ellipsis(index) }
 }
 
-pub fn JoinTable.role(self, char: Char) -> Role { Role.all[role_index(self, Int(char))] }
+pub fn JoinTable.role(self, char: Char) -> Role {
+  claim result == role_of(@roles, Int(char))
+
+  Role.all[role_index(self, Int(char))]
+}
 
 // Returns the position of a code point's role in `Role.all`.
 pub inline fn role_index(joins: JoinTable, code: Size) -> u8 { joins.roles.get(code) }

@@ -1,5 +1,7 @@
 // Helpers for building tables of code points, and for saying what a text holds.
 
+import ./code_map { Code }
+
 // Returns the code point that starts at byte `at`, if one does.
 pub spec fn char_at(text: Str, at: Int) -> Char? {
   opaque
@@ -24,8 +26,32 @@ pub spec fn char_at(text: Str, at: Int) -> Char? {
   }
 }
 
+// Returns the low six bits of one of a character's bytes, or 0 if it doesn't have that many.
+pub spec fn digit(char: Char, place: Int) -> Int {
+  claim 0 <= result < 64
+
+  code = Int(char)
+  if code < 0x80 {
+    return if place == 0 { code % 64 } else { 0 }
+  }
+
+  digits = if code < 0x800 {
+    [code / 64, code % 64, 0, 0]
+  } else if code < 0x10000 {
+    [32 + code / 4096, code / 64 % 64, code % 64, 0]
+  } else {
+    [48 + code / 262_144, code / 4096 % 64, code / 64 % 64, code % 64]
+  }
+
+  digits.get(place) else 0
+}
+
 // Returns a character's bytes, and zeros after them.
 pub fn encode(char: Char) -> [u8; 4] {
+  claim every place in 0..4 { (result[place] & 63) == digit(char, place) }
+  claim every place in 1..4 { (result[place] == 0) == (place >= char.utf8_size()) }
+  claim (result[0] >= 0x80) == (Int(char) >= 0x80)
+
   code = Int(char)
   match char.utf8_size() {
     1 => [u8(code), 0, 0, 0]
@@ -41,8 +67,17 @@ pub fn encode(char: Char) -> [u8; 4] {
 fn continuation(bits: Int) -> u8 { u8(0x80 | (bits & 63)) }
 
 // Returns the characters from one code point to another, inclusive.
-pub fn chars_between(first: Int, last: Int) -> List<Char> {
-  List.filled_by(last - first + 1, i => u32(first + i)).filter_map(code => Char.of(code))
+pub fn chars_between(first: Code, last: Code) -> List<Char> {
+  claim every char: Char { result.has(char) == (first <= Int(char) <= last) }
+
+  var chars = List<Char>()
+  for code in first..last + 1 {
+    invariant every char: Char { chars.has(char) == (first <= Int(char) < code) }
+
+    if Char.of(u32(code)) is some(char) { chars.push(char) }
+  }
+
+  chars
 }
 
 proof fn is_well_formed(text: Str, at: Int) {
@@ -54,4 +89,12 @@ proof fn is_well_formed(text: Str, at: Int) {
     utf8_chars_cut(text, at)
     utf8_rest(text.bytes[at..])
   }
+}
+
+// A character's digits are in the text that holds it.
+pub proof fn has_digits(text: Str, at: Int, char: Char) {
+  require char_at(text, at) == char
+
+  claim (text[at] >= 0xc0) == (Int(char) >= 0x80)
+  claim every place in 0..char.utf8_size() { (text[at + place] & 63) == digit(char, place) }
 }
