@@ -1,7 +1,37 @@
 // What a visible character is, for claims to use. None of this is compiled.
 
 import ./code_map { CodeMap, code_count }
-import ./rules { Role }
+import ./rules { Role, State }
+import ./utf8 { char_at }
+import ./window { Window, block_size, byte_at }
+
+// Says whether a visible character starts at byte `at`.
+pub spec fn starts_character(caption: Str, roles: CodeMap, at: Int) -> Bool {
+  role_at(caption, roles, at) is some(role)
+    and not rules.continues(state_at(caption, roles, at), role)
+}
+
+// Returns the state that the rules reach, by reading each code point that starts before byte `at`.
+pub spec fn state_at(caption: Str, roles: CodeMap, at: Int) -> State {
+  decreases at
+
+  if at <= 0 { return :closed }
+  before = state_at(caption, roles, at - 1)
+  if role_at(caption, roles, at - 1) is some(role) {
+    rules.next_state(before, role)
+  } else {
+    before
+  }
+}
+
+// Returns the role of the code point that starts at byte `at`, if one does.
+pub spec fn role_at(caption: Str, roles: CodeMap, at: Int) -> Role? {
+  opaque
+
+  claim (result is none) == (byte_at(caption, at) is 0x80..=0xbf)
+
+  role_of(roles, Int(try char_at(caption, at)))
+}
 
 // Says whether a map holds positions in `Role.all`, with the fixed roles of ASCII and the ellipsis.
 pub spec fn is_role_map(roles: CodeMap) -> Bool {
@@ -18,4 +48,57 @@ pub spec fn role_of_ascii(code: Int) -> Role {
   if code == '\r' { return :carriage_return }
   if code == '\n' { return :line_feed }
   if code < ' ' or code == 0x7f { :control } else { :plain }
+}
+
+// The 64 bytes of a caption from `at` on. The scan's claims number them from 0, as its masks do.
+pub spec data Block { caption: Text, roles: CodeMap, at: Int }
+
+pub spec fn Block.role(self, k: Int) -> Role? { role_at(@caption, @roles, @at + k) }
+pub spec fn Block.state(self, k: Int) -> State { state_at(@caption, @roles, @at + k) }
+pub spec fn Block.byte(self, k: Int) -> u8 { byte_at(@caption, @at + k) }
+
+// Says whether the caption has the block's byte k.
+pub spec fn Block.has(self, k: Int) -> Bool { @at + k < @caption.size }
+
+pub spec fn Block.is_in(self, window: Window) -> Bool {
+  0 <= @at < @caption.size and window.shows(@caption, @at) and is_role_map(@roles)
+}
+
+// Says whether a mask has exactly the bytes where no code point starts.
+pub spec fn Block.has_inside(self, mask: u64) -> Bool {
+  every k in 0..block_size { has_bit(mask, k) == (@role(k) is none) }
+}
+
+// Says whether a mask has nothing but marks and modifiers.
+pub spec fn Block.has_marks(self, mask: u64) -> Bool {
+  every k in 0..block_size {
+    if has_bit(mask, k) { @role(k) is some(:mark | :modifier) }
+  }
+}
+
+// Says whether a mask has exactly the code points that continue a character.
+pub spec fn Block.has_joins(self, mask: u64) -> Bool {
+  every k in 0..block_size {
+    has_bit(mask, k) == (@role(k) is some(role) and rules.continues(@state(k), role))
+  }
+}
+
+pub proof fn Block.step(self, k: Int) {
+  require @at + k >= 0
+
+  claim @state(k + 1)
+    == if @role(k) is some(role) { rules.next_state(@state(k), role) } else { @state(k) }
+}
+
+// ASCII has fixed roles, and a code point follows each byte of it.
+pub proof fn Block.read_ascii(self, k: Int) {
+  require is_role_map(@roles)
+
+  claim if @byte(k) < 0x80 {
+    @role(k) == role_of_ascii(@byte(k)) and (@role(k + 1) is not none or not @has(k + 1))
+  }
+
+  prove if @byte(k) < 0x80 {
+    char_at(@caption, @at + k) is some(char) and Int(char) == @byte(k)
+  }
 }

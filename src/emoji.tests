@@ -23,8 +23,10 @@ test "the sieves never mistake a code point's role" {
 
 // Doubting everything would give right answers, but slowly.
 test "everyday emoji are settled without the machine" {
-  window = Window.new(each("👨‍👩‍👧‍👦", "👩🏾‍💻", "🤷‍♀️", "❤️‍🔥", "🏳️‍🌈", "🇯🇵🇫🇷"))
-  sifted = join_table.filter_of(standard.joins).sift(window)
+  caption = each("👨‍👩‍👧‍👦", "👩🏾‍💻", "🤷‍♀️", "❤️‍🔥", "🏳️‍🌈", "🇯🇵🇫🇷")
+  window = Window.new(caption)
+  block = join_table.block_at(caption, 0, standard.joins)
+  sifted = join_table.filter_of(standard.joins).sift(window, block)
   inside = ~window.code_point_starts()
   found = join_table.emoji_of(standard.joins).find_joins(window, inside, sifted.marks, Carry {})
   expect found.doubtful == 0 and found.settled == sifted.suspects

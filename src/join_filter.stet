@@ -4,7 +4,7 @@
 part proofs/join_filter
 
 import masks
-import ./characters { is_role_map, role_of }
+import ./characters { Block, is_role_map, role_of }
 import ./code_map { Code, CodeMap }
 import ./rules { Role }
 import ./sieve { Bucket, Sieve }
@@ -29,6 +29,17 @@ table EverydayMarks   | bucket: Bucket | first: Code | last: Code {
 // What the filter found in a block, as masks. The `marks` are surely marks or modifiers. Any other
 // code point that's active, or is a control outside ASCII, is among the `suspects`.
 pub data Sifted { marks: u64, suspects: u64 }
+
+pub spec fn Sifted.fits(self, block: Block) -> Bool {
+  block.has_marks(@marks) and every k in 0..64 {
+    if block.role(k) is some(role) {
+      has_bit(@marks | @suspects, k)
+        or not (rules.is_active(role) or (block.byte(k) >= 0x80 and role is :control | :line_feed))
+    } else {
+      not has_bit(@suspects, k)
+    }
+  }
+}
 
 // Says whether the filter is sure of nothing but marks, and passes every other suspect.
 pub spec fn JoinFilter.fits(self, roles: CodeMap) -> Bool {
@@ -169,10 +180,18 @@ table place_of(first: u8, second: u8) -> Place {
 }
 
 // Of ASCII, only a carriage return is a suspect.
-pub inline fn JoinFilter.sift(self, window: Window) -> Sifted {
+pub inline fn JoinFilter.sift(self, window: Window, block: ProofOnly<Block>) -> Sifted {
+  proved require block.is_in(window), @fits(block.roles)
+
+  claim result.fits(block)
+
   fine = @fine.buckets(window)
   coarse = @coarse.buckets_by_two_bytes(window)
   marks = masks.bitmask_x64(k => (fine[k] & mark_buckets) != 0)
   passed = masks.bitmask_x64(k => (fine[k] | coarse[k]) != 0)
+  prove every k in 0..64 { sorts_lane(block, k, has_bit(marks, k), has_bit(passed, k)) } by {
+    sifts_lane(self, window, block, k)
+  }
+
   Sifted { marks, suspects: (passed ^ marks) | window.bytes_equal_to('\r') }
 }

@@ -1,6 +1,6 @@
 // A table that gives each code point its role.
 
-import ./characters { is_role_map, role_of }
+import ./characters { Block, is_role_map, role_of }
 import ./code_map { Code, CodeMap, Span, code_count, merged }
 import ./emoji { EmojiSieves }
 import ./join_filter { JoinFilter }
@@ -134,3 +134,7 @@ pub inline fn role_index(joins: JoinTable, code: Size) -> u8 { joins.roles.get(c
 pub inline fn roles_of(joins: JoinTable) -> read CodeMap { joins.roles }
 pub inline fn filter_of(joins: JoinTable) -> read JoinFilter { joins.filter }
 pub inline fn emoji_of(joins: JoinTable) -> read EmojiSieves { joins.emoji }
+
+pub inline fn block_at(caption: Str, at: Size, joins: JoinTable) -> ProofOnly<Block> {
+  proof_only(Block { caption, roles: joins.roles, at })
+}

@@ -5,8 +5,9 @@
 // in which it also finds a suspect, the rest of the caption gets closer study.
 
 import ./bitmap
+import ./characters { Block }
 import ./join_filter { Sifted }
-import ./join_table { JoinTable }
+import ./join_table { JoinTable, block_at }
 import ./study
 import ./window { Window, block_size, prefetch_beyond, window_size }
 
@@ -72,7 +73,7 @@ inline fn each_block(caption: Str, joins: JoinTable, visit: fn(Size, u64) -> Boo
   var at: Size = 0
   while at <= bytes.size - window_size {
     prefetch_beyond(bytes, at)
-    starts = simple_starts(Window.whole(bytes[at..]), joins)
+    starts = simple_starts(Window.whole(bytes[at..]), joins, block_at(caption, at, joins))
       else return study.each_block(caption, at, joins, visit)
     if not visit(at, starts) { return }
     at += block_size
@@ -80,7 +81,7 @@ inline fn each_block(caption: Str, joins: JoinTable, visit: fn(Size, u64) -> Boo
 
   while at < bytes.size {
     prefetch_beyond(bytes, at)
-    starts = simple_starts(Window.padded(bytes[at..]), joins)
+    starts = simple_starts(Window.padded(bytes[at..]), joins, block_at(caption, at, joins))
       else return study.each_block(caption, at, joins, visit)
     if not visit(at, starts) { return }
     at += block_size
@@ -89,8 +90,10 @@ inline fn each_block(caption: Str, joins: JoinTable, visit: fn(Size, u64) -> Boo
 
 // Returns where a block's characters start, unless it has a suspect, or a mark that may stand
 // alone.
-inline fn simple_starts(window: Window, joins: JoinTable) -> u64? {
-  Sifted { marks, suspects } = join_table.filter_of(joins).sift(window)
+inline fn simple_starts(window: Window, joins: JoinTable, block: ProofOnly<Block>) -> u64? {
+  proved require block.is_in(window), identical(block.roles, join_table.roles_of(joins))
+
+  Sifted { marks, suspects } = join_table.filter_of(joins).sift(window, block)
   if (suspects | (marks & (window.after_controls() | 1))) != 0 { return none }
 
   window.code_point_starts() ^ marks

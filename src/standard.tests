@@ -35,7 +35,10 @@ test "an entry added after the standard ones overrides them" {
   expect custom.role('\u{301}') is :plain and custom.role('\u{302}') is :mark
 }
 
-fn sifted(char: Char) -> Sifted { join_table.filter_of(joins).sift(Window.new("{char}xxx")) }
+fn sifted(char: Char) -> Sifted {
+  caption = "{char}xxx"
+  join_table.filter_of(joins).sift(Window.new(caption), join_table.block_at(caption, 0, joins))
+}
 
 fn is_suspect(char: Char) -> Bool { sifted(char).suspects != 0 }
 

@@ -4,7 +4,7 @@
 import masks
 import ./emoji
 import ./join_filter { Sifted }
-import ./join_table { JoinTable }
+import ./join_table { JoinTable, block_at }
 import ./machine { Machine }
 import ./script { Script }
 import ./window { Window, block_size, prefetch_beyond }
@@ -18,7 +18,7 @@ pub simd fn each_block(caption: Str, from: Size, joins: JoinTable, visit: fn(Siz
     prefetch_beyond(bytes, at)
     window = Window.new(bytes[at..])
     starts = window.code_point_starts()
-    sifted = join_table.filter_of(joins).sift(window)
+    sifted = join_table.filter_of(joins).sift(window, block_at(caption, at, joins))
     joined = joins_by_masks(bytes, at, window, sifted, joins, edit carry, edit current) else {
       found = machine.find_joins(caption, at, starts, sifted.marks | sifted.suspects, joins)
       carry = Carry { needs_machine: machine.is_pending() }

@@ -134,6 +134,10 @@ pub inline fn Window.code_point_starts(self) -> u64 {
 // Adding 1 makes DEL negative, so one comparison finds all of those controls, along with the
 // bytes outside ASCII.
 pub inline fn Window.after_controls(self) -> u64 {
+  claim every k in 1..block_size {
+    if @first[k - 1] is 0..=0x1f | 0x7f { has_bit(result, k) }
+  }
+
   (masks.bitmask_x64(k => i8.wrap(@first[k] +% 1) <= 0x20) & @code_point_starts()) <<% 1
 }
 

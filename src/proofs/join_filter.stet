@@ -39,3 +39,34 @@ proof fn marks_share_digits(bucket: Int, char: Char) {
     }
   }
 }
+
+spec fn sorts_lane(block: Block, k: Int, is_mark: Bool, is_passed: Bool) -> Bool {
+  role = block.role(k) else return not is_mark and not is_passed
+  (not is_mark or (is_passed and role is :mark | :modifier))
+    and if block.byte(k) >= 0x80 {
+      is_passed or not is_suspect(role)
+    } else {
+      block.byte(k) == '\r' or not rules.is_active(role)
+    }
+}
+
+proof fn sifts_lane(filter: JoinFilter, window: Window, block: Block, k: masks.Lane64) {
+  require block.is_in(window), filter.fits(block.roles)
+
+  spec fine = filter.fine.by_four(window, k)
+  spec coarse = filter.coarse.by_two(window, k)
+  claim sorts_lane(block, k, (fine & mark_buckets) != 0, (fine | coarse) != 0)
+
+  sieve.sifts_code_points(filter.fine, window, block.caption, block.at, k)
+  sieve.sifts_code_points(filter.coarse, window, block.caption, block.at, k)
+  block.read_ascii(k)
+  prove ((fine & mark_buckets) != 0)
+    == (has_bit(fine, 0) or has_bit(fine, 1) or has_bit(fine, 2) or has_bit(fine, 3))
+  if utf8.char_at(block.caption, block.at + k) is some(char) {
+    prove block.role(k) == role_of(block.roles, Int(char))
+    prove (Int(char) >= 0x80) == (block.byte(k) >= 0x80)
+    prove if filter.passes(char) { (fine | coarse) != 0 }
+  } else {
+    prove fine == 0 and coarse == 0
+  }
+}
