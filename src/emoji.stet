@@ -3,10 +3,10 @@
 part proofs/emoji
 
 import masks
-import ./characters { is_role_map, role_of }
+import ./characters { Block, is_role_map, role_of }
 import ./code_map { Code, CodeMap }
-import ./rules { Role }
-import ./runs
+import ./rules { Role, State }
+import ./runs { Reached }
 import ./sieve { Bucket, Sieve }
 import ./utf8 { digit }
 import ./window { Window }
@@ -125,11 +125,43 @@ fn add_page(edit sieve: Sieve, bucket: Bucket, page: Int, role: Role, roles: Cod
 // `rules.State`.
 pub data Carry { emoji: u64 = 0, joined_emoji: u64 = 0, half_flag: u64 = 0 }
 
+pub spec fn Carry.fits(self, state: State) -> Bool {
+  (@emoji == 0 or (@emoji == 1 and state is :emoji))
+    and @joined_emoji == Int(state is :joined_emoji)
+    and @half_flag == Int(state is :half_flag)
+}
+
 pub inline fn Carry.any(self) -> u64 { @emoji | @joined_emoji | @half_flag }
 
 // `joined` continue a character, and `settled` are the suspects that are accounted for. Those only
 // hold if nothing is `doubtful`.
 pub data Joins { joined: u64, settled: u64, doubtful: u64, carry: Carry }
+
+// Says whether a code point is one that only this module can settle.
+pub spec fn is_needed(block: Block, k: Int) -> Bool {
+  block.role(k) is some(:joiner | :flag_letter)
+}
+
+// Says whether a code point is a joiner, is tied by one, or completes a flag.
+pub spec fn is_joined(block: Block, k: Int) -> Bool {
+  role = block.role(k) else return false
+  role is :joiner
+    or (role is :pictograph and block.state(k) is :joined_emoji)
+    or (role is :flag_letter and block.state(k) is :half_flag)
+}
+
+// Says whether these are all of the block's joins in emoji, unless there's doubt or one is missed.
+pub spec fn Joins.fits(self, block: Block) -> Bool {
+  (every k in 0..64 {
+    if has_bit(@settled, k) { is_needed(block, k) }
+  })
+    and if @doubtful == 0 and every k in 0..64 {
+      if is_needed(block, k) { has_bit(@settled, k) }
+    } {
+      (every k in 0..64 { has_bit(@joined, k) == is_joined(block, k) })
+        and (not block.has(64) or @carry.fits(block.state(64)))
+    }
+}
 
 // `inside` has the block's continuation bytes, and `marks` has code points that are surely marks.
 pub inline fn EmojiSieves.find_joins(
@@ -138,7 +170,13 @@ pub inline fn EmojiSieves.find_joins(
   inside: u64,
   marks: u64,
   carry: Carry,
+  block: ProofOnly<Block>,
 ) -> Joins {
+  proved require block.is_in(window), block.has_inside(inside), block.has_marks(marks)
+  proved require @fits(block.roles), carry.fits(block.state(0))
+
+  claim result.fits(block)
+
   first = @sieves[0].buckets(window)
   second = @sieves[1].buckets(window)
   third = @sieves[2].buckets(window)
@@ -146,12 +184,15 @@ pub inline fn EmojiSieves.find_joins(
     masks.bitmask_x64(k => (first[k] | second[k] | (third[k] & ((1 << joiner_bucket) - 1))) != 0)
   joiners = masks.bitmask_x64(k => (third[k] & (1 << joiner_bucket)) != 0)
   letters = masks.bitmask_x64(k => (third[k] & (1 << flag_bucket)) != 0)
+  spec known = Known { pictographs, joiners, letters, inside, marks }
+  prove every k in 0..64 { known.fits_lane(block, k) } by { sifts_lane(self, window, block, k) }
 
   // A joiner is only settled if it's between two pictographs that the sieves know.
   after_emoji = runs.after(pictographs, inside | marks, carry.emoji)
   after_joiner = runs.after(joiners, inside, carry.joined_emoji)
   tied = after_joiner.bits & ~inside
   paired = second_letters(letters, inside, carry.half_flag)
+  proof finds_joins(block, known, carry)
   Joins {
     joined: joiners | tied | paired,
     settled: joiners | letters,

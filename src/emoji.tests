@@ -28,6 +28,7 @@ test "everyday emoji are settled without the machine" {
   block = join_table.block_at(caption, 0, standard.joins)
   sifted = join_table.filter_of(standard.joins).sift(window, block)
   inside = ~window.code_point_starts()
-  found = join_table.emoji_of(standard.joins).find_joins(window, inside, sifted.marks, Carry {})
+  found =
+    join_table.emoji_of(standard.joins).find_joins(window, inside, sifted.marks, Carry {}, block)
   expect found.doubtful == 0 and found.settled == sifted.suspects
 }

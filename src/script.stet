@@ -1,10 +1,14 @@
 // Finds the joins in a block of a script with many marks, such as Hindi or Thai, all at once. It
 // looks the whole block up in one row of the table, and leaves what's in other rows unsettled.
 
+part proofs/script
+
 import masks
+import ./characters { Block, is_role_map, role_of }
 import ./code_map { CodeMap, Row, row_size }
-import ./rules { Role }
-import ./runs
+import ./rules { Role, State }
+import ./runs { Reached }
+import ./utf8
 import ./window { Lanes, Window }
 
 // The bits that say what a role does here. A role with none of them is left to the machine.
@@ -35,20 +39,68 @@ fn make_traits() -> Lanes {
 // `rules.State`, and `consonant` may also be 1 when `linked_consonant` is.
 pub data Carry { consonant: u64 = 0, linked_consonant: u64 = 0 }
 
+pub spec fn Carry.fits(self, state: State) -> Bool {
+  (@consonant == 0 or (@consonant == 1 and state is :consonant | :linked_consonant))
+    and @linked_consonant == Int(state is :linked_consonant)
+}
+
 // `joined` continue a character, and `settled` are the code points that are accounted for. Those
 // only hold if nothing is `doubtful`.
 pub data Joins { joined: u64, settled: u64, doubtful: u64, carry: Carry }
+
+// Says whether these are all of the block's joins in this script, unless there's doubt or a linker
+// is missed.
+pub spec fn Joins.fits(self, block: Block) -> Bool {
+  (every k in 0..64 {
+    if has_bit(@settled, k) { block.role(k) is some(role) and can_settle(role) }
+  })
+    and if @doubtful == 0 and every k in 0..64 {
+      if block.role(k) == :linker { has_bit(@settled, k) }
+    } {
+      (every k in 0..64 {
+        has_bit(@joined, k) == is_joined(block, k, has_bit(@settled, k))
+      }) and @carry.fits(block.state(64))
+    }
+}
+
+pub spec fn can_settle(role: Role) -> Bool {
+  role is :plain | :pictograph | :consonant | :spacing_mark | :non_joiner | :mark | :modifier
+    | :linker
+}
+
+// Says whether a code point is a mark of any kind that's settled, or is tied by a linker.
+pub spec fn is_joined(block: Block, k: Int, is_settled: Bool) -> Bool {
+  role = block.role(k) else return false
+  (is_settled and role is :spacing_mark | :non_joiner | :mark | :modifier | :linker)
+    or (role is :consonant and block.state(k) is :linked_consonant)
+}
 
 // The traits of the 128 code points in one row of the table. Those have two or three bytes, and
 // only differ in the last one and in one bit before it. `lead` and `second` are the first two bytes
 // of one.
 pub type Script { lead: u8, second: u8, traits: Row }
 
+// Says whether it's empty, or has the traits of the row that its two bytes name.
+pub spec fn Script.fits(self, roles: CodeMap) -> Bool {
+  number = row_number(@lead, @second)
+  0xc0 <= @lead <= 0xef and (@lead < 0xe0 or 0x80 <= @second < 0xc0) and every k in 0..row_size {
+    @traits[k] == 0 or @traits[k] == traits_of(role_of(roles, row_size * number + k))
+  }
+}
+
+spec fn row_number(lead: Int, second: Int) -> Int {
+  if lead < 0xe0 { (lead - 0xc0) / 2 } else { (lead - 0xe0) * 32 + (second - 0x80) / 2 }
+}
+
 // This has no code points, since none starts with 0xc0 or 0xc1.
 pub inline fn Script.empty() -> Script { Script { lead: 0xc0, second: 0, traits: [0; row_size] } }
 
 // Returns the row of the code point that `bytes` begins with, if that has two or three bytes.
 pub inline fn Script.of(bytes: [u8], roles: CodeMap) -> Script? {
+  proved require is_role_map(roles), bytes.size < 2 or bytes[0] < 0xc0 or 0x80 <= bytes[1] < 0xc0
+
+  claim if result is some(script) { script.fits(roles) }
+
   [lead, second, ..] = bytes else return none
   number: Size = match lead {
     0xc0..=0xdf => (lead & 31) >> 1
@@ -60,11 +112,24 @@ pub inline fn Script.of(bytes: [u8], roles: CodeMap) -> Script? {
   by_role = traits_by_role
   var traits = [u8(0); row_size]
   for k in 0..row_size { traits[k] = by_role[row[k] & 63] }
+  prove number == row_number(lead, second)
+  prove every k in 0..row_size { traits[k] == by_role[row[k] & 63] }
+  prove every k in 0..row_size { row[k] == roles.get(row_size * number + k) }
+  prove every k in 0..row_size {
+    traits[k] == traits_of(role_of(roles, row_size * number + k))
+  } by {
+    has_traits(role_of(roles, row_size * number + k))
+  }
+
   Script { lead, second, traits }
 }
 
 // Returns the traits of the block's code points that are in the row, and 0 for all else.
-pub inline fn Script.look_up(self, window: Window) -> Lanes {
+pub inline fn Script.look_up(self, window: Window, block: ProofOnly<Block>) -> Lanes {
+  proved require block.is_in(window), @fits(block.roles)
+
+  claim are_traits(result, block)
+
   row = @traits
   var traits = [u8(0); 64]
   if @lead < 0xe0 {
@@ -80,7 +145,21 @@ pub inline fn Script.look_up(self, window: Window) -> Lanes {
     }
   }
 
+  prove every k in 0..64 { traits[k] == @in_lane(window, k) }
+  prove every k in 0..64 { is_trait(traits[k], block.role(k)) } by {
+    looks_up_lane(self, window, block, k)
+  }
+
   traits
+}
+
+// Says whether each lane has 0 or its code point's traits.
+pub spec fn are_traits(traits: Lanes, block: Block) -> Bool {
+  every k in 0..64 { is_trait(traits[k], block.role(k)) }
+}
+
+spec fn is_trait(traits: u8, role: Role?) -> Bool {
+  traits == 0 or (role is some(known) and traits == traits_of(known))
 }
 
 // Returns the code points that `find_joins` accounts for.
@@ -93,7 +172,13 @@ pub inline fn find_joins(
   inside: u64,
   marks: u64,
   carry: Carry,
+  block: ProofOnly<Block>,
 ) -> Joins {
+  proved require block.is_in(window), block.has_inside(inside), block.has_marks(marks)
+  proved require are_traits(traits, block), carry.fits(block.state(0))
+
+  claim result.fits(block)
+
   known = having(traits, is_known)
   through = inside | marks | having(traits, keeps_link)
   linkers = having(traits, is_linker)
@@ -104,6 +189,14 @@ pub inline fn find_joins(
   after_consonant = runs.after(consonants, through, carry.consonant)
   after_linker = runs.from(linkers | carry.linked_consonant, through)
   reached = after_linker.bits & ~through
+  spec backs = having(traits, joins_back)
+  spec sorted = Sorted { known, backs, through, linkers, consonants, ascii }
+  prove every k in 0..64 { sorted.fits_lane(block, k) } by {
+    block.read_ascii(k)
+    reads_traits(traits[k], block.role(k))
+  }
+
+  proof ties_consonants(block, sorted, carry, after_consonant, after_linker)
   Joins {
     joined: having(traits, joins_back) | (reached & consonants),
     settled: known,
@@ -112,6 +205,10 @@ pub inline fn find_joins(
   }
 }
 
-inline fn having(traits: Lanes, bit: u8) -> u64 { masks.bitmask_x64(k => (traits[k] & bit) != 0) }
+inline fn having(traits: Lanes, bit: u8) -> u64 {
+  claim every k in 0..64 { has_bit(result, k) == ((traits[k] & bit) != 0) }
+
+  masks.bitmask_x64(k => (traits[k] & bit) != 0)
+}
 
 inline fn column(before_last: u8, last: u8) -> u8 { ((before_last & 1) << 6) | (last & 63) }

@@ -2,6 +2,7 @@
 // if they leave any doubt, the machine does the whole block.
 
 import masks
+import ./characters { Block }
 import ./emoji
 import ./join_filter { Sifted }
 import ./join_table { JoinTable, block_at }
@@ -18,8 +19,18 @@ pub simd fn each_block(caption: Str, from: Size, joins: JoinTable, visit: fn(Siz
     prefetch_beyond(bytes, at)
     window = Window.new(bytes[at..])
     starts = window.code_point_starts()
-    sifted = join_table.filter_of(joins).sift(window, block_at(caption, at, joins))
-    joined = joins_by_masks(bytes, at, window, sifted, joins, edit carry, edit current) else {
+    block = block_at(caption, at, joins)
+    sifted = join_table.filter_of(joins).sift(window, block)
+    joined = joins_by_masks(
+      bytes,
+      at,
+      window,
+      sifted,
+      joins,
+      edit carry,
+      edit current,
+      block,
+    ) else {
       found = machine.find_joins(caption, at, starts, sifted.marks | sifted.suspects, joins)
       carry = Carry { needs_machine: machine.is_pending() }
       found
@@ -45,6 +56,7 @@ inline fn joins_by_masks(
   joins: JoinTable,
   edit carry: Carry,
   edit current: Script,
+  block: ProofOnly<Block>,
 ) -> u64? {
   require at < bytes.size
 
@@ -55,7 +67,7 @@ inline fn joins_by_masks(
 
   // Joiners and flag letters start with a higher byte than most scripts that have many marks do.
   if ((unsettled & masks.bitmask_x64(k => window.first[k] >= 0xe2)) | carry.emoji.any()) != 0 {
-    found = join_table.emoji_of(joins).find_joins(window, inside, sifted.marks, carry.emoji)
+    found = join_table.emoji_of(joins).find_joins(window, inside, sifted.marks, carry.emoji, block)
     joined |= found.joined
     unsettled &= ~found.settled
     doubtful |= found.doubtful
@@ -64,16 +76,16 @@ inline fn joins_by_masks(
 
   // The row that served the last block usually serves this one too.
   if unsettled != 0 {
-    var traits = current.look_up(window)
+    var traits = current.look_up(window, block)
     if (script.settled(traits) & unsettled) == 0 {
       suspect = bytes[at + masks.first_set_bit(unsettled)..]
       if Script.of(suspect, join_table.roles_of(joins)) is some(next) {
         current = next
-        traits = current.look_up(window)
+        traits = current.look_up(window, block)
       }
     }
 
-    found = script.find_joins(traits, window, inside, sifted.marks, carry.script)
+    found = script.find_joins(traits, window, inside, sifted.marks, carry.script, block)
     joined |= found.joined
     unsettled &= ~found.settled
     doubtful |= found.doubtful

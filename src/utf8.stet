@@ -98,3 +98,17 @@ pub proof fn has_digits(text: Str, at: Int, char: Char) {
   claim (text[at] >= 0xc0) == (Int(char) >= 0x80)
   claim every place in 0..char.utf8_size() { (text[at + place] & 63) == digit(char, place) }
 }
+
+// Each byte belongs to a code point that starts at most three bytes before it.
+pub proof fn is_in_code_point(text: Str, at: Int) {
+  require 0 <= at < text.size
+  decreases at
+
+  claim covers(text, at, 0) or covers(text, at, 1) or covers(text, at, 2) or covers(text, at, 3)
+
+  if at > 0 { is_in_code_point(text, at - 1) }
+}
+
+pub spec fn covers(text: Str, at: Int, back: Int) -> Bool {
+  char_at(text, at - back) is some(char) and char.utf8_size() > back
+}
