@@ -76,11 +76,13 @@ pub spec fn Block.has_marks(self, mask: u64) -> Bool {
   }
 }
 
+pub spec fn Block.is_joined(self, k: Int) -> Bool {
+  @role(k) is some(role) and rules.continues(@state(k), role)
+}
+
 // Says whether a mask has exactly the code points that continue a character.
 pub spec fn Block.has_joins(self, mask: u64) -> Bool {
-  every k in 0..block_size {
-    has_bit(mask, k) == (@role(k) is some(role) and rules.continues(@state(k), role))
-  }
+  every k in 0..block_size { has_bit(mask, k) == @is_joined(k) }
 }
 
 pub proof fn Block.step(self, k: Int) {
@@ -126,4 +128,24 @@ pub proof fn Block.has_start_near(self, k: Int) {
     or @role(k + 3) is not none
 
   utf8.is_in_code_point(@caption, @at + k + 3)
+}
+
+// The state stays as it is over bytes where no code point starts.
+pub proof fn keeps_state(caption: Str, roles: CodeMap, from: Int, to: Int) {
+  require 0 <= from <= to, every at in from..to { role_at(caption, roles, at) is none }
+  decreases to - from
+
+  claim state_at(caption, roles, to) == state_at(caption, roles, from)
+
+  if from < to { keeps_state(caption, roles, from, to - 1) }
+}
+
+pub proof fn reads_char(caption: Str, roles: CodeMap, at: Int, char: Char) {
+  require char_at(caption, at) == char
+
+  claim role_at(caption, roles, at) == role_of(roles, Int(char))
+  claim state_at(caption, roles, at + char.utf8_size())
+    == rules.next_state(state_at(caption, roles, at), role_of(roles, Int(char)))
+
+  keeps_state(caption, roles, at + 1, at + char.utf8_size())
 }

@@ -141,8 +141,18 @@ pub inline fn Window.after_controls(self) -> u64 {
   (masks.bitmask_x64(k => i8.wrap(@first[k] +% 1) <= 0x20) & @code_point_starts()) <<% 1
 }
 
+// Returns the number that lane k's bytes encode.
+pub spec fn Window.code(self, k: masks.Lane64) -> Int {
+  (a, b, c, d) = (Int(@first[k]), Int(@second[k]) % 64, Int(@third[k]) % 64, Int(@fourth[k]) % 64)
+  if a < 0x80 { return a }
+  if a < 0xe0 { return a % 32 * 64 + b }
+  if a < 0xf0 { a % 16 * 4096 + b * 64 + c } else { a % 8 * 262_144 + b * 4096 + c * 64 + d }
+}
+
 // Returns the code point that starts at each byte. A continuation byte gets a number of no meaning.
 pub inline fn Window.decode(self) -> [u32; block_size] {
+  claim every k in 0..block_size { result[k] == @code(k) }
+
   var codes = [u32(0); block_size]
   for k in 0..block_size {
     lead = u32(@first[k])
