@@ -3,7 +3,8 @@
 
 pub module
 
-import ./src/join_table
+import ./src/characters { character_count }
+import ./src/join_table { roles_of }
 import ./src/rules
 import ./src/scan
 import ./src/standard
@@ -23,6 +24,8 @@ pub fn standard_entries() -> List<Entry> { standard.entries() }
 
 // Returns the number of characters that a person sees.
 pub fn length(caption: Str, joins: JoinTable = standard_joins) -> Size {
+  claim result == character_count(caption, roles_of(joins))
+
   scan.count(caption, joins)
 }
 

@@ -1,5 +1,6 @@
 // What a visible character is, for claims to use. None of this is compiled.
 
+import ./bitmap
 import ./code_map { CodeMap, code_count }
 import ./rules { Role, State }
 import ./utf8 { char_at }
@@ -9,6 +10,20 @@ import ./window { Window, block_size, byte_at }
 pub spec fn starts_character(caption: Str, roles: CodeMap, at: Int) -> Bool {
   role_at(caption, roles, at) is some(role)
     and not rules.continues(state_at(caption, roles, at), role)
+}
+
+pub spec fn character_count(caption: Str, roles: CodeMap) -> Int {
+  count_before(caption, roles, caption.size)
+}
+
+// Returns how many visible characters start before byte `end`.
+pub spec fn count_before(caption: Str, roles: CodeMap, end: Int) -> Int {
+  decreases end
+
+  claim 0 <= result <= max(min(end, caption.size), 0)
+
+  if end <= 0 { return 0 }
+  count_before(caption, roles, end - 1) + Int(starts_character(caption, roles, end - 1))
 }
 
 // Returns the state that the rules reach, by reading each code point that starts before byte `at`.
@@ -35,6 +50,8 @@ pub spec fn role_at(caption: Str, roles: CodeMap, at: Int) -> Role? {
 
 // Says whether a map holds positions in `Role.all`, with the fixed roles of ASCII and the ellipsis.
 pub spec fn is_role_map(roles: CodeMap) -> Bool {
+  opaque
+
   (every code in 0..code_count { roles.get(code) < Role.all.size })
     and (every code in 0..128 { role_of(roles, code) == role_of_ascii(code) })
     and role_of(roles, Int('…')) is :plain
@@ -56,6 +73,8 @@ pub spec data Block { caption: Text, roles: CodeMap, at: Int }
 pub spec fn Block.role(self, k: Int) -> Role? { role_at(@caption, @roles, @at + k) }
 pub spec fn Block.state(self, k: Int) -> State { state_at(@caption, @roles, @at + k) }
 pub spec fn Block.byte(self, k: Int) -> u8 { byte_at(@caption, @at + k) }
+
+pub spec fn Block.next(self) -> Block { Block { ..self, at: @at + block_size } }
 
 // Says whether the caption has the block's byte k.
 pub spec fn Block.has(self, k: Int) -> Bool { @at + k < @caption.size }
@@ -82,7 +101,18 @@ pub spec fn Block.is_joined(self, k: Int) -> Bool {
 
 // Says whether a mask has exactly the code points that continue a character.
 pub spec fn Block.has_joins(self, mask: u64) -> Bool {
+  opaque
+
   every k in 0..block_size { has_bit(mask, k) == @is_joined(k) }
+}
+
+// Says whether a mask has exactly the starts of visible characters.
+pub spec fn Block.has_starts(self, mask: u64) -> Bool {
+  opaque
+
+  every k in 0..block_size {
+    has_bit(mask, k) == starts_character(@caption, @roles, @at + k)
+  }
 }
 
 pub proof fn Block.step(self, k: Int) {
@@ -148,4 +178,17 @@ pub proof fn reads_char(caption: Str, roles: CodeMap, at: Int, char: Char) {
     == rules.next_state(state_at(caption, roles, at), role_of(roles, Int(char)))
 
   keeps_state(caption, roles, at + 1, at + char.utf8_size())
+}
+
+pub proof fn counts_block(block: Block, starts: u64, end: Int) {
+  require block.at >= 0, block.has_starts(starts), 0 <= end <= 64
+  decreases end
+
+  claim count_before(block.caption, block.roles, block.at + end)
+    == count_before(block.caption, block.roles, block.at) + bitmap.ones_below(starts, end)
+
+  if end > 0 {
+    counts_block(block, starts, end - 1)
+    bitmap.one_more_bit(starts, end - 1)
+  }
 }

@@ -152,6 +152,8 @@ pub spec fn is_joined(block: Block, k: Int) -> Bool {
 
 // Says whether these are all of the block's joins in emoji, unless there's doubt or one is missed.
 pub spec fn Joins.fits(self, block: Block) -> Bool {
+  opaque
+
   (every k in 0..64 {
     if has_bit(@settled, k) { is_needed(block, k) }
   })

@@ -31,6 +31,8 @@ table EverydayMarks   | bucket: Bucket | first: Code | last: Code {
 pub data Sifted { marks: u64, suspects: u64 }
 
 pub spec fn Sifted.fits(self, block: Block) -> Bool {
+  opaque
+
   block.has_marks(@marks) and every k in 0..64 {
     if block.role(k) is some(role) {
       has_bit(@marks | @suspects, k)

@@ -14,8 +14,16 @@ import ./window { Window, block_size, prefetch_beyond, window_size }
 const group_size = 8
 
 pub simd fn count(caption: Str, joins: JoinTable) -> Size {
+  spec roles = join_table.roles_of(joins)
+  claim result == characters.character_count(caption, roles)
+
   var total: Size = 0
-  each_block(caption, joins, (_, starts) => {
+  spec var done = 0
+  each_block(caption, joins, (at, starts) => {
+    invariant at == done and total == characters.count_before(caption, roles, done)
+
+    proof characters.counts_block(Block { caption, roles, at }, starts, 64)
+    spec done += block_size
     total += starts.count_ones()
     true
   })
@@ -68,10 +76,13 @@ inline fn push_offsets(edit found: List<Size>, at: Size, starts: u64) {
 
 // Gives `visit` each block's offset and the mask of its characters' starts, until it returns false.
 // The last blocks have a loop of their own, which keeps the first loop short.
-inline fn each_block(caption: Str, joins: JoinTable, visit: fn(Size, u64) -> Bool) {
+inline fn each_block(caption: Str, joins: JoinTable, visit: fn(Int, u64) -> Bool) {
   bytes = caption.bytes
   var at: Size = 0
   while at <= bytes.size - window_size {
+    invariant at >= caption.size
+      or study.can_begin(Block { caption, roles: join_table.roles_of(joins), at })
+
     prefetch_beyond(bytes, at)
     starts = simple_starts(Window.whole(bytes[at..]), joins, block_at(caption, at, joins))
       else return study.each_block(caption, at, joins, visit)
@@ -80,6 +91,9 @@ inline fn each_block(caption: Str, joins: JoinTable, visit: fn(Size, u64) -> Boo
   }
 
   while at < bytes.size {
+    invariant at >= caption.size
+      or study.can_begin(Block { caption, roles: join_table.roles_of(joins), at })
+
     prefetch_beyond(bytes, at)
     starts = simple_starts(Window.padded(bytes[at..]), joins, block_at(caption, at, joins))
       else return study.each_block(caption, at, joins, visit)
@@ -92,9 +106,15 @@ inline fn each_block(caption: Str, joins: JoinTable, visit: fn(Size, u64) -> Boo
 // alone.
 inline fn simple_starts(window: Window, joins: JoinTable, block: ProofOnly<Block>) -> u64? {
   proved require block.is_in(window), identical(block.roles, join_table.roles_of(joins))
+  proved require study.can_begin(block)
+
+  claim if result is some(starts) {
+    block.has_starts(starts) and (not block.has(64) or study.can_begin(block.next()))
+  }
 
   Sifted { marks, suspects } = join_table.filter_of(joins).sift(window, block)
   if (suspects | (marks & (window.after_controls() | 1))) != 0 { return none }
 
+  proof study.marks_suffice(block, window, Sifted { marks, suspects })
   window.code_point_starts() ^ marks
 }

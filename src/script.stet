@@ -51,6 +51,8 @@ pub data Joins { joined: u64, settled: u64, doubtful: u64, carry: Carry }
 // Says whether these are all of the block's joins in this script, unless there's doubt or a linker
 // is missed.
 pub spec fn Joins.fits(self, block: Block) -> Bool {
+  opaque
+
   (every k in 0..64 {
     if has_bit(@settled, k) { block.role(k) is some(role) and can_settle(role) }
   })
@@ -82,6 +84,8 @@ pub type Script { lead: u8, second: u8, traits: Row }
 
 // Says whether it's empty, or has the traits of the row that its two bytes name.
 pub spec fn Script.fits(self, roles: CodeMap) -> Bool {
+  opaque
+
   number = row_number(@lead, @second)
   0xc0 <= @lead <= 0xef and (@lead < 0xe0 or 0x80 <= @second < 0xc0) and every k in 0..row_size {
     @traits[k] == 0 or @traits[k] == traits_of(role_of(roles, row_size * number + k))

@@ -284,3 +284,16 @@ proof fn pairs_by_turns(letters: u64, inside: u64, half_flag: u64, size: Int) {
     halves.carry == Int((letters ^ paired) >> 60 != 0)
   } by bits
 }
+
+// A block needs no look if nothing is carried into it, and it has no joiner or flag letter.
+pub proof fn can_skip(block: Block, carry: Carry) {
+  require block.at >= 0, carry.fits(block.state(0)), carry.any() == 0
+
+  claim Joins { joined: 0, settled: 0, doubtful: 0, carry }.fits(block)
+
+  if every k in 0..64 { not is_needed(block, k) } {
+    prove every k in 0..65 { block.state(k) is not :joined_emoji | :half_flag } by {
+      if k > 0 { block.step(k - 1) }
+    }
+  }
+}

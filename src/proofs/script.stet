@@ -208,3 +208,18 @@ proof fn keeps_step(
       == (block.state(end) is :linked_consonant)
   }
 }
+
+// A block needs no look if no linker reaches into it, and it has none.
+pub proof fn can_skip(block: Block, carry: Carry) {
+  require block.at >= 0, carry.fits(block.state(0))
+
+  claim Joins { joined: 0, settled: 0, doubtful: carry.linked_consonant, carry: Carry {} }.fits(
+    block
+  )
+
+  if carry.linked_consonant == 0 and every k in 0..64 { block.role(k) != :linker } {
+    prove every k in 0..65 { block.state(k) is not :linked_consonant } by {
+      if k > 0 { block.step(k - 1) }
+    }
+  }
+}
