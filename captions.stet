@@ -32,6 +32,10 @@ pub fn length(caption: Str, joins: JoinTable = standard_joins) -> Size {
 // Returns the byte offsets where a cursor can stand, in order: the start of each visible character,
 // and then the end of the caption.
 pub fn cursor_stops(caption: Str, joins: JoinTable = standard_joins) -> List<Size> {
+  spec roles = roles_of(joins)
+  claim result.size == character_count(caption, roles) + 1 and result.last() == caption.size
+  claim every i in 0..result.size - 1 { characters.is_start_number(caption, roles, result[i], i) }
+
   scan.stops(caption, joins)
 }
 

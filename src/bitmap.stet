@@ -26,6 +26,11 @@ pub spec fn ones_below(mask: u64, end: Int) -> Int {
   }
 }
 
+// Says whether a mask has a set bit at `position`, with `rank` others below it.
+pub spec fn is_ranked(mask: u64, position: Int, rank: Int) -> Bool {
+  has_bit(mask, position) and ones_below(mask, position) == rank
+}
+
 // For each byte, the positions of its set bits, and then zeros.
 pub const bit_positions: [[u8; 8]; 256] = make_bit_positions()
 
@@ -67,7 +72,7 @@ pub inline fn last_set_bit(mask: u64) -> Int {
 pub inline fn select(mask: u64, rank: Int) -> Size {
   require 0 <= rank < mask.count_ones()
 
-  claim has_bit(mask, result) and ones_below(mask, result) == rank
+  claim is_ranked(mask, result, rank)
 
   totals = running_totals(mask)
   byte = first_byte_above(totals, rank)
@@ -75,12 +80,8 @@ pub inline fn select(mask: u64, rank: Int) -> Size {
   below = Int(((totals <<% 8) >> shift) & 0xff)
   prove below == if byte == 0 { 0 } else { byte_of(totals, byte - 1) } by { cases byte }
   prove below == ones_below(mask, shift) and rank < ones_below(mask, shift + 8)
-  bits = (mask >> shift) & 0xff
-  proof counts_in_byte(mask, byte, 8)
-  proof positions_are_right(bits, rank - below)
-  position = Int(bit_positions[bits][rank - below])
-  proof counts_in_byte(mask, byte, position)
-  shift + position
+  proof ranks_byte(mask, byte)
+  shift + Int(bit_positions[u8.wrap(mask >> shift)][rank - below])
 }
 
 const each_byte: u64 = 0x0101_0101_0101_0101

@@ -16,6 +16,11 @@ pub spec fn character_count(caption: Str, roles: CodeMap) -> Int {
   count_before(caption, roles, caption.size)
 }
 
+// Says whether a visible character starts at byte `at`, and has `number` others before it.
+pub spec fn is_start_number(caption: Str, roles: CodeMap, at: Int, number: Int) -> Bool {
+  starts_character(caption, roles, at) and count_before(caption, roles, at) == number
+}
+
 // Returns how many visible characters start before byte `end`.
 pub spec fn count_before(caption: Str, roles: CodeMap, end: Int) -> Int {
   decreases end

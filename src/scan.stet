@@ -33,10 +33,29 @@ pub simd fn count(caption: Str, joins: JoinTable) -> Size {
 
 // Returns the start of each character, and then the caption's end.
 pub simd fn stops(caption: Str, joins: JoinTable) -> List<Size> {
+  spec roles = join_table.roles_of(joins)
+  claim result.size == characters.character_count(caption, roles) + 1
+    and result.last() == caption.size
+  claim every i in 0..result.size - 1 { characters.is_start_number(caption, roles, result[i], i) }
+
   var found = List<Size>()
   found.reserve(caption.size + group_size)
+  spec var done = 0
   each_block(caption, joins, (at, starts) => {
+    invariant at == done and found.size == characters.count_before(caption, roles, done)
+    invariant every i, stop in found { characters.is_start_number(caption, roles, stop, i) }
+
+    spec block = Block { caption, roles, at }
+    spec before = found.size
     push_offsets(edit found, at, starts)
+    proof characters.counts_block(block, starts, 64)
+    prove every i in before..found.size {
+      characters.is_start_number(caption, roles, found[i], i)
+    } by {
+      characters.counts_block(block, starts, found[i] - at)
+    }
+
+    spec done += block_size
     true
   })
 
@@ -49,28 +68,64 @@ pub data Scanned { blocks: Int, characters: Int }
 
 // Puts the characters' starts in `masks`, until there are more than `limit`, or it's full.
 pub inline fn record(caption: Str, limit: Size, joins: JoinTable, edit masks: [u64]) -> Scanned {
-  var blocks = 0, characters = 0
-  each_block(caption, joins, (_, starts) => {
+  require masks.size > 0
+
+  spec roles = join_table.roles_of(joins)
+  claim 0 <= result.blocks <= masks.size
+    and result.characters == characters.count_before(caption, roles, block_size * result.blocks)
+  claim every i in 0..result.blocks {
+    Block { caption, roles, at: block_size * i }.has_starts(masks[i])
+  }
+
+  claim result.characters > limit
+    or result.blocks == masks.size
+    or block_size * result.blocks >= caption.size
+
+  var blocks = 0, total = 0
+  each_block(caption, joins, (at, starts) => {
+    invariant at == block_size * blocks
+      and 0 <= blocks <= masks.size
+      and total == characters.count_before(caption, roles, at)
+    invariant every i in 0..blocks {
+      Block { caption, roles, at: block_size * i }.has_starts(masks[i])
+    }
+
+    proof characters.counts_block(Block { caption, roles, at }, starts, 64)
     masks[blocks] = starts
     blocks += 1
-    characters += starts.count_ones()
-    characters <= limit and blocks < masks.size
+    total += starts.count_ones()
+    total <= limit and blocks < masks.size
   })
 
-  Scanned { blocks, characters }
+  Scanned { blocks, characters: total }
 }
 
 // Writing whole groups, and then dropping the excess, saves a branch for each offset.
 inline fn push_offsets(edit found: List<Size>, at: Size, starts: u64) {
-  for first in 0..block_size by group_size {
+  claim found.size == old found.size + starts.count_ones() and found[..old found.size] == old found
+  claim every i in old found.size..found.size {
+    bitmap.is_ranked(starts, found[i] - at, i - old found.size)
+  }
+
+  for byte in 0..block_size / group_size {
+    invariant found.size == old found.size + bitmap.ones_below(starts, group_size * byte)
+      and found[..old found.size] == old found
+    invariant every i in old found.size..found.size {
+      bitmap.is_ranked(starts, found[i] - at, i - old found.size)
+    }
+
+    first = group_size * byte
     bits = u8.wrap(starts >> first)
     positions = bitmap.bit_positions[bits]
     var group: [Size; group_size] = [0; group_size]
     for k in 0..group_size { group[k] = at + first + Int(positions[k]) }
 
     size = found.size + bits.count_ones()
+    proof bitmap.ranks_byte(starts, byte)
+    spec before = found.size
     found.extend(group)
     found.truncate(size)
+    prove every i in before..size { found[i] - at == first + Int(positions[i - before]) }
   }
 }
 

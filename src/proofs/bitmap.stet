@@ -21,6 +21,27 @@ proof fn counts_in_block(masks: [u64], block: Int, end: Int) {
   }
 }
 
+// `bit_positions` lists the set bits of any of a mask's bytes.
+pub proof fn ranks_byte(mask: u64, byte: Int) {
+  require 0 <= byte < 8
+
+  spec bits = u8.wrap(mask >> (8 * byte))
+  spec below = ones_below(mask, 8 * byte)
+  claim bits.count_ones() <= 8 and ones_below(mask, 8 * byte + 8) == below + bits.count_ones()
+  claim every k in 0..bits.count_ones() {
+    is_ranked(mask, 8 * byte + Int(bit_positions[bits][k]), below + k)
+  }
+
+  prove u64(bits) == (mask >> (8 * byte)) & 0xff and bits.count_ones() == ones_below(bits, 8)
+  counts_in_byte(mask, byte, 8)
+  prove every k in 0..bits.count_ones() {
+    is_ranked(mask, 8 * byte + Int(bit_positions[bits][k]), below + k)
+  } by {
+    positions_are_right(bits, k)
+    counts_in_byte(mask, byte, bit_positions[bits][k])
+  }
+}
+
 proof fn counts_in_byte(mask: u64, byte: Int, end: Int) {
   require 0 <= byte < 8, 0 <= end <= 8
   decreases end
@@ -36,7 +57,7 @@ proof fn counts_in_byte(mask: u64, byte: Int, end: Int) {
   }
 }
 
-pub proof fn positions_are_right(byte: u64, rank: Int) {
+proof fn positions_are_right(byte: u64, rank: Int) {
   require byte < 256, 0 <= rank < ones_below(byte, 8)
 
   spec position = Int(bit_positions[byte][rank])
