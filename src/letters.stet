@@ -75,3 +75,13 @@ pub fn spaces_and_words_alone() -> List<Char> {
 
   found
 }
+
+// A proof can't read the map, so the build looks these up.
+const has_no_break_spaces: Bool =
+  is_space('\u{a0}') and is_space('\u{2007}') and is_space('\u{202f}')
+
+pub proof fn no_break_spaces_are_spaces() {
+  claim is_space('\u{a0}') and is_space('\u{2007}') and is_space('\u{202f}')
+
+  prove has_no_break_spaces
+}

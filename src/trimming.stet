@@ -4,11 +4,15 @@
 // every cut is one of those.
 
 import ./bitmap
-import ./join_table { JoinTable }
+import ./characters { count_before, is_start_number, starts_character }
+import ./code_map { CodeMap }
+import ./cuts
+import ./join_table { JoinTable, roles_of }
 import ./letters { is_no_break_space, is_space, is_word_alone, is_word_part }
 import ./quick_cut
 import ./scan
 import ./tags
+import ./utf8 { char_at }
 import ./window { block_size }
 
 // Nearly every preview ends within this many blocks, whose bitmap is kept on the stack.
@@ -19,9 +23,16 @@ const usual_blocks = 16
 pub fn cut(caption: Str, limit: Size, joins: JoinTable) -> Size? {
   require limit > 0
 
+  spec roles = roles_of(joins)
+  claim (result is none) == (characters.character_count(caption, roles) <= limit)
+  claim if result is some(end) { cuts.is_best(caption, roles, limit - 1, end) }
+
   var near = [u64(0); usual_blocks], blocks = usual_blocks
   var outcome = cut_within(caption, limit, joins, edit near)
   loop {
+    invariant blocks > 0 and is_right(outcome, caption, limit, roles, blocks)
+    decreases caption.size - blocks
+
     match outcome {
       :fits => return none
       :cut_at(end) => return end
@@ -35,17 +46,35 @@ pub fn cut(caption: Str, limit: Size, joins: JoinTable) -> Size? {
 
 type Outcome = fits | cut_at(Size) | needs_more_blocks
 
+spec fn is_right(outcome: Outcome, caption: Str, limit: Int, roles: CodeMap, blocks: Int) -> Bool {
+  match outcome {
+    :fits => characters.character_count(caption, roles) <= limit
+    :cut_at(end) => characters.character_count(caption, roles) > limit
+      and cuts.is_best(caption, roles, limit - 1, end)
+    :needs_more_blocks => blocks * block_size < caption.size
+  }
+}
+
 // Scans no more blocks than `starts` has room for.
 simd fn cut_within(caption: Str, limit: Size, joins: JoinTable, edit starts: [u64]) -> Outcome {
-  require limit > 0
+  require limit > 0, starts.size > 0
+
+  spec roles = roles_of(joins)
+  claim is_right(result, caption, limit, roles, starts.size)
 
   scanned = scan.record(caption, limit, joins, edit starts)
+  spec end = block_size * scanned.blocks
+  proof cuts.counts_whole(caption, roles, end)
   if scanned.characters <= limit {
     return if scanned.blocks * block_size >= caption.size { :fits } else { :needs_more_blocks }
   }
 
+  proof cuts.is_made_of_blocks(starts, caption, roles, scanned.blocks)
+  proof cuts.bitmap_counts(starts[..scanned.blocks], caption, roles, end)
   most = bitmap.select_from_end(starts[..scanned.blocks], scanned.characters - limit)
   room = limit - 1
+  prove is_start_number(caption, roles, most, room)
+    and cuts.is_bitmap(starts, caption, roles, most + 1)
   :cut_at(
     quick_cut.at_space(caption, starts, most, room)
       else best_cut(caption, starts, most, room, joins)
@@ -56,17 +85,29 @@ simd fn cut_within(caption: Str, limit: Size, joins: JoinTable, edit starts: [u6
 // end of a word, unless that wastes over half of the room, and otherwise the last clean cut of any
 // kind.
 fn best_cut(caption: Str, starts: [u64], most: Size, room: Size, joins: JoinTable) -> Size {
-  claim result <= most
-  claim not tags.splits_a_tag(caption, result)
+  spec roles = roles_of(joins)
+  proved require is_start_number(caption, roles, most, room),
+    cuts.is_bitmap(starts, caption, roles, most + 1)
 
+  claim result <= most and cuts.is_best(caption, roles, room, result)
+
+  proof cuts.bitmap_counts(starts, caption, roles, most + 1)
+  proof letters.no_break_spaces_are_spaces()
   var at = most, wasted = 0
   while at > 0 and 2 * wasted <= room {
+    invariant at <= most and is_start_number(caption, roles, at, room - wasted)
+    invariant cuts.has_no_word_end(caption, roles, at, most)
     decreases at
 
     previous = bitmap.last_up_to(starts, at - 1)
-    if ends_word(first_char(caption[previous..]), first_char(caption[at..])) {
+    proof cuts.follows_character(caption, roles, previous, at)
+    if ends_word(char_from(caption, previous), char_from(caption, at)) {
       clean = last_clean_cut(caption, starts, at, joins)
-      if clean == at { return at }
+      if clean == at {
+        proof cuts.is_last_good(caption, roles, most, room, at)
+        return at
+      }
+
       wasted += bitmap.count_between(starts, clean, at)
       at = clean
     } else {
@@ -75,22 +116,32 @@ fn best_cut(caption: Str, starts: [u64], most: Size, room: Size, joins: JoinTabl
     }
   }
 
-  last_clean_cut(caption, starts, most, joins)
+  last = last_clean_cut(caption, starts, most, joins)
+  proof cuts.is_last_allowed(caption, roles, most, room, at, last)
+  last
 }
 
 // Returns the last cut, up to `most`, that's outside every tag and can be followed by an ellipsis.
 fn last_clean_cut(caption: Str, starts: [u64], most: Size, joins: JoinTable) -> Size {
-  claim result <= most
-  claim not tags.splits_a_tag(caption, result)
+  spec roles = roles_of(joins)
+  proved require starts_character(caption, roles, most),
+    cuts.is_bitmap(starts, caption, roles, most + 1)
+
+  claim result <= most and starts_character(caption, roles, result)
+  claim result == 0 or cuts.is_clean(caption, roles, result)
+  claim every later in result + 1..most + 1 { not cuts.is_clean(caption, roles, later) }
 
   var at = most
   while at > 0 {
+    invariant at <= most and starts_character(caption, roles, at)
+    invariant every later in at + 1..most + 1 { not cuts.is_clean(caption, roles, later) }
     decreases at
 
-    if not can_precede_ellipsis(last_char(caption[..at]), joins) {
+    if not can_precede_ellipsis(char_until(caption, at), joins) {
       at = bitmap.last_up_to(starts, at - 1)
     } else if tags.start_around(caption, at) is some(start) {
       // Going back over the whole tag at once means that it's only read once.
+      proof tags.is_split_throughout(caption, start, at)
       at = bitmap.last_up_to(starts, start)
     } else {
       return at
@@ -113,12 +164,23 @@ fn ends_word(before: Char, after: Char) -> Bool {
   (tags.is_sign(after) or is_word_alone(after)) and is_word_part(before)
 }
 
-fn first_char(text: Str) -> Char {
-  var rest = text
-  rest.next_char() else panic("a character follows every cut")
+fn char_from(caption: Str, at: Size) -> Char {
+  require at < caption.size, caption.is_boundary(at)
+
+  claim char_at(caption, at) == result
+
+  var rest = caption[at..]
+  rest.next_char() else never
 }
 
-fn last_char(text: Str) -> Char {
-  var rest = text
-  rest.next_back() else panic("a cut that keeps a character has text before it")
+fn char_until(caption: Str, at: Size) -> Char {
+  require at > 0, caption.is_boundary(at)
+
+  claim cuts.char_before(caption, at) == result
+
+  var rest = caption[..at]
+  char = rest.next_back() else never
+  prove char_at(caption, rest.size) == char
+  proof cuts.follows_char(caption, rest.size, at)
+  char
 }

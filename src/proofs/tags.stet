@@ -40,3 +40,15 @@ proof fn ends_every_tag(caption: Str, stop: Int, at: Int) {
     not fits_body(caption, true, body, stop) and not fits_body(caption, false, body, stop)
   }
 }
+
+// A tag that reaches a byte is split by any cut on the way there.
+pub proof fn is_split_throughout(caption: Str, start: Int, end: Int) {
+  require tag_reaches(caption, start, end)
+
+  claim 0 <= start < end
+  claim every at in start + 1..end + 1 { char_at(caption, at) is none or splits_a_tag(caption, at) }
+
+  prove every at in start + 1..end + 1 {
+    char_at(caption, at) is none or tag_reaches(caption, start, at)
+  }
+}

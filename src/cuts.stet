@@ -1,0 +1,77 @@
+// Where a preview should end, for claims to use. None of this is compiled.
+
+part proofs/cuts
+
+import ./bitmap
+import ./characters { count_before, is_start_number, role_of, starts_character, state_at }
+import ./code_map { CodeMap }
+import ./letters { is_space, is_word_alone, is_word_part }
+import ./tags
+import ./utf8 { char_at }
+
+// Says whether a cut is the best that keeps at most `room` characters. That's the last good one, or
+// else the last that's allowed, or else the caption's start.
+pub spec fn is_best(caption: Str, roles: CodeMap, room: Int, cut: Int) -> Bool {
+  if is_good(caption, roles, room, cut) {
+    every at in cut + 1..caption.size { not is_good(caption, roles, room, at) }
+  } else {
+    (every at in 0..caption.size { not is_good(caption, roles, room, at) })
+      and (cut == 0 or is_allowed(caption, roles, room, cut))
+      and every at in cut + 1..caption.size { not is_allowed(caption, roles, room, at) }
+  }
+}
+
+// Says whether a cut is allowed, is at the end of a word, and uses at least half of the room.
+pub spec fn is_good(caption: Str, roles: CodeMap, room: Int, at: Int) -> Bool {
+  is_allowed(caption, roles, room, at)
+    and is_word_end(caption, roles, at)
+    and 2 * count_before(caption, roles, at) >= room
+}
+
+pub spec fn is_allowed(caption: Str, roles: CodeMap, room: Int, at: Int) -> Bool {
+  is_clean(caption, roles, at) and count_before(caption, roles, at) <= room
+}
+
+// Says whether a cut is between two characters, is outside every tag, and follows neither a space
+// nor a prefix.
+pub spec fn is_clean(caption: Str, roles: CodeMap, at: Int) -> Bool {
+  last = char_before(caption, at) else return false
+  starts_character(caption, roles, at)
+    and not tags.splits_a_tag(caption, at)
+    and not is_space(last)
+    and role_of(roles, Int(last)) is not :prefix
+}
+
+pub spec fn is_word_end(caption: Str, roles: CodeMap, at: Int) -> Bool {
+  before = character_before(caption, roles, at) else return false
+  after = char_at(caption, at) else return false
+  begins_another = after is '#' | '＃' | '@' | '＠' or is_word_alone(after)
+  after is not '\u{a0}' | '\u{2007}' | '\u{202f}'
+    and (is_space(after) or is_word_alone(before) or (is_word_part(before) and begins_another))
+}
+
+// Returns the last code point that starts before byte `at`.
+pub spec fn char_before(caption: Str, at: Int) -> Char? {
+  decreases at
+
+  if at <= 0 { none } else { char_at(caption, at - 1) else char_before(caption, at - 1) }
+}
+
+// Returns the first code point of the last visible character that starts before byte `at`.
+pub spec fn character_before(caption: Str, roles: CodeMap, at: Int) -> Char? {
+  decreases at
+
+  if at <= 0 { return none }
+  if starts_character(caption, roles, at - 1) {
+    char_at(caption, at - 1)
+  } else {
+    character_before(caption, roles, at - 1)
+  }
+}
+
+// Says whether a bitmap has exactly the starts of visible characters, as far as byte `end`.
+pub spec fn is_bitmap(starts: [u64], caption: Str, roles: CodeMap, end: Int) -> Bool {
+  end <= 64 * starts.size and every at in 0..end {
+    bitmap.holds(starts, at) == starts_character(caption, roles, at)
+  }
+}

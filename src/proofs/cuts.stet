@@ -1,0 +1,146 @@
+// Facts about cuts, which the full search and the quick one both use.
+
+part of cuts
+
+pub proof fn counts_grow(caption: Str, roles: CodeMap, from: Int, to: Int) {
+  require 0 <= from <= to
+  decreases to - from
+
+  claim count_before(caption, roles, from)
+      + Int(from < to and starts_character(caption, roles, from))
+    <= count_before(caption, roles, to)
+
+  if from < to { counts_grow(caption, roles, from, to - 1) }
+}
+
+// The cuts that fit are those up to `most`.
+pub proof fn most_keeps_room(caption: Str, roles: CodeMap, most: Int, room: Int) {
+  require is_start_number(caption, roles, most, room)
+
+  claim every at in 0..caption.size { (count_before(caption, roles, at) <= room) == (at <= most) }
+
+  prove every at in 0..caption.size {
+    (count_before(caption, roles, at) <= room) == (at <= most)
+  } by {
+    counts_grow(caption, roles, min(at, most), max(at, most))
+  }
+}
+
+pub proof fn bitmap_counts(starts: [u64], caption: Str, roles: CodeMap, end: Int) {
+  require end >= 0, is_bitmap(starts, caption, roles, end)
+  decreases end
+
+  claim every at in 0..end + 1 {
+    bitmap.count_before(starts, at) == count_before(caption, roles, at)
+  }
+
+  if end > 0 { bitmap_counts(starts, caption, roles, end - 1) }
+}
+
+pub proof fn follows_character(caption: Str, roles: CodeMap, start: Int, at: Int) {
+  require start < at,
+    starts_character(caption, roles, start),
+    every i in start + 1..at { not starts_character(caption, roles, i) }
+  decreases at - start
+
+  claim character_before(caption, roles, at) == char_at(caption, start)
+  claim count_before(caption, roles, at) == count_before(caption, roles, start) + 1
+
+  if start + 1 < at { follows_character(caption, roles, start, at - 1) }
+}
+
+pub proof fn follows_char(caption: Str, start: Int, at: Int) {
+  require start < at,
+    char_at(caption, start) is not none,
+    every i in start + 1..at { char_at(caption, i) is none }
+  decreases at - start
+
+  claim char_before(caption, at) == char_at(caption, start)
+
+  if start + 1 < at { follows_char(caption, start, at - 1) }
+}
+
+pub proof fn tells_prefix(caption: Str, roles: CodeMap, at: Int) {
+  decreases at
+
+  claim (state_at(caption, roles, at) is :after_prefix)
+    == (char_before(caption, at) is some(last) and role_of(roles, Int(last)) is :prefix)
+
+  if at > 0 { tells_prefix(caption, roles, at - 1) }
+}
+
+// A search that has passed every later end of a word has found the best cut.
+pub proof fn is_last_good(caption: Str, roles: CodeMap, most: Int, room: Int, cut: Int) {
+  require is_start_number(caption, roles, most, room),
+    0 <= cut <= most,
+    2 * count_before(caption, roles, cut) >= room
+  require is_clean(caption, roles, cut),
+    is_word_end(caption, roles, cut),
+    has_no_word_end(caption, roles, cut, most)
+
+  claim is_best(caption, roles, room, cut)
+
+  most_keeps_room(caption, roles, most, room)
+}
+
+// So has one that found no end of a word before it had wasted too much, and took the last clean
+// cut.
+pub proof fn is_last_allowed(
+  caption: Str,
+  roles: CodeMap,
+  most: Int,
+  room: Int,
+  reached: Int,
+  cut: Int,
+) {
+  require is_start_number(caption, roles, most, room), 0 <= reached <= most, 0 <= cut <= most
+  require has_no_word_end(caption, roles, reached, most),
+    reached == 0 or 2 * count_before(caption, roles, reached) < room
+  require cut == 0 or is_clean(caption, roles, cut),
+    every at in cut + 1..most + 1 { not is_clean(caption, roles, at) }
+
+  claim is_best(caption, roles, room, cut)
+
+  most_keeps_room(caption, roles, most, room)
+  prove every at in 0..caption.size { not is_good(caption, roles, room, at) } by {
+    if at <= reached { counts_grow(caption, roles, at, reached) }
+  }
+}
+
+// Says whether no clean cut after `from`, up to `most`, is at the end of a word.
+pub spec fn has_no_word_end(caption: Str, roles: CodeMap, from: Int, most: Int) -> Bool {
+  every at in from + 1..most + 1 {
+    not (is_clean(caption, roles, at) and is_word_end(caption, roles, at))
+  }
+}
+
+pub proof fn counts_whole(caption: Str, roles: CodeMap, end: Int) {
+  require end >= 0
+  decreases end
+
+  claim count_before(caption, roles, end) <= count_before(caption, roles, caption.size)
+  claim end < caption.size
+    or count_before(caption, roles, end) == count_before(caption, roles, caption.size)
+
+  if end > caption.size {
+    counts_whole(caption, roles, end - 1)
+  } else {
+    counts_grow(caption, roles, end, caption.size)
+  }
+}
+
+pub proof fn is_made_of_blocks(starts: [u64], caption: Str, roles: CodeMap, blocks: Int) {
+  require 0 <= blocks <= starts.size
+  require every i in 0..blocks {
+    characters.Block { caption, roles, at: 64 * i }.has_starts(starts[i])
+  }
+
+  claim is_bitmap(starts, caption, roles, 64 * blocks)
+    and is_bitmap(starts[..blocks], caption, roles, 64 * blocks)
+
+  prove every at in 0..64 * blocks {
+    has_bit(starts[at / 64], at % 64) == starts_character(caption, roles, at)
+  } by {
+    prove characters.Block { caption, roles, at: 64 * (at / 64) }.has_starts(starts[at / 64])
+  }
+}
