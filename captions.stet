@@ -3,11 +3,13 @@
 
 pub module
 
-import ./src/characters { character_count }
+import ./src/characters { character_count, starts_character }
+import ./src/cuts
 import ./src/join_table { roles_of }
 import ./src/rules
 import ./src/scan
 import ./src/standard
+import ./src/tags
 import ./src/trimming
 
 // Says which code points join their neighbors. Build one with `JoinTable.new(entries)`.
@@ -45,9 +47,39 @@ pub fn cursor_stops(caption: Str, joins: JoinTable = standard_joins) -> List<Siz
 // The cut is at the end of a word, unless that would waste over half of the room. It's never inside
 // a visible character, a hashtag or a mention.
 pub fn preview(caption: Str, limit: Size, joins: JoinTable = standard_joins) -> Text {
+  spec roles = roles_of(joins)
+  spec kept = result.size - "…".size
+
+  // It never exceeds the limit, ellipsis included.
+  claim character_count(result, roles) <= limit
+
+  // A caption that fits is unchanged. Any other is its own beginning and an ellipsis.
+  spec fits = character_count(caption, roles) <= limit
+  claim if fits {
+    result == caption
+  } else if limit == 0 {
+    result == ""
+  } else {
+    0 <= kept < caption.size and result == caption.bytes[..kept] + "…"
+  }
+
+  // The cut splits no character and no tag, and the ellipsis joins nothing.
+  claim if not fits and limit > 0 {
+    starts_character(caption, roles, kept)
+      and not tags.splits_a_tag(caption, kept)
+      and starts_character(result, roles, kept)
+  }
+
+  // It's the best cut.
+  claim if not fits and limit > 0 { cuts.is_best(caption, roles, limit - 1, kept) }
+
   if caption.size <= limit { return caption }
+
+  proof cuts.counts_grow(caption, roles, 0, caption.size)
   if limit == 0 { return "" }
 
   end = trimming.cut(caption, limit, joins) else return caption
-  "{caption[..end]}{join_table.ellipsis}"
+  shown = "{caption[..end]}{join_table.ellipsis}"
+  proof cuts.is_harmless(caption, roles, limit - 1, end, shown)
+  shown
 }

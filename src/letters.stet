@@ -67,8 +67,16 @@ pub fn is_space(char: Char) -> Bool { has(char, space) }
 pub fn is_no_break_space(char: Char) -> Bool { char is '\u{a0}' | '\u{2007}' | '\u{202f}' }
 
 pub fn spaces_and_words_alone() -> List<Char> {
+  claim every char: Char {
+    if is_space(char) or is_word_alone(char) { result.has(char) }
+  }
+
   var found = List<Char>(), from: Size = 0
   while kinds.next_nonzero(from) is some(char) {
+    invariant every listed: Char {
+      if Int(listed) < from and has(listed, space | word_alone) { found.has(listed) }
+    }
+
     if has(char, space | word_alone) { found.push(char) }
     from = Int(char) + 1
   }
@@ -77,11 +85,17 @@ pub fn spaces_and_words_alone() -> List<Char> {
 }
 
 // A proof can't read the map, so the build looks these up.
-const has_no_break_spaces: Bool =
-  is_space('\u{a0}') and is_space('\u{2007}') and is_space('\u{202f}')
+const has_spaces: Bool =
+  is_space(' ') and is_space('\u{a0}') and is_space('\u{2007}') and is_space('\u{202f}')
 
-pub proof fn no_break_spaces_are_spaces() {
-  claim is_space('\u{a0}') and is_space('\u{2007}') and is_space('\u{202f}')
+pub proof fn knows_spaces() {
+  claim is_space(' ') and is_space('\u{a0}') and is_space('\u{2007}') and is_space('\u{202f}')
 
-  prove has_no_break_spaces
+  prove has_spaces
+}
+
+pub proof fn knows_ascii(char: Char) {
+  require Int(char) < 0x80
+
+  claim not is_word_alone(char) and (char <= ' ' or not is_space(char))
 }

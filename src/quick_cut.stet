@@ -1,29 +1,61 @@
 // Most previews end before the last space that fits. This tells when that's surely the best cut, by
 // one look at the bytes before the limit.
 
+part proofs/quick_cut
+
 import masks
 import ./bitmap { bits_through, last_set_bit }
+import ./characters { Block, count_before, is_role_map, is_start_number, starts_character }
+import ./code_map { CodeMap }
+import ./cuts
 import ./letters
 import ./runs
 import ./sieve { Bucket, Sieve }
 import ./tags
-import ./utf8
+import ./utf8 { char_at }
 import ./window { Window, block_size }
 
 // The window ends with the code point that follows the last cut that fits.
 const reach = block_size - 4
 
-// Holds every code point outside ASCII that a word can end beside, and few others.
-const word_edges: Sieve = make_word_edges()
-
-fn make_word_edges() -> Sieve {
-  var edges = Sieve.new()
-  for char in letters.spaces_and_words_alone() + tags.wide_signs {
-    bytes = utf8.encode(char)
-    if bytes[0] >= 0x80 { edges.add(bucket_of(bytes[0], bytes[1]), char) }
+// Holds every code point outside ASCII that a word can end beside, and few others. As with a
+// JoinTable, the proof-only field lets the constant rest on the proof of the function that makes
+// it.
+type WordEdges { sieve: Sieve, chars: ProofOnly<List<Char>> }
+  claim every char: Char {
+    if is_edge(char) { is_caught(@sieve, char) }
   }
 
-  edges
+spec fn is_edge(char: Char) -> Bool {
+  Int(char) >= 0x80
+    and (letters.is_space(char) or letters.is_word_alone(char) or char is '＃' | '＠')
+}
+
+// Says whether the sieve holds a code point, and in one of the `space_buckets` if it's a space.
+spec fn is_caught(edges: Sieve, char: Char) -> Bool {
+  any bucket in 0..8 {
+    edges.holds(bucket, char) and (bucket < 4 or not letters.is_space(char))
+  }
+}
+
+const word_edges: WordEdges = make_word_edges()
+
+fn make_word_edges() -> WordEdges {
+  var edges = Sieve.new()
+  chars = letters.spaces_and_words_alone() + tags.wide_signs
+  for done, char in chars {
+    invariant every added in chars[..done] { Int(added) < 0x80 or is_caught(edges, added) }
+
+    if Int(char) < 0x80 { continue }
+
+    bytes = utf8.encode(char)
+    bucket = bucket_of(bytes[0], bytes[1])
+    if bucket >= 4 and letters.is_space(char) { panic("a space is outside the space buckets") }
+    edges.add(bucket, char)
+    prove edges.holds(bucket, char)
+  }
+
+  WordEdges { sieve: edges, chars: proof_only(chars) }
 }
 
 // Any choice gives right answers if it puts the spaces in `space_buckets`. This one keeps curly
@@ -43,11 +75,19 @@ const space_buckets: u8 = 0x0f
 
 // Returns what `trimming.best_cut` would for the same arguments, or none if it takes a closer
 // look to tell.
-pub inline fn at_space(caption: Str, starts: [u64], most: Size, room: Size) -> Size? {
+pub inline fn at_space(
+  caption: Str,
+  starts: [u64],
+  most: Size,
+  room: Size,
+  roles: ProofOnly<CodeMap>,
+) -> Size? {
   require most < caption.size, most / block_size < starts.size
+  proved require is_role_map(roles),
+    is_start_number(caption, roles, most, room),
+    cuts.is_bitmap(starts, caption, roles, most + 1)
 
-  claim if result is some(cut) { cut <= most and caption[cut] == ' ' }
-  claim if result is some(cut) { not tags.splits_a_tag(caption, cut) }
+  claim if result is some(cut) { cut <= most and cuts.is_best(caption, roles, room, cut) }
 
   bytes = caption.bytes
   from = max(most - reach, 0)
@@ -58,14 +98,13 @@ pub inline fn at_space(caption: Str, starts: [u64], most: Size, room: Size) -> S
 
   // The cut goes before the last run of spaces, where no tag can be split.
   position = last_set_bit(spaces & ~(spaces <<% 1))
-  prove has_bit(spaces, position)
-  prove position <= most - from and caption[from + position] == ' '
-  proof tags.space_splits_no_tag(caption, from + position)
+  proof finds_last_run(spaces, most - from)
   dropped = fitting & (u64.max_value() <<% position)
 
   // A word can only end beside a space, a sign or an edge, and doesn't end between a space and a
   // sign.
-  buckets = word_edges.buckets(window)
+  known = word_edges
+  buckets = known.sieve.buckets(window)
   controls = masks.bitmask_x64(k => window.first[k] < ' ')
   edges = masks.bitmask_x64(k => buckets[k] != 0) | controls
   signs = window.bytes_equal_to('#') | window.bytes_equal_to('@')
@@ -75,6 +114,15 @@ pub inline fn at_space(caption: Str, starts: [u64], most: Size, room: Size) -> S
   code_points = window.code_point_starts()
   other_spaces = masks.bitmask_x64(k => (buckets[k] & space_buckets) != 0) | controls
   if (runs.after(other_spaces, ~code_points, 1).bits & code_points & dropped) != 0 { return none }
+
+  spec block = Block { caption, roles, at: from }
+  spec seen = Seen { spaces, signs, edges, other_spaces, code_points }
+  prove every k in 0..most - from + 1 { seen.fits_lane(block, k) } by {
+    sees_lane(known, block, window, k)
+  }
+
+  prove every k in 0..64 { not has_bit(other_spaces & ~code_points, k) }
+  proof is_best_if_near(block, seen, most - from, position, room)
 
   // Each code point that's dropped wastes one character at most. A prefix would have joined the
   // space.

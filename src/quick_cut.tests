@@ -1,3 +1,6 @@
+import ./join_table
+import ./standard
+
 fn cut_before(caption: Str, rest: Str, room: Size) -> Size? {
   require not rest.is_empty()
 
@@ -6,7 +9,7 @@ fn cut_before(caption: Str, rest: Str, room: Size) -> Size? {
     Window.new(whole.bytes[block * block_size..]).code_point_starts()
   })
 
-  at_space(whole, starts, caption.size, room)
+  at_space(whole, starts, caption.size, room, proof_only(join_table.roles_of(standard.joins)))
 }
 
 // A cut that always gave up would give right answers, but slowly.
@@ -26,9 +29,11 @@ test "every code point that a word can end beside is an edge" {
   for code in u32(128)..0x110000 {
     char = Char.of(code) else continue
     if letters.is_space(char) or letters.is_word_alone(char) or tags.is_sign(char) {
-      expect word_edges.buckets_of(char) != 0
+      expect word_edges.sieve.buckets_of(char) != 0
     }
 
-    if letters.is_space(char) { expect (word_edges.buckets_of(char) & space_buckets) != 0 }
+    if letters.is_space(char) {
+      expect (word_edges.sieve.buckets_of(char) & space_buckets) != 0
+    }
   }
 }

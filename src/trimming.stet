@@ -25,7 +25,9 @@ pub fn cut(caption: Str, limit: Size, joins: JoinTable) -> Size? {
 
   spec roles = roles_of(joins)
   claim (result is none) == (characters.character_count(caption, roles) <= limit)
-  claim if result is some(end) { cuts.is_best(caption, roles, limit - 1, end) }
+  claim if result is some(end) {
+    starts_character(caption, roles, end) and cuts.is_best(caption, roles, limit - 1, end)
+  }
 
   var near = [u64(0); usual_blocks], blocks = usual_blocks
   var outcome = cut_within(caption, limit, joins, edit near)
@@ -76,7 +78,7 @@ simd fn cut_within(caption: Str, limit: Size, joins: JoinTable, edit starts: [u6
   prove is_start_number(caption, roles, most, room)
     and cuts.is_bitmap(starts, caption, roles, most + 1)
   :cut_at(
-    quick_cut.at_space(caption, starts, most, room)
+    quick_cut.at_space(caption, starts, most, room, proof_only(roles))
       else best_cut(caption, starts, most, room, joins)
   )
 }
@@ -92,7 +94,7 @@ fn best_cut(caption: Str, starts: [u64], most: Size, room: Size, joins: JoinTabl
   claim result <= most and cuts.is_best(caption, roles, room, result)
 
   proof cuts.bitmap_counts(starts, caption, roles, most + 1)
-  proof letters.no_break_spaces_are_spaces()
+  proof letters.knows_spaces()
   var at = most, wasted = 0
   while at > 0 and 2 * wasted <= room {
     invariant at <= most and is_start_number(caption, roles, at, room - wasted)

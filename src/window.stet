@@ -18,12 +18,14 @@ const padding: u8 = 0x80
 
 // Says whether this is the window of the block at byte `at`.
 pub spec fn Window.shows(self, bytes: [u8], at: Int) -> Bool {
-  every k in 0..block_size {
-    @first[k] == byte_at(bytes, at + k)
-      and @second[k] == byte_at(bytes, at + k + 1)
-      and @third[k] == byte_at(bytes, at + k + 2)
-      and @fourth[k] == byte_at(bytes, at + k + 3)
-  }
+  every k in 0..block_size { @shows_lane(bytes, at, k) }
+}
+
+pub spec fn Window.shows_lane(self, bytes: [u8], at: Int, k: masks.Lane64) -> Bool {
+  @first[k] == byte_at(bytes, at + k)
+    and @second[k] == byte_at(bytes, at + k + 1)
+    and @third[k] == byte_at(bytes, at + k + 2)
+    and @fourth[k] == byte_at(bytes, at + k + 3)
 }
 
 pub spec fn byte_at(bytes: [u8], at: Int) -> u8 {

@@ -92,3 +92,15 @@ proof fn leading_bytes(tops: u64) {
 
   claim every k in 0..8 { has_bit(tops, 8 * k + 7) == (k < tops.count_ones()) } by bits
 }
+
+pub proof fn ones_grow(mask: u64, from: Int, to: Int) {
+  require 0 <= from <= to <= 64
+  decreases to - from
+
+  claim ones_below(mask, from) <= ones_below(mask, to)
+
+  if from < to {
+    ones_grow(mask, from, to - 1)
+    one_more_bit(mask, to - 1)
+  }
+}

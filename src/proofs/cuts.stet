@@ -144,3 +144,50 @@ pub proof fn is_made_of_blocks(starts: [u64], caption: Str, roles: CodeMap, bloc
     prove characters.Block { caption, roles, at: 64 * (at / 64) }.has_starts(starts[at / 64])
   }
 }
+
+// The caption's first code point starts a character.
+pub proof fn has_character_before(caption: Str, roles: CodeMap, at: Int) {
+  require 0 < at <= caption.size
+  decreases at
+
+  claim character_before(caption, roles, at) is not none
+
+  if at > 1 { has_character_before(caption, roles, at - 1) }
+}
+
+// What the best cut and an ellipsis come to.
+pub proof fn is_harmless(caption: Str, roles: CodeMap, room: Int, cut: Int, shown: Str) {
+  require characters.is_role_map(roles),
+    room >= 0,
+    0 <= cut < caption.size,
+    is_best(caption, roles, room, cut)
+  require shown == caption.bytes[..cut] + "…"
+
+  claim characters.character_count(shown, roles) <= room + 1
+  claim starts_character(shown, roles, cut) and not tags.splits_a_tag(caption, cut)
+
+  prove caption.is_boundary(cut)
+
+  reads_alike(caption, shown, roles, cut, cut)
+  tells_prefix(caption, roles, cut)
+  prove shown[cut] == 0xe2 and shown[cut + 1] == 0x80 and shown[cut + 2] == 0xa6
+  prove char_at(shown, cut) == '…'
+  prove starts_character(shown, roles, cut)
+  follows_character(shown, roles, cut, cut + 3)
+}
+
+// Two texts that begin alike have the same characters there.
+proof fn reads_alike(a: Str, b: Str, roles: CodeMap, size: Int, end: Int) {
+  require 0 <= end <= size, a.is_boundary(size), size <= b.size, a.bytes[..size] == b.bytes[..size]
+  decreases end
+
+  claim state_at(a, roles, end) == state_at(b, roles, end)
+  claim count_before(a, roles, end) == count_before(b, roles, end)
+
+  if end > 0 {
+    reads_alike(a, b, roles, size, end - 1)
+    prove every i in 0..size { a[i] == b[i] }
+    prove char_at(a, end - 1) == char_at(b, end - 1)
+    prove characters.role_at(a, roles, end - 1) == characters.role_at(b, roles, end - 1)
+  }
+}

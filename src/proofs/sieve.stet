@@ -22,7 +22,7 @@ pub proof fn sifts_code_points(
   at: Int,
   k: masks.Lane64,
 ) {
-  require window.shows(caption, at), at >= 0
+  require window.shows_lane(caption, at, k), at >= 0
 
   claim every bucket in 0..8 {
     has_bit(sieve.by_four(window, k), bucket)

@@ -1,0 +1,216 @@
+// Why the cut before the last run of spaces is the best one, when the quick search takes it.
+
+part of quick_cut
+
+// The masks that `at_space` works from.
+spec data Seen { spaces: u64, signs: u64, edges: u64, other_spaces: u64, code_points: u64 }
+
+spec fn Seen.fits_lane(self, block: Block, k: Int) -> Bool {
+  tells(block, k, has_bit(@edges, k), has_bit(@other_spaces, k))
+    and has_bit(@spaces, k) == (block.byte(k) == ' ')
+    and has_bit(@signs, k) == (block.byte(k) is '#' | '@')
+    and has_bit(@code_points, k) == (char_at(block.caption, block.at + k) is not none)
+}
+
+// Says whether the two answers flag all that they have to in lane k.
+spec fn tells(block: Block, k: Int, is_edge: Bool, is_other_space: Bool) -> Bool {
+  char = char_at(block.caption, block.at + k) else return not is_other_space
+  if letters.is_space(char) and char != ' ' { return is_edge and is_other_space }
+  is_edge or not (letters.is_word_alone(char) or char is '＃' | '＠')
+}
+
+proof fn sees_lane(edges: WordEdges, block: Block, window: Window, k: masks.Lane64) {
+  require block.at >= 0, window.shows_lane(block.caption, block.at, k)
+
+  spec buckets = edges.sieve.by_four(window, k)
+  claim tells(
+    block,
+    k,
+    buckets != 0 or window.first[k] < ' ',
+    (buckets & space_buckets) != 0 or window.first[k] < ' ',
+  )
+
+  sieve.sifts_code_points(edges.sieve, window, block.caption, block.at, k)
+  if char_at(block.caption, block.at + k) is some(char) {
+    if Int(char) < 0x80 { letters.knows_ascii(char) }
+    prove if is_edge(char) { is_caught(edges.sieve, char) }
+  } else {
+    prove buckets == 0
+  }
+}
+
+// Says whether the last run of spaces, up to lane `last`, starts at `position`.
+spec fn is_last_run(spaces: u64, last: Int, position: Int) -> Bool {
+  0 <= position <= last
+    and has_bit(spaces, position)
+    and not has_bit(spaces, position - 1)
+    and every k in position + 1..last + 1 { not has_bit(spaces, k) or has_bit(spaces, k - 1) }
+}
+
+proof fn finds_last_run(spaces: u64, last: Int) {
+  require spaces != 0, 0 <= last < 64, every k in last + 1..64 { not has_bit(spaces, k) }
+
+  claim is_last_run(spaces, last, last_set_bit(spaces & ~(spaces <<% 1)))
+
+  prove spaces & ~(spaces <<% 1) != 0
+  prove every k in 0..64 {
+    has_bit(spaces & ~(spaces <<% 1), k) == (has_bit(spaces, k) and not has_bit(spaces, k - 1))
+  }
+}
+
+spec fn lanes_between(first: masks.Lane64, last: masks.Lane64) -> u64 {
+  claim every k in 0..64 { has_bit(result, k) == (first <= k <= last) }
+
+  bits_through(last) & (u64.max_value() <<% first)
+}
+
+proof fn is_best_if_near(
+  block: Block,
+  seen: Seen,
+  last: masks.Lane64,
+  position: masks.Lane64,
+  room: Int,
+) {
+  spec dropped = lanes_between(position, last)
+
+  require block.at >= 0,
+    is_role_map(block.roles),
+    is_start_number(block.caption, block.roles, block.at + last, room)
+  require is_last_run(seen.spaces, last, position),
+    every k in 0..last + 1 { seen.fits_lane(block, k) }
+  require (seen.other_spaces & ~seen.code_points) == 0
+  require ((seen.edges | (seen.signs & ~(seen.spaces <<% 1))) & dropped) == 0
+  require (runs.after(seen.other_spaces, ~seen.code_points, 1).bits & seen.code_points & dropped)
+    == 0
+
+  spec cut = block.at + position
+  claim if 2 * ((seen.code_points & dropped).count_ones() - 1) <= room
+      and starts_character(block.caption, block.roles, cut) {
+    cuts.is_best(block.caption, block.roles, room, cut)
+  }
+
+  if 2 * ((seen.code_points & dropped).count_ones() - 1) <= room
+      and starts_character(block.caption, block.roles, cut) {
+    prove seen.fits_lane(block, position) and seen.fits_lane(block, last)
+    prove char_at(block.caption, cut) == ' '
+
+    // The cut is clean, and ends a word.
+    spec after_others = runs.after(seen.other_spaces, ~seen.code_points, 1)
+    prove has_bit(dropped, position)
+      and has_bit(seen.code_points, position)
+      and not after_others.gets_to(~seen.code_points, position)
+    follows_no_space(block, seen, after_others, position)
+    tags.space_splits_no_tag(block.caption, cut)
+    cuts.tells_prefix(block.caption, block.roles, cut)
+    block.read_ascii(position)
+    prove cuts.is_clean(block.caption, block.roles, cut)
+    letters.knows_spaces()
+    cuts.has_character_before(block.caption, block.roles, cut)
+    prove cuts.is_word_end(block.caption, block.roles, cut)
+
+    // No later cut is both.
+    prove every k in 0..64 {
+      if has_bit(dropped, k) {
+        not has_bit(seen.edges, k) and (not has_bit(seen.signs, k) or has_bit(seen.spaces, k - 1))
+      }
+    }
+
+    prove every at in cut + 1..block.at + last + 1 {
+      not (cuts.is_clean(block.caption, block.roles, at)
+        and cuts.is_word_end(block.caption, block.roles, at))
+    } by {
+      ends_no_word(block, seen, position, at - block.at)
+    }
+
+    // It wastes little enough.
+    wastes_at_most(block, seen, position, last, last)
+    bitmap.one_more_bit(seen.code_points & dropped, last)
+    bitmap.ones_grow(seen.code_points & dropped, last + 1, 64)
+    prove has_bit(seen.code_points & dropped, last)
+    cuts.is_last_good(block.caption, block.roles, block.at + last, room, cut)
+  }
+}
+
+proof fn follows_no_space(block: Block, seen: Seen, after_others: runs.Reached, end: Int) {
+  require 0 <= end < 64, block.at >= 0, every k in 0..end { seen.fits_lane(block, k) }
+  require after_others.follows(seen.other_spaces, ~seen.code_points, 1)
+  decreases end
+
+  claim after_others.gets_to(~seen.code_points, end)
+    or has_bit(seen.spaces, end - 1)
+    or not block.has(end)
+    or (cuts.char_before(block.caption, block.at + end) is some(char)
+      and not letters.is_space(char))
+
+  if end > 0 {
+    follows_no_space(block, seen, after_others, end - 1)
+    prove seen.fits_lane(block, end - 1)
+    prove after_others.gets_to(~seen.code_points, end)
+      == (has_bit(seen.other_spaces, end - 1)
+        or (after_others.gets_to(~seen.code_points, end - 1)
+          and not has_bit(seen.code_points, end - 1)))
+    if end > 1 {
+      prove seen.fits_lane(block, end - 2)
+      prove if has_bit(seen.spaces, end - 2) { char_at(block.caption, block.at + end - 2) == ' ' }
+    }
+  }
+}
+
+proof fn ends_no_word(block: Block, seen: Seen, position: Int, end: Int) {
+  require 0 <= position < end < 64,
+    block.at >= 0,
+    starts_character(block.caption, block.roles, block.at + position)
+  require every k in position..end + 1 { seen.fits_lane(block, k) and not has_bit(seen.edges, k) }
+  require has_bit(seen.spaces, end - 1)
+    or not (has_bit(seen.spaces, end) or has_bit(seen.signs, end))
+
+  spec at = block.at + end
+  claim not (cuts.is_clean(block.caption, block.roles, at)
+    and cuts.is_word_end(block.caption, block.roles, at))
+
+  letters.knows_spaces()
+  follows_no_word_alone(block, seen, position, end)
+  prove seen.fits_lane(block, end)
+    and seen.fits_lane(block, end - 1)
+    and not has_bit(seen.edges, end)
+  prove if has_bit(seen.spaces, end - 1) { cuts.char_before(block.caption, at) == ' ' }
+}
+
+proof fn follows_no_word_alone(block: Block, seen: Seen, position: Int, end: Int) {
+  require 0 <= position < end < 64,
+    block.at >= 0,
+    starts_character(block.caption, block.roles, block.at + position)
+  require every k in position..end { seen.fits_lane(block, k) and not has_bit(seen.edges, k) }
+  decreases end
+
+  claim cuts.character_before(block.caption, block.roles, block.at + end) is some(char)
+    and not letters.is_word_alone(char)
+
+  prove seen.fits_lane(block, end - 1) and not has_bit(seen.edges, end - 1)
+
+  if end - 1 > position { follows_no_word_alone(block, seen, position, end - 1) }
+}
+
+proof fn wastes_at_most(
+  block: Block,
+  seen: Seen,
+  position: masks.Lane64,
+  last: masks.Lane64,
+  end: Int,
+) {
+  require position <= end <= last,
+    block.at >= 0,
+    every k in 0..last + 1 { seen.fits_lane(block, k) }
+  decreases end
+
+  spec dropped = seen.code_points & lanes_between(position, last)
+  claim count_before(block.caption, block.roles, block.at + end)
+    <= count_before(block.caption, block.roles, block.at + position)
+      + bitmap.ones_below(dropped, end)
+
+  if end > position {
+    wastes_at_most(block, seen, position, last, end - 1)
+    bitmap.one_more_bit(dropped, end - 1)
+    prove seen.fits_lane(block, end - 1)
+  }
+}
