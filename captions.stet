@@ -27,6 +27,8 @@ pub fn standard_entries() -> List<Entry> { standard.entries() }
 // Returns the number of characters that a person sees.
 pub fn length(caption: Str, joins: JoinTable = standard_joins) -> Size {
   claim result == character_count(caption, roles_of(joins))
+  claim never panics
+  claim terminates
 
   scan.count(caption, joins)
 }
@@ -37,6 +39,8 @@ pub fn cursor_stops(caption: Str, joins: JoinTable = standard_joins) -> List<Siz
   spec roles = roles_of(joins)
   claim result.size == character_count(caption, roles) + 1 and result.last() == caption.size
   claim every i in 0..result.size - 1 { characters.is_start_number(caption, roles, result[i], i) }
+  claim never panics
+  claim terminates
 
   scan.stops(caption, joins)
 }
@@ -72,6 +76,9 @@ pub fn preview(caption: Str, limit: Size, joins: JoinTable = standard_joins) -> 
 
   // It's the best cut.
   claim if not fits and limit > 0 { cuts.is_best(caption, roles, limit - 1, kept) }
+
+  claim never panics
+  claim terminates
 
   if caption.size <= limit { return caption }
 

@@ -127,12 +127,14 @@ pub inline fn has(masks: [u64], offset: Size) -> Bool {
 
 // Returns the offset that has `rank` others after it.
 pub inline fn select_from_end(masks: [u64], rank: Size) -> Size {
+  proved require rank < count_before(masks, 64 * masks.size)
+
   claim holds(masks, result)
   claim count_before(masks, result) == count_before(masks, 64 * masks.size) - 1 - rank
 
   var block = masks.size - 1, left = rank
   while left >= masks[block].count_ones() {
-    invariant block < masks.size
+    invariant 0 <= block < masks.size and left < count_before(masks, 64 * block + 64)
     invariant count_before(masks, 64 * block + 64) - left
       == count_before(masks, 64 * masks.size) - rank
 
@@ -149,6 +151,9 @@ pub inline fn select_from_end(masks: [u64], rank: Size) -> Size {
 
 // Returns the last offset in the set that's at most `most`. The set has to hold 0.
 pub inline fn last_up_to(masks: [u64], most: Size) -> Size {
+  require most / 64 < masks.size
+  proved require holds(masks, 0)
+
   claim result <= most and holds(masks, result)
   claim every offset in result + 1..most + 1 { not holds(masks, offset) }
 
@@ -178,7 +183,7 @@ pub inline fn last_up_to(masks: [u64], most: Size) -> Size {
 
 // Returns how many of the set's offsets are at least `from` and less than `to`.
 pub inline fn count_between(masks: [u64], from: Size, to: Size) -> Int {
-  require from <= to
+  require from <= to, to / 64 < masks.size
 
   claim result == count_before(masks, to) - count_before(masks, from)
 

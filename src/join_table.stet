@@ -53,6 +53,9 @@ pub fn JoinTable.new(entries: [Entry]) -> JoinTable fails TableError {
     }
   }
 
+  claim never panics
+  claim terminates
+
   var spans = List.filled_by(128, code => span_of(code, code, ascii_role(code)))
   prove every size in 0..129 {
     every code in 0..code_count {

@@ -71,11 +71,18 @@ pub fn spaces_and_words_alone() -> List<Char> {
     if is_space(char) or is_word_alone(char) { result.has(char) }
   }
 
+  claim result.size <= code_map.code_count
+  claim never panics
+  claim terminates
+
   var found = List<Char>(), from: Size = 0
   while kinds.next_nonzero(from) is some(char) {
+    invariant found.size <= from <= code_map.code_count
     invariant every listed: Char {
       if Int(listed) < from and has(listed, space | word_alone) { found.has(listed) }
     }
+
+    decreases code_map.code_count - from
 
     if has(char, space | word_alone) { found.push(char) }
     from = Int(char) + 1

@@ -41,6 +41,9 @@ spec fn is_caught(edges: Sieve, char: Char) -> Bool {
 const word_edges: WordEdges = make_word_edges()
 
 fn make_word_edges() -> WordEdges {
+  claim never panics
+  claim terminates
+
   var edges = Sieve.new()
   chars = letters.spaces_and_words_alone() + tags.wide_signs
   for done, char in chars {
@@ -50,16 +53,16 @@ fn make_word_edges() -> WordEdges {
 
     bytes = utf8.encode(char)
     bucket = bucket_of(bytes[0], bytes[1])
-    if bucket >= 4 and letters.is_space(char) { panic("a space is outside the space buckets") }
-    edges.add(bucket, char)
-    prove edges.holds(bucket, char)
+
+    // A space has to be in one of the `space_buckets`.
+    edges.add(if bucket >= 4 and letters.is_space(char) { 0 } else { bucket }, char)
+    prove is_caught(edges, char)
   }
 
   WordEdges { sieve: edges, chars: proof_only(chars) }
 }
 
-// Any choice gives right answers if it puts the spaces in `space_buckets`. This one keeps curly
-// quotes and the letters of other scripts out.
+// Any choice gives right answers. This one keeps curly quotes and the letters of other scripts out.
 table bucket_of(first: u8, second: u8) -> Bucket {
   0xc2 or 0xe1 | _    => 0
   0xe2         | 0x80 => 1

@@ -63,6 +63,8 @@ simd fn cut_within(caption: Str, limit: Size, joins: JoinTable, edit starts: [u6
 
   spec roles = roles_of(joins)
   claim is_right(result, caption, limit, roles, starts.size)
+  claim never panics
+  claim terminates
 
   scanned = scan.record(caption, limit, joins, edit starts)
   spec end = block_size * scanned.blocks
@@ -87,13 +89,18 @@ simd fn cut_within(caption: Str, limit: Size, joins: JoinTable, edit starts: [u6
 // end of a word, unless that wastes over half of the room, and otherwise the last clean cut of any
 // kind.
 fn best_cut(caption: Str, starts: [u64], most: Size, room: Size, joins: JoinTable) -> Size {
+  require most < caption.size, most / block_size < starts.size
+
   spec roles = roles_of(joins)
   proved require is_start_number(caption, roles, most, room),
     cuts.is_bitmap(starts, caption, roles, most + 1)
 
   claim result <= most and cuts.is_best(caption, roles, room, result)
+  claim never panics
+  claim terminates
 
   proof cuts.bitmap_counts(starts, caption, roles, most + 1)
+  proof cuts.bitmap_begins(starts, caption, roles, most + 1)
   proof letters.knows_spaces()
   var at = most, wasted = 0
   while at > 0 and 2 * wasted <= room {
@@ -125,6 +132,8 @@ fn best_cut(caption: Str, starts: [u64], most: Size, room: Size, joins: JoinTabl
 
 // Returns the last cut, up to `most`, that's outside every tag and can be followed by an ellipsis.
 fn last_clean_cut(caption: Str, starts: [u64], most: Size, joins: JoinTable) -> Size {
+  require most < caption.size, most / block_size < starts.size
+
   spec roles = roles_of(joins)
   proved require starts_character(caption, roles, most),
     cuts.is_bitmap(starts, caption, roles, most + 1)
@@ -132,7 +141,10 @@ fn last_clean_cut(caption: Str, starts: [u64], most: Size, joins: JoinTable) -> 
   claim result <= most and starts_character(caption, roles, result)
   claim result == 0 or cuts.is_clean(caption, roles, result)
   claim every later in result + 1..most + 1 { not cuts.is_clean(caption, roles, later) }
+  claim never panics
+  claim terminates
 
+  proof cuts.bitmap_begins(starts, caption, roles, most + 1)
   var at = most
   while at > 0 {
     invariant at <= most and starts_character(caption, roles, at)

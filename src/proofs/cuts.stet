@@ -191,3 +191,12 @@ proof fn reads_alike(a: Str, b: Str, roles: CodeMap, size: Int, end: Int) {
     prove characters.role_at(a, roles, end - 1) == characters.role_at(b, roles, end - 1)
   }
 }
+
+// Nothing joins the start of a caption, so its bitmap has 0.
+pub proof fn bitmap_begins(starts: [u64], caption: Str, roles: CodeMap, end: Int) {
+  require caption.size > 0, end > 0, is_bitmap(starts, caption, roles, end)
+
+  claim bitmap.holds(starts, 0)
+
+  prove starts_character(caption, roles, 0)
+}
