@@ -154,7 +154,8 @@ pub inline fn last_up_to(masks: [u64], most: Size) -> Size {
   require most / 64 < masks.size
   proved require holds(masks, 0)
 
-  claim result <= most and holds(masks, result)
+  claim result <= most
+  claim holds(masks, result)
   claim every offset in result + 1..most + 1 { not holds(masks, offset) }
 
   var block = most / 64, mask = masks[block] & bits_through(most % 64)

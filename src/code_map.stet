@@ -10,8 +10,8 @@ pub type Row = [u8; row_size]
 
 // `places` says where each row is in `rows`. Rows that are alike share a place, and place 0 is the
 // blank row's.
-pub type CodeMap { places: List<u16>, rows: List<Row> }
-  claim @places.size == row_count, every place in @places { place < @rows.size }
+pub type CodeMap { places: List<u16>, rows: List<Row> } where places.size == row_count
+  claim every place in @places { place < @rows.size }
   claim 0 < @rows.size <= row_count + 1 and @rows[0] == [0; row_size]
 
 // Gives the code points from `first` to `last`, inclusive, a value.
@@ -115,9 +115,8 @@ fn CodeMap.share_rows(edit self) {
 
   var kept = Map<Row, u16>(), moved = List<u16>()
   for done, row in @rows {
-    invariant moved.size == done
-      and kept.size <= done
-      and (done == 0 or kept.size > 0 and kept.entry_list()[0].key == @rows[0])
+    invariant moved.size == done and kept.size <= done
+    invariant done == 0 or (kept.size > 0 and kept.entry_list()[0].key == @rows[0])
     invariant every place, entry in kept.entry_list() { entry.value == place }
     invariant every i, place in moved {
       place < kept.size and kept.entry_list()[place].key == @rows[i]
@@ -166,4 +165,8 @@ pub inline fn CodeMap.get(self, code: Size) -> u8 {
 }
 
 // Returns the bytes of the code points from `number * row_size` on.
-pub inline fn CodeMap.row(self, number: Size) -> read Row { @rows[@places[number]] }
+pub inline fn CodeMap.row(self, number: Size) -> read Row {
+  require number < row_count
+
+  @rows[@places[number]]
+}

@@ -85,8 +85,9 @@ pub fn EmojiSieves.new(roles: CodeMap) -> EmojiSieves {
 
 // Fills a bucket with the code points of a page that have a role.
 fn add_page(edit sieve: Sieve, bucket: Bucket, page: Int, role: Role, roles: CodeMap) {
-  require 0x800 <= page <= 0x10ffc0, page % 64 == 0
-  proved require sieve.is_empty(bucket),
+  require 0x800 <= page <= 0x10ffc0
+  proved require page % 64 == 0,
+    sieve.is_empty(bucket),
     is_role_map(roles),
     role is not :flag_letter or page >= 0x10000
 
@@ -109,7 +110,7 @@ fn add_page(edit sieve: Sieve, bucket: Bucket, page: Int, role: Role, roles: Cod
 
     proof page_shares_digits(page, char)
     prove page <= Int(char) < page + 64
-    if Role.all[roles.get(Int(char))] == role { sieve.add(bucket, char) }
+    if rules.role_numbered(roles.get(Int(char))) == role { sieve.add(bucket, char) }
   }
 
   prove every char: Char {

@@ -85,7 +85,7 @@ pub fn JoinFilter.new(roles: CodeMap) -> JoinFilter {
   while roles.next_nonzero(from) is some(char) {
     invariant from >= 128 and filter.is_sure_of_marks(roles) and filter.passes_suspects(roles, from)
 
-    if is_suspect(Role.all[roles.get(Int(char))])
+    if is_suspect(rules.role_numbered(roles.get(Int(char))))
         and (filter.fine.buckets_of(char) & mark_buckets) == 0 {
       filter.add_suspect(char)
     }
@@ -119,7 +119,9 @@ fn add_marks(edit sieve: Sieve, bucket: Bucket, roles: CodeMap) {
   }
 
   prove every char: Char { chars.has(char) == is_everyday(bucket, char) }
-  if not chars.all(char => Role.all[roles.get(Int(char))] is :mark | :modifier) { return }
+  if not chars.all(char => rules.role_numbered(roles.get(Int(char))) is :mark | :modifier) {
+    return
+  }
 
   for char in chars {
     invariant every place in 0..4 {

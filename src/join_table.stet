@@ -127,7 +127,7 @@ fn check_entry(entry: Entry, index: Size) fails TableError {
 pub fn JoinTable.role(self, char: Char) -> Role {
   claim result == role_of(@roles, Int(char))
 
-  Role.all[role_index(self, Int(char))]
+  rules.role_numbered(role_index(self, Int(char)))
 }
 
 // Returns the position of a code point's role in `Role.all`.

@@ -49,7 +49,7 @@ fn span_of(char: Char, value: u8) -> Span { Span { first: Int(char), last: Int(c
 
 fn with_properties(names: [Str], value: u8) -> List<Span> {
   ranges = names.flat_map(name => standard.property(name))
-  ranges.chunks(2).map(range => Span { first: range[0], last: range[1], value })
+  standard.pairs(ranges).map(((first, last)) => Span { first: Int(first), last: Int(last), value })
 }
 
 inline fn has(char: Char, kind: u8) -> Bool { (kinds.get(Int(char)) & kind) != 0 }

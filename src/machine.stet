@@ -130,7 +130,8 @@ spec fn is_inactive(caption: Str, roles: CodeMap, at: Int) -> Bool {
 fn last_inactive(caption: Str, start: Size, end: Size, joins: JoinTable) -> Size {
   require start <= end, caption.is_boundary(start), caption.is_boundary(end)
 
-  claim start <= result <= end and caption.is_boundary(result)
+  claim start <= result <= end
+  claim caption.is_boundary(result)
   claim result == start or (result < end and is_inactive(caption, roles_of(joins), result))
 
   var before = caption[start..end]
@@ -174,7 +175,8 @@ inline fn with_neighbors(suspects: u64, starts: u64) -> u64 {
 }
 
 // The rules as an array, by role and then by state. A row's size is a power of two, for speed.
-data Step { next: State = :closed, continues: u8 = 0 }
+type Bit = u8 where it <= 1
+data Step { next: State = :closed, continues: Bit = 0 }
 
 const steps: [[Step; 16]; Role.all.size] = make_steps()
 

@@ -22,6 +22,9 @@ pub type Role =
   | hangul_open_syllable    // A lead and a vowel in one code point (LV).
   | hangul_closed_syllable  // All three parts in one code point (LVT).
 
+// Tables keep each role as its position in `Role.all`.
+pub fn role_numbered(number: u8) -> Role { Role.all[number] }
+
 // All that the rules need to know of the character so far.
 pub type State =
   | closed  // Nothing can join: this is the start of the caption, or follows a control.

@@ -105,7 +105,15 @@ pub fn property(name: Str) -> List<Int> {
 }
 
 fn with_role(role: Role, ranges: [Int]) -> List<Entry> {
-  ranges.chunks(2).map(range => Entry { first: char_of(range[0]), last: char_of(range[1]), role })
+  pairs(ranges).map(((first, last)) => Entry { first, last, role })
 }
 
-fn char_of(code: Int) -> Char { Char.of(u32(code)) else panic("{code} isn't a character") }
+// Returns the first and last character of each range.
+pub fn pairs(ranges: [Int]) -> List<(Char, Char)> {
+  List.filled_by(ranges.size / 2, i => (char_of(ranges[2 * i]), char_of(ranges[2 * i + 1])))
+}
+
+fn char_of(code: Int) -> Char {
+  if u32.of(code) is some(bits) and Char.of(bits) is some(char) { return char }
+  panic("{code} isn't a character")
+}

@@ -44,6 +44,7 @@ spec fn has_part(caption: Str, is_hashtag: Bool, at: Int) -> Bool {
 pub fn start_around(caption: Str, at: Size) -> Size? {
   require caption.is_boundary(at)
 
+  claim if result is some(start) { start < at }
   claim if result is some(start) {
     tag_reaches(caption, start, at)
   } else {
@@ -54,8 +55,7 @@ pub fn start_around(caption: Str, at: Size) -> Size? {
   var before = caption[..at]
   while before.next_back() is some(char) {
     invariant before.size <= at
-      and before == caption.bytes[..before.size]
-      and caption.is_boundary(before.size)
+    invariant before == caption.bytes[..before.size] and caption.is_boundary(before.size)
     invariant every i in before.size..at { not tag_reaches(caption, i, at) }
 
     prove char_at(caption, before.size) == char

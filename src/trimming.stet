@@ -104,7 +104,8 @@ fn best_cut(caption: Str, starts: [u64], most: Size, room: Size, joins: JoinTabl
   proof letters.knows_spaces()
   var at = most, wasted = 0
   while at > 0 and 2 * wasted <= room {
-    invariant at <= most and is_start_number(caption, roles, at, room - wasted)
+    invariant at <= most
+    invariant is_start_number(caption, roles, at, room - wasted)
     invariant cuts.has_no_word_end(caption, roles, at, most)
     decreases at
 
@@ -138,7 +139,8 @@ fn last_clean_cut(caption: Str, starts: [u64], most: Size, joins: JoinTable) -> 
   proved require starts_character(caption, roles, most),
     cuts.is_bitmap(starts, caption, roles, most + 1)
 
-  claim result <= most and starts_character(caption, roles, result)
+  claim result <= most
+  claim starts_character(caption, roles, result)
   claim result == 0 or cuts.is_clean(caption, roles, result)
   claim every later in result + 1..most + 1 { not cuts.is_clean(caption, roles, later) }
   claim never panics
@@ -147,7 +149,8 @@ fn last_clean_cut(caption: Str, starts: [u64], most: Size, joins: JoinTable) -> 
   proof cuts.bitmap_begins(starts, caption, roles, most + 1)
   var at = most
   while at > 0 {
-    invariant at <= most and starts_character(caption, roles, at)
+    invariant at <= most
+    invariant starts_character(caption, roles, at)
     invariant every later in at + 1..most + 1 { not cuts.is_clean(caption, roles, later) }
     decreases at
 
