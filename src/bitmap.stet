@@ -75,10 +75,15 @@ pub inline fn select(mask: u64, rank: Int) -> Size {
   claim is_ranked(mask, result, rank)
 
   totals = running_totals(mask)
+
+  // Without this step, the proof counts bits, and takes half a minute.
+  prove every k in 0..7 { byte_of(totals, k) <= byte_of(totals, k + 1) } by {
+    ones_grow(mask, 8 * k + 8, 8 * k + 16)
+  }
+
   byte = first_byte_above(totals, rank)
   shift = 8 * byte
-  below = Int(((totals <<% 8) >> shift) & 0xff)
-  prove below == if byte == 0 { 0 } else { byte_of(totals, byte - 1) } by { cases byte }
+  below = byte_before(totals, byte)
   prove below == ones_below(mask, shift) and rank < ones_below(mask, shift + 8)
   proof ranks_byte(mask, byte)
   shift + Int(bit_positions[u8.wrap(mask >> shift)][rank - below])
@@ -117,6 +122,14 @@ inline fn first_byte_above(totals: u64, rank: Int) -> Int {
 
   proof leading_bytes(passed)
   passed.count_ones()
+}
+
+inline fn byte_before(word: u64, byte: Int) -> Int {
+  require 0 <= byte < 8
+
+  claim result == if byte == 0 { 0 } else { byte_of(word, byte - 1) }
+
+  Int(((word <<% 8) >> (8 * byte)) & 0xff)
 }
 
 pub inline fn has(masks: [u64], offset: Size) -> Bool {

@@ -91,14 +91,9 @@ pub fn spaces_and_words_alone() -> List<Char> {
   found
 }
 
-// A proof can't read the map, so the build looks these up.
-const has_spaces: Bool =
-  is_space(' ') and is_space('\u{a0}') and is_space('\u{2007}') and is_space('\u{202f}')
-
+// What proofs need to know of the map.
 pub proof fn knows_spaces() {
   claim is_space(' ') and is_space('\u{a0}') and is_space('\u{2007}') and is_space('\u{202f}')
-
-  prove has_spaces
 }
 
 pub proof fn knows_ascii(char: Char) {

@@ -144,24 +144,42 @@ inline fn joins_by_masks(
   }
 
   spec parts = Parts { sifted, in_emoji, in_script }
-  prove parts.fits(block)
-    and carry.emoji == in_emoji.carry
-    and carry.script == in_script.carry
-    and not carry.needs_machine
-  prove joined == parts.joined()
-    and unsettled == parts.unsettled()
-    and doubtful == in_emoji.doubtful | in_script.doubtful
+  follows_control = at == 0 or bytes[at - 1] is 0..=0x1f | 0x7f
+  unless_in_doubt(window, joined, unsettled, doubtful, follows_control, proof_only(parts), block)
+}
+
+// Adds the line feeds that follow carriage returns, or returns none if anything else is left open.
+inline fn unless_in_doubt(
+  window: Window,
+  joined: u64,
+  unsettled: u64,
+  doubtful: u64,
+  follows_control: Bool,
+  parts: ProofOnly<Parts>,
+  block: ProofOnly<Block>,
+) -> u64? {
+  proved require block.is_in(window), parts.fits(block), is_usual(block, 0)
+  proved require joined == parts.joined(),
+    unsettled == parts.unsettled(),
+    doubtful == parts.doubtful()
+  proved require follows_control == is_after_control(block, 0)
+
+  claim if result is some(found) { parts.settles(block, found) }
+
+  proof settles(block, window, parts, follows_control)
 
   // A mark stands alone after a control, and at the start of a caption.
-  follows_control = at == 0 or bytes[at - 1] is 0..=0x1f | 0x7f
-  doubtful |= joined & (window.after_controls() | u64(Int(follows_control)))
-  proof settles(block, window, parts, follows_control)
-  if (doubtful | unsettled) == 0 { return joined }
+  doubts = doubtful | (joined & (window.after_controls() | u64(Int(follows_control))))
+  prove if (doubts | unsettled) == 0 {
+    doubts == 0 and joined == joined | ((unsettled <<% 1) & window.bytes_equal_to('\n'))
+  }
+
+  if (doubts | unsettled) == 0 { return joined }
 
   // A carriage return in the last byte stays unsettled, since its line feed is in the next block.
   early_returns = window.bytes_equal_to('\r') & (u64.max_value() >> 1)
-  if (doubtful | (unsettled ^ early_returns)) != 0 { return none }
+  if (doubts | (unsettled ^ early_returns)) != 0 { return none }
 
-  prove doubtful == 0 and unsettled == early_returns and early_returns << 1 == unsettled <<% 1
-  joined | ((early_returns << 1) & window.bytes_equal_to('\n'))
+  prove doubts == 0 and unsettled == early_returns
+  joined | ((early_returns <<% 1) & window.bytes_equal_to('\n'))
 }

@@ -63,19 +63,10 @@ proof fn positions_are_right(byte: u64, rank: Int) {
   spec position = Int(bit_positions[byte][rank])
   claim position < 8 and has_bit(byte, position) and ones_below(byte, position) == rank
 
-  prove has_right_positions
   prove is_right_position(byte, rank)
 }
 
-// The build checks the table, which is quicker than a proof.
-const has_right_positions: Bool = are_right_positions()
-
-fn are_right_positions() -> Bool {
-  every byte in 0..256 {
-    every rank in 0..8 { is_right_position(u64(byte), rank) }
-  }
-}
-
+// As ordinary code, this can be tried on each of its 2,048 cases.
 fn is_right_position(byte: u64, rank: Int) -> Bool {
   require byte < 256, 0 <= rank < 8
 

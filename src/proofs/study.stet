@@ -7,9 +7,14 @@ spec fn is_usual(block: Block, k: Int) -> Bool {
   match block.state(k) {
     :after_prefix | :after_lead => false
     :after_return => k > 0 and block.byte(k - 1) == '\r'
-    :closed => block.at + k == 0 or block.byte(k - 1) is 0..=0x1f | 0x7f
+    :closed => is_after_control(block, k)
     else => true
   }
+}
+
+// Says whether byte k begins the caption, or follows one of ASCII's controls.
+spec fn is_after_control(block: Block, k: Int) -> Bool {
+  block.at + k == 0 or block.byte(k - 1) is 0..=0x1f | 0x7f
 }
 
 // What the filter, the emoji sieves and the script's row each made of a block.
@@ -23,20 +28,29 @@ spec fn Parts.joined(self) -> u64 { @sifted.marks | @in_emoji.joined | @in_scrip
 
 spec fn Parts.unsettled(self) -> u64 { @sifted.suspects & ~@in_emoji.settled & ~@in_script.settled }
 
+spec fn Parts.doubtful(self) -> u64 { @in_emoji.doubtful | @in_script.doubtful }
+
+// Says whether these are the block's joins, and what's carried is right for the next block.
+spec fn Parts.settles(self, block: Block, joined: u64) -> Bool {
+  opaque
+
+  block.has_joins(joined)
+    and (not block.has(64)
+      or Carry { emoji: @in_emoji.carry, script: @in_script.carry }.fits(block.next()))
+}
+
 // Says whether nothing is doubtful, and only carriage returns before the last byte are unsettled.
 spec fn Parts.is_sure(self, block: Block) -> Bool {
   @in_emoji.doubtful == 0 and @in_script.doubtful == 0 and every k in 0..64 {
     (not has_bit(@unsettled(), k) or (k < 63 and block.byte(k) == '\r'))
-      and not (has_bit(@joined(), k)
-        and (block.at + k == 0 or block.byte(k - 1) is 0..=0x1f | 0x7f))
+      and not (has_bit(@joined(), k) and is_after_control(block, k))
   }
 }
 
 // Says whether lane k has a role that the masks handle, and they join it wherever the rules could.
 spec fn is_handled(block: Block, k: Int, is_joined: Bool) -> Bool {
   role = block.role(k) else return not is_joined
-  is_after_control = block.at + k == 0 or block.byte(k - 1) is 0..=0x1f | 0x7f
-  not (is_joined and is_after_control) and match role {
+  not (is_joined and is_after_control(block, k)) and match role {
     :control | :line_feed => block.byte(k) < 0x80 and not is_joined
     :carriage_return => block.byte(k) == '\r' and k < 63 and not is_joined
     :plain | :hangul_open_syllable | :hangul_closed_syllable => not is_joined
@@ -142,25 +156,24 @@ proof fn joins_lane(block: Block, joined: u64, k: Int) {
   }
 }
 
+// With no doubt left, the parts and the line feeds after carriage returns are all of the joins.
 proof fn settles(block: Block, window: Window, parts: Parts, follows_control: Bool) {
   require block.is_in(window), parts.fits(block), is_usual(block, 0)
-  require follows_control or not (block.at == 0 or block.byte(-1) is 0..=0x1f | 0x7f)
+  require follows_control or not is_after_control(block, 0)
 
   spec alone = parts.joined() & (window.after_controls() | u64(Int(follows_control)))
   spec early_returns = window.bytes_equal_to('\r') & (u64.max_value() >> 1)
   spec line_feeds = (parts.unsettled() <<% 1) & window.bytes_equal_to('\n')
-  claim if (parts.in_emoji.doubtful | parts.in_script.doubtful | alone) == 0
+  claim if (parts.doubtful() | alone) == 0
       and (parts.unsettled() == 0 or parts.unsettled() == early_returns) {
-    block.has_joins(parts.joined() | line_feeds)
-      and (not block.has(64)
-        or Carry { emoji: parts.in_emoji.carry, script: parts.in_script.carry }.fits(block.next()))
+    parts.settles(block, parts.joined() | line_feeds)
   }
 
-  if (parts.in_emoji.doubtful | parts.in_script.doubtful | alone) == 0
+  if (parts.doubtful() | alone) == 0
       and (parts.unsettled() == 0 or parts.unsettled() == early_returns) {
     prove parts.in_emoji.doubtful == 0 and parts.in_script.doubtful == 0 and alone == 0
     prove every k in 0..64 {
-      if block.at + k == 0 or block.byte(k - 1) is 0..=0x1f | 0x7f {
+      if is_after_control(block, k) {
         has_bit(window.after_controls() | u64(Int(follows_control)), k)
       }
     }
@@ -195,6 +208,7 @@ proof fn settles(block: Block, window: Window, parts: Parts, follows_control: Bo
   }
 }
 
+// Either look can be left out, when there's nothing for it to find.
 proof fn begins(block: Block, window: Window, carry: Carry) {
   require block.is_in(window), carry.fits(block), not carry.needs_machine
 

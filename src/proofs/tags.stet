@@ -2,21 +2,10 @@
 
 part of tags
 
-// A proof can't read the map of letters, so the build looks these up.
-const punctuation_is_no_part: Bool = not letters.is_word_or_emoji_part('#')
-  and not letters.is_word_or_emoji_part('＃')
-  and not letters.is_word_or_emoji_part('@')
-  and not letters.is_word_or_emoji_part('＠')
-  and not letters.is_word_or_emoji_part('-')
-  and not letters.is_word_or_emoji_part('.')
-  and not letters.is_word_or_emoji_part(' ')
-
 proof fn punctuation_is_not_a_part(char: Char) {
   claim if char is '#' | '＃' | '@' | '＠' | '-' | '.' | ' ' {
     not letters.is_word_or_emoji_part(char) and not letters.is_word_part(char)
   }
-
-  prove punctuation_is_no_part
 }
 
 pub proof fn space_splits_no_tag(caption: Str, at: Int) {
