@@ -84,7 +84,6 @@ pub inline fn select(mask: u64, rank: Int) -> Size {
   byte = first_byte_above(totals, rank)
   shift = 8 * byte
   below = byte_before(totals, byte)
-  prove below == ones_below(mask, shift) and rank < ones_below(mask, shift + 8)
   proof ranks_byte(mask, byte)
   shift + Int(bit_positions[u8.wrap(mask >> shift)][rank - below])
 }
@@ -112,13 +111,7 @@ inline fn first_byte_above(totals: u64, rank: Int) -> Int {
   // A byte keeps its top bit through the subtraction if it's at most `rank`.
   passed = (((each_byte * u64(rank)) | (each_byte * 0x80)) -% totals) & (each_byte * 0x80)
   prove every k in 0..8 { byte_of(totals, k) <= 64 }
-  prove every k in 0..8 { has_bit(passed, 8 * k + 7) == (byte_of(totals, k) <= rank) } by {
-    cases k
-  }
-
-  prove every k in 0..7 {
-    if has_bit(passed, 8 * k + 15) { has_bit(passed, 8 * k + 7) }
-  }
+  prove every k in 0..8 { has_bit(passed, 8 * k + 7) == (byte_of(totals, k) <= rank) }
 
   proof leading_bytes(passed)
   passed.count_ones()
@@ -178,18 +171,8 @@ pub inline fn last_up_to(masks: [u64], most: Size) -> Size {
       has_bit(mask, k) == (64 * block + k <= most and holds(masks, 64 * block + k))
     }
 
-    invariant every offset in 64 * block + 64..most + 1 { not holds(masks, offset) }
-
-    prove every offset in 64 * block..min(64 * block + 64, most + 1) {
-      holds(masks, offset) == has_bit(mask, offset - 64 * block)
-    }
-
     block -= 1
     mask = masks[block]
-  }
-
-  prove every offset in 64 * block..min(64 * block + 64, most + 1) {
-    holds(masks, offset) == has_bit(mask, offset - 64 * block)
   }
 
   64 * block + last_set_bit(mask)
@@ -203,7 +186,6 @@ pub inline fn count_between(masks: [u64], from: Size, to: Size) -> Int {
 
   var count = count_below(masks[to / 64], to % 64) - count_below(masks[from / 64], from % 64)
   proof counts_in_block(masks, to / 64, to % 64)
-  proof counts_in_block(masks, from / 64, from % 64)
   for block in from / 64..to / 64 {
     invariant count
       == ones_below(masks[to / 64], to % 64)

@@ -134,10 +134,6 @@ pub proof fn Block.read_ascii(self, k: Int) {
   claim if @byte(k) < 0x80 {
     @role(k) == role_of_ascii(@byte(k)) and (@role(k + 1) is not none or not @has(k + 1))
   }
-
-  prove if @byte(k) < 0x80 {
-    char_at(@caption, @at + k) is some(char) and Int(char) == @byte(k)
-  }
 }
 
 pub proof fn Block.read_four(self, k: Int) {
@@ -181,8 +177,6 @@ pub proof fn reads_char(caption: Str, roles: CodeMap, at: Int, char: Char) {
   claim role_at(caption, roles, at) == role_of(roles, Int(char))
   claim state_at(caption, roles, at + char.utf8_size())
     == rules.next_state(state_at(caption, roles, at), role_of(roles, Int(char)))
-
-  keeps_state(caption, roles, at + 1, at + char.utf8_size())
 }
 
 pub proof fn counts_block(block: Block, starts: u64, end: Int) {

@@ -30,7 +30,6 @@ pub fn CodeMap.new(spans: [Span], merge: fn(u8, u8) -> u8) -> CodeMap {
 
   var map = CodeMap { places: List.filled(row_count, u16(0)), rows: [[0; row_size]] }
   for done, span in spans {
-    invariant map.is_unshared()
     invariant every code in 0..code_count { map.get(code) == merged(spans[..done], code, merge) }
 
     map.apply(span, merge)
@@ -57,7 +56,6 @@ fn CodeMap.apply(edit self, span: Span, merge: fn(u8, u8) -> u8) {
   }
 
   for number in span.first / row_size..span.last / row_size + 1 {
-    invariant @is_unshared()
     invariant every code in 0..code_count {
       was = (old self).get(code)
       @get(code)
@@ -91,15 +89,6 @@ fn CodeMap.apply_in_row(edit self, number: Size, span: Span, merge: fn(u8, u8) -
   var row: Row = @row(number)
   for column in max(span.first - start, 0)..min(span.last - start + 1, row_size) {
     row[column] = merge(row[column], span.value)
-  }
-
-  prove every k in 0..row_size {
-    row[k]
-      == if span.first <= start + k <= span.last {
-        merge(@row(number)[k], span.value)
-      } else {
-        @row(number)[k]
-      }
   }
 
   if @places[number] == 0 {
@@ -138,11 +127,6 @@ pub fn CodeMap.next_nonzero(self, from: Size) -> Char? {
 
   var code = from
   while code < code_count {
-    invariant code >= from
-    invariant every char: Char {
-      if from <= Int(char) < code { @get(Int(char)) == 0 }
-    }
-
     if @places[code / row_size] == 0 {
       code = (code / row_size + 1) * row_size
     } else if @get(code) != 0 and Char.of(u32(code)) is some(char) {

@@ -106,8 +106,6 @@ fn add_page(edit sieve: Sieve, bucket: Bucket, page: Int, role: Role, roles: Cod
       if sieve.has_digit(bucket, last, k) { role_of(roles, page + k) == role }
     }
 
-    invariant every other in 0..8 { other == bucket or sieve.has_same(old sieve, other) }
-
     proof page_shares_digits(page, char)
     prove page <= Int(char) < page + 64
     if rules.role_numbered(roles.get(Int(char))) == role { sieve.add(bucket, char) }

@@ -90,7 +90,6 @@ pub fn JoinFilter.new(roles: CodeMap) -> JoinFilter {
       filter.add_suspect(char)
     }
 
-    prove if is_suspect(role_of(roles, Int(char))) { filter.passes(char) }
     from = Int(char) + 1
   }
 
@@ -138,8 +137,6 @@ fn add_marks(edit sieve: Sieve, bucket: Bucket, roles: CodeMap) {
 
   prove every char: Char {
     if sieve.holds(bucket, char) { is_everyday(bucket, char) }
-  } by {
-    marks_share_digits(bucket, char)
   }
 }
 

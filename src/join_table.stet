@@ -57,12 +57,6 @@ pub fn JoinTable.new(entries: [Entry]) -> JoinTable fails TableError {
   claim terminates
 
   var spans = List.filled_by(128, code => span_of(code, code, ascii_role(code)))
-  prove every size in 0..129 {
-    every code in 0..code_count {
-      merged(spans[..size], code, later)
-        == if code < size { Int(characters.role_of_ascii(code)) } else { 0 }
-    }
-  }
 
   for index, entry in entries {
     invariant every e in entries[..index] {

@@ -40,7 +40,6 @@ pub simd fn Machine.find_joins(
   if @at < at { @catch_up(caption, at, joins) }
   window = Window.new(caption.bytes[at..])
   codes = window.decode()
-  prove block.is_in(window)
 
   var left = to_study(suspects, starts), state = @state, joined: u64 = 0
   spec var done = 0
@@ -115,7 +114,6 @@ fn Machine.catch_up(edit self, caption: Str, to: Size, joins: JoinTable) {
     invariant @state == state_at(caption, roles, at)
       or (at < end and is_inactive(caption, roles, at))
 
-    prove char_at(caption, at) == char
     proof characters.reads_char(caption, roles, at, char)
     @state = rules.next_state(@state, joins.role(char))
     spec at += char.utf8_size()
@@ -136,10 +134,7 @@ fn last_inactive(caption: Str, start: Size, end: Size, joins: JoinTable) -> Size
 
   var before = caption[start..end]
   while before.next_back() is some(char) {
-    invariant start + before.size <= end and before == caption.bytes[start..start + before.size]
-
     at = start + before.size
-    prove char_at(caption, at) == char
     if not rules.is_active(joins.role(char)) { return at }
   }
 

@@ -43,7 +43,6 @@ pub simd fn stops(caption: Str, joins: JoinTable) -> List<Size> {
   spec var done = 0
   each_block(caption, joins, (at, starts) => {
     invariant at == done and found.size == characters.count_before(caption, roles, done)
-    invariant every i, stop in found { characters.is_start_number(caption, roles, stop, i) }
 
     spec block = Block { caption, roles, at }
     spec before = found.size
@@ -110,9 +109,6 @@ inline fn push_offsets(edit found: List<Size>, at: Size, starts: u64) {
   for byte in 0..block_size / group_size {
     invariant found.size == old found.size + bitmap.ones_below(starts, group_size * byte)
       and found[..old found.size] == old found
-    invariant every i in old found.size..found.size {
-      bitmap.is_ranked(starts, found[i] - at, i - old found.size)
-    }
 
     first = group_size * byte
     bits = u8.wrap(starts >> first)
@@ -122,10 +118,8 @@ inline fn push_offsets(edit found: List<Size>, at: Size, starts: u64) {
 
     size = found.size + bits.count_ones()
     proof bitmap.ranks_byte(starts, byte)
-    spec before = found.size
     found.extend(group)
     found.truncate(size)
-    prove every i in before..size { found[i] - at == first + Int(positions[i - before]) }
   }
 }
 

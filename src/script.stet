@@ -116,13 +116,8 @@ pub inline fn Script.of(bytes: [u8], roles: CodeMap) -> Script? {
   by_role = traits_by_role
   var traits = [u8(0); row_size]
   for k in 0..row_size { traits[k] = by_role[row[k] & 63] }
-  prove number == row_number(lead, second)
-  prove every k in 0..row_size { traits[k] == by_role[row[k] & 63] }
-  prove every k in 0..row_size { row[k] == roles.get(row_size * number + k) }
   prove every k in 0..row_size {
     traits[k] == traits_of(role_of(roles, row_size * number + k))
-  } by {
-    has_traits(role_of(roles, row_size * number + k))
   }
 
   Script { lead, second, traits }
@@ -149,7 +144,6 @@ pub inline fn Script.look_up(self, window: Window, block: ProofOnly<Block>) -> L
     }
   }
 
-  prove every k in 0..64 { traits[k] == @in_lane(window, k) }
   prove every k in 0..64 { is_trait(traits[k], block.role(k)) } by {
     looks_up_lane(self, window, block, k)
   }

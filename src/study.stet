@@ -22,9 +22,6 @@ pub simd fn each_block(caption: Str, from: Size, joins: JoinTable, visit: fn(Int
   bytes = caption.bytes
   var fallback = Machine {}, carry = Carry {}, current = Script.empty()
   for at in from..bytes.size by block_size {
-    invariant fallback.fits(caption, joins) and fallback.at <= at and current.fits(roles_of(joins))
-    invariant at >= caption.size or carry.fits(Block { caption, roles: roles_of(joins), at })
-
     prefetch_beyond(bytes, at)
     window = Window.new(bytes[at..])
     starts = window.code_point_starts()

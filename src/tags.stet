@@ -62,8 +62,6 @@ pub fn start_around(caption: Str, at: Size) -> Size? {
     proof punctuation_is_not_a_part(char)
     prove if not (is_part(:hashtag, char) or is_inner_punctuation(:mention, char)) {
       every i in 0..before.size { not tag_reaches(caption, i, at) }
-    } by {
-      ends_every_tag(caption, before.size, at)
     }
 
     if kind_of(char) is some(kind) {
@@ -109,17 +107,7 @@ fn body_reaches(caption: Str, kind: Kind, body: Size, at: Size) -> Bool {
     }
 
     prove char_at(caption, end) == char
-    prove every i in end + 1..end + char.utf8_size() { char_at(caption, i) is none }
-    prove has_part(caption, is_hashtag, end) == is_part(kind, char)
-    prove if end > body and not follows_part {
-      fits_body(caption, is_hashtag, body, end - 1) == is_part(kind, char)
-    }
 
-    prove fits_body(caption, is_hashtag, body, end)
-      == (is_part(kind, char)
-        or (is_inner_punctuation(kind, char)
-          and end > body
-          and has_part(caption, is_hashtag, end + 1)))
     end += char.utf8_size()
     if is_part(kind, char) {
       if end > at { return true }

@@ -77,8 +77,6 @@ simd fn cut_within(caption: Str, limit: Size, joins: JoinTable, edit starts: [u6
   proof cuts.bitmap_counts(starts[..scanned.blocks], caption, roles, end)
   most = bitmap.select_from_end(starts[..scanned.blocks], scanned.characters - limit)
   room = limit - 1
-  prove is_start_number(caption, roles, most, room)
-    and cuts.is_bitmap(starts, caption, roles, most + 1)
   :cut_at(
     quick_cut.at_space(caption, starts, most, room, proof_only(roles))
       else best_cut(caption, starts, most, room, joins)
@@ -106,7 +104,6 @@ fn best_cut(caption: Str, starts: [u64], most: Size, room: Size, joins: JoinTabl
   while at > 0 and 2 * wasted <= room {
     invariant at <= most
     invariant is_start_number(caption, roles, at, room - wasted)
-    invariant cuts.has_no_word_end(caption, roles, at, most)
     decreases at
 
     previous = bitmap.last_up_to(starts, at - 1)
@@ -149,9 +146,7 @@ fn last_clean_cut(caption: Str, starts: [u64], most: Size, joins: JoinTable) -> 
   proof cuts.bitmap_begins(starts, caption, roles, most + 1)
   var at = most
   while at > 0 {
-    invariant at <= most
     invariant starts_character(caption, roles, at)
-    invariant every later in at + 1..most + 1 { not cuts.is_clean(caption, roles, later) }
     decreases at
 
     if not can_precede_ellipsis(char_until(caption, at), joins) {
@@ -197,7 +192,5 @@ fn char_until(caption: Str, at: Size) -> Char {
 
   var rest = caption[..at]
   char = rest.next_back() else never
-  prove char_at(caption, rest.size) == char
-  proof cuts.follows_char(caption, rest.size, at)
   char
 }

@@ -72,8 +72,6 @@ pub fn chars_between(first: Code, last: Code) -> List<Char> {
 
   var chars = List<Char>()
   for code in first..last + 1 {
-    invariant every char: Char { chars.has(char) == (first <= Int(char) < code) }
-
     if Char.of(u32(code)) is some(char) { chars.push(char) }
   }
 

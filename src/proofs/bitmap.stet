@@ -33,7 +33,6 @@ pub proof fn ranks_byte(mask: u64, byte: Int) {
   }
 
   prove u64(bits) == (mask >> (8 * byte)) & 0xff and bits.count_ones() == ones_below(bits, 8)
-  counts_in_byte(mask, byte, 8)
   prove every k in 0..bits.count_ones() {
     is_ranked(mask, 8 * byte + Int(bit_positions[bits][k]), below + k)
   } by {

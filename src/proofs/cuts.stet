@@ -18,12 +18,6 @@ pub proof fn most_keeps_room(caption: Str, roles: CodeMap, most: Int, room: Int)
   require is_start_number(caption, roles, most, room)
 
   claim every at in 0..caption.size { (count_before(caption, roles, at) <= room) == (at <= most) }
-
-  prove every at in 0..caption.size {
-    (count_before(caption, roles, at) <= room) == (at <= most)
-  } by {
-    counts_grow(caption, roles, min(at, most), max(at, most))
-  }
 }
 
 pub proof fn bitmap_counts(starts: [u64], caption: Str, roles: CodeMap, end: Int) {
@@ -102,9 +96,6 @@ pub proof fn is_last_allowed(
   claim is_best(caption, roles, room, cut)
 
   most_keeps_room(caption, roles, most, room)
-  prove every at in 0..caption.size { not is_good(caption, roles, room, at) } by {
-    if at <= reached { counts_grow(caption, roles, at, reached) }
-  }
 }
 
 // Says whether no clean cut after `from`, up to `most`, is at the end of a word.
@@ -122,11 +113,7 @@ pub proof fn counts_whole(caption: Str, roles: CodeMap, end: Int) {
   claim end < caption.size
     or count_before(caption, roles, end) == count_before(caption, roles, caption.size)
 
-  if end > caption.size {
-    counts_whole(caption, roles, end - 1)
-  } else {
-    counts_grow(caption, roles, end, caption.size)
-  }
+  if end > caption.size { counts_whole(caption, roles, end - 1) }
 }
 
 pub proof fn is_made_of_blocks(starts: [u64], caption: Str, roles: CodeMap, blocks: Int) {
@@ -137,12 +124,6 @@ pub proof fn is_made_of_blocks(starts: [u64], caption: Str, roles: CodeMap, bloc
 
   claim is_bitmap(starts, caption, roles, 64 * blocks)
     and is_bitmap(starts[..blocks], caption, roles, 64 * blocks)
-
-  prove every at in 0..64 * blocks {
-    has_bit(starts[at / 64], at % 64) == starts_character(caption, roles, at)
-  } by {
-    prove characters.Block { caption, roles, at: 64 * (at / 64) }.has_starts(starts[at / 64])
-  }
 }
 
 // The caption's first code point starts a character.
@@ -166,14 +147,8 @@ pub proof fn is_harmless(caption: Str, roles: CodeMap, room: Int, cut: Int, show
   claim characters.character_count(shown, roles) <= room + 1
   claim starts_character(shown, roles, cut) and not tags.splits_a_tag(caption, cut)
 
-  prove caption.is_boundary(cut)
-
   reads_alike(caption, shown, roles, cut, cut)
   tells_prefix(caption, roles, cut)
-  prove shown[cut] == 0xe2 and shown[cut + 1] == 0x80 and shown[cut + 2] == 0xa6
-  prove char_at(shown, cut) == '…'
-  prove starts_character(shown, roles, cut)
-  follows_character(shown, roles, cut, cut + 3)
 }
 
 // Two texts that begin alike have the same characters there.
@@ -186,9 +161,7 @@ proof fn reads_alike(a: Str, b: Str, roles: CodeMap, size: Int, end: Int) {
 
   if end > 0 {
     reads_alike(a, b, roles, size, end - 1)
-    prove every i in 0..size { a[i] == b[i] }
     prove char_at(a, end - 1) == char_at(b, end - 1)
-    prove characters.role_at(a, roles, end - 1) == characters.role_at(b, roles, end - 1)
   }
 }
 

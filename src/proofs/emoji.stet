@@ -83,7 +83,6 @@ proof fn finds_joins(block: Block, known: Known, carry: Carry) {
 
   claim found.fits(block)
 
-  are_apart(block, known)
   ties_emoji(block, known, carry, after_emoji, after_joiner, 64)
   pairs_flags(block, known, carry.half_flag)
   if found.doubtful == 0 and every k in 0..64 {
@@ -95,22 +94,6 @@ proof fn finds_joins(block: Block, known: Known, carry: Carry) {
         and has_bit(known.letters, k) == (block.role(k) == :flag_letter)
     }
 
-    prove every k in 0..64 {
-      has_bit(tied, k) == (after_joiner.gets_to(known.inside, k) and not has_bit(known.inside, k))
-    }
-
-    prove every k in 0..64 {
-      if has_bit(tied, k) { has_bit(known.pictographs, k) }
-    }
-
-    prove every k in 0..64 {
-      has_bit(tied, k) == (block.role(k) == :pictograph and block.state(k) is :joined_emoji)
-    }
-
-    prove every k in 0..64 {
-      has_bit(paired, k) == (block.role(k) == :flag_letter and block.state(k) is :half_flag)
-    }
-
     prove every k in 0..64 { has_bit(found.joined, k) == is_joined(block, k) } by {
       bit_of_any(known.joiners, tied, paired, k)
     }
@@ -119,21 +102,6 @@ proof fn finds_joins(block: Block, known: Known, carry: Carry) {
 
 proof fn bit_of_any(a: u64, b: u64, c: u64, k: Int) {
   claim has_bit(a | b | c, k) == (has_bit(a, k) or has_bit(b, k) or has_bit(c, k))
-}
-
-proof fn are_apart(block: Block, known: Known) {
-  require block.has_inside(known.inside), block.has_marks(known.marks)
-  require every k in 0..64 { known.fits_lane(block, k) }
-
-  claim (known.pictographs & (known.inside | known.marks)) == 0
-    and (known.joiners & known.inside) == 0
-    and (known.letters & known.inside) == 0
-
-  prove every k in 0..64 {
-    not has_bit(known.pictographs & (known.inside | known.marks), k)
-      and not has_bit(known.joiners & known.inside, k)
-      and not has_bit(known.letters & known.inside, k)
-  }
 }
 
 // By induction, the runs keep step with the rules as far as byte `end`.
@@ -170,10 +138,6 @@ proof fn ties_emoji(
   if end > 0 {
     ties_emoji(block, known, carry, after_emoji, after_joiner, end - 1)
     block.step(end - 1)
-    prove known.fits_lane(block, end - 1)
-    prove if (known.joiners & ~after_emoji.bits) == 0 and has_bit(known.joiners, end - 1) {
-      after_emoji.gets_to(known.inside | known.marks, end - 1)
-    }
   }
 }
 
@@ -202,18 +166,9 @@ proof fn pairs_flags(block: Block, known: Known, half_flag: u64) {
         and block.role(k + 3) is none
         and (block.role(k + 4) is not none or not block.has(k + 4))
     }
-  } by {
-    block.read_four(k)
   }
 
   spec size = min(block.caption.size - block.at, 64)
-  prove every k in 0..64 {
-    if k >= size { has_bit(known.inside, k) }
-  }
-
-  prove every k in 0..64 {
-    if has_bit(known.letters, k) { has_four_bytes(known.inside, k, size) }
-  }
 
   spec halves = runs.after(known.letters ^ paired, known.inside, half_flag)
   pairs_by_turns(known.letters, known.inside, half_flag, size)
@@ -221,12 +176,8 @@ proof fn pairs_flags(block: Block, known: Known, half_flag: u64) {
   if every k in 0..64 {
     if block.role(k) == :flag_letter { has_bit(known.letters, k) }
   } {
-    prove every k in 0..64 { has_bit(known.letters, k) == (block.role(k) == :flag_letter) }
     prove ((known.letters ^ paired) & known.inside) == 0
     halves_flags(block, known.letters, paired, known.inside, half_flag, halves, 64)
-    prove every k in 0..64 {
-      has_bit(paired, k) == (has_bit(known.letters, k) and halves.gets_to(known.inside, k))
-    }
   }
 }
 
@@ -253,9 +204,6 @@ proof fn halves_flags(
   if end > 0 {
     halves_flags(block, letters, paired, inside, half_flag, halves, end - 1)
     block.step(end - 1)
-    prove halves.gets_to(inside, end)
-      == (has_bit(letters ^ paired, end - 1)
-        or (halves.gets_to(inside, end - 1) and has_bit(inside, end - 1)))
   }
 }
 
@@ -292,8 +240,6 @@ pub proof fn can_skip(block: Block, carry: Carry) {
   claim Joins { joined: 0, settled: 0, doubtful: 0, carry }.fits(block)
 
   if every k in 0..64 { not is_needed(block, k) } {
-    prove every k in 0..65 { block.state(k) is not :joined_emoji | :half_flag } by {
-      if k > 0 { block.step(k - 1) }
-    }
+    prove every k in 0..65 { block.state(k) is not :joined_emoji | :half_flag }
   }
 }

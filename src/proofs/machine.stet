@@ -61,14 +61,8 @@ proof fn has_regular_masks(block: Block, starts: u64, suspects: u64) {
 
   claim (suspects & ~starts) == 0 and has_short_gaps(starts)
 
-  prove every k in 0..64 { not has_bit(suspects & ~starts, k) }
   prove every k in 0..64 { (starts >> k) & 15 != 0 or starts >> k == 0 } by {
     if k < 61 and block.has(k + 3) { block.has_start_near(k) }
-    prove has_bit(starts, k)
-      or has_bit(starts, k + 1)
-      or has_bit(starts, k + 2)
-      or has_bit(starts, k + 3)
-      or every j in k..64 { not has_bit(starts, j) }
     ends_at(starts, k)
   }
 }
@@ -83,9 +77,6 @@ proof fn ends_at(mask: u64, k: Int) {
       or has_bit(mask, k + 3) {
     (mask >> k) & 15 != 0
   }
-
-  spec lowest = masks.first_set_bit(mask >> k)
-  prove mask >> k == 0 or has_bit(mask, k + lowest)
 }
 
 proof fn studies_neighbors(block: Block, starts: u64, suspects: u64) {
@@ -99,7 +90,6 @@ proof fn studies_neighbors(block: Block, starts: u64, suspects: u64) {
 
   has_regular_masks(block, starts, suspects)
   finds_neighbors(starts, suspects)
-  moves_on(starts, suspects, 0)
 }
 
 // The states that a code point which isn't active can leave. Only an active one joins after them.
@@ -132,9 +122,7 @@ proof fn skips(block: Block, starts: u64, suspects: u64, from: Int, to: Int, sta
     skips(block, starts, suspects, from, to - 1, state)
     has_regular_masks(block, starts, suspects)
     moves_on(starts, suspects, to - 1)
-    block.step(to - 1)
     prove not is_studied(starts, suspects, to - 1)
-    prove not block.is_joined(to - 1)
   }
 }
 
@@ -157,16 +145,12 @@ proof fn decodes(block: Block, window: Window, k: masks.Lane64) {
   claim if block.role(k) is some(role) {
     window.code(k) < code_map.code_count and role == role_of(block.roles, window.code(k))
   }
-
-  prove if char_at(block.caption, block.at + k) is some(char) { window.code(k) == Int(char) }
 }
 
 proof fn has_step(state: State, role: Role) {
   spec step = steps[Int(role)][Int(state)]
   claim step.next == rules.next_state(state, role)
-      and step.continues == Int(rules.continues(state, role)) by {
-    cases role
-  }
+    and step.continues == Int(rules.continues(state, role))
 }
 
 proof fn sets_bit(mask: u64, k: Int, bit: u8) {

@@ -33,9 +33,6 @@ proof fn sees_lane(edges: WordEdges, block: Block, window: Window, k: masks.Lane
   sieve.sifts_code_points(edges.sieve, window, block.caption, block.at, k)
   if char_at(block.caption, block.at + k) is some(char) {
     if Int(char) < 0x80 { letters.knows_ascii(char) }
-    prove if is_edge(char) { is_caught(edges.sieve, char) }
-  } else {
-    prove buckets == 0
   }
 }
 
@@ -51,11 +48,6 @@ proof fn finds_last_run(spaces: u64, last: Int) {
   require spaces != 0, 0 <= last < 64, every k in last + 1..64 { not has_bit(spaces, k) }
 
   claim is_last_run(spaces, last, last_set_bit(spaces & ~(spaces <<% 1)))
-
-  prove spaces & ~(spaces <<% 1) != 0
-  prove every k in 0..64 {
-    has_bit(spaces & ~(spaces <<% 1), k) == (has_bit(spaces, k) and not has_bit(spaces, k - 1))
-  }
 }
 
 spec fn lanes_between(first: masks.Lane64, last: masks.Lane64) -> u64 {
@@ -106,7 +98,6 @@ proof fn is_best_if_near(
     prove cuts.is_clean(block.caption, block.roles, cut)
     letters.knows_spaces()
     cuts.has_character_before(block.caption, block.roles, cut)
-    prove cuts.is_word_end(block.caption, block.roles, cut)
 
     // No later cut is both.
     prove every k in 0..64 {
@@ -126,7 +117,6 @@ proof fn is_best_if_near(
     wastes_at_most(block, seen, position, last, last)
     bitmap.one_more_bit(seen.code_points & dropped, last)
     bitmap.ones_grow(seen.code_points & dropped, last + 1, 64)
-    prove has_bit(seen.code_points & dropped, last)
     cuts.is_last_good(block.caption, block.roles, block.at + last, room, cut)
   }
 }
@@ -142,18 +132,7 @@ proof fn follows_no_space(block: Block, seen: Seen, after_others: runs.Reached, 
     or (cuts.char_before(block.caption, block.at + end) is some(char)
       and not letters.is_space(char))
 
-  if end > 0 {
-    follows_no_space(block, seen, after_others, end - 1)
-    prove seen.fits_lane(block, end - 1)
-    prove after_others.gets_to(~seen.code_points, end)
-      == (has_bit(seen.other_spaces, end - 1)
-        or (after_others.gets_to(~seen.code_points, end - 1)
-          and not has_bit(seen.code_points, end - 1)))
-    if end > 1 {
-      prove seen.fits_lane(block, end - 2)
-      prove if has_bit(seen.spaces, end - 2) { char_at(block.caption, block.at + end - 2) == ' ' }
-    }
-  }
+  if end > 0 { follows_no_space(block, seen, after_others, end - 1) }
 }
 
 proof fn ends_no_word(block: Block, seen: Seen, position: Int, end: Int) {
@@ -170,10 +149,6 @@ proof fn ends_no_word(block: Block, seen: Seen, position: Int, end: Int) {
 
   letters.knows_spaces()
   follows_no_word_alone(block, seen, position, end)
-  prove seen.fits_lane(block, end)
-    and seen.fits_lane(block, end - 1)
-    and not has_bit(seen.edges, end)
-  prove if has_bit(seen.spaces, end - 1) { cuts.char_before(block.caption, at) == ' ' }
 }
 
 proof fn follows_no_word_alone(block: Block, seen: Seen, position: Int, end: Int) {
@@ -185,8 +160,6 @@ proof fn follows_no_word_alone(block: Block, seen: Seen, position: Int, end: Int
 
   claim cuts.character_before(block.caption, block.roles, block.at + end) is some(char)
     and not letters.is_word_alone(char)
-
-  prove seen.fits_lane(block, end - 1) and not has_bit(seen.edges, end - 1)
 
   if end - 1 > position { follows_no_word_alone(block, seen, position, end - 1) }
 }

@@ -2,10 +2,6 @@
 
 part of script
 
-proof fn has_traits(role: Role) {
-  claim traits_by_role[Int(role)] == traits_of(role) by { cases role }
-}
-
 spec fn Script.in_lane(self, window: Window, k: masks.Lane64) -> u8 {
   if @lead < 0xe0 {
     if (window.first[k] | 1) == (@lead | 1) {
@@ -36,8 +32,6 @@ proof fn looks_up_lane(script: Script, window: Window, block: Block, k: masks.La
       }
 
     prove place == if script.lead < 0xe0 { a % 2 * 64 + b % 64 } else { b % 2 * 64 + c % 64 }
-    prove utf8.char_at(block.caption, block.at + k) is some(char)
-      and Int(char) == row_size * row_number(script.lead, script.second) + place
     prove block.role(k)
       == role_of(block.roles, row_size * row_number(script.lead, script.second) + place)
   }
@@ -134,32 +128,10 @@ proof fn ties_consonants(
     carry: Carry { consonant: after_consonant.carry, linked_consonant: after_linker.carry },
   }.fits(block)
 
-  prove every k in 0..64 {
-    not has_bit(sorted.consonants & sorted.through, k)
-      and not has_bit(sorted.linkers & ~sorted.through, k)
-  }
-
   prove (sorted.consonants & sorted.through) == 0 and (sorted.linkers & ~sorted.through) == 0
   runs_from_linkers(after_linker, sorted, carry.linked_consonant)
   if is_sure(block, sorted, after_consonant, after_linker) {
     keeps_step(block, sorted, carry, after_consonant, after_linker, 64)
-    prove every k in 0..64 {
-      if has_bit(reached, k) { has_bit(sorted.known | sorted.ascii, k) }
-    }
-
-    prove every k in 0..64 {
-      has_bit(reached & sorted.consonants, k)
-        == (block.role(k) == :consonant and block.state(k) is :linked_consonant)
-    } by {
-      prove sorted.fits_lane(block, k)
-    }
-
-    prove every k in 0..64 {
-      has_bit(sorted.backs | (reached & sorted.consonants), k)
-        == is_joined(block, k, has_bit(sorted.known, k))
-    } by {
-      prove sorted.fits_lane(block, k)
-    }
   }
 }
 
@@ -200,12 +172,6 @@ proof fn keeps_step(
     block.step(k)
     prove sorted.fits_lane(block, k)
     prove if has_bit(sorted.linkers, k) { after_consonant.gets_to(sorted.through, k) }
-    prove if has_bit(after_linker.bits & ~sorted.through, k) {
-      has_bit(sorted.known, k) or has_bit(sorted.ascii, k)
-    }
-
-    prove is_linked(after_linker, sorted, carry.linked_consonant, end)
-      == (block.state(end) is :linked_consonant)
   }
 }
 
@@ -218,8 +184,6 @@ pub proof fn can_skip(block: Block, carry: Carry) {
   )
 
   if carry.linked_consonant == 0 and every k in 0..64 { block.role(k) != :linker } {
-    prove every k in 0..65 { block.state(k) is not :linked_consonant } by {
-      if k > 0 { block.step(k - 1) }
-    }
+    prove every k in 0..65 { block.state(k) is not :linked_consonant }
   }
 }

@@ -39,24 +39,4 @@ pub proof fn sifts_code_points(
         and sieve.has_digit(bucket, 2, window.third[k] & 63)
         and sieve.has_digit(bucket, 3, window.fourth[k] & 63))
   }
-
-  if char_at(caption, at + k) is some(char) and Int(char) >= 0x80 {
-    utf8.has_digits(caption, at + k, char)
-    prove window.first[k] >= 0xc0
-      and window.first[k] & 63 == digit(char, 0)
-      and window.second[k] & 63 == digit(char, 1)
-    prove if Int(char) >= 0x800 {
-      window.third[k] & 63 == digit(char, 2)
-    } else {
-      digit(char, 0) < 32
-    }
-
-    prove if Int(char) >= 0x10000 {
-      window.fourth[k] & 63 == digit(char, 3)
-    } else {
-      digit(char, 0) < 48
-    }
-  } else {
-    prove window.first[k] < 0xc0
-  }
 }

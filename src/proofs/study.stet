@@ -103,18 +103,8 @@ proof fn handles_every_lane(block: Block, parts: Parts) {
     misses_nothing(block, parts, k)
   }
 
-  prove every k in 0..64 {
-    has_bit(parts.in_emoji.joined, k) == emoji.is_joined(block, k)
-  }
-
-  prove every k in 0..64 {
-    has_bit(parts.in_script.joined, k)
-      == script.is_joined(block, k, has_bit(parts.in_script.settled, k))
-  }
-
   prove every k in 0..64 { is_handled(block, k, has_bit(parts.joined(), k)) } by {
     block.read_ascii(k)
-    reads_lane(parts, k)
   }
 }
 
@@ -132,10 +122,7 @@ proof fn stays_usual(block: Block, joined: u64, end: Int) {
 
   if end > 0 {
     stays_usual(block, joined, end - 1)
-    block.step(end - 1)
     block.read_ascii(end - 1)
-    block.read_ascii(end - 2)
-    prove is_handled(block, end - 1, has_bit(joined, end - 1))
   }
 }
 
@@ -146,14 +133,9 @@ proof fn joins_lane(block: Block, joined: u64, k: Int) {
   claim block.is_joined(k)
     == (has_bit(joined, k) or (k > 0 and block.byte(k - 1) == '\r' and block.byte(k) == '\n'))
 
-  prove is_handled(block, k, has_bit(joined, k))
-
   if block.has(k) { stays_usual(block, joined, k) }
   block.read_ascii(k)
-  if k > 0 {
-    block.step(k - 1)
-    block.read_ascii(k - 1)
-  }
+  if k > 0 { block.read_ascii(k - 1) }
 }
 
 // With no doubt left, the parts and the line feeds after carriage returns are all of the joins.
@@ -179,15 +161,9 @@ proof fn settles(block: Block, window: Window, parts: Parts, follows_control: Bo
     }
 
     prove every k in 0..64 {
-      not (has_bit(parts.joined(), k)
-        and has_bit(window.after_controls() | u64(Int(follows_control)), k))
-    }
-
-    prove every k in 0..64 {
       has_bit(early_returns, k) == (k < 63 and block.byte(k) == '\r')
     }
 
-    prove parts.is_sure(block)
     handles_every_lane(block, parts)
     prove every k in 0..64 {
       has_bit(line_feeds, k)
@@ -245,10 +221,6 @@ proof fn leaves_starts(block: Block, window: Window, joined: u64) {
   require block.is_in(window), block.has_joins(joined)
 
   claim block.has_starts(window.code_point_starts() ^ joined)
-
-  prove every k in 0..64 {
-    has_bit(window.code_point_starts(), k) == (block.role(k) is not none)
-  }
 }
 
 // A block with no suspects needs no study, unless one of its marks may stand alone.

@@ -12,22 +12,6 @@ pub proof fn space_splits_no_tag(caption: Str, at: Int) {
   require 0 <= at < caption.size, caption[at] == ' '
 
   claim not splits_a_tag(caption, at)
-
-  punctuation_is_not_a_part(' ')
-  prove char_at(caption, at) == ' '
-}
-
-proof fn ends_every_tag(caption: Str, stop: Int, at: Int) {
-  require stop <= at,
-    char_at(caption, stop) is some(char)
-      and not letters.is_word_or_emoji_part(char)
-      and char is not '-' | '.'
-
-  claim every start in 0..stop { not tag_reaches(caption, start, at) }
-
-  prove every body in 0..stop + 1 {
-    not fits_body(caption, true, body, stop) and not fits_body(caption, false, body, stop)
-  }
 }
 
 // A tag that reaches a byte is split by any cut on the way there.
@@ -36,8 +20,4 @@ pub proof fn is_split_throughout(caption: Str, start: Int, end: Int) {
 
   claim 0 <= start < end
   claim every at in start + 1..end + 1 { char_at(caption, at) is none or splits_a_tag(caption, at) }
-
-  prove every at in start + 1..end + 1 {
-    char_at(caption, at) is none or tag_reaches(caption, start, at)
-  }
 }
