@@ -1,8 +1,9 @@
 import unicode
+import ../tests/samples { inside_words }
 
 fn plain_is_word_part(char: Char) -> Bool {
   label = unicode.category(char).label
-  label[0] is 'L' | 'M' | 'N' or label == "Pc" or spelled_with.has(char)
+  label[0] is 'L' | 'M' | 'N' or label == "Pc" or inside_words.contains("{char}")
 }
 
 test "every code point is what Unicode's own properties say" {

@@ -169,8 +169,9 @@ inline fn with_neighbors(suspects: u64, starts: u64) -> u64 {
   (suspects | before | after) & starts
 }
 
-// The rules as an array, by role and then by state. A row's size is a power of two, for speed.
 type Bit = u8 where it <= 1
+
+// The rules as an array, by role and then by state. A row's size is a power of two, for speed.
 data Step { next: State = :closed, continues: Bit = 0 }
 
 const steps: [[Step; 16]; Role.all.size] = make_steps()

@@ -106,7 +106,7 @@ pub inline fn at_space(
 
   // A word can only end beside a space, a sign or an edge, and doesn't end between a space and a
   // sign.
-  known = word_edges
+  known = word_edges  // A lemma can only rely on this constant by a name that the code has read.
   buckets = known.sieve.buckets(window)
   controls = masks.bitmask_x64(k => window.first[k] < ' ')
   edges = masks.bitmask_x64(k => buckets[k] != 0) | controls
