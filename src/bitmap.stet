@@ -132,7 +132,7 @@ pub inline fn has(masks: [u64], offset: Size) -> Bool {
 }
 
 // Returns the offset that has `rank` others after it.
-pub inline fn select_from_end(masks: [u64], rank: Size) -> Size {
+internal inline fn select_from_end(masks: [u64], rank: Size) -> Size {
   proved require rank < count_before(masks, 64 * masks.size)
 
   claim holds(masks, result)
@@ -156,7 +156,7 @@ pub inline fn select_from_end(masks: [u64], rank: Size) -> Size {
 }
 
 // Returns the last offset in the set that's at most `most`. The set has to hold 0.
-pub inline fn last_up_to(masks: [u64], most: Size) -> Size {
+internal inline fn last_up_to(masks: [u64], most: Size) -> Size {
   require most / 64 < masks.size
   proved require holds(masks, 0)
 

@@ -58,7 +58,7 @@ spec fn holds_only(sieve: Sieve, bucket: Int, role: Role, roles: CodeMap) -> Boo
   }
 }
 
-pub fn EmojiSieves.new(roles: CodeMap) -> EmojiSieves {
+internal fn EmojiSieves.new(roles: CodeMap) -> EmojiSieves {
   proved require is_role_map(roles)
 
   claim result.fits(roles)
@@ -165,7 +165,7 @@ pub spec fn Joins.fits(self, block: Block) -> Bool {
 }
 
 // `inside` has the block's continuation bytes, and `marks` has code points that are surely marks.
-pub inline fn EmojiSieves.find_joins(
+internal inline fn EmojiSieves.find_joins(
   self,
   window: Window,
   inside: u64,

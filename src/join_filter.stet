@@ -68,7 +68,7 @@ spec fn JoinFilter.passes(self, char: Char) -> Bool {
   any bucket in 0..8 { @fine.holds(bucket, char) or @coarse.holds(bucket, char) }
 }
 
-pub fn JoinFilter.new(roles: CodeMap) -> JoinFilter {
+internal fn JoinFilter.new(roles: CodeMap) -> JoinFilter {
   proved require is_role_map(roles)
 
   claim result.fits(roles)
@@ -181,7 +181,7 @@ table place_of(first: u8, second: u8) -> Place {
 }
 
 // Of ASCII, only a carriage return is a suspect.
-pub inline fn JoinFilter.sift(self, window: Window, block: ProofOnly<Block>) -> Sifted {
+internal inline fn JoinFilter.sift(self, window: Window, block: ProofOnly<Block>) -> Sifted {
   proved require block.is_in(window), @fits(block.roles)
 
   claim result.fits(block)

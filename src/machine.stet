@@ -21,7 +21,7 @@ pub spec fn Machine.fits(self, caption: Str, joins: JoinTable) -> Bool {
 
 // Returns the code points that continue a character, in the block at byte `at`. `starts` has all of
 // the block's code points, and `suspects` has at least those that are active.
-pub simd fn Machine.find_joins(
+internal simd fn Machine.find_joins(
   edit self,
   caption: Str,
   at: Size,

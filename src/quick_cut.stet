@@ -78,7 +78,7 @@ const space_buckets: u8 = 0x0f
 
 // Returns what `trimming.best_cut` would for the same arguments, or none if it takes a closer
 // look to tell.
-pub inline fn at_space(
+internal inline fn at_space(
   caption: Str,
   starts: [u64],
   most: Size,

@@ -100,7 +100,7 @@ spec fn row_number(lead: Int, second: Int) -> Int {
 pub inline fn Script.empty() -> Script { Script { lead: 0xc0, second: 0, traits: [0; row_size] } }
 
 // Returns the row of the code point that `bytes` begins with, if that has two or three bytes.
-pub inline fn Script.of(bytes: [u8], roles: CodeMap) -> Script? {
+internal inline fn Script.of(bytes: [u8], roles: CodeMap) -> Script? {
   proved require is_role_map(roles), bytes.size < 2 or bytes[0] < 0xc0 or 0x80 <= bytes[1] < 0xc0
 
   claim if result is some(script) { script.fits(roles) }
@@ -124,7 +124,7 @@ pub inline fn Script.of(bytes: [u8], roles: CodeMap) -> Script? {
 }
 
 // Returns the traits of the block's code points that are in the row, and 0 for all else.
-pub inline fn Script.look_up(self, window: Window, block: ProofOnly<Block>) -> Lanes {
+internal inline fn Script.look_up(self, window: Window, block: ProofOnly<Block>) -> Lanes {
   proved require block.is_in(window), @fits(block.roles)
 
   claim are_traits(result, block)
@@ -164,7 +164,7 @@ spec fn is_trait(traits: u8, role: Role?) -> Bool {
 pub inline fn settled(traits: Lanes) -> u64 { having(traits, is_known) }
 
 // `inside` has the block's continuation bytes, and `marks` has code points that are surely marks.
-pub inline fn find_joins(
+internal inline fn find_joins(
   traits: Lanes,
   window: Window,
   inside: u64,

@@ -16,7 +16,12 @@ import ./window { Window, block_size, prefetch_beyond }
 
 // Gives `visit` the offset of each block from byte `from` on, and the mask of its characters'
 // starts, until it returns false. No earlier block may have had a suspect.
-pub simd fn each_block(caption: Str, from: Size, joins: JoinTable, visit: fn(Int, u64) -> Bool) {
+internal simd fn each_block(
+  caption: Str,
+  from: Size,
+  joins: JoinTable,
+  visit: fn(Int, u64) -> Bool,
+) {
   proved require can_begin(Block { caption, roles: roles_of(joins), at: from })
 
   bytes = caption.bytes

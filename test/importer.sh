@@ -1,0 +1,55 @@
+#!/bin/sh
+# Adds the package to a new program, as a user would. Unlike the other tests, that program is built,
+# so it runs the processor's real vector instructions.
+set -eu
+
+package=$(pwd)
+folder=$(mktemp -d)
+trap 'rm -rf "$folder"' EXIT
+cd "$folder"
+stet new . tool empty
+rm -f src/main.tests
+stet add "$package" photos/captions
+
+cat > src/main.stet <<'END'
+import photos/captions
+import unicode
+
+const words = [
+  "golden",
+  "cafe\u{301}",
+  "👨\u{200d}👩\u{200d}👧",
+  "🇯🇵🇫🇷",
+  "नमस्ते",
+  "\u{1112}\u{1161}\u{11ab}",
+  "\r\n",
+]
+
+// Each word is tried alone, in a caption of megabytes, and then all of them together.
+fn main() -> u8 {
+  for word in words.map(word => "{word}") + [words.join(" ")] {
+    body = "{word} ".repeat(300_000) + "end"
+    caption = "{body} #sunset"
+    count = unicode.grapheme_count(caption)
+    if captions.length(caption) != count
+        or captions.cursor_stops(caption).size != count + 1
+        or captions.preview(caption, count) != caption
+        or captions.preview(caption, count - 1) != "{body}…" {
+      Log.line("a caption of {word} got a wrong answer")
+      return 1
+    }
+  }
+
+  0
+}
+END
+
+# A `proved require` on a `pub` function would make every user prove the package's claims again.
+report=$(stet prove 2>&1) || { echo "$report"; exit 1; }
+if echo "$report" | grep '^Proved'; then
+  echo "A user has to prove the package's claims. Make the function that needs them internal."
+  exit 1
+fi
+
+stet build -o program
+./program
