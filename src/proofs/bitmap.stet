@@ -62,7 +62,7 @@ proof fn positions_are_right(byte: u64, rank: Int) {
   spec position = Int(bit_positions[byte][rank])
   claim position < 8 and has_bit(byte, position) and ones_below(byte, position) == rank
 
-  prove is_right_position(byte, rank)
+  prove is_right_position(byte, rank) by { cases rank }
 }
 
 // As ordinary code, this can be tried on each of its 2,048 cases.
