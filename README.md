@@ -68,15 +68,29 @@ All of those times are from a 2.7 GHz Xeon, and depend on AVX-512's byte shuffle
 `length` allocates nothing. `preview` allocates only its answer, unless it has to read more than 1 KB of the caption, and then it needs about a bit for each of the caption's bytes at most. The list from `cursor_stops` has room for a stop at every byte, so call `shrink_to_fit` on one that you keep.
 
 ## What's proved, and what's tested
-Proved:
-- The joining rules allow skipping. Two code points whose roles the scan may skip never join, and nothing before such a code point affects what comes after it. That the scan skips only those is tested.
-- A preview's cut is chosen by a quick search for the last space, or by a full search if that one can't tell. Neither cuts later than the offset that it's given as the last that fits. The full search never cuts where the tag finder reports a hashtag or a mention, and for the quick one that's only tested.
+Proved, for every caption, limit and table, of the SIMD code as it ships (the claims are in [captions.stet](captions.stet)):
+- `length` gives the count of a plain version, which reads every code point in turn and applies the joining rules.
+- `cursor_stops` gives the start of each of those characters, in order, and then the caption's end.
+- A preview never exceeds the limit, ellipsis included.
+- A caption that fits is shown unchanged. Any other is shown as its own beginning and an ellipsis, or as nothing at a limit of 0.
+- The cut is never inside a visible character, a hashtag or a mention, and the ellipsis doesn't join what's before it.
+- The cut is the best one, by the rules under "Where a preview ends" and in [NOTES.md](NOTES.md).
+- `JoinTable.new` fails exactly when "The table" says it does. Otherwise each code point outside ASCII has the role of the last entry that covers it, or is plain if none does.
+- None of those four calls panics or runs forever, unless memory runs out.
 
-Finding the characters, the tags and the last offset that fits, cutting only between characters, allowing for the ellipsis and choosing the best break are only tested.
+The proofs stop at these definitions. That they say what people expect is only tested:
 
-Tested:
-- Lengths and cursor stops match a plain version that examines every code point: for every run of four roles, for joins that cross the edge of a block, and for generated captions and tables. The stops also match Stet's `unicode.graphemes` for every code point, each in a range of settings.
-- On generated captions, at every limit, a preview is within the limit, splits no character or tag, and matches a plain version that tries every cut.
-- All three calls match the plain versions on samples of the benchmark's feed.
+| The definition | Where it is | How it's tested |
+|-|-|-|
+| Which roles join | [src/rules.stet](src/rules.stet), as [src/characters.stet](src/characters.stet) applies it | Against a version that's written separately from UAX 29, and against Stet's `unicode.graphemes`: on every run of four roles, and on generated captions |
+| The roles in the default table | [src/standard.stet](src/standard.stet) | Against `unicode.graphemes`, for every code point in a range of settings |
+| Which code points are letters, emoji and spaces | [src/letters.stet](src/letters.stet) | Against Unicode's properties, for every code point |
+| What a hashtag or a mention is | The spec functions in [src/tags.stet](src/tags.stet) | On examples, and on generated captions whose tags the test put there |
+| Which cut is best | [src/cuts.stet](src/cuts.stet) | On examples, and against a version that's written separately and tries every cut |
 
-The SIMD code isn't proved. Its indexes and sums are checked at run time wherever the compiler can't show that they're safe.
+Also only tested:
+- Which entry and fault a refused table reports.
+- That a huge caption takes one pass, and that everyday text takes the quick paths. The times and the memory under "Speed" were measured.
+- That the compiled vector instructions do what the source says. [test/importer.sh](test/importer.sh) runs a built program on captions of megabytes.
+
+`stet add` tells you of 33 guards, 3 loops and 2 calls of `panic`, since it doesn't use the claims. The guards stay as checks at run time, but the proofs show that none can fail in those four calls, and that the loops end there. The two panics are in the code that lists Unicode's ranges, which is only tested. It takes no input from you, and has already run once when your program is built.
