@@ -61,6 +61,11 @@ test whole_tags {
   "ab\u{600}#sunset", 6           => "ab…"
 }
 
+test "a hashtag is whole with a keycap or a half-width middle dot in it" {
+  tag = each("#my*\u{fe0f}\u{20e3}hotel", "#my{keycap}one", "#ｱﾝ･ﾘｰ")
+  expect preview("Hi {tag} there", 8) == "Hi…"
+}
+
 test "a tag is whole with any punctuation that's written inside words" {
   sign = each('#', '@', '＃', '＠')
   for inner in inside_words.chars {
