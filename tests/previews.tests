@@ -3,7 +3,7 @@ import random
 import unicode
 import ../bench/feed
 import ./plain_preview
-import ./samples { char_with, family, inside_words, keycap, scotland }
+import ./samples { char_with, chars_having, every_emoji, family, inside_words, keycap, scotland }
 
 fn shown(caption: Str, limit: Size) -> Text { preview(caption, limit) }
 
@@ -75,6 +75,28 @@ test "a tag is whole with any punctuation that's written inside words" {
         expect preview(caption, limit) == plain_preview.preview(caption, limit, standard_joins)
       }
     }
+  }
+}
+
+fn expect_whole_or_left_out(tag: Str) {
+  caption = "Hi {tag} there"
+  for limit in 3..=length(tag) + 3 { expect preview(caption, limit) == "Hi…" }
+  expect preview(caption, length(tag) + 4) == "Hi {tag}…"
+}
+
+test "a hashtag is whole with any emoji, wherever it is" {
+  for emoji in every_emoji() {
+    for tag in ["#{emoji}ab", "#a{emoji}b", "＃ab{emoji}", "#a-{emoji}-{emoji}{emoji}"] {
+      expect_whole_or_left_out(tag)
+    }
+  }
+}
+
+// UAX 31 makes its hashtags of these.
+test "a tag is whole with anything that Unicode allows in a name" {
+  set_time_limit(120s)
+  for char in chars_having("XID_Continue") {
+    for sign in ['#', '@'] { expect preview("Hi {sign}a{char}bcde", 7) == "Hi…" }
   }
 }
 

@@ -1,6 +1,7 @@
 // Pieces of captions that the tests share.
 
 import captions { Role }
+import unicode
 
 pub const family = "👨\u{200d}👩\u{200d}👧\u{200d}👦"
 pub const scotland = "🏴\u{e0067}\u{e0062}\u{e0073}\u{e0063}\u{e0074}\u{e007f}"
@@ -36,4 +37,31 @@ pub table chars_with(role: Role) -> Str {
 pub fn char_with(role: Role, choice: Size = 0) -> Char {
   chars = chars_with(role).char_list()
   chars[choice % chars.size]
+}
+
+// Returns every code point that has one of Unicode's properties.
+pub fn chars_having(property: Str) -> List<Char> {
+  ranges = unicode.property_ranges(property) else panic("Unicode has no {property}")
+  var chars = List<Char>()
+  for i in 0..ranges.size by 2 {
+    for code in ranges[i]..=ranges[i + 1] {
+      if Char.of(u32(code)) is some(char) { chars.push(char) }
+    }
+  }
+
+  chars
+}
+
+// Returns an emoji for each code point that one can begin with, in each way that it's written.
+pub fn every_emoji() -> List<Text> {
+  chars_having("Emoji").flat_map(emoji_of) + [family, scotland]
+}
+
+fn emoji_of(char: Char) -> List<Text> {
+  match char {
+    '#' | '*' | '0'..='9' => ["{char}\u{fe0f}\u{20e3}", "{char}\u{20e3}"]
+    '\u{1f1e6}'..='\u{1f1ff}' => ["{char}{char}"]
+    '\u{1f3fb}'..='\u{1f3ff}' => ["👍{char}"]
+    else => ["{char}", "{char}\u{fe0f}"]
+  }
 }
