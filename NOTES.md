@@ -15,8 +15,8 @@
 
 ## Other rules
 - A sign starts a tag even in the middle of a word, so the `@example.com` of an e-mail address is kept whole or left out. A URL gets no such care.
-- The keycap emoji that's made from `#` doesn't start a hashtag.
-- A tag can hold the joiners and punctuation that Persian, Catalan, Hebrew, Tibetan and Japanese write inside words.
+- The keycap emoji that's made from `#` doesn't start a hashtag, but can be inside one, as any emoji can.
+- A tag can hold the joiners and punctuation that Persian, Catalan, Hebrew, Tibetan and Japanese write inside words, and anything else that Unicode allows in a name (XID_Continue).
 - A caller's table changes what counts as one character, but not what counts as a tag or a word.
 - Line breaks and invisible controls count as one character each, and so does CR LF. A line break ends a word as a space does, and so does a zero-width space.
 - A preview never ends with a prefix, such as the Arabic number sign, since that would join the ellipsis.

@@ -26,7 +26,7 @@ const kinds: CodeMap = CodeMap.new(spans(), (so_far, kind) => so_far | kind)
 
 fn spans() -> List<Span> {
   var all = spelled_with.map(char => span_of(char, word_part)) + [span_of(zero_width_space, space)]
-  all.append(with_properties(["L", "M", "N", "Pc"], word_part))
+  all.append(with_properties(["L", "M", "N", "Pc", "XID_Continue"], word_part))
   all.append(with_properties(["Han", "Hiragana", "Katakana"], word_alone))
   all.append(with_properties(["White_Space"], space))
   for entry in standard.entries() {
@@ -54,7 +54,7 @@ fn with_properties(names: [Str], value: u8) -> List<Span> {
 
 inline fn has(char: Char, kind: u8) -> Bool { (kinds.get(Int(char)) & kind) != 0 }
 
-// Letters, marks, digits and underscores, in any script.
+// Letters, marks, digits and underscores in any script, and all else that Unicode allows in a name.
 pub fn is_word_part(char: Char) -> Bool { has(char, word_part) }
 
 pub fn is_word_or_emoji_part(char: Char) -> Bool { has(char, word_part | emoji_part) }

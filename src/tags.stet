@@ -3,6 +3,7 @@
 
 part proofs/tags
 
+import ./keycaps { is_keycap }
 import ./letters
 import ./utf8 { char_at }
 
@@ -17,14 +18,10 @@ pub spec fn splits_a_tag(caption: Str, at: Int) -> Bool {
 pub spec fn tag_reaches(caption: Str, start: Int, at: Int) -> Bool {
   sign = char_at(caption, start) else return false
   body = start + sign.utf8_size()
-  is_hashtag = sign is '#' | '＃' and not ends_keycap(caption, body)
+  is_hashtag = sign is '#' | '＃' and not keycaps.is_ending(caption, body)
   (is_hashtag or sign is '@' | '＠')
     and body <= at < caption.size
     and every i in body..at + 1 { fits_body(caption, is_hashtag, body, i) }
-}
-
-spec fn ends_keycap(caption: Str, at: Int) -> Bool {
-  char_at(caption, at) is some(char) and char is '\u{fe0f}' | '\u{20e3}'
 }
 
 // A body has parts, and between two of them it may have a hyphen, or in a mention a dot.
@@ -37,7 +34,8 @@ spec fn fits_body(caption: Str, is_hashtag: Bool, body: Int, at: Int) -> Bool {
 
 spec fn has_part(caption: Str, is_hashtag: Bool, at: Int) -> Bool {
   char = char_at(caption, at) else return false
-  if is_hashtag { letters.is_word_or_emoji_part(char) } else { letters.is_word_part(char) }
+  if not is_hashtag { return letters.is_word_part(char) }
+  letters.is_word_or_emoji_part(char) or is_keycap(caption, at)
 }
 
 // Returns where a tag starts, if cutting the caption at byte `at` would leave part of it.
@@ -59,6 +57,8 @@ pub fn start_around(caption: Str, at: Size) -> Size? {
     invariant every i in before.size..at { not tag_reaches(caption, i, at) }
 
     prove char_at(caption, before.size) == char
+    if keycaps.starts_at(caption, before.size) { continue }
+
     proof punctuation_is_not_a_part(char)
     prove if not (is_part(:hashtag, char) or is_inner_punctuation(:mention, char)) {
       every i in 0..before.size { not tag_reaches(caption, i, at) }
@@ -82,14 +82,13 @@ fn body_reaches(caption: Str, kind: Kind, body: Size, at: Size) -> Bool {
   spec is_hashtag = kind is :hashtag
   claim result
     == (at < caption.size
-      and not (is_hashtag and ends_keycap(caption, body))
+      and not (is_hashtag and keycaps.is_ending(caption, body))
       and every i in body..at + 1 { fits_body(caption, is_hashtag, body, i) })
 
-  text = caption[body..]
-  if kind is :hashtag and is_keycap_ending(text) { return false }
+  if kind is :hashtag and keycaps.has_ending_at(caption, body) { return false }
 
   var end = body, follows_part = false
-  for char in text.chars {
+  for char in caption[body..].chars {
     invariant body <= end <= caption.size
       and _rest == caption.bytes[end..]
       and caption.is_boundary(end)
@@ -108,8 +107,9 @@ fn body_reaches(caption: Str, kind: Kind, body: Size, at: Size) -> Bool {
 
     prove char_at(caption, end) == char
 
+    holds_keycap = kind is :hashtag and keycaps.starts_at(caption, end)
     end += char.utf8_size()
-    if is_part(kind, char) {
+    if is_part(kind, char) or holds_keycap {
       if end > at { return true }
       follows_part = true
     } else if follows_part and is_inner_punctuation(kind, char) {
@@ -120,11 +120,6 @@ fn body_reaches(caption: Str, kind: Kind, body: Size, at: Size) -> Bool {
   }
 
   false
-}
-
-// These make an emoji of the # before them.
-fn is_keycap_ending(text: Str) -> Bool {
-  text.starts_with("\u{fe0f}") or text.starts_with("\u{20e3}")
 }
 
 pub const wide_signs: List<Char> = ['＃', '＠']

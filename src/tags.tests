@@ -25,6 +25,7 @@ test bracketed {
   "#می\u{200c}روم"                    => "[#می\u{200c}روم]"
   "#pizza🍕 #🇯🇵 #👍🏽 @ann🎉"           => "[#pizza🍕] [#🇯🇵] [#👍🏽] [@ann]🎉"
   "#\u{fe0f}\u{20e3}one #\u{20e3}two" => "#\u{fe0f}\u{20e3}one #\u{20e3}two"
+  "#a#\u{20e3}b*c @a*\u{20e3}"        => "[#a#\u{20e3}b]*c [@a]*\u{20e3}"
   "#col·legi #צה\u{05f4}ל #བོད་ཡིག"     => "[#col·legi] [#צה\u{05f4}ל] [#བོད་ཡིག]"
   "ann@example.com"                   => "ann[@example.com]"
 }

@@ -37,7 +37,10 @@ fn tag_spans(caption: Str) -> List<(Int, Int)> {
     is_hashtag = sign is '#' | '＃' and chars[start + 1] is not '\u{fe0f}' | '\u{20e3}'
     if not is_hashtag and sign is not '@' | '＠' { continue }
 
-    is_part = chars.map(char => is_in_word(char) or (is_hashtag and is_in_emoji(char)))
+    is_part = List.filled_by(chars.size, i => {
+      is_in_word(chars[i]) or (is_hashtag and (is_in_emoji(chars[i]) or begins_keycap(chars[i..])))
+    })
+
     var end = start + 1
     loop {
       is_link = chars[end] == '-' or (chars[end] == '.' and not is_hashtag)
@@ -70,6 +73,10 @@ fn is_in_word(char: Char) -> Bool {
 
 fn is_in_emoji(char: Char) -> Bool {
   standard_joins.role(char) is :pictograph | :flag_letter | :modifier | :mark
+}
+
+fn begins_keycap(chars: [Char]) -> Bool {
+  chars is ['#' | '*' | '0'..='9', '\u{fe0f}' | '\u{20e3}', ..]
 }
 
 fn is_space(char: Char) -> Bool { char.is_space() or char == '\u{200b}' }

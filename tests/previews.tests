@@ -139,6 +139,7 @@ const sample_tags: List<Text> = [
   "#नमस्ते",
   "#pizza🍕",
   "#{family}🇯🇵",
+  "#my{keycap}*\u{20e3}",
   "#col·legi",
   "#צה\u{5f4}ל",
   "#བོད་ཡིག",

@@ -7,8 +7,10 @@ pub const family = "👨\u{200d}👩\u{200d}👧\u{200d}👦"
 pub const scotland = "🏴\u{e0067}\u{e0062}\u{e0073}\u{e0063}\u{e0074}\u{e007f}"
 pub const keycap = "#\u{fe0f}\u{20e3}"
 
-// The joiners and punctuation that Persian, Catalan, Hebrew, Tibetan and Japanese write in words.
-pub const inside_words = "\u{200c}\u{200d}·\u{5be}\u{5f3}\u{5f4}\u{f0b}\u{f0c}\u{3003}〜～゛゜゠・"
+// The joiners and punctuation that Persian, Catalan, Hebrew, Tibetan and Japanese write in words,
+// and then the rest of what Unicode allows in a name.
+pub const inside_words =
+  "\u{200c}\u{200d}·\u{5be}\u{5f3}\u{5f4}\u{f0b}\u{f0c}\u{3003}〜～゛゜゠・･\u{387}℘℮"
 
 // Code points that have a role in the standard table, in as many sizes as it comes in.
 pub table chars_with(role: Role) -> Str {
