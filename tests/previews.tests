@@ -38,6 +38,16 @@ test at_word {
   "สวย\u{200b}มากมาก", 7                => "สวย…"
 }
 
+fn past_invisible(caption: Str, limit: Size) -> Text { preview(caption, limit) }
+
+// A space is still left before the ellipsis if all that's between them is invisible.
+test past_invisible {
+  "Golden hour \u{fe0f} at the lake", 14   => "Golden hour…"
+  "Golden hour\n\u{2063}\nat the lake", 15 => "Golden hour…"
+  "Hi \u{200f}#sunsetlovers", 10           => "Hi…"
+  "Hi \u{2068}@ann.lee\u{2069}", 9         => "Hi…"
+}
+
 fn whole_characters(caption: Str, limit: Size) -> Text { preview(caption, limit) }
 
 test whole_characters {
