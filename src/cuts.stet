@@ -5,7 +5,7 @@ part proofs/cuts
 import ./bitmap
 import ./characters { count_before, is_start_number, role_of, starts_character, state_at }
 import ./code_map { CodeMap }
-import ./letters { is_space, is_word_alone, is_word_part }
+import ./letters { is_invisible, is_space, is_word_alone, is_word_part }
 import ./tags
 import ./utf8 { char_at }
 
@@ -38,8 +38,17 @@ pub spec fn is_clean(caption: Str, roles: CodeMap, at: Int) -> Bool {
   last = char_before(caption, at) else return false
   starts_character(caption, roles, at)
     and not tags.splits_a_tag(caption, at)
-    and not is_space(last)
+    and not follows_space(caption, at)
     and role_of(roles, Int(last)) is not :prefix
+}
+
+// Says whether a space comes before byte `at`, with nothing visible in between.
+pub spec fn follows_space(caption: Str, at: Int) -> Bool {
+  decreases at
+
+  if at <= 0 { return false }
+  last = char_at(caption, at - 1) else return follows_space(caption, at - 1)
+  is_space(last) or (is_invisible(last) and follows_space(caption, at - 1))
 }
 
 pub spec fn is_word_end(caption: Str, roles: CodeMap, at: Int) -> Bool {

@@ -9,6 +9,7 @@ const word_part: u8 = 1
 const emoji_part: u8 = 2
 const word_alone: u8 = 4
 const space: u8 = 8
+const invisible: u8 = 16
 
 // Languages write these inside their words, though they're no letters, marks or numbers.
 const spelled_with = [
@@ -29,6 +30,7 @@ fn spans() -> List<Span> {
   all.append(with_properties(["L", "M", "N", "Pc", "XID_Continue"], word_part))
   all.append(with_properties(["Han", "Hiragana", "Katakana"], word_alone))
   all.append(with_properties(["White_Space"], space))
+  all.append(with_properties(["Default_Ignorable_Code_Point"], invisible))
   for entry in standard.entries() {
     kind = match entry.role {
       :pictograph | :flag_letter => emoji_part | word_alone
@@ -63,6 +65,9 @@ pub fn is_word_or_emoji_part(char: Char) -> Bool { has(char, word_part | emoji_p
 pub fn is_word_alone(char: Char) -> Bool { has(char, word_alone) }
 
 pub fn is_space(char: Char) -> Bool { has(char, space) }
+
+// Joiners, variation selectors, direction marks and the like, which show nothing by themselves.
+pub fn is_invisible(char: Char) -> Bool { has(char, invisible) }
 
 pub fn is_no_break_space(char: Char) -> Bool { char is '\u{a0}' | '\u{2007}' | '\u{202f}' }
 

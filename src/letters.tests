@@ -16,6 +16,7 @@ test "every code point is what Unicode's own properties say" {
     expect is_word_or_emoji_part(char)
       == (plain_is_word_part(char) or is_emoji or role is :modifier | :mark)
     expect is_word_alone(char) == (is_emoji or unicode.script(char) is :han | :hiragana | :katakana)
+    expect is_invisible(char) == unicode.is_default_ignorable(char)
     expect is_space(char) == (char.is_space() or char == '\u{200b}')
   }
 }

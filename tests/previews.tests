@@ -135,6 +135,9 @@ fn expect_harmless_preview(caption: Str, limit: Size) -> Int {
   kept = characters[..characters.size - 1]
   expect characters.last() == "…"
   expect kept == unicode.graphemes(caption).list()[..kept.size]
+
+  visible = text.char_list().filter(char => not unicode.is_default_ignorable(char))
+  expect not (visible.get(visible.size - 2) is some(last) and last.is_space())
   text.size - "…".size
 }
 
@@ -169,6 +172,8 @@ const sample_words: List<Text> = [
   "\r\n",
   "\u{a0}",
   "\u{200b}",
+  "\u{200e}",
+  "\u{fe0f}",
   ".",
   "-",
   "(",
@@ -265,6 +270,13 @@ test "previews match the plain version beside every kind of space" {
         expect preview(caption, limit) == plain_preview.preview(caption, limit, standard_joins)
       }
     }
+  }
+}
+
+test "nothing invisible hides a space from the ellipsis" {
+  for hidden in chars_having("Default_Ignorable_Code_Point") {
+    caption = "Golden hour {hidden} {hidden}{hidden}\n#sunset"
+    for limit in 12..length(caption) { expect preview(caption, limit) == "Golden hour…" }
   }
 }
 
