@@ -8,8 +8,8 @@ import ./bitmap { bits_through, last_set_bit }
 import ./characters { Block, count_before, is_role_map, is_start_number, starts_character }
 import ./code_map { CodeMap }
 import ./cuts
+import ./gaps
 import ./letters
-import ./runs
 import ./sieve { Bucket, Sieve }
 import ./tags
 import ./utf8 { char_at }
@@ -31,11 +31,8 @@ spec fn is_edge(char: Char) -> Bool {
     and (letters.is_space(char) or letters.is_word_alone(char) or char is '＃' | '＠')
 }
 
-// Says whether the sieve holds a code point, and in one of the `space_buckets` if it's a space.
 spec fn is_caught(edges: Sieve, char: Char) -> Bool {
-  any bucket in 0..8 {
-    edges.holds(bucket, char) and (bucket < 4 or not letters.is_space(char))
-  }
+  any bucket in 0..8 { edges.holds(bucket, char) }
 }
 
 const word_edges: WordEdges = make_word_edges()
@@ -52,10 +49,7 @@ fn make_word_edges() -> WordEdges {
     if Int(char) < 0x80 { continue }
 
     bytes = utf8.encode(char)
-    bucket = bucket_of(bytes[0], bytes[1])
-
-    // A space has to be in one of the `space_buckets`.
-    edges.add(if bucket >= 4 and letters.is_space(char) { 0 } else { bucket }, char)
+    edges.add(bucket_of(bytes[0], bytes[1]), char)
     prove is_caught(edges, char)
   }
 
@@ -73,8 +67,6 @@ table bucket_of(first: u8, second: u8) -> Bucket {
   0xf0         | _    => 6
   _            | _    => 7
 }
-
-const space_buckets: u8 = 0x0f
 
 // Returns what `trimming.best_cut` would for the same arguments, or none if it takes a closer
 // look to tell.
@@ -113,23 +105,20 @@ internal inline fn at_space(
   signs = window.bytes_equal_to('#') | window.bytes_equal_to('@')
   if ((edges | (signs & ~(spaces <<% 1))) & dropped) != 0 { return none }
 
-  // Another kind of space mustn't come before the cut, and it's unknown what's before the window.
-  code_points = window.code_point_starts()
-  other_spaces = masks.bitmask_x64(k => (buckets[k] & space_buckets) != 0) | controls
-  if (runs.after(other_spaces, ~code_points, 1).bits & code_points & dropped) != 0 { return none }
+  cut = from + position
+  if cut == 0 or gaps.space_before(caption, cut) is not none { return none }
 
+  code_points = window.code_point_starts()
   spec block = Block { caption, roles, at: from }
-  spec seen = Seen { spaces, signs, edges, other_spaces, code_points }
+  spec seen = Seen { spaces, signs, edges, code_points }
   prove every k in 0..most - from + 1 { seen.fits_lane(block, k) } by {
     sees_lane(known, block, window, k)
   }
 
-  prove every k in 0..64 { not has_bit(other_spaces & ~code_points, k) }
   proof is_best_if_near(block, seen, most - from, position, room)
 
   // Each code point that's dropped wastes one character at most. A prefix would have joined the
   // space.
-  cut = from + position
   if 2 * ((code_points & dropped).count_ones() - 1) <= room and bitmap.has(starts, cut) {
     cut
   } else {

@@ -14,15 +14,17 @@ fn cut_before(caption: Str, rest: Str, room: Size) -> Size? {
 
 // A cut that always gave up would give right answers, but slowly.
 test cut_before {
-  "it’s gol", "den", 8       => 6
-  "golden", " hour", 6       => 6
-  "golden  #ho", "ur", 11    => 6
-  "hôm nay trờ", "i", 11     => 8
-  "오늘은 호", "수", 5       => 9
-  "golden 😍", "hour", 8     => none
-  "golden a#", "b", 9        => none
-  "golden\u{a0} h", "our", 9 => none
-  "a golden", "hour", 8      => none
+  "it’s gol", "den", 8           => 6
+  "golden", " hour", 6           => 6
+  "golden  #ho", "ur", 11        => 6
+  "hôm nay trờ", "i", 11         => 8
+  "오늘은 호", "수", 5           => 9
+  "golden 😍", "hour", 8         => none
+  "golden a#", "b", 9            => none
+  "golden\u{a0} h", "our", 9     => none
+  "golden \u{fe0f} h", "our", 10 => none
+  "golden❤\u{fe0f} h", "our", 10 => 12
+  "a golden", "hour", 8          => none
 }
 
 test "every code point that a word can end beside is an edge" {
@@ -30,10 +32,6 @@ test "every code point that a word can end beside is an edge" {
     char = Char.of(code) else continue
     if letters.is_space(char) or letters.is_word_alone(char) or tags.is_sign(char) {
       expect word_edges.sieve.buckets_of(char) != 0
-    }
-
-    if letters.is_space(char) {
-      expect (word_edges.sieve.buckets_of(char) & space_buckets) != 0
     }
   }
 }

@@ -7,6 +7,7 @@ import ./bitmap
 import ./characters { count_before, is_start_number, starts_character }
 import ./code_map { CodeMap }
 import ./cuts
+import ./gaps
 import ./join_table { JoinTable, roles_of }
 import ./letters { is_no_break_space, is_space, is_word_alone, is_word_part }
 import ./quick_cut
@@ -149,8 +150,11 @@ fn last_clean_cut(caption: Str, starts: [u64], most: Size, joins: JoinTable) -> 
     invariant starts_character(caption, roles, at)
     decreases at
 
-    if not can_precede_ellipsis(char_until(caption, at), joins) {
+    // A prefix would join the ellipsis, and a space would leave it adrift.
+    if joins.role(char_until(caption, at)) is :prefix {
       at = bitmap.last_up_to(starts, at - 1)
+    } else if gaps.space_before(caption, at) is some(space) {
+      at = bitmap.last_up_to(starts, space)
     } else if tags.start_around(caption, at) is some(start) {
       // Going back over the whole tag at once means that it's only read once.
       proof tags.is_split_throughout(caption, start, at)
@@ -161,11 +165,6 @@ fn last_clean_cut(caption: Str, starts: [u64], most: Size, joins: JoinTable) -> 
   }
 
   0
-}
-
-// A space would leave the ellipsis adrift, and a prefix would join it.
-fn can_precede_ellipsis(char: Char, joins: JoinTable) -> Bool {
-  not is_space(char) and joins.role(char) is not :prefix
 }
 
 // Says whether a word ends between two visible characters, given the first code point of each.

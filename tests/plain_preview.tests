@@ -16,7 +16,7 @@ pub fn preview(caption: Str, limit: Size, joins: JoinTable) -> Text {
   for kept in 1..limit {
     at = stops[kept]
     if tags.any(((start, end)) => start < at < end) { continue }
-    if is_space(caption[..at].char_list().last() else ' ') { continue }
+    if caption[..at].char_list().last_where(is_seen) is some(last) and is_space(last) { continue }
     if plain.cursor_stops("{caption[..at]}…", joins).size != kept + 2 { continue }
 
     last_cut = at
@@ -80,5 +80,7 @@ fn begins_keycap(chars: [Char]) -> Bool {
 }
 
 fn is_space(char: Char) -> Bool { char.is_space() or char == '\u{200b}' }
+
+fn is_seen(char: Char) -> Bool { is_space(char) or not unicode.is_default_ignorable(char) }
 
 fn byte_size(chars: [Char]) -> Int { chars.sum(char => char.utf8_size()) }

@@ -247,7 +247,10 @@ test "previews of a made-up feed match the plain version" (seed: u64) {
 // Most of these end at a space, beside everything that could keep that from being the best cut.
 test "previews of words and spaces match the plain version" (seed: u64) {
   var rng = random.new(seed), caption = ""
-  oddities = rng.sample(sample_words + ["\n", "\t", "\r", "\u{301}", "\u{3000}", "＃", "©", "é"], 3)
+  oddities = rng.sample(
+    sample_words + ["\n", "\u{2063}", "\t", "\r", "\u{301}", "\u{3000}", "＃", "©", "é"],
+    3,
+  )
   for _ in 0..rng.below(12) {
     caption.add(["a", "я", "한"][rng.below(3)].repeat(rng.below(rng.between(1, 30))))
     for _ in 0..rng.between(1, 3) {
@@ -310,6 +313,7 @@ test "a huge caption is shortened in one pass" {
   expect preview("猫".repeat(n), n - 1) == "猫".repeat(n - 2) + "…"
   expect preview("a #" + "猫".repeat(n), n) == "a…"
   expect preview("a" + " ".repeat(n), n) == "a…"
+  expect preview("a " + "\u{2063}".repeat(n), n) == "a…"
   expect preview("\u{600}#a".repeat(n), n) == "\u{600}#a".repeat(n / 2 - 1) + "…"
   expect preview("e" + "\u{301}".repeat(n) + "xy", 2) == "e" + "\u{301}".repeat(n) + "…"
 }

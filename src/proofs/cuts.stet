@@ -54,6 +54,15 @@ pub proof fn follows_char(caption: Str, start: Int, at: Int) {
   if start + 1 < at { follows_char(caption, start, at - 1) }
 }
 
+pub proof fn reads_space(caption: Str, start: Int, char: Char) {
+  require char_at(caption, start) == char
+
+  claim every at in start + 1..start + char.utf8_size() + 1 {
+    follows_space(caption, at)
+      == (is_space(char) or (is_invisible(char) and follows_space(caption, start)))
+  }
+}
+
 pub proof fn tells_prefix(caption: Str, roles: CodeMap, at: Int) {
   decreases at
 
@@ -131,7 +140,7 @@ pub proof fn has_character_before(caption: Str, roles: CodeMap, at: Int) {
   require 0 < at <= caption.size
   decreases at
 
-  claim character_before(caption, roles, at) is not none
+  claim character_before(caption, roles, at) is not none and char_before(caption, at) is not none
 
   if at > 1 { has_character_before(caption, roles, at - 1) }
 }

@@ -3,32 +3,26 @@
 part of quick_cut
 
 // The masks that `at_space` works from.
-spec data Seen { spaces: u64, signs: u64, edges: u64, other_spaces: u64, code_points: u64 }
+spec data Seen { spaces: u64, signs: u64, edges: u64, code_points: u64 }
 
 spec fn Seen.fits_lane(self, block: Block, k: Int) -> Bool {
-  tells(block, k, has_bit(@edges, k), has_bit(@other_spaces, k))
+  tells(block, k, has_bit(@edges, k))
     and has_bit(@spaces, k) == (block.byte(k) == ' ')
     and has_bit(@signs, k) == (block.byte(k) is '#' | '@')
     and has_bit(@code_points, k) == (char_at(block.caption, block.at + k) is not none)
 }
 
-// Says whether the two answers flag all that they have to in lane k.
-spec fn tells(block: Block, k: Int, is_edge: Bool, is_other_space: Bool) -> Bool {
-  char = char_at(block.caption, block.at + k) else return not is_other_space
-  if letters.is_space(char) and char != ' ' { return is_edge and is_other_space }
+// Says whether the answer flags lane k if it has to.
+spec fn tells(block: Block, k: Int, is_edge: Bool) -> Bool {
+  char = char_at(block.caption, block.at + k) else return true
+  if letters.is_space(char) and char != ' ' { return is_edge }
   is_edge or not (letters.is_word_alone(char) or char is '＃' | '＠')
 }
 
 proof fn sees_lane(edges: WordEdges, block: Block, window: Window, k: masks.Lane64) {
   require block.at >= 0, window.shows_lane(block.caption, block.at, k)
 
-  spec buckets = edges.sieve.by_four(window, k)
-  claim tells(
-    block,
-    k,
-    buckets != 0 or window.first[k] < ' ',
-    (buckets & space_buckets) != 0 or window.first[k] < ' ',
-  )
+  claim tells(block, k, edges.sieve.by_four(window, k) != 0 or window.first[k] < ' ')
 
   sieve.sifts_code_points(edges.sieve, window, block.caption, block.at, k)
   if char_at(block.caption, block.at + k) is some(char) {
@@ -70,12 +64,12 @@ proof fn is_best_if_near(
     is_start_number(block.caption, block.roles, block.at + last, room)
   require is_last_run(seen.spaces, last, position),
     every k in 0..last + 1 { seen.fits_lane(block, k) }
-  require (seen.other_spaces & ~seen.code_points) == 0
   require ((seen.edges | (seen.signs & ~(seen.spaces <<% 1))) & dropped) == 0
-  require (runs.after(seen.other_spaces, ~seen.code_points, 1).bits & seen.code_points & dropped)
-    == 0
 
   spec cut = block.at + position
+
+  require cut > 0, not cuts.follows_space(block.caption, cut)
+
   claim if 2 * ((seen.code_points & dropped).count_ones() - 1) <= room
       and starts_character(block.caption, block.roles, cut) {
     cuts.is_best(block.caption, block.roles, room, cut)
@@ -87,17 +81,12 @@ proof fn is_best_if_near(
     prove char_at(block.caption, cut) == ' '
 
     // The cut is clean, and ends a word.
-    spec after_others = runs.after(seen.other_spaces, ~seen.code_points, 1)
-    prove has_bit(dropped, position)
-      and has_bit(seen.code_points, position)
-      and not after_others.gets_to(~seen.code_points, position)
-    follows_no_space(block, seen, after_others, position)
+    cuts.has_character_before(block.caption, block.roles, cut)
     tags.space_splits_no_tag(block.caption, cut)
     cuts.tells_prefix(block.caption, block.roles, cut)
     block.read_ascii(position)
     prove cuts.is_clean(block.caption, block.roles, cut)
     letters.knows_spaces()
-    cuts.has_character_before(block.caption, block.roles, cut)
 
     // No later cut is both.
     prove every k in 0..64 {
@@ -119,20 +108,6 @@ proof fn is_best_if_near(
     bitmap.ones_grow(seen.code_points & dropped, last + 1, 64)
     cuts.is_last_good(block.caption, block.roles, block.at + last, room, cut)
   }
-}
-
-proof fn follows_no_space(block: Block, seen: Seen, after_others: runs.Reached, end: Int) {
-  require 0 <= end < 64, block.at >= 0, every k in 0..end { seen.fits_lane(block, k) }
-  require after_others.follows(seen.other_spaces, ~seen.code_points, 1)
-  decreases end
-
-  claim after_others.gets_to(~seen.code_points, end)
-    or has_bit(seen.spaces, end - 1)
-    or not block.has(end)
-    or (cuts.char_before(block.caption, block.at + end) is some(char)
-      and not letters.is_space(char))
-
-  if end > 0 { follows_no_space(block, seen, after_others, end - 1) }
 }
 
 proof fn ends_no_word(block: Block, seen: Seen, position: Int, end: Int) {

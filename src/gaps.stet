@@ -1,0 +1,31 @@
+// Looks along a gap between words, which may have invisible code points among its spaces.
+
+import ./cuts { follows_space }
+import ./letters { is_invisible, is_space }
+import ./utf8 { char_at }
+
+// Returns where a space starts, if it comes before byte `at` with nothing visible in between.
+pub inline fn space_before(caption: Str, at: Size) -> Size? {
+  require caption.is_boundary(at)
+
+  claim if result is some(space) {
+    space < at and every later in space + 1..at + 1 { follows_space(caption, later) }
+  } else {
+    not follows_space(caption, at)
+  }
+
+  var before = caption[..at]
+  while before.next_back() is some(char) {
+    invariant before.size <= at
+    invariant before == caption.bytes[..before.size] and caption.is_boundary(before.size)
+    invariant every later in before.size..at + 1 {
+      follows_space(caption, later) == follows_space(caption, before.size)
+    }
+
+    proof cuts.reads_space(caption, before.size, char)
+    if is_space(char) { return before.size }
+    if not is_invisible(char) { return none }
+  }
+
+  none
+}
