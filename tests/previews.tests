@@ -38,6 +38,16 @@ test at_word {
   "สวย\u{200b}มากมาก", 7                => "สวย…"
 }
 
+fn at_gap(caption: Str, limit: Size) -> Text { preview(caption, limit) }
+
+// A web page's editor writes the first of two spaces, or one at the end of a line, as no-break.
+test at_gap {
+  "Wonderful\u{a0} afternoon", 15     => "Wonderful…"
+  "Wonderful\u{a0}\nafternoon", 15    => "Wonderful…"
+  "Golden hour\u{a0} at the lake", 12 => "Golden hour…"
+  "Golden hour\u{a0}\u{a0}", 12       => "Golden hour…"
+}
+
 fn past_invisible(caption: Str, limit: Size) -> Text { preview(caption, limit) }
 
 // A space is still left before the ellipsis if all that's between them is invisible.
