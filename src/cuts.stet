@@ -54,10 +54,23 @@ pub spec fn follows_space(caption: Str, at: Int) -> Bool {
 pub spec fn is_word_end(caption: Str, roles: CodeMap, at: Int) -> Bool {
   before = character_before(caption, roles, at) else return false
   after = char_at(caption, at) else return false
+  if is_no_break(after) { return not is_tied(caption, at) }
+
   begins_another = after is '#' | '＃' | '@' | '＠' or is_word_alone(after)
-  after is not '\u{a0}' | '\u{2007}' | '\u{202f}'
-    and (is_space(after) or is_word_alone(before) or (is_word_part(before) and begins_another))
+  is_space(after) or is_word_alone(before) or (is_word_part(before) and begins_another)
 }
+
+// Says whether something visible comes after byte `at`, with no spaces but no-break ones before it.
+pub spec fn is_tied(caption: Str, at: Int) -> Bool {
+  decreases caption.size - at
+
+  if at >= caption.size { return false }
+  next = char_at(caption, at) else return is_tied(caption, at + 1)
+  if is_space(next) { return is_no_break(next) and is_tied(caption, at + 1) }
+  not is_invisible(next) or is_tied(caption, at + 1)
+}
+
+spec fn is_no_break(char: Char) -> Bool { char is '\u{a0}' | '\u{2007}' | '\u{202f}' }
 
 // Returns the last code point that starts before byte `at`.
 pub spec fn char_before(caption: Str, at: Int) -> Char? {

@@ -286,6 +286,18 @@ test "previews match the plain version beside every kind of space" {
   }
 }
 
+test "any gap that has an ordinary space ends the word before it" (seed: u64) {
+  var rng = random.new(seed), gap = ""
+  spaces = chars_having("White_Space") + ['\u{200b}']
+  for _ in 0..rng.between(1, 4) {
+    gap.push_char(if rng.chance(0.5) { '\u{a0}' } else { spaces[rng.below(spaces.size)] })
+    if rng.chance(0.2) { gap.add(["\u{200e}", "\u{fe0f}"][rng.below(2)]) }
+  }
+
+  caption = "Golden hour{gap}{[" ", "\n", " \u{a0}"][rng.below(3)]}ago"
+  for limit in 12..length(caption) { expect preview(caption, limit) == "Golden hour…" }
+}
+
 test "nothing invisible hides a space from the ellipsis" {
   for hidden in chars_having("Default_Ignorable_Code_Point") {
     caption = "Golden hour {hidden} {hidden}{hidden}\n#sunset"
