@@ -26,7 +26,7 @@ To try your own captions, build the demo with `stet build demo/main.stet -o tmp/
 
 ## Where a preview ends
 - It ends at the last end of a word that fits. If that would waste over half of the room, it ends after the last visible character that fits.
-- A word ends before a space (but not a no-break space), or where it runs into a `#` or an `@`. Each emoji and each Chinese or Japanese character counts as a word.
+- A word ends before a space (unless only no-break spaces lie between it and the next word), or where it runs into a `#` or an `@`. Each emoji and each Chinese or Japanese character counts as a word.
 - It never ends inside a hashtag or a mention, and no space is left before the ellipsis, even with something invisible between them.
 - If nothing can be kept, as when the caption begins with a hashtag that's too long, the preview is just `…`. With a limit of 0 it's empty.
 

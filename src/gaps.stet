@@ -1,7 +1,7 @@
 // Looks along a gap between words, which may have invisible code points among its spaces.
 
-import ./cuts { follows_space }
-import ./letters { is_invisible, is_space }
+import ./cuts { follows_space, is_tied }
+import ./letters { is_invisible, is_no_break_space, is_space }
 import ./utf8 { char_at }
 
 // Returns where a space starts, if it comes before byte `at` with nothing visible in between.
@@ -28,4 +28,29 @@ pub inline fn space_before(caption: Str, at: Size) -> Size? {
   }
 
   none
+}
+
+// Says whether no-break spaces tie what's before byte `at` to the next thing that's visible.
+pub fn ties_across(caption: Str, at: Size) -> Bool {
+  require caption.is_boundary(at)
+
+  claim result == is_tied(caption, at)
+
+  spec var next = at
+  for char in caption[at..].chars {
+    invariant at <= next <= caption.size
+      and _rest == caption.bytes[next..]
+      and caption.is_boundary(next)
+    invariant is_tied(caption, next) == is_tied(caption, at)
+
+    prove char_at(caption, next) == char
+    proof letters.knows_spaces()
+    proof cuts.reads_tie(caption, next, char)
+    spec next += char.utf8_size()
+    if is_no_break_space(char) { continue }
+    if is_space(char) { return false }
+    if not is_invisible(char) { return true }
+  }
+
+  false
 }

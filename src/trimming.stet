@@ -109,7 +109,7 @@ fn best_cut(caption: Str, starts: [u64], most: Size, room: Size, joins: JoinTabl
 
     previous = bitmap.last_up_to(starts, at - 1)
     proof cuts.follows_character(caption, roles, previous, at)
-    if ends_word(char_from(caption, previous), char_from(caption, at)) {
+    if ends_word(caption, previous, at) {
       clean = last_clean_cut(caption, starts, at, joins)
       if clean == at {
         proof cuts.is_last_good(caption, roles, most, room, at)
@@ -167,10 +167,17 @@ fn last_clean_cut(caption: Str, starts: [u64], most: Size, joins: JoinTable) -> 
   0
 }
 
-// Says whether a word ends between two visible characters, given the first code point of each.
-fn ends_word(before: Char, after: Char) -> Bool {
-  if is_space(after) { return not is_no_break_space(after) }
-  if is_word_alone(before) { return true }
+// Says whether a word ends between the visible characters that start at `previous` and at `at`.
+fn ends_word(caption: Str, previous: Size, at: Size) -> Bool {
+  require previous < at < caption.size, caption.is_boundary(previous), caption.is_boundary(at)
+
+  (before, after) = (char_from(caption, previous), char_from(caption, at))
+  if is_no_break_space(after) {
+    // A word can only end at a gap's first space, so a long gap is only read once.
+    return gaps.space_before(caption, at) is none and not gaps.ties_across(caption, at)
+  }
+
+  if is_space(after) or is_word_alone(before) { return true }
 
   (tags.is_sign(after) or is_word_alone(after)) and is_word_part(before)
 }

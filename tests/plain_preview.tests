@@ -21,9 +21,7 @@ pub fn preview(caption: Str, limit: Size, joins: JoinTable) -> Text {
 
     last_cut = at
     before = caption[stops[kept - 1]..].char_list()[0]
-    if 2 * kept >= limit - 1 and ends_word(before, caption[at..].char_list()[0]) {
-      last_word_end = at
-    }
+    if 2 * kept >= limit - 1 and ends_word(before, caption[at..].char_list()) { last_word_end = at }
   }
 
   "{caption[..last_word_end else last_cut]}…"
@@ -54,8 +52,11 @@ fn tag_spans(caption: Str) -> List<(Int, Int)> {
   spans
 }
 
-fn ends_word(before: Char, after: Char) -> Bool {
-  if after is '\u{a0}' | '\u{2007}' | '\u{202f}' { return false }
+fn ends_word(before: Char, rest: [Char]) -> Bool {
+  after = rest[0]
+  if is_no_break(after) {
+    return is_space(rest.first_where(char => is_seen(char) and not is_no_break(char)) else ' ')
+  }
 
   begins_another = after is '#' | '＃' | '@' | '＠' or needs_no_spaces(after)
   is_space(after) or needs_no_spaces(before) or (is_in_word(before) and begins_another)
@@ -80,6 +81,8 @@ fn begins_keycap(chars: [Char]) -> Bool {
 }
 
 fn is_space(char: Char) -> Bool { char.is_space() or char == '\u{200b}' }
+
+fn is_no_break(char: Char) -> Bool { char is '\u{a0}' | '\u{2007}' | '\u{202f}' }
 
 fn is_seen(char: Char) -> Bool { is_space(char) or not unicode.is_default_ignorable(char) }
 

@@ -336,6 +336,7 @@ test "a huge caption is shortened in one pass" {
   expect preview("a #" + "猫".repeat(n), n) == "a…"
   expect preview("a" + " ".repeat(n), n) == "a…"
   expect preview("a " + "\u{2063}".repeat(n), n) == "a…"
+  expect preview("a" + "\u{a0}\u{2063}".repeat(n) + "b", n) == "a…"
   expect preview("\u{600}#a".repeat(n), n) == "\u{600}#a".repeat(n / 2 - 1) + "…"
   expect preview("e" + "\u{301}".repeat(n) + "xy", 2) == "e" + "\u{301}".repeat(n) + "…"
 }

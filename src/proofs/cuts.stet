@@ -63,6 +63,12 @@ pub proof fn reads_space(caption: Str, start: Int, char: Char) {
   }
 }
 
+pub proof fn reads_tie(caption: Str, start: Int, char: Char) {
+  require char_at(caption, start) == char
+
+  claim is_tied(caption, start + 1) == is_tied(caption, start + char.utf8_size())
+}
+
 pub proof fn tells_prefix(caption: Str, roles: CodeMap, at: Int) {
   decreases at
 
