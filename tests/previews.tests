@@ -38,6 +38,15 @@ test at_word {
   "สวย\u{200b}มากมาก", 7                => "สวย…"
 }
 
+fn at_word_alone(caption: Str, limit: Size) -> Text { preview(caption, limit) }
+
+// Keycaps are emoji, and the long vowel mark is a Japanese character.
+test at_word_alone {
+  "Countdown 3️⃣2️⃣1️⃣!", 13 => "Countdown 3️⃣2️⃣…"
+  "Summer top5️⃣!", 11     => "Summer top…"
+  "コーヒー。おいしい", 5 => "コーヒー…"
+}
+
 fn at_gap(caption: Str, limit: Size) -> Text { preview(caption, limit) }
 
 // A web page's editor writes the first of two spaces, or one at the end of a line, as no-break.
