@@ -5,6 +5,7 @@ part proofs/cuts
 import ./bitmap
 import ./characters { count_before, is_start_number, role_of, starts_character, state_at }
 import ./code_map { CodeMap }
+import ./keycaps { is_keycap }
 import ./letters { is_invisible, is_space, is_word_alone, is_word_part }
 import ./tags
 import ./utf8 { char_at }
@@ -52,12 +53,18 @@ pub spec fn follows_space(caption: Str, at: Int) -> Bool {
 }
 
 pub spec fn is_word_end(caption: Str, roles: CodeMap, at: Int) -> Bool {
-  before = character_before(caption, roles, at) else return false
+  previous = start_before(caption, roles, at) else return false
+  before = char_at(caption, previous) else return false
   after = char_at(caption, at) else return false
   if is_no_break(after) { return not is_tied(caption, at) }
 
-  begins_another = after is '#' | '＃' | '@' | '＠' or is_word_alone(after)
-  is_space(after) or is_word_alone(before) or (is_word_part(before) and begins_another)
+  begins_another = after is '#' | '＃' | '@' | '＠' or has_word_alone(caption, at)
+  is_space(after) or has_word_alone(caption, previous) or (is_word_part(before) and begins_another)
+}
+
+// Says whether an emoji, or a Chinese or Japanese character, starts at byte `at`.
+pub spec fn has_word_alone(caption: Str, at: Int) -> Bool {
+  is_keycap(caption, at) or (char_at(caption, at) is some(char) and is_word_alone(char))
 }
 
 // Says whether something visible comes after byte `at`, with no spaces but no-break ones before it.
@@ -79,15 +86,15 @@ pub spec fn char_before(caption: Str, at: Int) -> Char? {
   if at <= 0 { none } else { char_at(caption, at - 1) else char_before(caption, at - 1) }
 }
 
-// Returns the first code point of the last visible character that starts before byte `at`.
-pub spec fn character_before(caption: Str, roles: CodeMap, at: Int) -> Char? {
+// Returns the last start of a visible character before byte `at`.
+pub spec fn start_before(caption: Str, roles: CodeMap, at: Int) -> Int? {
   decreases at
 
   if at <= 0 { return none }
   if starts_character(caption, roles, at - 1) {
-    char_at(caption, at - 1)
+    at - 1
   } else {
-    character_before(caption, roles, at - 1)
+    start_before(caption, roles, at - 1)
   }
 }
 

@@ -121,6 +121,25 @@ test "a hashtag is whole with any emoji, wherever it is" {
   }
 }
 
+// With ordinary letters in the word's place, each cut would go back to the space.
+fn expect_word_alone(word: Str) {
+  caption = "Golden ab{word}{word},ok"
+  expect preview(caption, 10) == "Golden ab…"
+  expect preview(caption, 11) == "Golden ab{word}…"
+  expect preview(caption, 13) == "Golden ab{word}{word}…"
+}
+
+test "every emoji counts as a word" {
+  for emoji in every_emoji() { expect_word_alone(emoji) }
+}
+
+test "every letter that Chinese or Japanese is written with counts as a word" {
+  set_time_limit(120s)
+  for char in chars_having("scx={each("Han", "Hiragana", "Katakana")}") {
+    if unicode.is_letter(char) and length("a{char}") == 2 { expect_word_alone("{char}") }
+  }
+}
+
 // UAX 31 makes its hashtags of these.
 test "a tag is whole with anything that Unicode allows in a name" {
   set_time_limit(120s)

@@ -37,7 +37,7 @@ pub proof fn follows_character(caption: Str, roles: CodeMap, start: Int, at: Int
     every i in start + 1..at { not starts_character(caption, roles, i) }
   decreases at - start
 
-  claim character_before(caption, roles, at) == char_at(caption, start)
+  claim start_before(caption, roles, at) == start
   claim count_before(caption, roles, at) == count_before(caption, roles, start) + 1
 
   if start + 1 < at { follows_character(caption, roles, start, at - 1) }
@@ -146,7 +146,8 @@ pub proof fn has_character_before(caption: Str, roles: CodeMap, at: Int) {
   require 0 < at <= caption.size
   decreases at
 
-  claim character_before(caption, roles, at) is not none and char_before(caption, at) is not none
+  claim start_before(caption, roles, at) is some(start) and starts_character(caption, roles, start)
+  claim char_before(caption, at) is not none
 
   if at > 1 { has_character_before(caption, roles, at - 1) }
 }

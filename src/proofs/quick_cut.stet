@@ -133,8 +133,8 @@ proof fn follows_no_word_alone(block: Block, seen: Seen, position: Int, end: Int
   require every k in position..end { seen.fits_lane(block, k) and not has_bit(seen.edges, k) }
   decreases end
 
-  claim cuts.character_before(block.caption, block.roles, block.at + end) is some(char)
-    and not letters.is_word_alone(char)
+  claim cuts.start_before(block.caption, block.roles, block.at + end) is some(start)
+    and not cuts.has_word_alone(block.caption, start)
 
   if end - 1 > position { follows_no_word_alone(block, seen, position, end - 1) }
 }
