@@ -28,3 +28,8 @@ pub fn has_ending_at(caption: Str, at: Size) -> Bool {
   text = caption[at..]
   text.starts_with("\u{fe0f}") or text.starts_with("\u{20e3}")
 }
+
+// Passes the first two bytes of every keycap, and few others.
+pub inline fn may_begin_with(first: u8, second: u8) -> Bool {
+  '#' <= first <= '9' and second >= 0xe2
+}

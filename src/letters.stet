@@ -20,6 +20,9 @@ const spelled_with = [
   '\u{3003}', '〜', '～', '゛', '゜', '゠', '・',  // Japanese
 ]
 
+// Chinese and Japanese scripts share these letters, so Unicode gives them to none.
+const shared_letters = ['ー', 'ｰ', 'ﾞ', 'ﾟ', '〆', '〼', '〱', '〲', '〳', '〴', '〵']
+
 // Thai and Khmer may mark the ends of words with a space that has no width.
 const zero_width_space = '\u{200b}'
 
@@ -29,6 +32,7 @@ fn spans() -> List<Span> {
   var all = spelled_with.map(char => span_of(char, word_part)) + [span_of(zero_width_space, space)]
   all.append(with_properties(["L", "M", "N", "Pc", "XID_Continue"], word_part))
   all.append(with_properties(["Han", "Hiragana", "Katakana"], word_alone))
+  all.append(shared_letters.map(char => span_of(char, word_alone)))
   all.append(with_properties(["White_Space"], space))
   all.append(with_properties(["Default_Ignorable_Code_Point"], invisible))
   for entry in standard.entries() {
@@ -61,7 +65,8 @@ pub fn is_word_part(char: Char) -> Bool { has(char, word_part) }
 
 pub fn is_word_or_emoji_part(char: Char) -> Bool { has(char, word_part | emoji_part) }
 
-// Emoji, Chinese and Japanese are written without spaces, and can be cut anywhere.
+// Emoji, Chinese and Japanese are written without spaces, and can be cut anywhere. Keycaps are
+// left out, since it takes two code points to tell one.
 pub fn is_word_alone(char: Char) -> Bool { has(char, word_alone) }
 
 pub fn is_space(char: Char) -> Bool { has(char, space) }

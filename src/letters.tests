@@ -1,5 +1,5 @@
 import unicode
-import ../tests/samples { inside_words }
+import ../tests/samples { inside_words, without_script }
 
 fn plain_is_word_part(char: Char) -> Bool {
   label = unicode.category(char).label
@@ -15,7 +15,10 @@ test "every code point is what Unicode's own properties say" {
     expect is_word_part(char) == plain_is_word_part(char)
     expect is_word_or_emoji_part(char)
       == (plain_is_word_part(char) or is_emoji or role is :modifier | :mark)
-    expect is_word_alone(char) == (is_emoji or unicode.script(char) is :han | :hiragana | :katakana)
+    expect is_word_alone(char)
+      == (is_emoji
+        or unicode.script(char) is :han | :hiragana | :katakana
+        or without_script.contains("{char}"))
     expect is_invisible(char) == unicode.is_default_ignorable(char)
     expect is_space(char) == (char.is_space() or char == '\u{200b}')
   }

@@ -9,6 +9,7 @@ import ./characters { Block, count_before, is_role_map, is_start_number, starts_
 import ./code_map { CodeMap }
 import ./cuts
 import ./gaps
+import ./keycaps
 import ./letters
 import ./sieve { Bucket, Sieve }
 import ./tags
@@ -101,7 +102,8 @@ internal inline fn at_space(
   known = word_edges  // A lemma can only rely on this constant by a name that the code has read.
   buckets = known.sieve.buckets(window)
   controls = masks.bitmask_x64(k => window.first[k] < ' ')
-  edges = masks.bitmask_x64(k => buckets[k] != 0) | controls
+  keys = masks.bitmask_x64(k => keycaps.may_begin_with(window.first[k], window.second[k]))
+  edges = masks.bitmask_x64(k => buckets[k] != 0) | controls | keys
   signs = window.bytes_equal_to('#') | window.bytes_equal_to('@')
   if ((edges | (signs & ~(spaces <<% 1))) & dropped) != 0 { return none }
 

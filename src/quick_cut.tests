@@ -24,6 +24,7 @@ test cut_before {
   "golden\u{a0} h", "our", 9     => none
   "golden \u{fe0f} h", "our", 10 => none
   "golden❤\u{fe0f} h", "our", 10 => 12
+  "golden 1\u{20e3}", "hour", 8  => none
   "a golden", "hour", 8          => none
 }
 

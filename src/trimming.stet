@@ -9,6 +9,7 @@ import ./code_map { CodeMap }
 import ./cuts
 import ./gaps
 import ./join_table { JoinTable, roles_of }
+import ./keycaps
 import ./letters { is_no_break_space, is_space, is_word_alone, is_word_part }
 import ./quick_cut
 import ./scan
@@ -177,9 +178,12 @@ fn ends_word(caption: Str, previous: Size, at: Size) -> Bool {
     return gaps.space_before(caption, at) is none and not gaps.ties_across(caption, at)
   }
 
-  if is_space(after) or is_word_alone(before) { return true }
+  if is_space(after) or is_word_alone(before) or keycaps.starts_at(caption, previous) {
+    return true
+  }
 
-  (tags.is_sign(after) or is_word_alone(after)) and is_word_part(before)
+  begins_another = tags.is_sign(after) or is_word_alone(after) or keycaps.starts_at(caption, at)
+  begins_another and is_word_part(before)
 }
 
 fn char_from(caption: Str, at: Size) -> Char {

@@ -4,7 +4,7 @@
 import captions { JoinTable, standard_joins }
 import unicode
 import ./plain
-import ./samples { inside_words }
+import ./samples { inside_words, without_script }
 
 pub fn preview(caption: Str, limit: Size, joins: JoinTable) -> Text {
   stops = plain.cursor_stops(caption, joins)
@@ -20,8 +20,10 @@ pub fn preview(caption: Str, limit: Size, joins: JoinTable) -> Text {
     if plain.cursor_stops("{caption[..at]}…", joins).size != kept + 2 { continue }
 
     last_cut = at
-    before = caption[stops[kept - 1]..].char_list()[0]
-    if 2 * kept >= limit - 1 and ends_word(before, caption[at..].char_list()) { last_word_end = at }
+    from_previous = caption[stops[kept - 1]..].char_list()
+    if 2 * kept >= limit - 1 and ends_word(from_previous, caption[at..].char_list()) {
+      last_word_end = at
+    }
   }
 
   "{caption[..last_word_end else last_cut]}…"
@@ -52,19 +54,22 @@ fn tag_spans(caption: Str) -> List<(Int, Int)> {
   spans
 }
 
-fn ends_word(before: Char, rest: [Char]) -> Bool {
-  after = rest[0]
+// Each argument is the rest of the caption, from the start of one of two neighboring characters.
+fn ends_word(from_previous: [Char], rest: [Char]) -> Bool {
+  (before, after) = (from_previous[0], rest[0])
   if is_no_break(after) {
     return is_space(rest.first_where(char => is_seen(char) and not is_no_break(char)) else ' ')
   }
 
-  begins_another = after is '#' | '＃' | '@' | '＠' or needs_no_spaces(after)
-  is_space(after) or needs_no_spaces(before) or (is_in_word(before) and begins_another)
+  begins_another = after is '#' | '＃' | '@' | '＠' or needs_no_spaces(rest)
+  is_space(after) or needs_no_spaces(from_previous) or (is_in_word(before) and begins_another)
 }
 
-fn needs_no_spaces(char: Char) -> Bool {
-  standard_joins.role(char) is :pictograph | :flag_letter
-    or ["Hani", "Hira", "Kana"].has(unicode.script(char).label)
+fn needs_no_spaces(chars: [Char]) -> Bool {
+  standard_joins.role(chars[0]) is :pictograph | :flag_letter
+    or begins_keycap(chars)
+    or ["Hani", "Hira", "Kana"].has(unicode.script(chars[0]).label)
+    or without_script.contains("{chars[0]}")
 }
 
 fn is_in_word(char: Char) -> Bool {

@@ -221,6 +221,8 @@ const sample_words: List<Text> = [
   "e\u{301}",
   "夕日",
   "ね",
+  "ー",
+  "7\u{20e3}",
   "。",
   "・",
   "·",

@@ -12,6 +12,9 @@ pub const keycap = "#\u{fe0f}\u{20e3}"
 pub const inside_words =
   "\u{200c}\u{200d}·\u{5be}\u{5f3}\u{5f4}\u{f0b}\u{f0c}\u{3003}〜～゛゜゠・･\u{387}℘℮"
 
+// The Chinese and Japanese letters that have no script of their own.
+pub const without_script = "〆〱〲〳〴〵〼ーｰﾞﾟ"
+
 // Code points that have a role in the standard table, in as many sizes as it comes in.
 pub table chars_with(role: Role) -> Str {
   :plain                  => "a é猫𝒜"

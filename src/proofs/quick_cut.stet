@@ -16,13 +16,14 @@ spec fn Seen.fits_lane(self, block: Block, k: Int) -> Bool {
 spec fn tells(block: Block, k: Int, is_edge: Bool) -> Bool {
   char = char_at(block.caption, block.at + k) else return true
   if letters.is_space(char) and char != ' ' { return is_edge }
-  is_edge or not (letters.is_word_alone(char) or char is '＃' | '＠')
+  is_edge or not (cuts.has_word_alone(block.caption, block.at + k) or char is '＃' | '＠')
 }
 
 proof fn sees_lane(edges: WordEdges, block: Block, window: Window, k: masks.Lane64) {
   require block.at >= 0, window.shows_lane(block.caption, block.at, k)
 
-  claim tells(block, k, edges.sieve.by_four(window, k) != 0 or window.first[k] < ' ')
+  spec is_key = keycaps.may_begin_with(window.first[k], window.second[k])
+  claim tells(block, k, edges.sieve.by_four(window, k) != 0 or window.first[k] < ' ' or is_key)
 
   sieve.sifts_code_points(edges.sieve, window, block.caption, block.at, k)
   if char_at(block.caption, block.at + k) is some(char) {
