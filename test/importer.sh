@@ -53,3 +53,7 @@ fi
 
 stet build -o program
 ./program
+
+# Most processors have no AVX-512, and run other instructions.
+stet build --no-avx512 -o program
+./program
