@@ -26,11 +26,12 @@ To try your own captions, build the demo with `stet build demo/main.stet -o tmp/
 
 ## Where a preview ends
 - It ends at the last end of a word that fits. If that would waste over half of the room, it ends after the last visible character that fits.
-- A word ends before a space (unless only no-break spaces lie between it and the next word), or where it runs into a `#` or an `@`. Each emoji and each Chinese or Japanese character counts as a word.
+- A word ends before a space, unless only no-break spaces lie between it and the next word. Each emoji and each Chinese or Japanese character counts as a word.
+- A word also ends where a letter or a digit runs into one of those, a `#` or an `@`. Punctuation doesn't end one.
 - It never ends inside a hashtag or a mention, and no space is left before the ellipsis, even with something invisible between them.
 - If nothing can be kept, as when the caption begins with a hashtag that's too long, the preview is just `…`. With a limit of 0 it's empty.
 
-A hashtag is `#` and a mention is `@`, or their full-width forms, followed by letters, marks, digits and underscores in any script. Either may have single hyphens inside it. A mention may have single dots too (`@ann.lee`), and a hashtag may have emoji (`#pizza🍕`).
+A hashtag is `#` and a mention is `@`, or their full-width forms, followed by letters, marks, digits and underscores in any script. Either may have single hyphens inside it. A mention may have single dots too (`@ann.lee`), and a hashtag may have emoji (`#pizza🍕`). Anything else ends a tag, so `#LGBTQ+` can be cut to `#LGBTQ…`. A web address can be cut like any other word.
 
 ## The table
 Each call takes a table as an optional last argument, which gives every code point a role: a joining mark, a modifier, a flag letter, and so on ([src/rules.stet](src/rules.stet) lists them). The default is Unicode 17's, and gives the extended grapheme clusters of UAX 29.
@@ -84,13 +85,13 @@ The proofs stop at these definitions. That they say what people expect is only t
 |-|-|-|
 | Which roles join | [src/rules.stet](src/rules.stet), as [src/characters.stet](src/characters.stet) applies it | Against a version that's written separately from UAX 29, and against Stet's `unicode.graphemes`: on every run of four roles, and on generated captions |
 | The roles in the default table | [src/standard.stet](src/standard.stet) | Against `unicode.graphemes`, for every code point in a range of settings |
-| Which code points are letters, emoji and spaces | [src/letters.stet](src/letters.stet) | Against Unicode's properties, for every code point |
-| What a hashtag or a mention is | The spec functions in [src/tags.stet](src/tags.stet) | On examples, and on generated captions whose tags the test put there |
-| Which cut is best | [src/cuts.stet](src/cuts.stet) | On examples, and against a version that's written separately and tries every cut |
+| Which code points are letters, emoji, spaces and invisible | [src/letters.stet](src/letters.stet) | Against Unicode's properties, for every code point |
+| What a hashtag or a mention is | The spec functions in [src/tags.stet](src/tags.stet) and [src/keycaps.stet](src/keycaps.stet) | On examples, with every emoji and all that Unicode allows in a name, and on generated captions whose tags the test put there |
+| Which cut is best | [src/cuts.stet](src/cuts.stet) | On examples, with every emoji, kind of space and invisible code point, and against a version that's written separately and tries every cut |
 
 Also only tested:
 - Which entry and fault a refused table reports.
-- That a huge caption takes one pass, and that everyday text takes the quick paths. The times and the memory under "Speed" were measured.
+- That the time only grows in proportion to the caption, and that everyday text takes the quick paths. The times and the memory under "Speed" were measured.
 - That the compiled vector instructions do what the source says. [test/importer.sh](test/importer.sh) runs a built program on captions of megabytes, with and without AVX-512.
 
-`stet add` tells you of 33 guards, 3 loops and 2 calls of `panic`, since it doesn't use the claims. The guards stay as checks at run time, but the proofs show that none can fail in those four calls, and that the loops end there. The two panics are in the code that lists Unicode's ranges, which is only tested. It takes no input from you, and has already run once when your program is built.
+`stet add` tells you of 33 guards, 2 loops and 2 calls of `panic`, since it doesn't use the claims. The guards stay as checks at run time, but the proofs show that none can fail in those four calls, and that the loops end there. The two panics are in the code that lists Unicode's ranges, which is only tested. It takes no input from you, and has already run once when your program is built.
