@@ -30,6 +30,7 @@ pub fn CodeMap.new(spans: [Span], merge: fn(u8, u8) -> u8) -> CodeMap {
 
   var map = CodeMap { places: List.filled(row_count, u16(0)), rows: [[0; row_size]] }
   for done, span in spans {
+    // The map is the merge of the spans so far.
     invariant every code in 0..code_count { map.get(code) == merged(spans[..done], code, merge) }
 
     map.apply(span, merge)

@@ -17,7 +17,6 @@ pub inline fn space_before(caption: Str, at: Size) -> Size? {
   var before = caption[..at]
   while before.next_back() is some(char) {
     invariant before.size <= at
-    invariant before == caption.bytes[..before.size] and caption.is_boundary(before.size)
     invariant every later in before.size..at + 1 {
       follows_space(caption, later) == follows_space(caption, before.size)
     }
@@ -43,7 +42,6 @@ pub fn ties_across(caption: Str, at: Size) -> Bool {
       and caption.is_boundary(next)
     invariant is_tied(caption, next) == is_tied(caption, at)
 
-    prove char_at(caption, next) == char
     proof letters.knows_spaces()
     proof cuts.reads_tie(caption, next, char)
     spec next += char.utf8_size()

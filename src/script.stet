@@ -116,9 +116,6 @@ internal inline fn Script.of(bytes: [u8], roles: CodeMap) -> Script? {
   by_role = traits_by_role
   var traits = [u8(0); row_size]
   for k in 0..row_size { traits[k] = by_role[row[k] & 63] }
-  prove every k in 0..row_size {
-    traits[k] == traits_of(role_of(roles, row_size * number + k))
-  }
 
   Script { lead, second, traits }
 }

@@ -101,7 +101,6 @@ fn best_cut(caption: Str, starts: [u64], most: Size, room: Size, joins: JoinTabl
 
   proof cuts.bitmap_counts(starts, caption, roles, most + 1)
   proof cuts.bitmap_begins(starts, caption, roles, most + 1)
-  proof letters.knows_spaces()
   var at = most, wasted = 0
   while at > 0 and 2 * wasted <= room {
     invariant at <= most

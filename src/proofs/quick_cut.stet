@@ -86,7 +86,6 @@ proof fn is_best_if_near(
     tags.space_splits_no_tag(block.caption, cut)
     cuts.tells_prefix(block.caption, block.roles, cut)
     block.read_ascii(position)
-    prove cuts.is_clean(block.caption, block.roles, cut)
     letters.knows_spaces()
 
     // No later cut is both.

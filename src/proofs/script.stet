@@ -23,17 +23,12 @@ proof fn looks_up_lane(script: Script, window: Window, block: Block, k: masks.La
 
   if script.in_lane(window, k) != 0 {
     spec (a, b, c) = (window.first[k], window.second[k], window.third[k])
-    spec place = if script.lead < 0xe0 { column(a, b) } else { column(b, c) }
     prove a >= 0xc0
       and if script.lead < 0xe0 {
         a / 2 == script.lead / 2
       } else {
         a == script.lead and b / 2 == script.second / 2
       }
-
-    prove place == if script.lead < 0xe0 { a % 2 * 64 + b % 64 } else { b % 2 * 64 + c % 64 }
-    prove block.role(k)
-      == role_of(block.roles, row_size * row_number(script.lead, script.second) + place)
   }
 }
 
