@@ -31,7 +31,7 @@ To try your own captions, build the demo with `stet build demo/main.stet -o tmp/
 - It never ends inside a hashtag or a mention, and no space is left before the ellipsis, even with something invisible between them.
 - If nothing can be kept, as when the caption begins with a hashtag that's too long, the preview is just `…`. With a limit of 0 it's empty.
 
-A hashtag is `#` and a mention is `@`, or their full-width forms, followed by letters, marks, digits and underscores in any script. Either may have single hyphens inside it. A mention may have single dots too (`@ann.lee`), and a hashtag may have emoji (`#pizza🍕`). Anything else ends a tag, so `#LGBTQ+` can be cut to `#LGBTQ…`. A web address can be cut like any other word.
+A hashtag is `#` and a mention is `@`, or their full-width forms, followed by letters, marks, digits and underscores in any script. Either may have single hyphens inside it. A mention may have single dots too (`@ann.lee`), and a hashtag may have emoji (`#pizza🍕`). Any other symbol or punctuation ends a tag, unless a language writes it inside words. So `#LGBTQ+` can be cut to `#LGBTQ…`. A web address can be cut like any other word.
 
 ## The table
 Each call takes a table as an optional last argument, which gives every code point a role: a joining mark, a modifier, a flag letter, and so on ([src/rules.stet](src/rules.stet) lists them). The default is Unicode 17's, and gives the extended grapheme clusters of UAX 29.
