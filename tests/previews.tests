@@ -90,6 +90,31 @@ test whole_tags {
   "ab\u{600}#sunset", 6           => "ab…"
 }
 
+fn whole_addresses(caption: Str, limit: Size) -> Text { preview(caption, limit) }
+
+test whole_addresses {
+  "Prints: https://example.com/photos", 20 => "Prints:…"
+  "Prints: https://example.com/photos", 27 => "Prints:…"
+  "Prints: https://example.com/photos", 34 => "Prints: https://example.com/photos"
+  "Prints: example.com/photos today", 26   => "Prints:…"
+  "Prints: example.com/photos today", 27   => "Prints: example.com/photos…"
+  "bit.ly/3xYzAbQ is the shop", 10         => "…"
+  "Hi @ann@mastodon.social", 20            => "Hi…"
+  "Mail ann.lee@example.com now", 14       => "Mail…"
+  "Mail ann.lee@example.com now", 25       => "Mail ann.lee@example.com…"
+  "詳しくはexample.com/aを見て", 17        => "詳しくは…"
+  "詳しくはexample.com/aを見て", 18        => "詳しくはexample.com/a…"
+  "Shot by @ann.lee. Lovely", 17           => "Shot by…"
+  "Shot by @ann.lee. Lovely", 18           => "Shot by @ann.lee.…"
+}
+
+fn not_addresses(caption: Str, limit: Size) -> Text { preview(caption, limit) }
+
+test not_addresses {
+  "v1.2.3.4.5.6", 8     => "v1.2.3.…"
+  "Wait...whatever", 13 => "Wait...whate…"
+}
+
 test "a hashtag is whole with a keycap or a half-width middle dot in it" {
   tag = each("#my*\u{fe0f}\u{20e3}hotel", "#my{keycap}one", "#ｱﾝ･ﾘｰ")
   expect preview("Hi {tag} there", 8) == "Hi…"
