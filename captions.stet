@@ -3,6 +3,7 @@
 
 pub module
 
+import ./src/addresses { is_address, splits_an_address }
 import ./src/characters { character_count, starts_character }
 import ./src/cuts
 import ./src/join_table { roles_of }
@@ -49,7 +50,7 @@ pub fn cursor_stops(caption: Str, joins: JoinTable = standard_joins) -> List<Siz
 // and an ellipsis (…), which have at most `limit` between them, or nothing if the limit is 0.
 //
 // The cut is at the end of a word, unless that would waste over half of the room. It's never inside
-// a visible character, a hashtag or a mention.
+// a visible character, a hashtag, a mention or an address.
 pub fn preview(caption: Str, limit: Size, joins: JoinTable = standard_joins) -> Text {
   spec roles = roles_of(joins)
   spec kept = result.size - "…".size
@@ -67,11 +68,19 @@ pub fn preview(caption: Str, limit: Size, joins: JoinTable = standard_joins) -> 
     0 <= kept < caption.size and result == caption.bytes[..kept] + "…"
   }
 
-  // The cut splits no character and no tag, and the ellipsis joins nothing.
+  // The cut splits no character, tag or address, and the ellipsis joins nothing.
   claim if not fits and limit > 0 {
     starts_character(caption, roles, kept)
       and not tags.splits_a_tag(caption, kept)
+      and not splits_an_address(caption, kept)
       and starts_character(result, roles, kept)
+  }
+
+  // It points nowhere new: each address in it is one of the caption's, and ends where that does.
+  claim every start in 0..result.size {
+    every end in 0..result.size + 1 {
+      if is_address(result, start, end) { is_address(caption, start, end) }
+    }
   }
 
   // It's the best cut.

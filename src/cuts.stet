@@ -2,6 +2,7 @@
 
 part proofs/cuts
 
+import ./addresses
 import ./bitmap
 import ./characters { count_before, is_start_number, role_of, starts_character, state_at }
 import ./code_map { CodeMap }
@@ -33,12 +34,13 @@ pub spec fn is_allowed(caption: Str, roles: CodeMap, room: Int, at: Int) -> Bool
   is_clean(caption, roles, at) and count_before(caption, roles, at) <= room
 }
 
-// Says whether a cut is between two characters, is outside every tag, and follows neither a space
-// nor a prefix.
+// Says whether a cut is between two characters, is outside every tag and address, and follows
+// neither a space nor a prefix.
 pub spec fn is_clean(caption: Str, roles: CodeMap, at: Int) -> Bool {
   last = char_before(caption, at) else return false
   starts_character(caption, roles, at)
     and not tags.splits_a_tag(caption, at)
+    and not addresses.splits_an_address(caption, at)
     and not follows_space(caption, at)
     and role_of(roles, Int(last)) is not :prefix
 }

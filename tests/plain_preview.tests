@@ -1,5 +1,5 @@
-// A plain version of `preview`, written from the README. It finds every tag, and then tries every
-// cut.
+// A plain version of `preview`, written from the README. It finds every tag and address, and then
+// tries every cut.
 
 import captions { JoinTable, standard_joins }
 import unicode
@@ -11,11 +11,11 @@ pub fn preview(caption: Str, limit: Size, joins: JoinTable) -> Text {
   if stops.size - 1 <= limit { return caption }
   if limit == 0 { return "" }
 
-  tags = tag_spans(caption)
+  whole = tag_spans(caption) + address_spans(caption)
   var last_cut = 0, last_word_end: Int? = none
   for kept in 1..limit {
     at = stops[kept]
-    if tags.any(((start, end)) => start < at < end) { continue }
+    if whole.any(((start, end)) => start < at < end) { continue }
     if caption[..at].char_list().last_where(is_seen) is some(last) and is_space(last) { continue }
     if plain.cursor_stops("{caption[..at]}…", joins).size != kept + 2 { continue }
 
@@ -52,6 +52,29 @@ fn tag_spans(caption: Str) -> List<(Int, Int)> {
   }
 
   spans
+}
+
+// Returns the byte offsets where each address starts and ends.
+fn address_spans(caption: Str) -> List<(Int, Int)> {
+  var spans = List<(Int, Int)>(), shape = "", at = 0
+  for char in "{caption} ".chars {
+    if char is '!'..='~' {
+      shape.push_char(shape_of(char))
+    } else {
+      if shape.contains("a.aa") or shape.contains("0.aa") { spans.push((at - shape.size, at)) }
+      shape.clear()
+    }
+
+    at += char.utf8_size()
+  }
+
+  spans
+}
+
+table shape_of(char: Char) -> Char {
+  'a'..='z' or 'A'..='Z' => 'a'
+  '0'..='9'              => '0'
+  else                   => char
 }
 
 // Each argument is the rest of the caption, from the start of one of two neighboring characters.

@@ -132,10 +132,61 @@ test "a tag is whole with any punctuation that's written inside words" {
   }
 }
 
-fn expect_whole_or_left_out(tag: Str) {
-  caption = "Hi {tag} there"
-  for limit in 3..=length(tag) + 3 { expect preview(caption, limit) == "Hi…" }
-  expect preview(caption, length(tag) + 4) == "Hi {tag}…"
+fn expect_whole_or_left_out(word: Str) {
+  caption = "Hi {word} there"
+  for limit in 3..=length(word) + 3 { expect preview(caption, limit) == "Hi…" }
+  expect preview(caption, length(word) + 4) == "Hi {word}…"
+}
+
+test "an address is whole with any ASCII symbol, wherever it is" {
+  for byte in u8('!')..='~' {
+    char = Char(byte)
+    for address in ["{char}{char}t.co", "t.co{char}{char}", "a{char}b/t.co/a{char}b"] {
+      expect_whole_or_left_out(address)
+    }
+  }
+}
+
+test "an address is whole however far its dot is from the limit" {
+  filler = "a/".repeat(each(40, 600, 9000))
+  for address in ["{filler}t.co", "t.co/{filler}"] {
+    for limit in [9, address.size / 2, address.size + 3] {
+      expect preview("Hi {address} there", limit) == "Hi…"
+    }
+  }
+}
+
+// Going back to the start of one lands inside the next.
+test "tags and addresses that overlap are whole together" {
+  for word in ["#ét.co", "t.co/#café", "@é@t.co/@é", "#é-t.co/#ét.co/#é", "t.co/#a1️⃣t.co"] {
+    expect_whole_or_left_out(word)
+  }
+}
+
+test "previews match the plain version, with anything in any place of a short address" {
+  place = each(0..6)
+  for code in u32(0)..0x180 {
+    var chars = "(t.co)".char_list()
+    chars[place] = Char.of(code) else continue
+    for caption in ["----{Text.from_chars(chars)}--", "----{Text.from_chars(chars[..5])}"] {
+      for limit in [3, 7, 11] {
+        expect preview(caption, limit) == plain_preview.preview(caption, limit, standard_joins)
+      }
+    }
+  }
+}
+
+// The table gives é each role in turn, so that it can join either end of an address.
+test "previews of tags among addresses match the plain version" (seed: u64, role: Role) {
+  var rng = random.new(seed), caption = ""
+  pieces = ["t.co", "a", "Z", "7", ".", ".", "-", "/", "#", "@", "é", "猫", "\u{20e3}", " "]
+  for _ in 0..rng.below(20) { caption.add(pieces[rng.below(pieces.size)]) }
+
+  joins = JoinTable.new([Entry { first: 'é', last: 'é', role }])
+  for limit in 0..=length(caption) + 1 {
+    expect preview(caption, limit) == plain_preview.preview(caption, limit, standard_joins)
+    expect preview(caption, limit, joins) == plain_preview.preview(caption, limit, joins)
+  }
 }
 
 test "a hashtag is whole with any emoji, wherever it is" {
@@ -225,6 +276,17 @@ const sample_tags: List<Text> = [
   "＠アン・リー",
 ]
 
+const sample_addresses: List<Text> = [
+  "t.co",
+  "BIT.LY/3xYzAbQ",
+  "163.com",
+  "https://example.com/photos?of=ann&size=2#top",
+  "https://xn--kln-sna.de:8080/~ann/@home",
+  "ann+prints@example.co.uk",
+  "@ann@mastodon.social",
+  "(@ann.lee)!",
+]
+
 const sample_words: List<Text> = [
   "a",
   "lovely",
@@ -261,8 +323,8 @@ const sample_words: List<Text> = [
   scotland,
 ]
 
-// The test knows where the tags are because it put them there, and not by parsing.
-test "no preview is too long, or splits a character or a tag" (seed: u64) {
+// The test knows where the tags and addresses are because it put them there, and not by parsing.
+test "no preview is too long, or splits a character, a tag or an address" (seed: u64) {
   var rng = random.new(seed), caption = "", spans = List<(Int, Int)>()
   for _ in 0..rng.below(30) {
     caption.add(sample_words[rng.below(sample_words.size)])
@@ -270,6 +332,12 @@ test "no preview is too long, or splits a character or a tag" (seed: u64) {
       tag = sample_tags[rng.below(sample_tags.size)]
       spans.push((caption.size, caption.size + tag.size))
       caption.add(tag)
+    }
+
+    if rng.chance(0.1) {
+      address = sample_addresses[rng.below(sample_addresses.size)]
+      spans.push((caption.size, caption.size + address.size))
+      caption.add(address)
     }
   }
 
@@ -285,7 +353,7 @@ test "a preview of any text is harmless" (caption: Text, limit: u8) {
 
 test "previews match the plain version" (seed: u64) {
   var rng = random.new(seed), caption = ""
-  pieces = rng.sample(sample_words + sample_tags, 8)
+  pieces = rng.sample(sample_words + sample_tags + sample_addresses, 8)
   for _ in 0..rng.below(20) {
     caption.add(pieces[rng.below(pieces.size)])
     if rng.chance(0.2) {
