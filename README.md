@@ -28,10 +28,14 @@ To try your own captions, build the demo with `stet build demo/main.stet -o tmp/
 - It ends at the last end of a word that fits. If that would waste over half of the room, it ends after the last visible character that fits.
 - A word ends before a space, unless only no-break spaces lie between it and the next word. Each emoji and each Chinese or Japanese character counts as a word.
 - A word also ends where a letter or a digit runs into one of those, a `#` or an `@`. Punctuation doesn't end one.
-- It never ends inside a hashtag or a mention, and no space is left before the ellipsis, even with something invisible between them.
-- If nothing can be kept, as when the caption begins with a hashtag that's too long, the preview is just `…`. With a limit of 0 it's empty.
+- It never ends inside a hashtag, a mention or an address, and no space is left before the ellipsis, even with something invisible between them.
+- If nothing can be kept, as when the caption begins with a hashtag or an address that's too long, the preview is just `…`. With a limit of 0 it's empty.
 
-A hashtag is `#` and a mention is `@`, or their full-width forms, followed by letters, marks, digits and underscores in any script. Either may have single hyphens inside it. A mention may have single dots too (`@ann.lee`), and a hashtag may have emoji (`#pizza🍕`). Any other symbol or punctuation ends a tag, unless a language writes it inside words. So `#LGBTQ+` can be cut to `#LGBTQ…`. A web address can be cut like any other word.
+A hashtag is `#` and a mention is `@`, or their full-width forms, followed by letters, marks, digits and underscores in any script. Either may have single hyphens inside it. A mention may have single dots too (`@ann.lee`), and a hashtag may have emoji (`#pizza🍕`). Any other symbol or punctuation ends a tag, unless a language writes it inside words. So `#LGBTQ+` can be cut to `#LGBTQ…`.
+
+An address is a run of the ASCII code points from `!` to `~`, taken as far as it goes each way, in which a letter or a digit is somewhere followed by a dot and two letters, in either case. That covers `https://example.com/photos`, `bit.ly/3xYzAbQ`, `ann@example.com` and `@ann@mastodon.social`. Punctuation that touches one is part of it, and a run that only looks like one, such as `(@ann.lee)`, is kept whole too. An address adds no new end of a word.
+
+Any other code point ends the run, so an address with `ö` in it can still be cut from there on: `example.com/schön` can become `example.com/sch…`. If the `ö` comes before any such dot, as in `schön.de`, what's before it can be cut too.
 
 ## The table
 Each call takes a table as an optional last argument, which gives every code point a role: a joining mark, a modifier, a flag letter, and so on ([src/rules.stet](src/rules.stet) lists them). The default is Unicode 17's, and gives the extended grapheme clusters of UAX 29.
@@ -74,7 +78,8 @@ Proved, for every caption, limit and table, of the SIMD code as it ships (the cl
 - `cursor_stops` gives the start of each of those characters, in order, and then the caption's end.
 - A preview never exceeds the limit, ellipsis included.
 - A caption that fits is shown unchanged. Any other is shown as its own beginning and an ellipsis, or as nothing at a limit of 0.
-- The cut is never inside a visible character, a hashtag or a mention, and the ellipsis doesn't join what's before it.
+- The cut is never inside a visible character, a hashtag, a mention or an address, and the ellipsis doesn't join what's before it.
+- Each address in a preview is one of the caption's, with the same start and end.
 - The cut is the best one, by the rules under "Where a preview ends" and in [NOTES.md](NOTES.md).
 - `JoinTable.new` fails exactly when "The table" says it does. Otherwise each code point outside ASCII has the role of the last entry that covers it, or is plain if none does.
 - None of those four calls panics or runs forever, unless memory runs out.
@@ -87,6 +92,7 @@ The proofs stop at these definitions. That they say what people expect is only t
 | The roles in the default table | [src/standard.stet](src/standard.stet) | Against `unicode.graphemes`, for every code point in a range of settings |
 | Which code points are letters, emoji, spaces and invisible | [src/letters.stet](src/letters.stet) | Against Unicode's properties, for every code point |
 | What a hashtag or a mention is | The spec functions in [src/tags.stet](src/tags.stet) and [src/keycaps.stet](src/keycaps.stet) | On examples, with every emoji and all that Unicode allows in a name, and on generated captions whose tags the test put there |
+| What an address is | The spec functions in [src/addresses.stet](src/addresses.stet) | On examples, with every ASCII code point in each place of a short one, and on generated captions whose addresses the test put there |
 | Which cut is best | [src/cuts.stet](src/cuts.stet) | On examples, with every emoji, kind of space and invisible code point, and against a version that's written separately and tries every cut |
 
 Also only tested:

@@ -3,7 +3,7 @@
 
 pub module
 
-import ./src/addresses { is_address, splits_an_address }
+import ./src/addresses
 import ./src/characters { character_count, starts_character }
 import ./src/cuts
 import ./src/join_table { roles_of }
@@ -72,16 +72,12 @@ pub fn preview(caption: Str, limit: Size, joins: JoinTable = standard_joins) -> 
   claim if not fits and limit > 0 {
     starts_character(caption, roles, kept)
       and not tags.splits_a_tag(caption, kept)
-      and not splits_an_address(caption, kept)
+      and not addresses.splits_an_address(caption, kept)
       and starts_character(result, roles, kept)
   }
 
   // It points nowhere new: each address in it is one of the caption's, and ends where that does.
-  claim every start in 0..result.size {
-    every end in 0..result.size + 1 {
-      if is_address(result, start, end) { is_address(caption, start, end) }
-    }
-  }
+  claim addresses.are_all_in(result, caption)
 
   // It's the best cut.
   claim if not fits and limit > 0 { cuts.is_best(caption, roles, limit - 1, kept) }
@@ -97,5 +93,6 @@ pub fn preview(caption: Str, limit: Size, joins: JoinTable = standard_joins) -> 
   end = trimming.cut(caption, limit, joins) else return caption
   shown = "{caption[..end]}{join_table.ellipsis}"
   proof cuts.is_harmless(caption, roles, limit - 1, end, shown)
+  proof addresses.makes_no_new_one(caption, end, shown)
   shown
 }

@@ -2,6 +2,8 @@
 // one, so this takes in whatever may be. They're all ASCII, so a caller's table doesn't change
 // them.
 
+part proofs/addresses
+
 // Says whether a cut at byte `at` would leave part of any address.
 pub spec fn splits_an_address(caption: Str, at: Int) -> Bool {
   any start in 0..at {
@@ -9,8 +11,17 @@ pub spec fn splits_an_address(caption: Str, at: Int) -> Bool {
   }
 }
 
+// Says whether each address in a preview is one in the caption, with the same start and end.
+pub spec fn are_all_in(shown: Str, caption: Str) -> Bool {
+  every start in 0..shown.size {
+    every end in 0..shown.size + 1 {
+      if is_address(shown, start, end) { is_address(caption, start, end) }
+    }
+  }
+}
+
 // Says whether the bytes from `start` up to `end` are a whole run, with a domain's dot in it.
-pub spec fn is_address(caption: Str, start: Int, end: Int) -> Bool {
+spec fn is_address(caption: Str, start: Int, end: Int) -> Bool {
   (every at in start..end { is_in_run(caption, at) })
     and not is_in_run(caption, start - 1)
     and not is_in_run(caption, end)
@@ -28,4 +39,43 @@ spec fn is_domain_dot(caption: Str, at: Int) -> Bool {
     and caption[at] == '.'
     and caption[at + 1] is 'a'..='z' | 'A'..='Z'
     and caption[at + 2] is 'a'..='z' | 'A'..='Z'
+}
+
+const run_bytes = ascii_set_where(byte => byte is '!'..='~')
+
+// Returns where an address starts, if cutting the caption at byte `at` would leave part of it.
+pub fn start_around(caption: Str, at: Size) -> Size? {
+  require 0 < at < caption.size
+
+  claim if result is some(start) {
+    start < at and every later in start + 1..at + 1 { splits_an_address(caption, later) }
+  } else {
+    not splits_an_address(caption, at)
+  }
+
+  bytes = caption.bytes
+  if not (run_bytes.has(bytes[at - 1]) and run_bytes.has(bytes[at])) { return none }
+
+  var start = at
+  while start > 0 and run_bytes.has(bytes[start - 1]) {
+    invariant start <= at and every i in start..at { is_in_run(caption, i) }
+    decreases start
+
+    start -= 1
+  }
+
+  end = bytes.skip(at, run_bytes)
+  for dot in start + 1..end - 2 {
+    invariant every i in start..dot { not is_domain_dot(caption, i) }
+
+    if bytes[dot] == '.'
+        and (bytes[dot - 1].is_letter() or bytes[dot - 1].is_digit())
+        and bytes[dot + 1].is_letter()
+        and bytes[dot + 2].is_letter() {
+      prove is_address(caption, start, end)
+      return start
+    }
+  }
+
+  none
 }

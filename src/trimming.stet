@@ -3,6 +3,7 @@
 // A cut is a byte offset. `starts` is a bitmap of the offsets where visible characters start, and
 // every cut is one of those.
 
+import ./addresses
 import ./bitmap
 import ./characters { count_before, is_start_number, starts_character }
 import ./code_map { CodeMap }
@@ -129,7 +130,8 @@ fn best_cut(caption: Str, starts: [u64], most: Size, room: Size, joins: JoinTabl
   last
 }
 
-// Returns the last cut, up to `most`, that's outside every tag and can be followed by an ellipsis.
+// Returns the last cut, up to `most`, that's outside every tag and address, and can be followed by
+// an ellipsis.
 fn last_clean_cut(caption: Str, starts: [u64], most: Size, joins: JoinTable) -> Size {
   require most < caption.size, most / block_size < starts.size
 
@@ -158,6 +160,8 @@ fn last_clean_cut(caption: Str, starts: [u64], most: Size, joins: JoinTable) -> 
     } else if tags.start_around(caption, at) is some(start) {
       // Going back over the whole tag at once means that it's only read once.
       proof tags.is_split_throughout(caption, start, at)
+      at = bitmap.last_up_to(starts, start)
+    } else if addresses.start_around(caption, at) is some(start) {
       at = bitmap.last_up_to(starts, start)
     } else {
       return at

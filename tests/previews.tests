@@ -158,9 +158,11 @@ test "an address is whole however far its dot is from the limit" {
 
 // Going back to the start of one lands inside the next.
 test "tags and addresses that overlap are whole together" {
-  for word in ["#ét.co", "t.co/#café", "@é@t.co/@é", "#é-t.co/#ét.co/#é", "t.co/#a1️⃣t.co"] {
+  for word in ["#ét.co", "t.co/#café", "@éa@t.co/@é", "#é-t.co/#ét.co/#é", "t.co/#a1️⃣t.co"] {
     expect_whole_or_left_out(word)
   }
+
+  expect preview("Hi @é@t.co/@é", 12) == "Hi @é…"  // These only touch.
 }
 
 test "previews match the plain version, with anything in any place of a short address" {
@@ -462,4 +464,14 @@ test "a huge caption is shortened in one pass" {
   expect preview("a" + "\u{a0}\u{2063}".repeat(n) + "b", n) == "a…"
   expect preview("\u{600}#a".repeat(n), n) == "\u{600}#a".repeat(n / 2 - 1) + "…"
   expect preview("e" + "\u{301}".repeat(n) + "xy", 2) == "e" + "\u{301}".repeat(n) + "…"
+}
+
+test "a huge address, or a huge run that's none, is shortened in one pass" {
+  n = 100_000
+  expect preview("a " + "a@".repeat(n) + "t.co", 2 * n) == "a…"
+  expect preview("a t.co" + "#a".repeat(n), 2 * n) == "a…"
+  expect preview("a " + "#ét.co/".repeat(n), 7 * n) == "a…"
+  expect preview("a.".repeat(n), 2 * n - 1) == "a.".repeat(n - 1) + "…"
+  expect preview("#a".repeat(n), 2 * n - 1) == "#a".repeat(n - 1) + "…"
+  expect preview("ét.co".repeat(n), 5 * n - 1) == "ét.co".repeat(n - 1) + "é…"
 }
