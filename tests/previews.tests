@@ -67,6 +67,19 @@ test past_invisible {
   "Hi \u{2068}@ann.lee\u{2069}", 9         => "Hi…"
 }
 
+fn at_braille_blank(caption: Str, limit: Size) -> Text { preview(caption, limit) }
+
+// Creators put one on an empty line, so that the service keeps the line.
+test at_braille_blank {
+  "Golden hour\n\u{2800}\nWonderful light", 18 => "Golden hour…"
+  "Golden\u{2800}hour\u{2800}today", 15        => "Golden\u{2800}hour…"
+  "\u{2800}".repeat(5), 3                      => "…"
+}
+
+test "a Braille blank counts as one character" {
+  expect length("Golden hour\n\u{2800}\nWonderful light") == 29
+}
+
 fn whole_characters(caption: Str, limit: Size) -> Text { preview(caption, limit) }
 
 test whole_characters {
