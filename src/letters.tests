@@ -1,5 +1,5 @@
 import unicode
-import ../tests/samples { inside_words, without_script }
+import ../tests/samples { inside_words, other_spaces, without_script }
 
 fn plain_is_word_part(char: Char) -> Bool {
   label = unicode.category(char).label
@@ -20,6 +20,6 @@ test "every code point is what Unicode's own properties say" {
         or unicode.script(char) is :han | :hiragana | :katakana
         or without_script.contains("{char}"))
     expect is_invisible(char) == unicode.is_default_ignorable(char)
-    expect is_space(char) == (char.is_space() or char == '\u{200b}')
+    expect is_space(char) == (char.is_space() or other_spaces.contains("{char}"))
   }
 }

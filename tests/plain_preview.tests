@@ -4,7 +4,7 @@
 import captions { JoinTable, standard_joins }
 import unicode
 import ./plain
-import ./samples { inside_words, without_script }
+import ./samples { inside_words, other_spaces, without_script }
 
 pub fn preview(caption: Str, limit: Size, joins: JoinTable) -> Text {
   stops = plain.cursor_stops(caption, joins)
@@ -108,7 +108,7 @@ fn begins_keycap(chars: [Char]) -> Bool {
   chars is ['#' | '*' | '0'..='9', '\u{fe0f}' | '\u{20e3}', ..]
 }
 
-fn is_space(char: Char) -> Bool { char.is_space() or char == '\u{200b}' }
+fn is_space(char: Char) -> Bool { char.is_space() or other_spaces.contains("{char}") }
 
 fn is_no_break(char: Char) -> Bool { char is '\u{a0}' | '\u{2007}' | '\u{202f}' }
 

@@ -3,7 +3,9 @@ import random
 import unicode
 import ../bench/feed
 import ./plain_preview
-import ./samples { char_with, chars_having, every_emoji, family, inside_words, keycap, scotland }
+import ./samples {
+  char_with, chars_having, every_emoji, family, inside_words, keycap, other_spaces, scotland,
+}
 
 fn shown(caption: Str, limit: Size) -> Text { preview(caption, limit) }
 
@@ -266,7 +268,8 @@ fn expect_harmless_preview(caption: Str, limit: Size) -> Int {
   expect kept == unicode.graphemes(caption).list()[..kept.size]
 
   visible = text.char_list().filter(char => not unicode.is_default_ignorable(char))
-  expect not (visible.get(visible.size - 2) is some(last) and last.is_space())
+  expect not (visible.get(visible.size - 2) is some(last)
+    and (last.is_space() or last == '\u{2800}'))
   text.size - "…".size
 }
 
@@ -312,6 +315,7 @@ const sample_words: List<Text> = [
   "\r\n",
   "\u{a0}",
   "\u{200b}",
+  "\u{2800}",
   "\u{200e}",
   "\u{fe0f}",
   ".",
@@ -414,7 +418,7 @@ test "previews of words and spaces match the plain version" (seed: u64) {
 test "previews match the plain version beside every kind of space" {
   for code in u32(0)..=0x3000 {
     space = Char.of(code) else continue
-    if not space.is_space() and space != '\u{200b}' { continue }
+    if not space.is_space() and not other_spaces.contains("{space}") { continue }
 
     for caption in ["only 10{space}000 left", "only 10{space} left", "only {space}#10{space}left"] {
       for limit in 0..16 {
@@ -426,7 +430,7 @@ test "previews match the plain version beside every kind of space" {
 
 test "any gap that has an ordinary space ends the word before it" (seed: u64) {
   var rng = random.new(seed), gap = ""
-  spaces = chars_having("White_Space") + ['\u{200b}']
+  spaces = chars_having("White_Space") + other_spaces.char_list()
   for _ in 0..rng.between(1, 4) {
     gap.push_char(if rng.chance(0.5) { '\u{a0}' } else { spaces[rng.below(spaces.size)] })
     if rng.chance(0.2) { gap.add(["\u{200e}", "\u{fe0f}"][rng.below(2)]) }
@@ -434,6 +438,30 @@ test "any gap that has an ordinary space ends the word before it" (seed: u64) {
 
   caption = "Golden hour{gap}{[" ", "\n", " \u{a0}"][rng.below(3)]}ago"
   for limit in 12..length(caption) { expect preview(caption, limit) == "Golden hour…" }
+}
+
+test "a Braille blank does what a space would, wherever it is" (seed: u64) {
+  var rng = random.new(seed), caption = ""
+  pieces = rng.sample(sample_words + sample_tags + sample_addresses, 8)
+  for _ in 0..rng.below(20) {
+    caption.add(pieces[rng.below(pieces.size)])
+    if rng.chance(0.4) { caption.add("\u{2800}") }
+  }
+
+  spaced = caption.replace("\u{2800}", " ")
+  for limit in 0..=length(caption) + 1 {
+    expect preview(caption, limit).replace("\u{2800}", " ") == preview(spaced, limit)
+  }
+}
+
+test "the ellipsis never stands on a line that looks empty" {
+  blanks = chars_having("White_Space") + other_spaces.char_list() + ['\u{2063}', '\u{3164}']
+  for first in blanks {
+    for second in blanks {
+      caption = "Golden hour\n{first}{second}\n#sunset"
+      for limit in 12..length(caption) { expect preview(caption, limit) == "Golden hour…" }
+    }
+  }
 }
 
 test "nothing invisible hides a space from the ellipsis" {

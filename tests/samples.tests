@@ -15,6 +15,9 @@ pub const inside_words =
 // The Chinese and Japanese letters that have no script of their own.
 pub const without_script = "〆〱〲〳〴〵〼ーｰﾞﾟ"
 
+// The zero-width space and the Braille blank, which are spaces to a preview but not to Unicode.
+pub const other_spaces = "\u{200b}\u{2800}"
+
 // Code points that have a role in the standard table, in as many sizes as it comes in.
 pub table chars_with(role: Role) -> Str {
   :plain                  => "a é猫𝒜"
