@@ -5,7 +5,6 @@
 - **What is a hashtag or a mention?** The spec doesn't say, and services differ. We read them generously, because a tag that's wrongly protected only shortens a preview, while one that's cut may link to something else.
 - **Should a tag hold more?** A plus, an apostrophe, a second sign, two dots or an invisible mark ends one, so `#LGBTQ+`, `#l'amour`, `@ann@mastodon.social` and `@ann..lee` can be cut there. If the service links those whole, we should read them whole too.
 - **Should punctuation end a word?** It doesn't, so `Great day!🍕🍕` at a limit of 11 becomes `Great…`, where `Great day!…` would fit. If it did, `(#sunset)` could leave its bracket behind.
-- **Is the Braille blank (U+2800) a space?** Unicode says no, so it can come before the ellipsis. People put it on empty lines, and the ellipsis may then stand on a line of its own.
 - **Should a preview close a change of direction?** It can keep a control that starts right-to-left text, such as U+202E, and drop the one that ends it. An app has to isolate a preview from the text after it, as it does any caption.
 - **Who supplies the table?** The caller may. Otherwise it's Unicode's, which has more than marks, modifiers and flag letters, so that Korean and Indic text is counted as people see it too.
 

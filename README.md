@@ -29,6 +29,7 @@ To try your own captions, build the demo with `stet build demo/main.stet -o tmp/
 - A word ends before a space, unless only no-break spaces lie between it and the next word. Each emoji and each Chinese or Japanese character counts as a word.
 - A word also ends where a letter or a digit runs into one of those, a `#` or an `@`. Punctuation doesn't end one.
 - It never ends inside a hashtag, a mention or an address, and no space is left before the ellipsis, even with something invisible between them.
+- The Braille blank (U+2800), which creators put on empty lines, is an ordinary space here. It still counts as one character.
 - If nothing can be kept, as when the caption begins with a hashtag or an address that's too long, the preview is just `…`. With a limit of 0 it's empty.
 
 A hashtag is `#` and a mention is `@`, or their full-width forms, followed by letters, marks, digits and underscores in any script. Either may have single hyphens inside it. A mention may have single dots too (`@ann.lee`), and a hashtag may have emoji (`#pizza🍕`). Any other symbol or punctuation ends a tag, unless a language writes it inside words. So `#LGBTQ+` can be cut to `#LGBTQ…`.
@@ -90,7 +91,7 @@ The proofs stop at these definitions. That they say what people expect is only t
 |-|-|-|
 | Which roles join | [src/rules.stet](src/rules.stet), as [src/characters.stet](src/characters.stet) applies it | Against a version that's written separately from UAX 29, and against Stet's `unicode.graphemes`: on every run of four roles, and on generated captions |
 | The roles in the default table | [src/standard.stet](src/standard.stet) | Against `unicode.graphemes`, for every code point in a range of settings |
-| Which code points are letters, emoji, spaces and invisible | [src/letters.stet](src/letters.stet) | Against Unicode's properties, for every code point |
+| Which code points are letters, emoji, spaces and invisible | [src/letters.stet](src/letters.stet) | Against Unicode's properties and a short list of exceptions, for every code point |
 | What a hashtag or a mention is | The spec functions in [src/tags.stet](src/tags.stet) and [src/keycaps.stet](src/keycaps.stet) | On examples, with every emoji and all that Unicode allows in a name, and on generated captions whose tags the test put there |
 | What an address is | The spec functions in [src/addresses.stet](src/addresses.stet) | On examples, with every ASCII code point in each place of a short one, and on generated captions whose addresses the test put there |
 | Which cut is best | [src/cuts.stet](src/cuts.stet) | On examples, with every emoji, kind of space and invisible code point, and against a version that's written separately and tries every cut |

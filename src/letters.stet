@@ -26,10 +26,14 @@ const shared_letters = ['ー', 'ｰ', 'ﾞ', 'ﾟ', '〆', '〼', '〱', '〲', 
 // Thai and Khmer may mark the ends of words with a space that has no width.
 const zero_width_space = '\u{200b}'
 
+// Creators put this on empty lines, so that a service keeps them.
+const braille_blank = '\u{2800}'
+
 const kinds: CodeMap = CodeMap.new(spans(), (so_far, kind) => so_far | kind)
 
 fn spans() -> List<Span> {
-  var all = spelled_with.map(char => span_of(char, word_part)) + [span_of(zero_width_space, space)]
+  var all = spelled_with.map(char => span_of(char, word_part))
+  all.append([zero_width_space, braille_blank].map(char => span_of(char, space)))
   all.append(with_properties(["L", "M", "N", "Pc", "XID_Continue"], word_part))
   all.append(with_properties(["Han", "Hiragana", "Katakana"], word_alone))
   all.append(shared_letters.map(char => span_of(char, word_alone)))
