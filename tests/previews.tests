@@ -516,3 +516,14 @@ test "a huge address, or a huge run that's none, is shortened in one pass" {
   expect preview("#a".repeat(n), 2 * n - 1) == "#a".repeat(n - 1) + "…"
   expect preview("ét.co".repeat(n), 5 * n - 1) == "ét.co".repeat(n - 1) + "é…"
 }
+
+// Each 猫 ends a word, but as a prefix it can't come before the ellipsis.
+test "a huge caption is shortened in one pass, when a table spoils every end of a word" {
+  joins = JoinTable.new([
+    Entry { first: '猫', last: '猫', role: :prefix },
+    Entry { first: 'é', last: 'é', role: :control },
+  ])
+
+  n = 200_000
+  expect preview("猫é-".repeat(n), 3 * n - 1, joins) == "猫é-".repeat(n - 1) + "…"
+}
