@@ -527,3 +527,14 @@ test "a huge caption is shortened in one pass, when a table spoils every end of 
   n = 200_000
   expect preview("猫é-".repeat(n), 3 * n - 1, joins) == "猫é-".repeat(n - 1) + "…"
 }
+
+test "a huge caption is shortened in one pass, whatever roles a table gives its letters" {
+  joins = JoinTable.new([
+    Entry { first: '猫', last: '猫', role: each(Role.all) },
+    Entry { first: 'é', last: 'é', role: each(Role.all) },
+  ])
+
+  caption = "猫é-".repeat(50_000)
+  limit = length(caption, joins) - 1
+  expect limit - 2 <= length(preview(caption, limit, joins), joins) <= limit
+}
