@@ -110,7 +110,9 @@ fn best_cut(caption: Str, starts: [u64], most: Size, room: Size, joins: JoinTabl
 
     previous = bitmap.last_up_to(starts, at - 1)
     proof cuts.follows_character(caption, roles, previous, at)
-    if ends_word(caption, previous, at) {
+
+    // Looking for a clean cut from each prefix could read the same long word again and again.
+    if ends_word(caption, previous, at) and not follows_prefix(caption, at, joins) {
       clean = last_clean_cut(caption, starts, at, joins)
       if clean == at {
         proof cuts.is_last_good(caption, roles, most, room, at)
@@ -153,7 +155,7 @@ fn last_clean_cut(caption: Str, starts: [u64], most: Size, joins: JoinTable) -> 
     decreases at
 
     // A prefix would join the ellipsis, and a space would leave it adrift.
-    if joins.role(char_until(caption, at)) is :prefix {
+    if follows_prefix(caption, at, joins) {
       at = bitmap.last_up_to(starts, at - 1)
     } else if gaps.space_before(caption, at) is some(space) {
       at = bitmap.last_up_to(starts, space)
@@ -187,6 +189,12 @@ fn ends_word(caption: Str, previous: Size, at: Size) -> Bool {
 
   begins_another = tags.is_sign(after) or is_word_alone(after) or keycaps.starts_at(caption, at)
   begins_another and is_word_part(before)
+}
+
+fn follows_prefix(caption: Str, at: Size, joins: JoinTable) -> Bool {
+  require at > 0, caption.is_boundary(at)
+
+  joins.role(char_until(caption, at)) is :prefix
 }
 
 fn char_from(caption: Str, at: Size) -> Char {
