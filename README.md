@@ -32,11 +32,13 @@ To try your own captions, build the demo with `stet build demo/main.stet -o tmp/
 - The Braille blank (U+2800), which creators put on empty lines, is an ordinary space here. It still counts as one character.
 - If nothing can be kept, as when the caption begins with a hashtag or an address that's too long, the preview is just `…`. With a limit of 0 it's empty.
 
-A hashtag is `#` and a mention is `@`, or their full-width forms, followed by letters, marks, digits and underscores in any script. Either may have single hyphens inside it. A mention may have single dots too (`@ann.lee`), and a hashtag may have emoji (`#pizza🍕`). Any other symbol or punctuation ends a tag, unless a language writes it inside words. So `#LGBTQ+` can be cut to `#LGBTQ…`.
+A hashtag is `#` and a mention is `@`, or their full-width forms, followed by letters, marks, digits and underscores in any script. Either may have single hyphens inside it. A mention may have single dots too (`@ann.lee`), and a hashtag may have emoji (`#pizza🍕`). Any other symbol or punctuation ends a tag, unless a language writes it inside words. So `#LGBTQ+` can be cut to `#LGBTQ…`, and `#l'amour` to `#l…`. An invisible mark that's no part of a word or an emoji, such as a direction mark, ends one too.
 
 An address is a run of the ASCII code points from `!` to `~`, taken as far as it goes each way, in which a letter or a digit is somewhere followed by a dot and two letters, in either case. That covers `https://example.com/photos`, `bit.ly/3xYzAbQ`, `ann@example.com` and `@ann@mastodon.social`. Punctuation that touches one is part of it, and a run that only looks like one, such as `(@ann.lee)`, is kept whole too. An address adds no new end of a word.
 
 Any other code point ends the run, so an address with `ö` in it can still be cut from there on: `example.com/schön` can become `example.com/sch…`. If the `ö` comes before any such dot, as in `schön.de`, what's before it can be cut too.
+
+A preview adds nothing to close a change of direction. It can keep a control that starts right-to-left text, such as U+202E, and drop the one that ends it. So isolate a preview from the text that follows it, as HTML's `<bdi>` does.
 
 ## The table
 Each call takes a table as an optional last argument, which gives every code point a role: a joining mark, a modifier, a flag letter, and so on ([src/rules.stet](src/rules.stet) lists them). The default is Unicode 17's, and gives the extended grapheme clusters of UAX 29.
@@ -101,4 +103,4 @@ Also only tested:
 - That the time only grows in proportion to the caption, and that everyday text takes the quick paths. The times and the memory under "Speed" were measured.
 - That the compiled vector instructions do what the source says. [test/importer.sh](test/importer.sh) runs a built program on captions of megabytes, with and without AVX-512.
 
-`stet add` tells you of 33 guards, 2 loops and 2 calls of `panic`, since it doesn't use the claims. The guards stay as checks at run time, but the proofs show that none can fail in those four calls, and that the loops end there. The two panics are in the code that lists Unicode's ranges, which is only tested. It takes no input from you, and has already run once when your program is built.
+`stet add` tells you of 35 guards, 2 loops and 2 calls of `panic`, since it doesn't use the claims. The guards stay as checks at run time, but the proofs show that none can fail in those four calls, and that the loops end there. The two panics are in the code that lists Unicode's ranges, which is only tested. It takes no input from you, and has already run once when your program is built.
