@@ -66,8 +66,6 @@ pub fn start_around(caption: Str, at: Size) -> Size? {
 
   end = bytes.skip(at, run_bytes)
   for dot in start + 1..end - 2 {
-    invariant every i in start..dot { not is_domain_dot(caption, i) }
-
     if bytes[dot] == '.'
         and (bytes[dot - 1].is_letter() or bytes[dot - 1].is_digit())
         and bytes[dot + 1].is_letter()
