@@ -6,6 +6,7 @@ pub module
 import ./src/addresses
 import ./src/characters { character_count, starts_character }
 import ./src/cuts
+import ./src/folding
 import ./src/join_table { roles_of }
 import ./src/rules
 import ./src/scan
@@ -18,6 +19,11 @@ pub type JoinTable = join_table.JoinTable
 pub type Entry = join_table.Entry
 pub type Role = rules.Role
 pub type TableError = join_table.TableError
+pub type FoldError = folding.FoldError
+
+// What a feed shows of a caption. `text` is the caption's first `kept` bytes, and then the ending
+// if there's more to reveal.
+pub data Folded { text: Text, kept: Size, has_more: Bool }
 
 // Unicode 17's table, which is built when your program is.
 pub const standard_joins: JoinTable = standard.joins
@@ -95,4 +101,23 @@ pub fn preview(caption: Str, limit: Size, joins: JoinTable = standard_joins) -> 
   proof cuts.is_harmless(caption, roles, limit - 1, end, shown)
   proof addresses.makes_no_new_one(caption, end, shown)
   shown
+}
+
+// Folds a caption into at most `limit` visible characters and `max_lines` lines. Only line breaks
+// start a line, so wrapping isn't counted.
+//
+// A caption that fits is unchanged. Any other is cut by a preview's rules, and followed by
+// `ending`. That has to be empty or begin with `…` or a space, and has to fit on one line within
+// the limit.
+pub fn fold(
+  caption: Str,
+  limit: Size,
+  max_lines: Size,
+  ending: Str,
+  joins: JoinTable = standard_joins,
+) -> Folded fails FoldError {
+  room = folding.room_beside(ending, limit, max_lines, joins)
+  cut = folding.cut(caption, limit, max_lines, room, joins)
+  text = "{caption[..cut.kept]}{if cut.has_more { ending } else { "" }}"
+  Folded { text, kept: cut.kept, has_more: cut.has_more }
 }

@@ -19,7 +19,7 @@ import ./utf8 { char_at }
 import ./window { block_size }
 
 // Nearly every preview ends within this many blocks, whose bitmap is kept on the stack.
-const usual_blocks = 16
+pub const usual_blocks = 16
 
 // Returns where to cut a caption so that it and an ellipsis have at most `limit` characters, or
 // none if the whole caption fits.
@@ -79,11 +79,19 @@ simd fn cut_within(caption: Str, limit: Size, joins: JoinTable, edit starts: [u6
   proof cuts.is_made_of_blocks(starts, caption, roles, scanned.blocks)
   proof cuts.bitmap_counts(starts[..scanned.blocks], caption, roles, end)
   most = bitmap.select_from_end(starts[..scanned.blocks], scanned.characters - limit)
-  room = limit - 1
-  :cut_at(
-    quick_cut.at_space(caption, starts, most, room, proof_only(roles))
-      else best_cut(caption, starts, most, room, joins)
-  )
+  :cut_at(cut_up_to(caption, starts, most, limit - 1, joins))
+}
+
+// Returns what `best_cut` does, by the quick search if that can tell.
+internal inline fn cut_up_to(
+  caption: Str,
+  starts: [u64],
+  most: Size,
+  room: Size,
+  joins: JoinTable,
+) -> Size {
+  quick_cut.at_space(caption, starts, most, room, proof_only(roles_of(joins)))
+    else best_cut(caption, starts, most, room, joins)
 }
 
 // Returns the best cut up to `most`, which keeps `room` characters. It's the last clean cut at the

@@ -1,0 +1,91 @@
+import captions { Entry, JoinTable, Role, fold }
+import ./samples { family }
+
+// Returns the text, the bytes that it keeps, and whether anything is hidden.
+fn folded(caption: Str, limit: Size, max_lines: Size, ending: Str = "… more") -> (Text, Int, Bool) {
+  result = fold(caption, limit, max_lines, ending)
+  (result.text, result.kept, result.has_more)
+}
+
+test "a caption is folded at its limit on lines" {
+  caption = "Sunday.\n.\n.\n.\n#sunset"
+  expect folded(caption, 125, 1) == ("Sunday.… more", 7, true)
+  expect folded(caption, 125, 2) == ("Sunday.\n.… more", 9, true)
+  expect folded(caption, 125, 5) == (caption, 21, false)
+  expect folded(caption, 1 << 56, 1 << 56) == (caption, 21, false)
+}
+
+test "empty lines count, and CR LF is one line break" {
+  caption = "Banana bread 🍌\r\n\r\n3 bananas\r\n2 eggs"
+  expect folded(caption, 125, 2) == ("Banana bread 🍌… more", 17, true)
+  expect folded(caption, 125, 3) == ("Banana bread 🍌\r\n\r\n3 bananas… more", 30, true)
+  expect folded(caption, 125, 4) == (caption, 38, false)
+
+  separated = caption.replace("\r\n", "\u{2028}")
+  expect folded(separated, 125, 2) == ("Banana bread 🍌… more", 17, true)
+  expect folded(separated, 125, 3) == ("Banana bread 🍌\u{2028}\u{2028}3 bananas… more", 32, true)
+}
+
+test "the ending takes its room from the limit" {
+  caption = "Golden hour at the pier #sunset"
+  expect folded(caption, 31, 2) == (caption, 31, false)
+  expect folded(caption, 30, 2) == ("Golden hour at the pier… more", 23, true)
+  expect folded(caption, 28, 2) == ("Golden hour at the… more", 18, true)
+  expect folded(caption, 23, 2, "") == ("Golden hour at the pier", 23, true)
+  expect folded(caption, 28, 2, " (more)") == ("Golden hour at the (more)", 18, true)
+}
+
+test "an address is kept whole or left out" {
+  caption = "Prints: example.com/photos\nAsk me"
+  expect folded(caption, 32, 1) == ("Prints: example.com/photos… more", 26, true)
+  expect folded(caption, 31, 1) == ("Prints:… more", 7, true)
+}
+
+test "the ending stands alone if nothing can be kept" {
+  expect folded("\n\nHello", 125, 2) == ("… more", 0, true)
+  expect folded("Golden hour", 6, 2) == ("… more", 0, true)
+  expect folded("Golden hour", 0, 2, "") == ("", 0, true)
+}
+
+test "the ending can be in any language" {
+  expect folded("家族{family}で海へ行きました", 9, 2, "…続きを読む")
+    == ("家族{family}…続きを読む", 31, true)
+}
+
+test "the ending's length is counted with the caller's table" {
+  joins = JoinTable.new([Entry { first: 'é', last: 'é', role: :mark }])
+  expect fold("abcdef", 3, 1, "…éé").text == "…éé"
+  expect fold("abcdef", 3, 1, "…éé", joins).text == "ab…éé"
+  expect fold("abcdef", 2, 1, "…👍🏽").text == "…👍🏽"
+  expect fold("abcdef", 2, 1, "…👍🏽", joins) fails :ending_too_long
+}
+
+test "a line break is one whatever the table says" {
+  line_break = each('\u{85}', '\u{2028}', '\u{2029}')
+  role = each(Role.all)
+  joins = JoinTable.new([Entry { first: line_break, last: line_break, role }])
+  caption = "abc{line_break}def"
+
+  // If it joins the c, that's no whole character before it.
+  is_joined = captions.length("c{line_break}", joins) == 1
+  expect fold(caption, 125, 1, "…", joins).text == if is_joined { "ab…" } else { "abc…" }
+  expect fold(caption, 125, 2, "…", joins).text == caption
+  expect fold(caption, 125, 2, "…{line_break}", joins) fails :ending_has_line_break
+}
+
+test "a fold is refused for the first reason that applies, whatever the caption is" {
+  caption = each("Hi", "", "Golden hour\nat the pier\n#sunset")
+  expect fold(caption, 125, 0, "… more") fails :no_lines
+  expect fold(caption, 125, 2, "more") fails :ending_begins_wrongly
+  expect fold(caption, 125, 2, "…\nmore") fails :ending_has_line_break
+  expect fold(caption, 5, 2, "… more") fails :ending_too_long
+
+  expect fold(caption, 0, 0, "\nmore") fails :no_lines
+  expect fold(caption, 0, 2, "\nmore") fails :ending_begins_wrongly
+  expect fold(caption, 0, 2, " more\r") fails :ending_has_line_break
+  for ending in ["...", "\u{a0}more", "\u{2025}", "\u{301}…"] {
+    expect fold(caption, 125, 2, ending) fails :ending_begins_wrongly
+  }
+}
+
+test "an ending can be as long as the limit" { expect folded("Hi", 6, 2) == ("Hi", 2, false) }
