@@ -106,9 +106,9 @@ pub fn preview(caption: Str, limit: Size, joins: JoinTable = standard_joins) -> 
 // Folds a caption into at most `limit` visible characters and `max_lines` lines. Only line breaks
 // start a line, so wrapping isn't counted.
 //
-// A caption that fits is unchanged. Any other is cut by a preview's rules, and followed by
-// `ending`. That has to be empty or begin with `…` or a space, and has to fit on one line within
-// the limit.
+// A caption that fits is unchanged, and one that fits without its blank end just loses that. Any
+// other is cut by a preview's rules, and followed by `ending`. That has to be empty or begin with
+// `…` or a space, and has to fit on one line within the limit.
 pub fn fold(
   caption: Str,
   limit: Size,

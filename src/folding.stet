@@ -1,9 +1,11 @@
 // Chooses where a folded caption ends.
 
 import ./bitmap
+import ./gaps
 import ./join_table { JoinTable }
 import ./lines
 import ./scan
+import ./tags
 import ./trimming
 import ./window { block_size }
 
@@ -74,8 +76,23 @@ simd fn cut_within(
   }
 
   if fitting == caption.size { return Cut { kept: fitting, has_more: false } }
+  if blank_end(caption, starts, fitting) is some(kept) { return Cut { kept, has_more: false } }
 
   count = min(count, room)
   most = bitmap.select_from_end(starts[..scanned.blocks], scanned.characters - 1 - count)
   Cut { kept: trimming.cut_up_to(caption, starts, most, count, joins), has_more: true }
+}
+
+// Returns where a caption's blank end starts, unless that's after byte `most`.
+inline fn blank_end(caption: Str, starts: [u64], most: Size) -> Size? {
+  require most < caption.size, most / block_size < starts.size
+
+  gap = gaps.trailing_start(caption)
+  if gap > most { return none }
+
+  for at in tags.end_in_gap(caption, gap)..most + 1 {
+    if bitmap.has(starts, at) { return at }
+  }
+
+  none
 }

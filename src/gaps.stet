@@ -52,3 +52,13 @@ pub fn ties_across(caption: Str, at: Size) -> Bool {
 
   false
 }
+
+// Returns where the spaces and invisible code points at a caption's end begin.
+pub inline fn trailing_start(caption: Str) -> Size {
+  var before = caption
+  while before.next_back() is some(char) {
+    if not (is_space(char) or is_invisible(char)) { return before.size + char.utf8_size() }
+  }
+
+  0
+}

@@ -122,6 +122,24 @@ fn body_reaches(caption: Str, kind: Kind, body: Size, at: Size) -> Bool {
   false
 }
 
+// Returns the first offset from byte `from` on that splits no tag, in a caption that has only
+// spaces and invisible code points from there on. A tag can hold some of those, such as joiners.
+pub fn end_in_gap(caption: Str, from: Size) -> Size {
+  require caption.is_boundary(from)
+
+  start = start_around(caption, from) else return from
+  var tag = caption[start..]
+  kind = kind_of(tag.next_char() else never) else never
+
+  var end = from
+  for char in caption[from..].chars {
+    if not is_part(kind, char) { break }
+    end += char.utf8_size()
+  }
+
+  end
+}
+
 pub const wide_signs: List<Char> = ['＃', '＠']
 
 pub fn is_sign(char: Char) -> Bool { kind_of(char) is not none }

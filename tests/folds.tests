@@ -1,5 +1,5 @@
 import captions { Entry, JoinTable, Role, fold }
-import ./samples { family }
+import ./samples { family, scotland }
 
 // Returns the text, the bytes that it keeps, and whether anything is hidden.
 fn folded(caption: Str, limit: Size, max_lines: Size, ending: Str = "… more") -> (Text, Int, Bool) {
@@ -39,6 +39,44 @@ test "an address is kept whole or left out" {
   caption = "Prints: example.com/photos\nAsk me"
   expect folded(caption, 32, 1) == ("Prints: example.com/photos… more", 26, true)
   expect folded(caption, 31, 1) == ("Prints:… more", 7, true)
+}
+
+test "a blank end is dropped if that's enough, and isn't hidden" {
+  caption = "Good night\n\u{2800}\n\n"
+  expect folded(caption, 125, 1) == ("Good night", 10, false)
+  expect folded(caption, 125, 3) == ("Good night", 10, false)
+  expect folded(caption, 125, 4) == (caption, 16, false)
+  expect folded(caption, 10, 4) == ("Good night", 10, false)
+  expect folded(caption, 9, 4) == ("Goo… more", 3, true)
+  expect folded("\n\n\n", 125, 1) == ("", 0, false)
+  expect folded("", 125, 1) == ("", 0, false)
+  expect folded(" ", 0, 1, "") == ("", 0, false)
+}
+
+test "a blank end is made of whole characters" {
+  for text in ["Hi ❤\u{fe0f}", "Hi {scotland}", "Hi\u{600} ", "Hi \u{301}"] {
+    expect folded("{text} \u{fe0f}\n", 125, 1) == (text, text.size, false)
+  }
+
+  expect folded("Hi\n\u{301}", 125, 1) == ("Hi… more", 2, true)
+}
+
+// The Hangul filler is a letter that shows nothing.
+test "a blank end doesn't start inside a tag" {
+  for tag in ["#sun", "@ann", "＃", "#a-"] {
+    text = "Hi {tag}\u{3164}\u{3164}"
+    expect folded("{text} \u{3164}\n", 125, 1) == (text, text.size, false)
+    expect folded(text, captions.length(text) - 1, 1, "…") == ("Hi…", 2, true)
+  }
+
+  expect folded("Hi sun\u{3164}\u{3164}\n", 125, 1) == ("Hi sun", 6, false)
+}
+
+// An emoji's tag characters are invisible, and only a hashtag can hold them.
+test "a blank end starts where each kind of tag ends" {
+  joins = JoinTable.new([Entry { first: '\u{e0067}', last: '\u{e0067}', role: :plain }])
+  expect fold("#a\u{3164}\u{e0067}\n", 125, 1, "…", joins).text == "#a\u{3164}\u{e0067}"
+  expect fold("@a\u{3164}\u{e0067}\n", 125, 1, "…", joins).text == "@a\u{3164}"
 }
 
 test "the ending stands alone if nothing can be kept" {
