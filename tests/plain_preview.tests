@@ -7,13 +7,17 @@ import ./plain
 import ./samples { inside_words, other_spaces, without_script }
 
 pub fn preview(caption: Str, limit: Size, joins: JoinTable) -> Text {
-  stops = plain.cursor_stops(caption, joins)
-  if stops.size - 1 <= limit { return caption }
+  if plain.cursor_stops(caption, joins).size - 1 <= limit { return caption }
   if limit == 0 { return "" }
+  "{caption[..best_cut(caption, limit - 1, joins)]}…"
+}
 
+// Returns the best cut that keeps at most `room` characters, which is fewer than the caption has.
+pub fn best_cut(caption: Str, room: Size, joins: JoinTable) -> Size {
+  stops = plain.cursor_stops(caption, joins)
   whole = tag_spans(caption) + address_spans(caption)
   var last_cut = 0, last_word_end: Int? = none
-  for kept in 1..limit {
+  for kept in 1..=room {
     at = stops[kept]
     if whole.any(((start, end)) => start < at < end) { continue }
     if caption[..at].char_list().last_where(is_seen) is some(last) and is_space(last) { continue }
@@ -21,16 +25,16 @@ pub fn preview(caption: Str, limit: Size, joins: JoinTable) -> Text {
 
     last_cut = at
     from_previous = caption[stops[kept - 1]..].char_list()
-    if 2 * kept >= limit - 1 and ends_word(from_previous, caption[at..].char_list()) {
+    if 2 * kept >= room and ends_word(from_previous, caption[at..].char_list()) {
       last_word_end = at
     }
   }
 
-  "{caption[..last_word_end else last_cut]}…"
+  last_word_end else last_cut
 }
 
 // Returns the byte offsets where each tag starts and ends.
-fn tag_spans(caption: Str) -> List<(Int, Int)> {
+pub fn tag_spans(caption: Str) -> List<(Int, Int)> {
   chars = caption.char_list() + [' ', ' ']
   var spans = List<(Int, Int)>()
   for start, sign in chars {
@@ -108,7 +112,7 @@ fn begins_keycap(chars: [Char]) -> Bool {
   chars is ['#' | '*' | '0'..='9', '\u{fe0f}' | '\u{20e3}', ..]
 }
 
-fn is_space(char: Char) -> Bool { char.is_space() or other_spaces.contains("{char}") }
+pub fn is_space(char: Char) -> Bool { char.is_space() or other_spaces.contains("{char}") }
 
 fn is_no_break(char: Char) -> Bool { char is '\u{a0}' | '\u{2007}' | '\u{202f}' }
 

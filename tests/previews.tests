@@ -4,7 +4,8 @@ import unicode
 import ../bench/feed
 import ./plain_preview
 import ./samples {
-  char_with, chars_having, every_emoji, family, inside_words, keycap, other_spaces, scotland,
+  char_with, chars_having, every_emoji, family, inside_words, keycap, other_spaces,
+  sample_addresses, sample_tags, sample_words,
 }
 
 fn shown(caption: Str, limit: Size) -> Text { preview(caption, limit) }
@@ -272,75 +273,6 @@ fn expect_harmless_preview(caption: Str, limit: Size) -> Int {
     and (last.is_space() or last == '\u{2800}'))
   text.size - "…".size
 }
-
-const sample_tags: List<Text> = [
-  "#a",
-  "#sunset",
-  "#golden_hour_2027",
-  "#t-shirt",
-  "#cafe\u{301}",
-  "#夕焼け",
-  "＃猫",
-  "#नमस्ते",
-  "#pizza🍕",
-  "#{family}🇯🇵",
-  "#my{keycap}*\u{20e3}",
-  "#col·legi",
-  "#צה\u{5f4}ל",
-  "#བོད་ཡིག",
-  "@b",
-  "@ann.lee",
-  "@_.ann._",
-  "＠アン・リー",
-]
-
-const sample_addresses: List<Text> = [
-  "t.co",
-  "BIT.LY/3xYzAbQ",
-  "163.com",
-  "https://example.com/photos?of=ann&size=2#top",
-  "https://xn--kln-sna.de:8080/~ann/@home",
-  "ann+prints@example.co.uk",
-  "@ann@mastodon.social",
-  "(@ann.lee)!",
-]
-
-const sample_words: List<Text> = [
-  "a",
-  "lovely",
-  "day.",
-  " ",
-  " ",
-  " ",
-  "\r\n",
-  "\u{a0}",
-  "\u{200b}",
-  "\u{2800}",
-  "\u{200e}",
-  "\u{fe0f}",
-  ".",
-  "-",
-  "(",
-  "#",
-  "@",
-  "…",
-  "e\u{301}",
-  "夕日",
-  "ね",
-  "ー",
-  "7\u{20e3}",
-  "。",
-  "・",
-  "·",
-  "한국",
-  "क्षि",
-  "\u{600}",
-  "🇯🇵",
-  "👍🏽",
-  family,
-  keycap,
-  scotland,
-]
 
 // The test knows where the tags and addresses are because it put them there, and not by parsing.
 test "no preview is too long, or splits a character, a tag or an address" (seed: u64) {

@@ -18,6 +18,75 @@ pub const without_script = "〆〱〲〳〴〵〼ーｰﾞﾟ"
 // The zero-width space and the Braille blank, which are spaces to a preview but not to Unicode.
 pub const other_spaces = "\u{200b}\u{2800}"
 
+pub const sample_tags: List<Text> = [
+  "#a",
+  "#sunset",
+  "#golden_hour_2027",
+  "#t-shirt",
+  "#cafe\u{301}",
+  "#夕焼け",
+  "＃猫",
+  "#नमस्ते",
+  "#pizza🍕",
+  "#{family}🇯🇵",
+  "#my{keycap}*\u{20e3}",
+  "#col·legi",
+  "#צה\u{5f4}ל",
+  "#བོད་ཡིག",
+  "@b",
+  "@ann.lee",
+  "@_.ann._",
+  "＠アン・リー",
+]
+
+pub const sample_addresses: List<Text> = [
+  "t.co",
+  "BIT.LY/3xYzAbQ",
+  "163.com",
+  "https://example.com/photos?of=ann&size=2#top",
+  "https://xn--kln-sna.de:8080/~ann/@home",
+  "ann+prints@example.co.uk",
+  "@ann@mastodon.social",
+  "(@ann.lee)!",
+]
+
+pub const sample_words: List<Text> = [
+  "a",
+  "lovely",
+  "day.",
+  " ",
+  " ",
+  " ",
+  "\r\n",
+  "\u{a0}",
+  "\u{200b}",
+  "\u{2800}",
+  "\u{200e}",
+  "\u{fe0f}",
+  ".",
+  "-",
+  "(",
+  "#",
+  "@",
+  "…",
+  "e\u{301}",
+  "夕日",
+  "ね",
+  "ー",
+  "7\u{20e3}",
+  "。",
+  "・",
+  "·",
+  "한국",
+  "क्षि",
+  "\u{600}",
+  "🇯🇵",
+  "👍🏽",
+  family,
+  keycap,
+  scotland,
+]
+
 // Code points that have a role in the standard table, in as many sizes as it comes in.
 pub table chars_with(role: Role) -> Str {
   :plain                  => "a é猫𝒜"
