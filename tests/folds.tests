@@ -1,5 +1,9 @@
-import captions { Entry, JoinTable, Role, fold }
-import ./samples { family, scotland }
+import captions { Entry, JoinTable, Role, fold, length, standard_joins }
+import random { Rng }
+import unicode
+import ../bench/feed
+import ./plain_fold { is_blank, line_count }
+import ./samples { family, sample_addresses, sample_tags, sample_words, scotland }
 
 // Returns the text, the bytes that it keeps, and whether anything is hidden.
 fn folded(caption: Str, limit: Size, max_lines: Size, ending: Str = "… more") -> (Text, Int, Bool) {
@@ -66,7 +70,7 @@ test "a blank end doesn't start inside a tag" {
   for tag in ["#sun", "@ann", "＃", "#a-"] {
     text = "Hi {tag}\u{3164}\u{3164}"
     expect folded("{text} \u{3164}\n", 125, 1) == (text, text.size, false)
-    expect folded(text, captions.length(text) - 1, 1, "…") == ("Hi…", 2, true)
+    expect folded(text, length(text) - 1, 1, "…") == ("Hi…", 2, true)
   }
 
   expect folded("Hi sun\u{3164}\u{3164}\n", 125, 1) == ("Hi sun", 6, false)
@@ -105,7 +109,7 @@ test "a line break is one whatever the table says" {
   caption = "abc{line_break}def"
 
   // If it joins the c, that's no whole character before it.
-  is_joined = captions.length("c{line_break}", joins) == 1
+  is_joined = length("c{line_break}", joins) == 1
   expect fold(caption, 125, 1, "…", joins).text == if is_joined { "ab…" } else { "abc…" }
   expect fold(caption, 125, 2, "…", joins).text == caption
   expect fold(caption, 125, 2, "…{line_break}", joins) fails :ending_has_line_break
@@ -127,3 +131,110 @@ test "a fold is refused for the first reason that applies, whatever the caption 
 }
 
 test "an ending can be as long as the limit" { expect folded("Hi", 6, 2) == ("Hi", 2, false) }
+
+const endings = ["… more", "…", "", " (more)", " \u{301}", "…続きを読む", "…\u{3164}\u{2800}"]
+
+const blanks = [
+  "\n",
+  "\r",
+  "\r\n",
+  "\u{b}",
+  "\u{c}",
+  "\u{85}",
+  "\u{2028}",
+  "\u{2029}",
+  " ",
+  "\t",
+  "\u{a0}",
+  "\u{2800}",
+  "\u{200b}",
+  "\u{200d}",
+  "\u{200e}",
+  "\u{fe0f}",
+  "\u{3164}",
+  "\u{e0067}",
+]
+
+// A caption, and where its tags and addresses were put.
+data Sample { caption: Text, spans: List<(Int, Int)> }
+
+fn make_sample(edit rng: Rng) -> Sample {
+  var caption = "", spans = List<(Int, Int)>()
+  wholes = sample_tags + sample_addresses
+  for _ in 0..rng.below(8) {
+    if rng.chance(0.3) {
+      whole = wholes[rng.below(wholes.size)]
+      spans.push((caption.size, caption.size + whole.size))
+      caption.add(whole)
+    } else {
+      caption.add(sample_words[rng.below(sample_words.size)])
+    }
+
+    while rng.chance(0.6) { caption.add(blanks[rng.below(blanks.size)]) }
+  }
+
+  Sample { caption, spans }
+}
+
+// Stet's own segmenter is the judge of what people see.
+test "no fold is too long, splits anything, or is wrong about what it hides" (seed: u64) {
+  var rng = random.new(seed)
+  Sample { caption, spans } = make_sample(edit rng)
+  ending = endings[rng.below(endings.size)]
+  characters = unicode.graphemes(caption).list()
+  for max_lines in 1..=line_count(caption) {
+    for limit in length(ending)..=length(ending) + characters.size {
+      (text, kept, has_more) = folded(caption, limit, max_lines, ending)
+      expect unicode.grapheme_count(text) <= limit and line_count(text) <= max_lines
+      expect text == caption[..kept] + if has_more { ending } else { "" }
+      expect has_more == not is_blank(caption[kept..])
+      expect not spans.any(((start, end)) => start < kept < end)
+
+      shown = unicode.graphemes(caption[..kept]).list()
+      expect shown == characters[..shown.size]
+    }
+  }
+}
+
+fn expect_plain_fold(caption: Str, limit: Size, max_lines: Size, ending: Str, joins: JoinTable) {
+  expect fold(caption, limit, max_lines, ending, joins)
+    == plain_fold.fold(caption, limit, max_lines, ending, joins)
+}
+
+// The second table gives any roles to line breaks, spaces and invisible code points.
+test "folds match the plain version" (seed: u64) {
+  var rng = random.new(seed)
+  caption = make_sample(edit rng).caption
+  ending = endings[rng.below(endings.size)]
+  custom = JoinTable.new("\u{85}\u{2028}\u{2800}\u{200d}\u{fe0f}\u{3164}".char_list().map(char => {
+    Entry { first: char, last: char, role: Role.all[rng.below(Role.all.size)] }
+  }))
+
+  for spare in 0..=caption.char_count() {
+    max_lines = 1 + rng.below(line_count(caption))
+    expect_plain_fold(caption, length(ending) + spare, max_lines, ending, standard_joins)
+    expect_plain_fold(caption, length(ending, custom) + spare, max_lines, ending, custom)
+  }
+}
+
+test "every short caption's fold matches the plain version" {
+  pieces = ["a", "#", " ", "\r", "\n", "\u{3164}", "\u{fe0f}"]
+  start = each(pieces) + each(pieces)
+  for third in pieces {
+    for fourth in pieces {
+      for limit in 1..=4 {
+        for max_lines in [1, 2] {
+          expect_plain_fold("{start}{third}{fourth}", limit, max_lines, "…", standard_joins)
+        }
+      }
+    }
+  }
+}
+
+test "folds of a made-up feed match the plain version" (seed: u64) {
+  for caption in feed.make(3, seed) {
+    for max_lines in [1, 3] {
+      expect_plain_fold(caption, 125, max_lines, "… more", standard_joins)
+    }
+  }
+}

@@ -1,0 +1,51 @@
+// A plain version of `fold`, written from the README, for calls that aren't refused. It tries every
+// start of a blank end, and measures each text anew.
+
+import captions { Folded, JoinTable }
+import unicode
+import ./plain
+import ./plain_preview
+
+pub fn fold(caption: Str, limit: Size, max_lines: Size, ending: Str, joins: JoinTable) -> Folded {
+  stops = plain.cursor_stops(caption, joins)
+  tags = plain_preview.tag_spans(caption)
+  blank_end = stops.first_where(at => {
+    is_blank(caption[at..]) and not tags.any(((start, end)) => start < at < end)
+  }) else panic("an empty end is blank")
+
+  for kept in [caption.size, blank_end] {
+    text = caption[..kept]
+    if length(text, joins) <= limit and line_count(text) <= max_lines {
+      return Folded { text, kept, has_more: false }
+    }
+  }
+
+  var room = limit - length(ending, joins)
+  if line_breaks(caption).get(max_lines - 1) is some(line_break) {
+    room = min(room, stops[1..].count(end => end <= line_break))
+  }
+
+  kept = plain_preview.best_cut(caption, room, joins)
+  Folded { text: "{caption[..kept]}{ending}", kept, has_more: true }
+}
+
+pub fn is_blank(text: Str) -> Bool {
+  text.char_list().all(char => plain_preview.is_space(char) or unicode.is_default_ignorable(char))
+}
+
+pub fn line_count(text: Str) -> Int { line_breaks(text).size + 1 }
+
+// Returns the byte offset where each line break starts.
+fn line_breaks(text: Str) -> List<Int> {
+  var found = List<Int>(), at = 0, previous = ' '
+  for char in text.chars {
+    is_break = char is '\n' | '\r' | '\u{b}' | '\u{c}' | '\u{85}' | '\u{2028}' | '\u{2029}'
+    if is_break and (previous, char) != ('\r', '\n') { found.push(at) }
+    at += char.utf8_size()
+    previous = char
+  }
+
+  found
+}
+
+fn length(text: Str, joins: JoinTable) -> Int { plain.cursor_stops(text, joins).size - 1 }
