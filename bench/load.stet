@@ -1,5 +1,6 @@
 // Times what a photo service does with its feed: every caption is counted and given a preview of
 // 125 characters, one in four also gets a preview of 40, and one in ten has its stops listed.
+// A fold is timed by itself.
 //
 // It prints checksums of the answers, and logs the best pass of the whole load and of each call.
 // An argument sets the number of captions, as for a feed that fits in the processor's cache.
@@ -16,6 +17,7 @@ table Part       | total: Int {
   preview_of_125 | 5_000_000
   preview_of_40  | 5_000_000
   cursor_stops   | 5_000_000
+  fold_of_125    | 5_000_000
 }
 
 fn serve(texts: [Text]) -> Int {
@@ -41,6 +43,7 @@ fn run(part: Part, texts: [Text]) -> Int {
     :preview_of_125 => texts.sum(text => captions.preview(text, 125).size)
     :preview_of_40 => texts.sum(text => captions.preview(text, 40).size)
     :cursor_stops => texts.sum(text => middle_stop(text))
+    :fold_of_125 => texts.sum(text => captions.fold(text, 125, 2, "… more").text.size)
   }
 }
 

@@ -56,12 +56,16 @@ fn measure(texts: [Text], work: fn(Str) -> Int) -> Text {
   "{per_caption} ns {(F64(texts.sum(text => text.size)) / nanoseconds).to_fixed(2).pad_start(5)} GB/s"
 }
 
+fn folded_size(caption: Str) -> Int {
+  captions.fold(caption, 125, 2, "… more").text.size catch _ { panic("the ending fits") }
+}
+
 fn print_row(cells: [Str]) {
   Console.print(cells.map(cell => cell.pad_start(20)).join(""))
 }
 
 fn main() {
-  print_row(["feed", "grapheme_count", "length", "cursor_stops", "preview of 125"])
+  print_row(["feed", "grapheme_count", "length", "cursor_stops", "preview of 125", "fold of 125"])
   for feed in Feed.all {
     texts = make_captions(feed)
     if texts.any(text => captions.length(text) != unicode.grapheme_count(text)) {
@@ -74,6 +78,7 @@ fn main() {
       measure(texts, text => captions.length(text)),
       measure(texts, text => captions.cursor_stops(text).size),
       measure(texts, text => captions.preview(text, 125).size),
+      measure(texts, text => folded_size(text)),
     ])
   }
 }

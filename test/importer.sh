@@ -34,7 +34,8 @@ fn main() -> u8 {
     if captions.length(caption) != count
         or captions.cursor_stops(caption).size != count + 1
         or captions.preview(caption, count) != caption
-        or captions.preview(caption, count - 1) != "{body}…" {
+        or captions.preview(caption, count - 1) != "{body}…"
+        or captions.fold(caption, count - 1, count, "… more").text != "{body}… more" {
       Log.line("a caption of {word} got a wrong answer")
       return 1
     }
@@ -44,6 +45,17 @@ fn main() -> u8 {
   if captions.preview("Prints: {"a/".repeat(2_000_000)}t.co", 125) != "Prints:…" {
     Log.line("a long address was cut")
     return 1
+  }
+
+  for line_break in ["\n", "\r", "\r\n", "\u{b}", "\u{c}", "\u{85}", "\u{2028}", "\u{2029}"] {
+    lines = 1_000_000
+    body = "it’s{line_break}".repeat(lines - 1) + "end"
+    caption = body + line_break.repeat(lines)
+    if captions.fold(caption, caption.size, lines, "… more").text != body
+        or captions.fold("{caption}.", caption.size, lines, "… more").text != "{body}… more" {
+      Log.line("a million lines were folded wrongly")
+      return 1
+    }
   }
 
   0

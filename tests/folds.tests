@@ -238,3 +238,34 @@ test "folds of a made-up feed match the plain version" (seed: u64) {
     }
   }
 }
+
+// The bitmap has room for 1 KB at first.
+test "a caption can be folded at the edge of the bitmap" {
+  edge = each(64, 1024, 2048)
+  for size in edge - 2..=edge + 2 {
+    text = "a".repeat(size)
+    expect folded(text, size, 1) == (text, size, false)
+    expect folded(text, size - 1, 1, "") == (text[1..], size - 1, true)
+    for limit in [size, size + 1, 1 << 56] {
+      expect folded("{text}\r\n", limit, 1) == (text, size, false)
+      expect folded("{text}\u{2028}b", limit, 1, "") == (text, size, true)
+    }
+  }
+}
+
+// Work that grew with the square of the size would take hours on these.
+test "a huge caption or ending is folded in one pass" {
+  n = 200_000
+  fillers = "\u{3164}".repeat(n)
+  expect folded("a" + "\r\n".repeat(n), n, n) == ("a", 1, false)
+  expect folded("a" + "\n".repeat(n) + "b", 2 * n, n) == ("a… more", 1, true)
+  expect folded("a\n".repeat(n) + "b", 4 * n, n).1 == 2 * n - 1
+  expect folded("a{fillers}\n", 2 * n, 1) == ("a", 1, false)
+  expect folded("a #b{fillers}\n", 2 * n, 1) == ("a #b{fillers}", 4 + 3 * n, false)
+  expect folded("a #b{fillers}\n", n, 1) == ("a… more", 1, true)
+  expect folded("a" + "\u{fe0f}".repeat(n) + "\n", 125, 1).1 == 1 + 3 * n
+
+  ending = " ".repeat(n)
+  expect folded("a\nb", n + 1, 1, ending) == ("a{ending}", 1, true)
+  expect fold("a\nb", n + 1, 1, "{ending}\n") fails :ending_has_line_break
+}
