@@ -116,8 +116,13 @@ pub fn fold(
   ending: Str,
   joins: JoinTable = standard_joins,
 ) -> Folded fails FoldError {
-  room = folding.room_beside(ending, limit, max_lines, joins)
-  cut = folding.cut(caption, limit, max_lines, room, joins)
-  text = "{caption[..cut.kept]}{if cut.has_more { ending } else { "" }}"
+  cut = folding.cut(caption, limit, max_lines, ending, joins)
+  added = if cut.has_more { ending } else { "" }
+
+  // Interpolation would allocate twice, since it doesn't know the ending's size.
+  var text = ""
+  text.reserve(cut.kept + added.size)
+  text.add(caption[..cut.kept])
+  text.add(added)
   Folded { text, kept: cut.kept, has_more: cut.has_more }
 }

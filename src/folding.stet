@@ -23,30 +23,34 @@ FoldError is Shown {
   }
 }
 
-// Returns how many characters fit beside an ending, or refuses the fold.
-pub simd fn room_beside(ending: Str, limit: Size, max_lines: Size, joins: JoinTable) -> Size
-    fails FoldError {
-  if max_lines == 0 { fail :no_lines }
-  if not (ending.is_empty() or ending.starts_with("…") or ending.starts_with(" ")) {
-    fail :ending_begins_wrongly
-  }
-
-  if lines.end_of(ending, 1, ending.size) is not none { fail :ending_has_line_break }
-  Size.of(limit - scan.count(ending, joins)) else fail :ending_too_long
-}
-
 // How many of a caption's bytes are shown, and whether the ending follows them.
 pub data Cut { kept: Size, has_more: Bool }
 
-// Returns where to fold a caption. If the ending follows, at most `room` characters come before it.
-pub fn cut(caption: Str, limit: Size, max_lines: Size, room: Size, joins: JoinTable) -> Cut {
-  require max_lines > 0, room <= limit
+// Returns where to fold a caption, or refuses to.
+pub simd fn cut(caption: Str, limit: Size, max_lines: Size, ending: Str, joins: JoinTable) -> Cut
+    fails FoldError {
+  if refusal(limit, max_lines, ending, joins) is some(reason) { fail reason }
+
+  // No text has more characters than bytes, so a short caption needn't be counted.
+  if caption.size <= limit and lines.end_of(caption, max_lines, caption.size) is none {
+    return Cut { kept: caption.size, has_more: false }
+  }
 
   var near = [u64(0); trimming.usual_blocks]
-  if cut_within(caption, limit, max_lines, room, joins, edit near) is some(found) { return found }
+  if cut_within(caption, limit, max_lines, ending, joins, edit near) is some(found) { return found }
 
   var all = List.filled(caption.size.ceil_div(block_size), u64(0))
-  cut_within(caption, limit, max_lines, room, joins, edit all) else never
+  cut_within(caption, limit, max_lines, ending, joins, edit all) else never
+}
+
+inline fn refusal(limit: Size, max_lines: Size, ending: Str, joins: JoinTable) -> FoldError? {
+  if max_lines == 0 { return :no_lines }
+  if not (ending.is_empty() or ending.starts_with("…") or ending.starts_with(" ")) {
+    return :ending_begins_wrongly
+  }
+
+  if lines.end_of(ending, 1, ending.size) is not none { return :ending_has_line_break }
+  if ending.size > limit and scan.count(ending, joins) > limit { :ending_too_long } else { none }
 }
 
 // Returns none if it would have to scan more blocks than `starts` has room for.
@@ -54,43 +58,51 @@ simd fn cut_within(
   caption: Str,
   limit: Size,
   max_lines: Size,
-  room: Size,
+  ending: Str,
   joins: JoinTable,
   edit starts: [u64],
 ) -> Cut? {
-  require max_lines > 0, room <= limit, starts.size > 0
+  require max_lines > 0, starts.size > 0
 
   scanned = scan.record(caption, limit, joins, edit starts)
-  if scanned.characters <= limit and scanned.blocks * block_size < caption.size { return none }
+  end = min(scanned.blocks * block_size, caption.size)
+  if scanned.characters <= limit and end < caption.size { return none }
 
-  // The first `count` characters, which end at `fitting`, are as many as both limits allow.
-  var count = min(scanned.characters, limit), fitting = caption.size
-  if count < scanned.characters {
-    fitting = bitmap.select_from_end(starts[..scanned.blocks], scanned.characters - 1 - count)
+  // A caller's table can put a line break inside a character.
+  var line_end = end, on_lines = scanned.characters
+  if lines.end_of(caption, max_lines, end) is some(line_break) {
+    line_end = bitmap.last_up_to(starts, line_break)
+    on_lines = bitmap.count_between(starts, 0, line_end)
+  } else if scanned.characters <= limit {
+    return Cut { kept: caption.size, has_more: false }
   }
 
-  if lines.end_of(caption, max_lines, fitting) is some(line_break) {
-    // A caller's table can put a line break inside a character.
-    fitting = bitmap.last_up_to(starts, line_break)
-    count = bitmap.count_between(starts, 0, fitting)
+  if blank_end(caption, starts, end) is some(kept)
+      and bitmap.count_between(starts, 0, kept) <= min(limit, on_lines) {
+    return Cut { kept, has_more: false }
   }
 
-  if fitting == caption.size { return Cut { kept: fitting, has_more: false } }
-  if blank_end(caption, starts, fitting) is some(kept) { return Cut { kept, has_more: false } }
+  room = limit - scan.count(ending, joins)
+  if on_lines <= room {
+    // The quick search only looks for ordinary spaces, and would give up at the line break.
+    return Cut {
+      kept: trimming.best_cut(caption, starts, line_end, on_lines, joins),
+      has_more: true,
+    }
+  }
 
-  count = min(count, room)
-  most = bitmap.select_from_end(starts[..scanned.blocks], scanned.characters - 1 - count)
-  Cut { kept: trimming.cut_up_to(caption, starts, most, count, joins), has_more: true }
+  most = bitmap.select_from_end(starts[..scanned.blocks], scanned.characters - 1 - room)
+  Cut { kept: trimming.cut_up_to(caption, starts, most, room, joins), has_more: true }
 }
 
-// Returns where a caption's blank end starts, unless that's after byte `most`.
-inline fn blank_end(caption: Str, starts: [u64], most: Size) -> Size? {
-  require most < caption.size, most / block_size < starts.size
+// Returns where a caption's blank end starts, if that's before byte `end`.
+inline fn blank_end(caption: Str, starts: [u64], end: Size) -> Size? {
+  require end <= block_size * starts.size
 
   gap = gaps.trailing_start(caption)
-  if gap > most { return none }
+  if gap >= end { return none }
 
-  for at in tags.end_in_gap(caption, gap)..most + 1 {
+  for at in tags.end_in_gap(caption, gap)..end {
     if bitmap.has(starts, at) { return at }
   }
 

@@ -49,6 +49,9 @@ pub fn start_around(caption: Str, at: Size) -> Size? {
     not splits_a_tag(caption, at)
   }
 
+  // A fold usually ends before one of these, so it's worth not reading the word before it.
+  if caption.get(at) is some('\n' | '\r') { return none }
+
   // No tag holds a second sign, so only the nearest one matters.
   var before = caption[..at]
   while before.next_back() is some(char) {

@@ -97,7 +97,13 @@ internal inline fn cut_up_to(
 // Returns the best cut up to `most`, which keeps `room` characters. It's the last clean cut at the
 // end of a word, unless that wastes over half of the room, and otherwise the last clean cut of any
 // kind.
-fn best_cut(caption: Str, starts: [u64], most: Size, room: Size, joins: JoinTable) -> Size {
+internal fn best_cut(
+  caption: Str,
+  starts: [u64],
+  most: Size,
+  room: Size,
+  joins: JoinTable,
+) -> Size {
   require most < caption.size, most / block_size < starts.size
 
   spec roles = roles_of(joins)
