@@ -53,10 +53,25 @@ pub fn ties_across(caption: Str, at: Size) -> Bool {
   false
 }
 
+// Says whether a caption has only spaces and invisible code points from byte `from` on.
+pub spec fn is_blank_from(caption: Str, from: Int) -> Bool {
+  every at in from..caption.size {
+    if char_at(caption, at) is some(char) { is_space(char) or is_invisible(char) }
+  }
+}
+
 // Returns where the spaces and invisible code points at a caption's end begin.
 pub inline fn trailing_start(caption: Str) -> Size {
+  claim caption.is_boundary(result) and is_blank_from(caption, result)
+  claim every at in 0..result { not (caption.is_boundary(at) and is_blank_from(caption, at)) }
+
   var before = caption
   while before.next_back() is some(char) {
+    invariant before.size <= caption.size
+    invariant before == caption.bytes[..before.size] and caption.is_boundary(before.size)
+    invariant is_blank_from(caption, before.size)
+
+    prove char_at(caption, before.size) == char
     if not (is_space(char) or is_invisible(char)) { return before.size + char.utf8_size() }
   }
 

@@ -3,6 +3,7 @@
 
 part proofs/tags
 
+import ./gaps
 import ./keycaps { is_keycap }
 import ./letters
 import ./utf8 { char_at }
@@ -50,7 +51,10 @@ pub fn start_around(caption: Str, at: Size) -> Size? {
   }
 
   // A fold usually ends before one of these, so it's worth not reading the word before it.
-  if caption.get(at) is some('\n' | '\r') { return none }
+  if caption.get(at) is some('\n' | '\r') {
+    proof space_splits_no_tag(caption, at)
+    return none
+  }
 
   // No tag holds a second sign, so only the nearest one matters.
   var before = caption[..at]
@@ -127,16 +131,39 @@ fn body_reaches(caption: Str, kind: Kind, body: Size, at: Size) -> Bool {
 
 // Returns the first offset from byte `from` on that splits no tag, in a caption that has only
 // spaces and invisible code points from there on. A tag can hold some of those, such as joiners.
-pub fn end_in_gap(caption: Str, from: Size) -> Size {
+internal fn end_in_gap(caption: Str, from: Size) -> Size {
   require caption.is_boundary(from)
+  proved require gaps.is_blank_from(caption, from)
 
-  start = start_around(caption, from) else return from
+  claim from <= result <= caption.size
+  claim every at in from..caption.size + 1 {
+    if caption.is_boundary(at) { splits_a_tag(caption, at) == (at < result) }
+  }
+
+  start = start_around(caption, from) else {
+    proof stays_outside(caption, from)
+    return from
+  }
+
   var tag = caption[start..]
   kind = kind_of(tag.next_char() else never) else never
 
   var end = from
   for char in caption[from..].chars {
-    if not is_part(kind, char) { break }
+    invariant from <= end <= caption.size
+      and _rest == caption.bytes[end..]
+      and caption.is_boundary(end)
+    invariant every at in from..end { tag_reaches(caption, start, at) }
+
+    prove char_at(caption, end) == char
+    proof blank_is_no_punctuation(char)
+    if not is_part(kind, char) {
+      proof is_only_tag(caption, start, from, end)
+      prove not splits_a_tag(caption, end)
+      proof stays_outside(caption, end)
+      return end
+    }
+
     end += char.utf8_size()
   }
 
