@@ -7,7 +7,10 @@ import ./src/addresses
 import ./src/characters { character_count, starts_character }
 import ./src/cuts
 import ./src/folding
+import ./src/folds
+import ./src/gaps
 import ./src/join_table { roles_of }
+import ./src/lines
 import ./src/rules
 import ./src/scan
 import ./src/standard
@@ -116,6 +119,54 @@ pub fn fold(
   ending: Str,
   joins: JoinTable = standard_joins,
 ) -> Folded fails FoldError {
+  spec roles = roles_of(joins)
+
+  // It's refused for the first reason that applies, and for no other.
+  claim if max_lines == 0 {
+    fails :no_lines
+  } else if not folds.stands_apart(ending) {
+    fails :ending_begins_wrongly
+  } else if lines.line_count(ending) > 1 {
+    fails :ending_has_line_break
+  } else if character_count(ending, roles) > limit {
+    fails :ending_too_long
+  } else {
+    succeeds
+  }
+
+  // It never exceeds either limit, ending included.
+  claim if succeeds {
+    character_count(result.text, roles) <= limit and lines.line_count(result.text) <= max_lines
+  }
+
+  // It's the caption's own beginning, of the size that it reports, and the ending if there's more.
+  claim if succeeds {
+    result.kept <= caption.size
+      and result.text == caption.bytes[..result.kept] + if result.has_more { ending } else { "" }
+  }
+
+  // It splits no character, tag or address, and the ending joins nothing.
+  claim if succeeds {
+    folds.is_stop(caption, roles, result.kept)
+      and not tags.splits_a_tag(caption, result.kept)
+      and not addresses.splits_an_address(caption, result.kept)
+      and folds.is_stop(result.text, roles, result.kept)
+  }
+
+  // There's more exactly when what's left out isn't all spaces and invisible code points.
+  claim if succeeds {
+    result.has_more == not gaps.is_blank_from(caption, result.kept)
+  }
+
+  // It's the whole caption if that fits, or else all but its blank end, or else the best cut.
+  spec wanted = folds.Fold { caption, roles, limit, max_lines }
+  claim if succeeds {
+    wanted.is_right(character_count(ending, roles), result.kept, result.has_more)
+  }
+
+  claim never panics
+  claim terminates
+
   cut = folding.cut(caption, limit, max_lines, ending, joins)
   added = if cut.has_more { ending } else { "" }
 
@@ -124,5 +175,6 @@ pub fn fold(
   text.reserve(cut.kept + added.size)
   text.add(caption[..cut.kept])
   text.add(added)
+  proof wanted.is_harmless(ending, cut.kept, cut.has_more, text)
   Folded { text, kept: cut.kept, has_more: cut.has_more }
 }

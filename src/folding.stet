@@ -1,8 +1,12 @@
 // Chooses where a folded caption ends.
 
 import ./bitmap
+import ./characters { character_count, count_before }
+import ./code_map { CodeMap }
+import ./cuts
+import ./folds { Fold }
 import ./gaps
-import ./join_table { JoinTable }
+import ./join_table { JoinTable, roles_of }
 import ./lines
 import ./scan
 import ./tags
@@ -23,12 +27,38 @@ FoldError is Shown {
   }
 }
 
+// Returns why a fold should be refused, if it should.
+pub spec fn reason_to_refuse(
+  limit: Int,
+  max_lines: Int,
+  ending: Str,
+  roles: CodeMap,
+) -> FoldError? {
+  if max_lines == 0 { return :no_lines }
+  if not folds.stands_apart(ending) { return :ending_begins_wrongly }
+  if lines.line_count(ending) > 1 { return :ending_has_line_break }
+  if character_count(ending, roles) > limit { :ending_too_long } else { none }
+}
+
 // How many of a caption's bytes are shown, and whether the ending follows them.
 pub data Cut { kept: Size, has_more: Bool }
 
 // Returns where to fold a caption, or refuses to.
 pub simd fn cut(caption: Str, limit: Size, max_lines: Size, ending: Str, joins: JoinTable) -> Cut
     fails FoldError {
+  spec roles = roles_of(joins)
+  spec fold = Fold { caption, roles, limit, max_lines }
+  claim match reason_to_refuse(limit, max_lines, ending, roles) {
+    none => succeeds and fold.is_right(character_count(ending, roles), result.kept, result.has_more)
+    some(:no_lines) => fails :no_lines
+    some(:ending_begins_wrongly) => fails :ending_begins_wrongly
+    some(:ending_has_line_break) => fails :ending_has_line_break
+    some(:ending_too_long) => fails :ending_too_long
+  }
+
+  claim never panics
+  claim terminates
+
   if refusal(limit, max_lines, ending, joins) is some(reason) { fail reason }
 
   // No text has more characters than bytes, so a short caption needn't be counted.
@@ -44,12 +74,18 @@ pub simd fn cut(caption: Str, limit: Size, max_lines: Size, ending: Str, joins: 
 }
 
 inline fn refusal(limit: Size, max_lines: Size, ending: Str, joins: JoinTable) -> FoldError? {
+  claim result == reason_to_refuse(limit, max_lines, ending, roles_of(joins))
+
   if max_lines == 0 { return :no_lines }
   if not (ending.is_empty() or ending.starts_with("…") or ending.starts_with(" ")) {
     return :ending_begins_wrongly
   }
 
-  if lines.end_of(ending, 1, ending.size) is not none { return :ending_has_line_break }
+  if lines.end_of(ending, 1, ending.size) is some(_line_break) {
+    proof lines.breaks_grow(ending, _line_break, ending.size)
+    return :ending_has_line_break
+  }
+
   if ending.size > limit and scan.count(ending, joins) > limit { :ending_too_long } else { none }
 }
 
@@ -64,24 +100,56 @@ simd fn cut_within(
 ) -> Cut? {
   require max_lines > 0, starts.size > 0
 
+  spec roles = roles_of(joins)
+  spec fold = Fold { caption, roles, limit, max_lines }
+  proved require character_count(ending, roles) <= limit
+
+  claim if result is some(found) {
+    fold.is_right(character_count(ending, roles), found.kept, found.has_more)
+  } else {
+    starts.size * block_size < caption.size
+  }
+
+  claim never panics
+  claim terminates
+
   scanned = scan.record(caption, limit, joins, edit starts)
   end = min(scanned.blocks * block_size, caption.size)
+  proof cuts.counts_whole(caption, roles, block_size * scanned.blocks)
+  prove scanned.characters == count_before(caption, roles, end)
   if scanned.characters <= limit and end < caption.size { return none }
+
+  proof cuts.is_made_of_blocks(starts, caption, roles, scanned.blocks)
+  proof cuts.bitmap_counts(starts, caption, roles, block_size * scanned.blocks)
+  proof cuts.bitmap_counts(starts[..scanned.blocks], caption, roles, block_size * scanned.blocks)
 
   // A caller's table can put a line break inside a character.
   var line_end = end, on_lines = scanned.characters
   if lines.end_of(caption, max_lines, end) is some(line_break) {
+    proof cuts.bitmap_begins(starts, caption, roles, end)
     line_end = bitmap.last_up_to(starts, line_break)
     on_lines = bitmap.count_between(starts, 0, line_end)
+    proof fold.ends_at_break(line_end, line_break)
+    proof lines.breaks_grow(caption, line_break, caption.size)
+    proof cuts.counts_grow(caption, roles, line_end, end)
   } else if scanned.characters <= limit {
     return Cut { kept: caption.size, has_more: false }
+  } else {
+    proof fold.has_lines_to(end)
   }
 
-  if blank_end(caption, starts, end) is some(kept)
+  spec blank = folds.blank_end_from(caption, roles, 0)
+  prove min(limit, on_lines) == min(limit, fold.characters_on_lines())
+  prove min(limit, on_lines) < scanned.characters
+  prove not fold.fits_before(caption.size)
+  proof fold.fits_by_count(blank)
+  proof cuts.counts_grow(caption, roles, min(end, blank), blank)
+  if blank_end(caption, starts, end, proof_only(roles)) is some(kept)
       and bitmap.count_between(starts, 0, kept) <= min(limit, on_lines) {
     return Cut { kept, has_more: false }
   }
 
+  prove not fold.fits_before(blank)
   room = limit - scan.count(ending, joins)
   if on_lines <= room {
     // The quick search only looks for ordinary spaces, and would give up at the line break.
@@ -96,8 +164,12 @@ simd fn cut_within(
 }
 
 // Returns where a caption's blank end starts, if that's before byte `end`.
-inline fn blank_end(caption: Str, starts: [u64], end: Size) -> Size? {
-  require end <= block_size * starts.size
+inline fn blank_end(caption: Str, starts: [u64], end: Size, roles: ProofOnly<CodeMap>) -> Size? {
+  require end <= caption.size
+  proved require cuts.is_bitmap(starts, caption, roles, end)
+
+  spec blank = folds.blank_end_from(caption, roles, 0)
+  claim if result is some(at) { at == blank and at < end } else { blank >= end }
 
   gap = gaps.trailing_start(caption)
   if gap >= end { return none }

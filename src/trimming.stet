@@ -90,7 +90,15 @@ internal inline fn cut_up_to(
   room: Size,
   joins: JoinTable,
 ) -> Size {
-  quick_cut.at_space(caption, starts, most, room, proof_only(roles_of(joins)))
+  require most < caption.size, most / block_size < starts.size
+
+  spec roles = roles_of(joins)
+  proved require is_start_number(caption, roles, most, room),
+    cuts.is_bitmap(starts, caption, roles, most + 1)
+
+  claim result <= most and cuts.is_best(caption, roles, room, result)
+
+  quick_cut.at_space(caption, starts, most, room, proof_only(roles))
     else best_cut(caption, starts, most, room, joins)
 }
 

@@ -168,7 +168,7 @@ pub proof fn is_harmless(caption: Str, roles: CodeMap, room: Int, cut: Int, show
 }
 
 // Two texts that begin alike have the same characters there.
-proof fn reads_alike(a: Str, b: Str, roles: CodeMap, size: Int, end: Int) {
+pub proof fn reads_alike(a: Str, b: Str, roles: CodeMap, size: Int, end: Int) {
   require 0 <= end <= size, a.is_boundary(size), size <= b.size, a.bytes[..size] == b.bytes[..size]
   decreases end
 

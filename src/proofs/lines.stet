@@ -32,3 +32,31 @@ pub proof fn breaks_grow(text: Str, from: Int, to: Int) {
 
   if from < to { breaks_grow(text, from, to - 1) }
 }
+
+// Two texts that begin alike have the same line breaks there.
+pub proof fn reads_alike(a: Str, b: Str, size: Int, end: Int) {
+  require 0 <= end <= size, a.is_boundary(size), size <= b.size, a.bytes[..size] == b.bytes[..size]
+  decreases end
+
+  claim breaks_before(a, end) == breaks_before(b, end)
+
+  if end > 0 {
+    reads_alike(a, b, size, end - 1)
+    prove char_at(a, end - 1) == char_at(b, end - 1)
+    prove char_at(a, end - 2) == char_at(b, end - 2)
+  }
+}
+
+pub proof fn adds_no_break(shown: Str, cut: Int, ending: Str, end: Int) {
+  require 0 <= cut <= shown.size, shown.bytes[cut..] == ending.bytes
+  require 0 <= end <= ending.size, breaks_before(ending, end) == 0
+  decreases end
+
+  claim breaks_before(shown, cut + end) == breaks_before(shown, cut)
+
+  if end > 0 {
+    adds_no_break(shown, cut, ending, end - 1)
+    prove char_at(shown, cut + end - 1) == char_at(ending, end - 1)
+    prove end == 1 or char_at(shown, cut + end - 2) == char_at(ending, end - 2)
+  }
+}

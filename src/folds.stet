@@ -1,0 +1,88 @@
+// What a fold should show, for claims to use. None of this is compiled.
+
+part proofs/folds
+
+import ./addresses
+import ./characters { character_count, count_before, starts_character, state_at }
+import ./code_map { CodeMap }
+import ./cuts
+import ./gaps
+import ./letters
+import ./lines { breaks_before, line_count }
+import ./tags
+import ./utf8 { char_at }
+
+// A caption, and the table and limits that it's folded by.
+pub spec data Fold { caption: Text, roles: CodeMap, limit: Int, max_lines: Int }
+
+// Says whether the caption's first `kept` bytes are the ones to show, and whether an ending of
+// `ending_length` characters should follow them.
+pub spec fn Fold.is_right(self, ending_length: Int, kept: Int, has_more: Bool) -> Bool {
+  blank_end = blank_end_from(@caption, @roles, 0)
+  if @fits_before(@caption.size) { return kept == @caption.size and not has_more }
+  if @fits_before(blank_end) { return kept == blank_end and not has_more }
+
+  room = min(@limit - ending_length, @characters_on_lines())
+  has_more and 0 <= kept < @caption.size and cuts.is_best(@caption, @roles, room, kept)
+}
+
+// Says whether what's before byte `end` is within both limits.
+pub spec fn Fold.fits_before(self, end: Int) -> Bool {
+  count_before(@caption, @roles, end) <= @limit and breaks_before(@caption, end) + 1 <= @max_lines
+}
+
+// Returns how many whole characters come before the line break that would start one line too many,
+// or how many there are if none would.
+pub spec fn Fold.characters_on_lines(self) -> Int {
+  end = end_of_lines(@caption, @max_lines, @caption.size)
+  count_before(@caption, @roles, end) - Int(not is_stop(@caption, @roles, end))
+}
+
+// Returns the last offset, up to `end`, that has at most `max_lines` lines before it.
+spec fn end_of_lines(caption: Str, max_lines: Int, end: Int) -> Int {
+  decreases end
+
+  claim 0 <= result <= max(end, 0)
+  claim max_lines <= 0 or breaks_before(caption, result) < max_lines
+  claim every at in result + 1..end + 1 { breaks_before(caption, at) >= max_lines }
+
+  if end <= 0 { return 0 }
+  if breaks_before(caption, end) < max_lines {
+    end
+  } else {
+    end_of_lines(caption, max_lines, end - 1)
+  }
+}
+
+// Returns the first offset, from `from` on, where the blank end could start. From 0, that's where
+// it does.
+pub spec fn blank_end_from(caption: Str, roles: CodeMap, from: Int) -> Int {
+  decreases caption.size - from
+
+  claim min(from, caption.size) <= result <= caption.size
+  claim result == caption.size or can_start_blank_end(caption, roles, result)
+  claim every at in from..result { not can_start_blank_end(caption, roles, at) }
+
+  if from >= caption.size { return caption.size }
+  if can_start_blank_end(caption, roles, from) {
+    from
+  } else {
+    blank_end_from(caption, roles, from + 1)
+  }
+}
+
+pub spec fn can_start_blank_end(caption: Str, roles: CodeMap, at: Int) -> Bool {
+  starts_character(caption, roles, at)
+    and gaps.is_blank_from(caption, at)
+    and not tags.splits_a_tag(caption, at)
+}
+
+// Says whether byte `at` is the start of a visible character, or the caption's end.
+pub spec fn is_stop(caption: Str, roles: CodeMap, at: Int) -> Bool {
+  at == caption.size or starts_character(caption, roles, at)
+}
+
+// Says whether an ending is empty, or begins with an ellipsis or a space.
+pub spec fn stands_apart(ending: Str) -> Bool {
+  ending.size == 0 or char_at(ending, 0) is some('…' | ' ')
+}

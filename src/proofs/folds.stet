@@ -1,0 +1,118 @@
+// Why a fold's search finds the right cut, and why that cut does no harm.
+
+part of folds
+
+// A text of whole characters fits if it has no more of them than both limits allow.
+pub proof fn Fold.fits_by_count(self, end: Int) {
+  require @max_lines > 0, 0 <= end <= @caption.size, is_stop(@caption, @roles, end)
+
+  claim @fits_before(end)
+    == (count_before(@caption, @roles, end) <= min(@limit, @characters_on_lines()))
+
+  last = end_of_lines(@caption, @max_lines, @caption.size)
+  if end <= last {
+    lines.breaks_grow(@caption, end, last)
+    cuts.counts_grow(@caption, @roles, end, last)
+  } else {
+    cuts.counts_grow(@caption, @roles, last, end)
+  }
+}
+
+// `start` is that of the character which holds the first line break too many.
+pub proof fn Fold.ends_at_break(self, start: Int, line_break: Int) {
+  require 0 <= start <= line_break,
+    lines.starts_break(@caption, line_break),
+    breaks_before(@caption, line_break) == @max_lines - 1
+  require starts_character(@caption, @roles, start),
+    every at in start + 1..line_break + 1 { not starts_character(@caption, @roles, at) }
+
+  claim @characters_on_lines() == count_before(@caption, @roles, start)
+
+  last = end_of_lines(@caption, @max_lines, @caption.size)
+  if line_break < last { lines.breaks_grow(@caption, line_break, last) }
+  prove last == line_break
+  if start < line_break { cuts.follows_character(@caption, @roles, start, line_break) }
+}
+
+// If no line break too many comes before byte `end`, only a character that reaches past it can fail
+// to be on the lines.
+pub proof fn Fold.has_lines_to(self, end: Int) {
+  require 0 <= end <= @caption.size, breaks_before(@caption, end) < @max_lines
+
+  claim @characters_on_lines() >= count_before(@caption, @roles, end) - 1
+
+  cuts.counts_grow(@caption, @roles, end, end_of_lines(@caption, @max_lines, @caption.size))
+}
+
+pub proof fn Fold.is_harmless(self, ending: Str, kept: Int, has_more: Bool, shown: Str) {
+  require characters.is_role_map(@roles), @max_lines > 0, 0 <= kept <= @caption.size
+  require stands_apart(ending), line_count(ending) == 1, character_count(ending, @roles) <= @limit
+  require @is_right(character_count(ending, @roles), kept, has_more)
+  require shown == @caption.bytes[..kept] + if has_more { ending.bytes } else { [] }
+
+  claim character_count(shown, @roles) <= @limit and line_count(shown) <= @max_lines
+  claim is_stop(@caption, @roles, kept) and is_stop(shown, @roles, kept)
+  claim not tags.splits_a_tag(@caption, kept) and not addresses.splits_an_address(@caption, kept)
+  claim has_more == not gaps.is_blank_from(@caption, kept)
+
+  @keeps_what_fits(character_count(ending, @roles), kept, has_more)
+  cuts.reads_alike(@caption, shown, @roles, kept, kept)
+  lines.reads_alike(@caption, shown, kept, kept)
+  if has_more {
+    cuts.tells_prefix(@caption, @roles, kept)
+    counts_ending(shown, @roles, kept, ending, ending.size)
+    lines.adds_no_break(shown, kept, ending, ending.size)
+  }
+}
+
+proof fn Fold.keeps_what_fits(self, ending_length: Int, kept: Int, has_more: Bool) {
+  require @max_lines > 0, 0 <= ending_length <= @limit, @is_right(ending_length, kept, has_more)
+
+  claim @fits_before(kept) and is_stop(@caption, @roles, kept)
+  claim not tags.splits_a_tag(@caption, kept) and not addresses.splits_an_address(@caption, kept)
+  claim has_more == not gaps.is_blank_from(@caption, kept)
+  claim if has_more {
+    (kept == 0 or cuts.is_clean(@caption, @roles, kept))
+      and count_before(@caption, @roles, kept) + ending_length <= @limit
+  }
+
+  blank_end = blank_end_from(@caption, @roles, 0)
+  if has_more {
+    prove kept == 0 or cuts.is_clean(@caption, @roles, kept)
+    prove starts_character(@caption, @roles, kept)
+    @fits_by_count(kept)
+    prove @fits_before(kept)
+
+    // If the rest were blank, the caption would have fitted without its blank end.
+    if blank_end <= kept {
+      cuts.counts_grow(@caption, @roles, blank_end, kept)
+      lines.breaks_grow(@caption, blank_end, kept)
+    }
+
+    prove not can_start_blank_end(@caption, @roles, kept)
+  } else if char_at(@caption, kept) is some(char) {
+    letters.knows_visible(char)
+  }
+}
+
+// An ending that stands apart has the same characters after a cut as it has alone.
+proof fn counts_ending(shown: Str, roles: CodeMap, cut: Int, ending: Str, end: Int) {
+  require characters.is_role_map(roles), 0 <= cut <= shown.size, shown.bytes[cut..] == ending.bytes
+  require stands_apart(ending), state_at(shown, roles, cut) is not :after_prefix
+  require 0 <= end <= ending.size
+  decreases end
+
+  claim count_before(shown, roles, cut + end)
+    == count_before(shown, roles, cut) + count_before(ending, roles, end)
+  claim end == 0
+    or (state_at(shown, roles, cut + end) == state_at(ending, roles, end)
+      and starts_character(shown, roles, cut))
+
+  if end > 0 {
+    counts_ending(shown, roles, cut, ending, end - 1)
+    prove char_at(shown, cut + end - 1) == char_at(ending, end - 1)
+    prove characters.role_at(shown, roles, cut + end - 1)
+      == characters.role_at(ending, roles, end - 1)
+    prove characters.role_at(ending, roles, 0) == :plain
+  }
+}
