@@ -81,11 +81,7 @@ inline fn refusal(limit: Size, max_lines: Size, ending: Str, joins: JoinTable) -
     return :ending_begins_wrongly
   }
 
-  if lines.end_of(ending, 1, ending.size) is some(_line_break) {
-    proof lines.breaks_grow(ending, _line_break, ending.size)
-    return :ending_has_line_break
-  }
-
+  if lines.end_of(ending, 1, ending.size) is not none { return :ending_has_line_break }
   if ending.size > limit and scan.count(ending, joins) > limit { :ending_too_long } else { none }
 }
 
@@ -116,7 +112,6 @@ simd fn cut_within(
   scanned = scan.record(caption, limit, joins, edit starts)
   end = min(scanned.blocks * block_size, caption.size)
   proof cuts.counts_whole(caption, roles, block_size * scanned.blocks)
-  prove scanned.characters == count_before(caption, roles, end)
   if scanned.characters <= limit and end < caption.size { return none }
 
   proof cuts.is_made_of_blocks(starts, caption, roles, scanned.blocks)
@@ -139,9 +134,6 @@ simd fn cut_within(
   }
 
   spec blank = folds.blank_end_from(caption, roles, 0)
-  prove min(limit, on_lines) == min(limit, fold.characters_on_lines())
-  prove min(limit, on_lines) < scanned.characters
-  prove not fold.fits_before(caption.size)
   proof fold.fits_by_count(blank)
   proof cuts.counts_grow(caption, roles, min(end, blank), blank)
   if blank_end(caption, starts, end, proof_only(roles)) is some(kept)
@@ -149,7 +141,6 @@ simd fn cut_within(
     return Cut { kept, has_more: false }
   }
 
-  prove not fold.fits_before(blank)
   room = limit - scan.count(ending, joins)
   if on_lines <= room {
     // The quick search only looks for ordinary spaces, and would give up at the line break.

@@ -67,11 +67,9 @@ pub inline fn trailing_start(caption: Str) -> Size {
 
   var before = caption
   while before.next_back() is some(char) {
-    invariant before.size <= caption.size
     invariant before == caption.bytes[..before.size] and caption.is_boundary(before.size)
     invariant is_blank_from(caption, before.size)
 
-    prove char_at(caption, before.size) == char
     if not (is_space(char) or is_invisible(char)) { return before.size + char.utf8_size() }
   }
 

@@ -58,7 +58,6 @@ pub inline fn end_of(text: Str, count: Size, end: Size) -> Size? {
     at += block_size
   }
 
-  proof breaks_grow(text, end, at)
   none
 }
 

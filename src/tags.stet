@@ -51,10 +51,7 @@ pub fn start_around(caption: Str, at: Size) -> Size? {
   }
 
   // A fold usually ends before one of these, so it's worth not reading the word before it.
-  if caption.get(at) is some('\n' | '\r') {
-    proof space_splits_no_tag(caption, at)
-    return none
-  }
+  if caption.get(at) is some('\n' | '\r') { return none }
 
   // No tag holds a second sign, so only the nearest one matters.
   var before = caption[..at]

@@ -77,7 +77,6 @@ simd fn cut_within(caption: Str, limit: Size, joins: JoinTable, edit starts: [u6
   }
 
   proof cuts.is_made_of_blocks(starts, caption, roles, scanned.blocks)
-  proof cuts.bitmap_counts(starts[..scanned.blocks], caption, roles, end)
   most = bitmap.select_from_end(starts[..scanned.blocks], scanned.characters - limit)
   :cut_at(cut_up_to(caption, starts, most, limit - 1, joins))
 }

@@ -8,14 +8,6 @@ pub proof fn Fold.fits_by_count(self, end: Int) {
 
   claim @fits_before(end)
     == (count_before(@caption, @roles, end) <= min(@limit, @characters_on_lines()))
-
-  last = end_of_lines(@caption, @max_lines, @caption.size)
-  if end <= last {
-    lines.breaks_grow(@caption, end, last)
-    cuts.counts_grow(@caption, @roles, end, last)
-  } else {
-    cuts.counts_grow(@caption, @roles, last, end)
-  }
 }
 
 // `start` is that of the character which holds the first line break too many.
@@ -30,7 +22,6 @@ pub proof fn Fold.ends_at_break(self, start: Int, line_break: Int) {
 
   last = end_of_lines(@caption, @max_lines, @caption.size)
   if line_break < last { lines.breaks_grow(@caption, line_break, last) }
-  prove last == line_break
   if start < line_break { cuts.follows_character(@caption, @roles, start, line_break) }
 }
 
@@ -40,8 +31,6 @@ pub proof fn Fold.has_lines_to(self, end: Int) {
   require 0 <= end <= @caption.size, breaks_before(@caption, end) < @max_lines
 
   claim @characters_on_lines() >= count_before(@caption, @roles, end) - 1
-
-  cuts.counts_grow(@caption, @roles, end, end_of_lines(@caption, @max_lines, @caption.size))
 }
 
 pub proof fn Fold.is_harmless(self, ending: Str, kept: Int, has_more: Bool, shown: Str) {
@@ -78,18 +67,13 @@ proof fn Fold.keeps_what_fits(self, ending_length: Int, kept: Int, has_more: Boo
 
   blank_end = blank_end_from(@caption, @roles, 0)
   if has_more {
-    prove kept == 0 or cuts.is_clean(@caption, @roles, kept)
-    prove starts_character(@caption, @roles, kept)
     @fits_by_count(kept)
-    prove @fits_before(kept)
 
     // If the rest were blank, the caption would have fitted without its blank end.
     if blank_end <= kept {
       cuts.counts_grow(@caption, @roles, blank_end, kept)
       lines.breaks_grow(@caption, blank_end, kept)
     }
-
-    prove not can_start_blank_end(@caption, @roles, kept)
   } else if char_at(@caption, kept) is some(char) {
     letters.knows_visible(char)
   }

@@ -6,8 +6,6 @@ proof fn reads_break(text: Str, at: Int) {
   claim starts_break(text, at)
     == (encodes_break(byte_at(text, at), byte_at(text, at + 1), byte_at(text, at + 2))
       and not (byte_at(text, at) == '\n' and byte_at(text, at - 1) == '\r'))
-
-  prove (char_at(text, at - 1) == '\r') == (byte_at(text, at - 1) == '\r')
 }
 
 proof fn counts_block(text: Str, at: Int, breaks: u64, end: Int) {
@@ -40,11 +38,7 @@ pub proof fn reads_alike(a: Str, b: Str, size: Int, end: Int) {
 
   claim breaks_before(a, end) == breaks_before(b, end)
 
-  if end > 0 {
-    reads_alike(a, b, size, end - 1)
-    prove char_at(a, end - 1) == char_at(b, end - 1)
-    prove char_at(a, end - 2) == char_at(b, end - 2)
-  }
+  if end > 0 { reads_alike(a, b, size, end - 1) }
 }
 
 pub proof fn adds_no_break(shown: Str, cut: Int, ending: Str, end: Int) {
@@ -54,9 +48,5 @@ pub proof fn adds_no_break(shown: Str, cut: Int, ending: Str, end: Int) {
 
   claim breaks_before(shown, cut + end) == breaks_before(shown, cut)
 
-  if end > 0 {
-    adds_no_break(shown, cut, ending, end - 1)
-    prove char_at(shown, cut + end - 1) == char_at(ending, end - 1)
-    prove end == 1 or char_at(shown, cut + end - 2) == char_at(ending, end - 2)
-  }
+  if end > 0 { adds_no_break(shown, cut, ending, end - 1) }
 }

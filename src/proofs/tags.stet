@@ -40,7 +40,6 @@ proof fn stays_outside(caption: Str, from: Int) {
     every at in from..caption.size + 1 { not tag_reaches(caption, start, at) }
   } by {
     if char_at(caption, start) is some(char) { blank_is_no_punctuation(char) }
-    prove not tag_reaches(caption, start, from)
   }
 }
 
