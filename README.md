@@ -11,6 +11,11 @@ fn main() {
   Console.print("{captions.length(caption)}")  // 28
   Console.print("{captions.cursor_stops("a👍🏽b")}")  // [0, 1, 9, 10]
   Console.print(captions.preview(caption, 24))  // Café with 👨‍👩‍👧‍👦 in 🇫🇷…
+
+  // At most 125 characters, on 2 lines.
+  folded = captions.fold("Sunday.\n\n#sunset", 125, 2, "… more")
+  Console.print(folded.text)  // Sunday.… more
+  Console.print("{folded.kept} bytes kept, more to reveal: {folded.has_more}")  // 7, true
 }
 ```
 
@@ -19,8 +24,9 @@ fn main() {
 | `length(caption)` | The number of visible characters. |
 | `cursor_stops(caption)` | The byte offset where each of them starts, and then the caption's end. |
 | `preview(caption, limit)` | The caption if it fits. Otherwise its beginning and `…`, in at most `limit` visible characters. |
+| `fold(caption, limit, max_lines, ending)` | What a feed shows: a `text` within both limits, how many of the caption's bytes it `kept`, and whether the caption `has_more`. |
 
-A caption is a `Str`, so it's always valid UTF-8. If you have bytes, check them with `bytes.utf8()` first. Each call takes time in proportion to the caption's size at most, and there's no limit on that size.
+A caption is a `Str`, so it's always valid UTF-8. If you have bytes, check them with `bytes.utf8()` first. Each call takes time in proportion to the size of the caption and any ending at most, and there's no limit on those sizes.
 
 To try your own captions, build the demo with `stet build demo/main.stet -o tmp/demo`, and run `tmp/demo "Your caption"`.
 
@@ -39,6 +45,25 @@ An address is a run of the ASCII code points from `!` to `~`, taken as far as it
 Any other code point ends the run, so an address with `ö` in it can still be cut from there on: `example.com/schön` can become `example.com/sch…`. If the `ö` comes before any such dot, as in `schön.de`, what's before it can be cut too.
 
 A preview adds nothing to close a change of direction. It can keep a control that starts right-to-left text, such as U+202E, and drop the one that ends it. So isolate a preview from the text that follows it, as HTML's `<bdi>` does.
+
+## What a fold shows
+A line break is LF, CR, CR LF (which is one), U+000B, U+000C, U+0085, U+2028 or U+2029, whatever the table says. A text has one more line than it has line breaks, so empty lines count. **Wrapping isn't counted,** since only your app knows where a long line wraps.
+
+A fold shows the first of these that applies:
+1. A caption that's within both limits is unchanged, and nothing is hidden.
+2. One that fits without its blank end is shown without it and with no ending, and nothing is hidden. The blank end is the longest run of whole characters at its end that holds only spaces and invisible code points, and doesn't start inside a hashtag or a mention. Line breaks and the Braille blank are spaces.
+3. Any other is cut where a preview would be in the same room, and followed by the ending. The room is the limit less the ending's length. If fewer whole characters than that come before the line break that would start one line too many, it's their number. If nothing can be kept, the ending stands alone.
+
+Only the last sets `has_more`. The ending is then `text[kept..]`, for you to style, and `caption[kept..]` is the rest to reveal. As with a preview, isolate what's kept from the text that follows it, which here includes the ending.
+
+The ending can be in any language, and is counted with the same table. It can be empty, if you draw your own button. Whatever the caption is, `fold` fails with the first `FoldError` that applies:
+
+| Case | When |
+|-|-|
+| `:no_lines` | `max_lines` is 0. |
+| `:ending_begins_wrongly` | The ending begins with anything but `…` or U+0020, and so could run into the last word. |
+| `:ending_has_line_break` | The ending holds a line break. |
+| `:ending_too_long` | The ending is longer than `limit`. |
 
 ## The table
 Each call takes a table as an optional last argument, which gives every code point a role: a joining mark, a modifier, a flag letter, and so on ([src/rules.stet](src/rules.stet) lists them). The default is Unicode 17's, and gives the extended grapheme clusters of UAX 29.
@@ -71,21 +96,27 @@ These are nanoseconds for a caption of about 200 code points, from bench/main.st
 | Mostly joined emoji | 1,750 | 220 | 310 | 120 |
 | Korean stored in parts | 1,570 | 920 | 860 | 620 |
 
+A fold usually takes 30 to 60 ns more than a preview, which on that feed is about a third more. Where most captions are cut at a line break, it takes about twice as long, since it has to cut short ones that a preview would just copy.
+
 All of those times are from a 2.7 GHz Xeon, and depend on AVX-512's byte shuffles. With only AVX2, the feed takes a little over three times as long, and `length` takes 4 to 10 times as long on most text.
 
-`length` allocates nothing. `preview` allocates only its answer, unless it has to read more than 1 KB of the caption, and then it needs about a bit for each of the caption's bytes at most. The list from `cursor_stops` has room for a stop at every byte, so call `shrink_to_fit` on one that you keep.
+`length` allocates nothing. `preview` and `fold` allocate only their answer, unless they have to count more than 1 KB of the caption, and then they need about a bit for each of the caption's bytes at most. The list from `cursor_stops` has room for a stop at every byte, so call `shrink_to_fit` on one that you keep.
 
 ## What's proved, and what's tested
-Proved, for every caption, limit and table, of the SIMD code as it ships (the claims are in [captions.stet](captions.stet)):
+Proved, for every caption, limit, ending and table, of the SIMD code as it ships (the claims are in [captions.stet](captions.stet)):
 - `length` gives the count of a plain version, which reads every code point in turn and applies the joining rules.
 - `cursor_stops` gives the start of each of those characters, in order, and then the caption's end.
 - A preview never exceeds the limit, ellipsis included.
-- A caption that fits is shown unchanged. Any other is shown as its own beginning and an ellipsis, or as nothing at a limit of 0.
+- A preview shows a caption that fits unchanged. Any other is shown as its own beginning and an ellipsis, or as nothing at a limit of 0.
 - The cut is never inside a visible character, a hashtag, a mention or an address, and the ellipsis doesn't join what's before it.
 - Each address in a preview is one of the caption's, with the same start and end.
 - The cut is the best one, by the rules under "Where a preview ends" and in [NOTES.md](NOTES.md).
+- A fold never exceeds either limit, ending included.
+- It's the caption's own beginning, of the size that it reports, and then the ending if something is hidden. It never splits a visible character, a hashtag, a mention or an address, and the ending doesn't join what's before it.
+- It reports something hidden exactly when what it leaves out has more than spaces and invisible code points.
+- What it shows, and when and why it's refused, are as "What a fold shows" says.
 - `JoinTable.new` fails exactly when "The table" says it does. Otherwise each code point outside ASCII has the role of the last entry that covers it, or is plain if none does.
-- None of those four calls panics or runs forever, unless memory runs out.
+- None of those five calls panics or runs forever, unless memory runs out.
 
 The proofs stop at these definitions. That they say what people expect is only tested:
 
@@ -97,10 +128,12 @@ The proofs stop at these definitions. That they say what people expect is only t
 | What a hashtag or a mention is | The spec functions in [src/tags.stet](src/tags.stet) and [src/keycaps.stet](src/keycaps.stet) | On examples, with every emoji and all that Unicode allows in a name, and on generated captions whose tags the test put there |
 | What an address is | The spec functions in [src/addresses.stet](src/addresses.stet) | On examples, with every ASCII code point in each place of a short one, and on generated captions whose addresses the test put there |
 | Which cut is best | [src/cuts.stet](src/cuts.stet) | On examples, with every emoji, kind of space and invisible code point, and against a version that's written separately and tries every cut |
+| What a line break is | The spec functions in [src/lines.stet](src/lines.stet) | With every code point, and each line break in every place of a block |
+| A fold's blank end and room | [src/folds.stet](src/folds.stet) | On examples, and against a version that's written separately, on generated captions and tables |
 
 Also only tested:
 - Which entry and fault a refused table reports.
-- That the time only grows in proportion to the caption, and that everyday text takes the quick paths. The times and the memory under "Speed" were measured.
+- That the time only grows in proportion to the caption and the ending, and that everyday text takes the quick paths. The times and the memory under "Speed" were measured.
 - That the compiled vector instructions do what the source says. [test/importer.sh](test/importer.sh) runs a built program on captions of megabytes, with and without AVX-512.
 
-`stet add` tells you of 35 guards, 2 loops and 2 calls of `panic`, since it doesn't use the claims. The guards stay as checks at run time, but the proofs show that none can fail in those four calls, and that the loops end there. The two panics are in the code that lists Unicode's ranges, which is only tested. It takes no input from you, and has already run once when your program is built.
+`stet add` tells you of 48 guards, 2 loops and 2 calls of `panic`, since it doesn't use the claims. The guards stay as checks at run time, but the proofs show that none can fail in those five calls, and that the loops end there. The two panics are in the code that lists Unicode's ranges, which is only tested. It takes no input from you, and has already run once when your program is built.
