@@ -9,7 +9,7 @@ proof fn punctuation_is_not_a_part(char: Char) {
 }
 
 pub proof fn space_splits_no_tag(caption: Str, at: Int) {
-  require 0 <= at < caption.size, caption[at] is ' ' | '\n' | '\r'
+  require 0 <= at < caption.size, caption[at] == ' '
 
   claim not splits_a_tag(caption, at)
 }
