@@ -77,3 +77,16 @@ pub fn start_around(caption: Str, at: Size) -> Size? {
 
   none
 }
+
+// Returns where an address ends, if cutting the caption at byte `at` would leave part of it.
+pub fn end_around(caption: Str, at: Size) -> Size? {
+  require 0 < at < caption.size
+
+  claim if result is some(end) {
+    at < end <= caption.size and every inside in at..end { splits_an_address(caption, inside) }
+  } else {
+    not splits_an_address(caption, at)
+  }
+
+  if start_around(caption, at) is none { none } else { caption.bytes.skip(at, run_bytes) }
+}

@@ -165,7 +165,10 @@ inline fn blank_end(caption: Str, starts: [u64], end: Size, roles: ProofOnly<Cod
   gap = gaps.trailing_start(caption)
   if gap >= end { return none }
 
-  for at in tags.end_in_gap(caption, gap)..end {
+  // A tag can hold some invisible code points, such as joiners.
+  outside = tags.end_around(caption, gap) else gap
+  proof tags.stays_outside(caption, outside)
+  for at in outside..end {
     if bitmap.has(starts, at) { return at }
   }
 

@@ -126,45 +126,47 @@ fn body_reaches(caption: Str, kind: Kind, body: Size, at: Size) -> Bool {
   false
 }
 
-// Returns the first offset from byte `from` on that splits no tag, in a caption that has only
-// spaces and invisible code points from there on. A tag can hold some of those, such as joiners.
-internal fn end_in_gap(caption: Str, from: Size) -> Size {
-  require caption.is_boundary(from)
-  proved require gaps.is_blank_from(caption, from)
+// Returns where a tag ends, if cutting the caption at byte `at` would leave part of it.
+pub fn end_around(caption: Str, at: Size) -> Size? {
+  require caption.is_boundary(at)
 
-  claim from <= result <= caption.size
-  claim every at in from..caption.size + 1 {
-    if caption.is_boundary(at) { splits_a_tag(caption, at) == (at < result) }
+  claim if result is some(end) {
+    at < end
+      and caption.is_boundary(end)
+      and not splits_a_tag(caption, end)
+      and every inside in at..end { splits_a_tag(caption, inside) }
+  } else {
+    not splits_a_tag(caption, at)
   }
 
-  start = start_around(caption, from) else {
-    proof stays_outside(caption, from)
-    return from
-  }
-
+  start = try start_around(caption, at)
   var tag = caption[start..]
   kind = kind_of(tag.next_char() else never) else never
 
-  var end = from
-  for char in caption[from..].chars {
-    invariant from <= end <= caption.size
+  var end = at
+  for char in caption[at..].chars {
+    invariant at <= end <= caption.size
       and _rest == caption.bytes[end..]
       and caption.is_boundary(end)
-    invariant every at in from..end { tag_reaches(caption, start, at) }
+    invariant every inside in at..end { tag_reaches(caption, start, inside) }
 
     prove char_at(caption, end) == char
-    proof blank_is_no_punctuation(char)
-    if not is_part(kind, char) {
-      proof is_only_tag(caption, start, from, end)
-      prove not splits_a_tag(caption, end)
-      proof stays_outside(caption, end)
-      return end
-    }
-
+    if not has_part_at(caption, kind, end + Int(is_inner_punctuation(kind, char))) { break }
     end += char.utf8_size()
   }
 
+  proof is_only_tag(caption, start, at, end)
   end
+}
+
+fn has_part_at(caption: Str, kind: Kind, at: Size) -> Bool {
+  require caption.is_boundary(at)
+
+  claim result == has_part(caption, kind is :hashtag, at)
+
+  var rest = caption[at..]
+  char = rest.next_char() else return false
+  is_part(kind, char) or (kind is :hashtag and keycaps.starts_at(caption, at))
 }
 
 pub const wide_signs: List<Char> = ['＃', '＠']

@@ -29,3 +29,21 @@ test bracketed {
   "#col·legi #צה\u{05f4}ל #བོད་ཡིག"     => "[#col·legi] [#צה\u{05f4}ל] [#བོད་ཡིག]"
   "ann@example.com"                   => "ann[@example.com]"
 }
+
+// Returns what's left after the tag that a cut between the two texts would split.
+fn after_tag(before: Str, after: Str) -> Text? {
+  caption = before + after
+  caption[try end_around(caption, before.size)..]
+}
+
+test after_tag {
+  "#", "sunset, ok"         => ", ok"
+  "#sun", "set"             => ""
+  "#sunset", ", ok"         => none
+  "sun", "set"              => none
+  "@ann", ".lee.\u{3164}.." => ".."
+  "#ann", ".lee"            => none
+  "#t", "-shirt-"           => "-"
+  "#a", "b#\u{20e3}🍕#c"    => "#c"
+  "@a", "b#\u{20e3}"        => "#\u{20e3}"
+}

@@ -29,7 +29,7 @@ proof fn blank_is_no_punctuation(char: Char) {
 }
 
 // No tag starts among spaces and invisible code points.
-proof fn stays_outside(caption: Str, from: Int) {
+pub proof fn stays_outside(caption: Str, from: Int) {
   require caption.is_boundary(from),
     gaps.is_blank_from(caption, from),
     not splits_a_tag(caption, from)
@@ -45,7 +45,7 @@ proof fn stays_outside(caption: Str, from: Int) {
 
 // Any other tag would have to hold this one's sign, or have its own in this one's body.
 proof fn is_only_tag(caption: Str, start: Int, from: Int, end: Int) {
-  require tag_reaches(caption, start, from), from <= end, gaps.is_blank_from(caption, from)
+  require from < end, every at in from..end { tag_reaches(caption, start, at) }
 
   claim every other in 0..end {
     if tag_reaches(caption, other, end) { other == start }
