@@ -11,6 +11,7 @@ import ./src/folds
 import ./src/gaps
 import ./src/join_table { roles_of }
 import ./src/lines
+import ./src/punctuation
 import ./src/rules
 import ./src/scan
 import ./src/standard
@@ -59,7 +60,8 @@ pub fn cursor_stops(caption: Str, joins: JoinTable = standard_joins) -> List<Siz
 // and an ellipsis (…), which have at most `limit` between them, or nothing if the limit is 0.
 //
 // The cut is at the end of a word, unless that would waste over half of the room. It's never inside
-// a visible character, a hashtag, a mention or an address.
+// a visible character, a hashtag, a mention or an address. Punctuation such as a full stop or a
+// comma is then dropped from before the ellipsis, unless it's part of an address.
 pub fn preview(caption: Str, limit: Size, joins: JoinTable = standard_joins) -> Text {
   spec roles = roles_of(joins)
   spec kept = result.size - "…".size
@@ -88,8 +90,8 @@ pub fn preview(caption: Str, limit: Size, joins: JoinTable = standard_joins) -> 
   // It points nowhere new: each address in it is one of the caption's, and ends where that does.
   claim addresses.are_all_in(result, caption)
 
-  // It's the best cut.
-  claim if not fits and limit > 0 { cuts.is_best(caption, roles, limit - 1, kept) }
+  // It's the best cut, less the punctuation before that.
+  claim if not fits and limit > 0 { punctuation.is_left_of_best(caption, roles, limit - 1, kept) }
 
   claim never panics
   claim terminates

@@ -29,6 +29,24 @@ pub inline fn space_before(caption: Str, at: Size) -> Size? {
   none
 }
 
+// Returns where the spaces and invisible code points from byte `at` on end.
+pub fn end_from(caption: Str, at: Size) -> Size {
+  require caption.is_boundary(at)
+
+  claim at <= result <= caption.size
+  claim if follows_space(caption, at) {
+    every later in at..result + 1 { follows_space(caption, later) }
+  }
+
+  var end = at
+  for char in caption[at..].chars {
+    if not (is_space(char) or is_invisible(char)) { break }
+    end += char.utf8_size()
+  }
+
+  end
+}
+
 // Says whether no-break spaces tie what's before byte `at` to the next thing that's visible.
 pub fn ties_across(caption: Str, at: Size) -> Bool {
   require caption.is_boundary(at)

@@ -12,6 +12,7 @@ import ./gaps
 import ./join_table { JoinTable, roles_of }
 import ./keycaps
 import ./letters { is_no_break_space, is_space, is_word_alone, is_word_part }
+import ./punctuation
 import ./quick_cut
 import ./scan
 import ./tags
@@ -29,7 +30,8 @@ pub fn cut(caption: Str, limit: Size, joins: JoinTable) -> Size? {
   spec roles = roles_of(joins)
   claim (result is none) == (characters.character_count(caption, roles) <= limit)
   claim if result is some(end) {
-    starts_character(caption, roles, end) and cuts.is_best(caption, roles, limit - 1, end)
+    starts_character(caption, roles, end)
+      and punctuation.is_left_of_best(caption, roles, limit - 1, end)
   }
 
   var near = [u64(0); usual_blocks], blocks = usual_blocks
@@ -55,7 +57,7 @@ spec fn is_right(outcome: Outcome, caption: Str, limit: Int, roles: CodeMap, blo
   match outcome {
     :fits => characters.character_count(caption, roles) <= limit
     :cut_at(end) => characters.character_count(caption, roles) > limit
-      and cuts.is_best(caption, roles, limit - 1, end)
+      and punctuation.is_left_of_best(caption, roles, limit - 1, end)
     :needs_more_blocks => blocks * block_size < caption.size
   }
 }
@@ -78,7 +80,8 @@ simd fn cut_within(caption: Str, limit: Size, joins: JoinTable, edit starts: [u6
 
   proof cuts.is_made_of_blocks(starts, caption, roles, scanned.blocks)
   most = bitmap.select_from_end(starts[..scanned.blocks], scanned.characters - limit)
-  :cut_at(cut_up_to(caption, starts, most, limit - 1, joins))
+  best = cut_up_to(caption, starts, most, limit - 1, joins)
+  :cut_at(drop_punctuation(caption, starts, best, joins))
 }
 
 // Returns what `best_cut` does, by the quick search if that can tell.
@@ -192,6 +195,66 @@ fn last_clean_cut(caption: Str, starts: [u64], most: Size, joins: JoinTable) -> 
   }
 
   0
+}
+
+// Returns how many bytes a cut keeps, once the punctuation before it is dropped.
+internal inline fn drop_punctuation(
+  caption: Str,
+  starts: [u64],
+  end: Size,
+  joins: JoinTable,
+) -> Size {
+  require end < caption.size, end / block_size < starts.size
+
+  spec roles = roles_of(joins)
+  proved require starts_character(caption, roles, end),
+    cuts.is_bitmap(starts, caption, roles, end + 1)
+
+  claim result <= end and punctuation.is_left(caption, roles, end, result)
+
+  run = punctuation.run_before(caption, end) else return end
+  if run.start == 0 { return 0 }
+
+  first_clean_cut(caption, starts, run.start, run.last_mark, joins) else end
+}
+
+// Returns the first clean cut from `least` to `most`, inclusive.
+fn first_clean_cut(
+  caption: Str,
+  starts: [u64],
+  least: Size,
+  most: Size,
+  joins: JoinTable,
+) -> Size? {
+  require least > 0, most < caption.size, most / block_size < starts.size
+
+  spec roles = roles_of(joins)
+  proved require cuts.is_bitmap(starts, caption, roles, most + 1)
+
+  claim if result is some(at) { least <= at <= most and cuts.is_clean(caption, roles, at) }
+  claim every at in least..(result else most + 1) { not cuts.is_clean(caption, roles, at) }
+  claim never panics
+  claim terminates
+
+  // Passing a whole gap, tag or address at once means that it isn't read again and again.
+  var at = least
+  while at <= most {
+    decreases caption.size - at
+
+    if not bitmap.has(starts, at) or follows_prefix(caption, at, joins) {
+      at += 1
+    } else if gaps.space_before(caption, at) is not none {
+      at = gaps.end_from(caption, at) + 1
+    } else if tags.end_around(caption, at) is some(end) {
+      at = end
+    } else if addresses.end_around(caption, at) is some(end) {
+      at = end
+    } else {
+      return at
+    }
+  }
+
+  none
 }
 
 // Says whether a word ends between the visible characters that start at `previous` and at `at`.

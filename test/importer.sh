@@ -42,7 +42,7 @@ fn main() -> u8 {
   }
 
   // This only turns out to be an address megabytes past the limit.
-  if captions.preview("Prints: {"a/".repeat(2_000_000)}t.co", 125) != "Prints:…" {
+  if captions.preview("Prints: {"a/".repeat(2_000_000)}t.co", 125) != "Prints…" {
     Log.line("a long address was cut")
     return 1
   }

@@ -4,12 +4,32 @@
 import captions { JoinTable, standard_joins }
 import unicode
 import ./plain
-import ./samples { inside_words, other_spaces, without_script }
+import ./samples { dropped_marks, inside_words, other_spaces, without_script }
 
 pub fn preview(caption: Str, limit: Size, joins: JoinTable) -> Text {
   if plain.cursor_stops(caption, joins).size - 1 <= limit { return caption }
   if limit == 0 { return "" }
-  "{caption[..best_cut(caption, limit - 1, joins)]}…"
+  cut = best_cut(caption, limit - 1, joins)
+  "{caption[..drop_punctuation(caption, cut, joins)]}…"
+}
+
+// Returns how many bytes a cut keeps without its punctuation. It tries the longest run first.
+pub fn drop_punctuation(caption: Str, cut: Size, joins: JoinTable) -> Size {
+  whole = tag_spans(caption) + address_spans(caption)
+  for kept, at in plain.cursor_stops(caption[..cut], joins) {
+    seen = caption[at..cut].char_list().filter(char => is_seen(char) and not is_space(char))
+    if seen.is_empty() or not seen.all(char => dropped_marks.contains("{char}")) { continue }
+    if can_end(caption[..at], kept, whole, joins) { return at }
+  }
+
+  cut
+}
+
+// Says whether an ellipsis can follow a caption's beginning, which has `length` characters.
+fn can_end(kept: Str, length: Int, whole: [(Int, Int)], joins: JoinTable) -> Bool {
+  if whole.any(((start, end)) => start < kept.size < end) { return false }
+  if kept.char_list().last_where(is_seen) is some(last) and is_space(last) { return false }
+  plain.cursor_stops("{kept}…", joins).size == length + 2
 }
 
 // Returns the best cut that keeps at most `room` characters, which is fewer than the caption has.
@@ -19,9 +39,7 @@ pub fn best_cut(caption: Str, room: Size, joins: JoinTable) -> Size {
   var last_cut = 0, last_word_end: Int? = none
   for kept in 1..=room {
     at = stops[kept]
-    if whole.any(((start, end)) => start < at < end) { continue }
-    if caption[..at].char_list().last_where(is_seen) is some(last) and is_space(last) { continue }
-    if plain.cursor_stops("{caption[..at]}…", joins).size != kept + 2 { continue }
+    if not can_end(caption[..at], kept, whole, joins) { continue }
 
     last_cut = at
     from_previous = caption[stops[kept - 1]..].char_list()

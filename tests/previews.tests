@@ -109,10 +109,10 @@ test whole_tags {
 fn whole_addresses(caption: Str, limit: Size) -> Text { preview(caption, limit) }
 
 test whole_addresses {
-  "Prints: https://example.com/photos", 20 => "Prints:…"
-  "Prints: https://example.com/photos", 27 => "Prints:…"
+  "Prints: https://example.com/photos", 20 => "Prints…"
+  "Prints: https://example.com/photos", 27 => "Prints…"
   "Prints: https://example.com/photos", 34 => "Prints: https://example.com/photos"
-  "Prints: example.com/photos today", 26   => "Prints:…"
+  "Prints: example.com/photos today", 26   => "Prints…"
   "Prints: example.com/photos today", 27   => "Prints: example.com/photos…"
   "bit.ly/3xYzAbQ is the shop", 10         => "…"
   "Hi @ann@mastodon.social", 20            => "Hi…"
@@ -127,7 +127,7 @@ test whole_addresses {
 fn not_addresses(caption: Str, limit: Size) -> Text { preview(caption, limit) }
 
 test not_addresses {
-  "v1.2.3.4.5.6", 8     => "v1.2.3.…"
+  "v1.2.3.4.5.6", 8     => "v1.2.3…"
   "Wait...whatever", 13 => "Wait...whate…"
 }
 
@@ -444,7 +444,7 @@ test "a huge address, or a huge run that's none, is shortened in one pass" {
   expect preview("a " + "a@".repeat(n) + "t.co", 2 * n) == "a…"
   expect preview("a t.co" + "#a".repeat(n), 2 * n) == "a…"
   expect preview("a " + "#ét.co/".repeat(n), 7 * n) == "a…"
-  expect preview("a.".repeat(n), 2 * n - 1) == "a.".repeat(n - 1) + "…"
+  expect preview("a.".repeat(n), 2 * n - 1) == "a.".repeat(n - 2) + "a…"
   expect preview("#a".repeat(n), 2 * n - 1) == "#a".repeat(n - 1) + "…"
   expect preview("ét.co".repeat(n), 5 * n - 1) == "ét.co".repeat(n - 1) + "é…"
 }

@@ -18,6 +18,9 @@ pub const without_script = "〆〱〲〳〴〵〼ーｰﾞﾟ"
 // The zero-width space and the Braille blank, which are spaces to a preview but not to Unicode.
 pub const other_spaces = "\u{200b}\u{2800}"
 
+// The punctuation that's dropped before an ellipsis.
+pub const dropped_marks = ".,:;…。、，\u{60c}\u{964}"
+
 pub const sample_tags: List<Text> = [
   "#a",
   "#sunset",

@@ -1,0 +1,73 @@
+// The punctuation that's dropped before an ellipsis. A caller's table doesn't change what that is.
+
+import ./code_map { CodeMap }
+import ./cuts
+import ./letters { is_invisible, is_space }
+import ./utf8 { char_at }
+
+// The last two are the Arabic comma and the danda.
+pub fn is_mark(char: Char) -> Bool {
+  char is '.' | ',' | ':' | ';' | '…' | '。' | '、' | '，' | '\u{60c}' | '\u{964}'
+}
+
+// Says whether the first `kept` bytes are what the best cut leaves, once its punctuation is
+// dropped.
+pub spec fn is_left_of_best(caption: Str, roles: CodeMap, room: Int, kept: Int) -> Bool {
+  any cut in kept..caption.size {
+    cuts.is_best(caption, roles, room, cut) and is_left(caption, roles, cut, kept)
+  }
+}
+
+// Says whether the first `kept` bytes are what a cut leaves, once all that can be dropped has been.
+pub spec fn is_left(caption: Str, roles: CodeMap, cut: Int, kept: Int) -> Bool {
+  (kept == cut or can_drop(caption, roles, kept, cut))
+    and every from in 0..kept { not can_drop(caption, roles, from, cut) }
+}
+
+// What's left has to end as cleanly as any cut, so an address keeps the marks that are part of it.
+pub spec fn can_drop(caption: Str, roles: CodeMap, from: Int, cut: Int) -> Bool {
+  is_run(caption, from, cut)
+    and has_mark(caption, from, cut)
+    and (from == 0 or cuts.is_clean(caption, roles, from))
+}
+
+// Says whether the bytes from `from` up to `to` hold only marks, spaces and invisible code points.
+pub spec fn is_run(caption: Str, from: Int, to: Int) -> Bool {
+  every at in from..to {
+    if char_at(caption, at) is some(char) { is_mark(char) or is_space(char) or is_invisible(char) }
+  }
+}
+
+pub spec fn has_mark(caption: Str, from: Int, to: Int) -> Bool {
+  any at in from..to { char_at(caption, at) is some(char) and is_mark(char) }
+}
+
+// The byte offsets where a run starts, and where its last mark does.
+pub data Run { start: Size, last_mark: Size }
+
+// Returns the longest run of marks, spaces and invisible code points that ends at byte `end`, if it
+// has a mark.
+pub inline fn run_before(caption: Str, end: Size) -> Run? {
+  require caption.is_boundary(end)
+
+  claim if result is some(run) { run.start <= run.last_mark < end }
+  claim every from in 0..end {
+    if caption.is_boundary(from) {
+      (is_run(caption, from, end) and has_mark(caption, from, end))
+        == (result is some(run) and run.start <= from <= run.last_mark)
+    }
+  }
+
+  var before = caption[..end], start = end, last_mark: Size? = none
+  while before.next_back() is some(char) {
+    if is_mark(char) {
+      last_mark = last_mark else before.size
+    } else if not (is_space(char) or is_invisible(char)) {
+      break
+    }
+
+    start = before.size
+  }
+
+  Run { start, last_mark: try last_mark }
+}

@@ -1,0 +1,130 @@
+import captions { Entry, JoinTable, Role, length, preview, standard_joins }
+import random { Rng }
+import ./plain_preview
+import ./samples { dropped_marks }
+
+fn shown(caption: Str, limit: Size) -> Text { preview(caption, limit) }
+
+test shown {
+  "We made it to the top. What a view", 24 => "We made it to the top…"
+  "We made it to the top. What a view", 34 => "We made it to the top. What a view"
+  "Flour, butter, sugar and eggs", 16      => "Flour, butter…"
+  "Flour, butter, sugar and eggs", 12      => "Flour…"
+  "Wait... what happened", 10              => "Wait…"
+  "Wait… what happened", 10                => "Wait…"
+  "Really?! I had no idea", 10             => "Really?!…"
+  "\"Go on.\" So we did", 10               => "\"Go on.\"…"
+  "Wait...", 7                             => "Wait..."
+}
+
+fn among_blanks(caption: Str, limit: Size) -> Text { preview(caption, limit) }
+
+// A run is only dropped if it has a mark, and only in whole characters.
+test among_blanks {
+  "Bonjour\u{a0}: voici la plage", 12   => "Bonjour…"
+  "Bonjour.\u{200e} Voici la plage", 12 => "Bonjour…"
+  "Bonjour\u{200e} voici la plage", 12  => "Bonjour\u{200e}…"
+  "Bonjour.\u{301} Voici la plage", 12  => "Bonjour.\u{301}…"
+  "Bonjour.\u{301}. Voici la plage", 12 => "Bonjour.\u{301}…"
+  "Love ❤\u{fe0f}. Wonderful", 12       => "Love ❤\u{fe0f}…"
+}
+
+fn room_unused(caption: Str, limit: Size) -> Text { preview(caption, limit) }
+
+test room_unused {
+  "So . . . . . . . tired", 18 => "So…"
+  "... and so on", 5           => "…"
+  " .\n. and so on", 6         => "…"
+}
+
+fn after_tag_or_address(caption: Str, limit: Size) -> Text { preview(caption, limit) }
+
+// ASCII punctuation that touches an address is part of it. The Hangul filler is a letter that shows
+// nothing, and so can be part of a tag.
+test after_tag_or_address {
+  "See #sunset. Wonderful", 16      => "See #sunset…"
+  "See @ann, wonderful", 12         => "See @ann…"
+  "See t.co. Wonderful", 12         => "See t.co.…"
+  "See t.co, ... wonderful", 16     => "See t.co,…"
+  "See t.co.\u{200e} Wonderful", 12 => "See t.co.\u{200e}…"
+  "See t.co。 Wonderful", 12        => "See t.co…"
+  "See t.co… Wonderful", 12         => "See t.co…"
+  "See #a\u{3164}. Wonderful", 12   => "See #a\u{3164}…"
+  "See @a.\u{3164}. Wonderful", 12  => "See @a.\u{3164}…"
+  "t.co/@a.\u{3164}, wonderful", 12 => "t.co/@a.\u{3164}…"
+}
+
+fn after_prefix(caption: Str, limit: Size) -> Text { preview(caption, limit) }
+
+// The prefix would join the ellipsis, or the space that it has joined would be left before it.
+test after_prefix {
+  "ab\u{600}\n... wonderful", 9 => "ab\u{600}\n.…"
+  "ab\u{600} ... wonderful", 9  => "ab\u{600} .…"
+  "ab\u{600}... wonderful", 9   => "ab\u{600}.…"
+}
+
+test "the listed marks are dropped, and nothing else that's visible" {
+  set_time_limit(120s)
+  var dropped = List<Char>()
+  for code in u32(0)..0x110000 {
+    char = Char.of(code) else continue
+    if not plain_preview.is_space(char) and preview("Hello{char}\tworld", 8) == "Hello…" {
+      dropped.push(char)
+    }
+  }
+
+  // A prefix never comes before an ellipsis.
+  expect dropped.filter(char => standard_joins.role(char) is not :prefix)
+    == dropped_marks.char_list().sorted()
+}
+
+const pieces = [
+  "a",
+  "猫",
+  "!",
+  "-",
+  "#",
+  "@a",
+  "t.co",
+  ".",
+  ".",
+  ",",
+  "…",
+  "。",
+  "\u{964}",
+  " ",
+  " ",
+  "\n",
+  "\u{a0}",
+  "\u{200d}",
+  "\u{200e}",
+  "\u{3164}",
+  "\u{301}",
+  "\u{600}",
+]
+
+// Returns a caption that's thick with marks, and with all that can get in the way of dropping them.
+fn make_caption(edit rng: Rng) -> Text {
+  var caption = ""
+  for _ in 0..rng.below(16) { caption.add(pieces[rng.below(pieces.size)]) }
+  caption
+}
+
+// Gives any roles to some marks, spaces and invisible code points.
+fn make_table(edit rng: Rng) -> JoinTable {
+  JoinTable.new("。\u{964}\u{a0}\u{200e}\u{3164}".char_list().map(char => {
+    Entry { first: char, last: char, role: Role.all[rng.below(Role.all.size)] }
+  }))
+}
+
+test "previews of punctuation match the plain version" (seed: u64) {
+  var rng = random.new(seed)
+  custom = make_table(edit rng)
+  for _ in 0..5 {
+    caption = make_caption(edit rng)
+    for limit in 0..=caption.char_count() {
+      expect preview(caption, limit) == plain_preview.preview(caption, limit, standard_joins)
+      expect preview(caption, limit, custom) == plain_preview.preview(caption, limit, custom)
+    }
+  }
+}
