@@ -113,7 +113,8 @@ pub fn preview(caption: Str, limit: Size, joins: JoinTable = standard_joins) -> 
 //
 // A caption that fits is unchanged, and one that fits without its blank end just loses that. Any
 // other is cut by a preview's rules, and followed by `ending`. That has to be empty or begin with
-// `…` or a space, and has to fit on one line within the limit.
+// `…` or a space, and has to fit on one line within the limit. Punctuation is only dropped before
+// an ending that begins with `…`, and doesn't count as kept.
 pub fn fold(
   caption: Str,
   limit: Size,
@@ -160,11 +161,10 @@ pub fn fold(
     result.has_more == not gaps.is_blank_from(caption, result.kept)
   }
 
-  // It's the whole caption if that fits, or else all but its blank end, or else the best cut.
+  // It's the whole caption if that fits, or else all but its blank end, or else the best cut, less
+  // its punctuation if the ending begins with an ellipsis.
   spec wanted = folds.Fold { caption, roles, limit, max_lines }
-  claim if succeeds {
-    wanted.is_right(character_count(ending, roles), result.kept, result.has_more)
-  }
+  claim if succeeds { wanted.is_right(ending, result.kept, result.has_more) }
 
   claim never panics
   claim terminates

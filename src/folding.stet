@@ -49,7 +49,7 @@ pub simd fn cut(caption: Str, limit: Size, max_lines: Size, ending: Str, joins: 
   spec roles = roles_of(joins)
   spec fold = Fold { caption, roles, limit, max_lines }
   claim match reason_to_refuse(limit, max_lines, ending, roles) {
-    none => succeeds and fold.is_right(character_count(ending, roles), result.kept, result.has_more)
+    none => succeeds and fold.is_right(ending, result.kept, result.has_more)
     some(:no_lines) => fails :no_lines
     some(:ending_begins_wrongly) => fails :ending_begins_wrongly
     some(:ending_has_line_break) => fails :ending_has_line_break
@@ -101,7 +101,7 @@ simd fn cut_within(
   proved require character_count(ending, roles) <= limit
 
   claim if result is some(found) {
-    fold.is_right(character_count(ending, roles), found.kept, found.has_more)
+    fold.is_right(ending, found.kept, found.has_more)
   } else {
     starts.size * block_size < caption.size
   }
@@ -142,16 +142,16 @@ simd fn cut_within(
   }
 
   room = limit - scan.count(ending, joins)
-  if on_lines <= room {
+  best = if on_lines <= room {
     // The quick search only looks for ordinary spaces, and would give up at the line break.
-    return Cut {
-      kept: trimming.best_cut(caption, starts, line_end, on_lines, joins),
-      has_more: true,
-    }
+    trimming.best_cut(caption, starts, line_end, on_lines, joins)
+  } else {
+    most = bitmap.select_from_end(starts[..scanned.blocks], scanned.characters - 1 - room)
+    trimming.cut_up_to(caption, starts, most, room, joins)
   }
 
-  most = bitmap.select_from_end(starts[..scanned.blocks], scanned.characters - 1 - room)
-  Cut { kept: trimming.cut_up_to(caption, starts, most, room, joins), has_more: true }
+  if not ending.starts_with("…") { return Cut { kept: best, has_more: true } }
+  Cut { kept: trimming.drop_punctuation(caption, starts, best, joins), has_more: true }
 }
 
 // Returns where a caption's blank end starts, if that's before byte `end`.

@@ -9,21 +9,28 @@ import ./cuts
 import ./gaps
 import ./letters
 import ./lines { breaks_before, line_count }
+import ./punctuation
 import ./tags
 import ./utf8 { char_at }
 
 // A caption, and the table and limits that it's folded by.
 pub spec data Fold { caption: Text, roles: CodeMap, limit: Int, max_lines: Int }
 
-// Says whether the caption's first `kept` bytes are the ones to show, and whether an ending of
-// `ending_length` characters should follow them.
-pub spec fn Fold.is_right(self, ending_length: Int, kept: Int, has_more: Bool) -> Bool {
+// Says whether the caption's first `kept` bytes are the ones to show, and whether the ending
+// should follow them.
+pub spec fn Fold.is_right(self, ending: Str, kept: Int, has_more: Bool) -> Bool {
   blank_end = blank_end_from(@caption, @roles, 0)
   if @fits_before(@caption.size) { return kept == @caption.size and not has_more }
   if @fits_before(blank_end) { return kept == blank_end and not has_more }
 
-  room = min(@limit - ending_length, @characters_on_lines())
-  has_more and 0 <= kept < @caption.size and cuts.is_best(@caption, @roles, room, kept)
+  room = min(@limit - character_count(ending, @roles), @characters_on_lines())
+  has_more
+    and 0 <= kept < @caption.size
+    and if char_at(ending, 0) == '…' {
+      punctuation.is_left_of_best(@caption, @roles, room, kept)
+    } else {
+      cuts.is_best(@caption, @roles, room, kept)
+    }
 }
 
 // Says whether what's before byte `end` is within both limits.

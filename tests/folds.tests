@@ -13,8 +13,11 @@ fn folded(caption: Str, limit: Size, max_lines: Size, ending: Str = "… more") 
 
 test "a caption is folded at its limit on lines" {
   caption = "Sunday.\n.\n.\n.\n#sunset"
-  expect folded(caption, 125, 1) == ("Sunday.… more", 7, true)
-  expect folded(caption, 125, 2) == ("Sunday.\n.… more", 9, true)
+  for max_lines in 1..=4 {
+    expect folded(caption, 125, max_lines) == ("Sunday… more", 6, true)
+  }
+
+  expect folded(caption, 125, 2, "") == ("Sunday.\n.", 9, true)
   expect folded(caption, 125, 5) == (caption, 21, false)
   expect folded(caption, 1 << 56, 1 << 56) == (caption, 21, false)
 }
@@ -42,7 +45,25 @@ test "the ending takes its room from the limit" {
 test "an address is kept whole or left out" {
   caption = "Prints: example.com/photos\nAsk me"
   expect folded(caption, 32, 1) == ("Prints: example.com/photos… more", 26, true)
-  expect folded(caption, 31, 1) == ("Prints:… more", 7, true)
+  expect folded(caption, 31, 1) == ("Prints… more", 6, true)
+  expect folded("Prints: example.com.\n.\nAsk me", 125, 2)
+    == ("Prints: example.com.… more", 20, true)
+}
+
+test "punctuation is only dropped before an ending that begins with an ellipsis" {
+  caption = "Sunday.\n.\n.\n.\n#sunset"
+  expect folded(caption, 125, 1, " (more)") == ("Sunday. (more)", 7, true)
+  expect folded(caption, 125, 1, " …") == ("Sunday. …", 7, true)
+  expect folded(caption, 125, 1, "") == ("Sunday.", 7, true)
+  expect folded("Link in bio...\nThanks", 125, 1) == ("Link in bio… more", 11, true)
+  expect folded("Flour, butter, sugar and eggs", 22, 1) == ("Flour, butter… more", 13, true)
+  expect folded("海へ行きました。\n楽しかった", 125, 1, "…続きを読む")
+    == ("海へ行きました…続きを読む", 21, true)
+}
+
+test "a caption with nothing hidden keeps its punctuation" {
+  expect folded("Good night.", 125, 1) == ("Good night.", 11, false)
+  expect folded("Good night.\n\n", 125, 1) == ("Good night.", 11, false)
 }
 
 test "a blank end is dropped if that's enough, and isn't hidden" {
@@ -85,6 +106,7 @@ test "a blank end starts where each kind of tag ends" {
 
 test "the ending stands alone if nothing can be kept" {
   expect folded("\n\nHello", 125, 2) == ("… more", 0, true)
+  expect folded("...\nHello", 125, 1) == ("… more", 0, true)
   expect folded("Golden hour", 6, 2) == ("… more", 0, true)
   expect folded("Golden hour", 0, 2, "") == ("", 0, true)
 }

@@ -25,7 +25,8 @@ pub fn fold(caption: Str, limit: Size, max_lines: Size, ending: Str, joins: Join
     room = min(room, stops[1..].count(end => end <= line_break))
   }
 
-  kept = plain_preview.best_cut(caption, room, joins)
+  var kept = plain_preview.best_cut(caption, room, joins)
+  if ending.starts_with("…") { kept = plain_preview.drop_punctuation(caption, kept, joins) }
   Folded { text: "{caption[..kept]}{ending}", kept, has_more: true }
 }
 

@@ -1,5 +1,7 @@
-import captions { Entry, JoinTable, Role, length, preview, standard_joins }
+import captions { Entry, JoinTable, Role, fold, preview, standard_joins }
 import random { Rng }
+import unicode
+import ./plain_fold
 import ./plain_preview
 import ./samples { dropped_marks }
 
@@ -126,5 +128,39 @@ test "previews of punctuation match the plain version" (seed: u64) {
       expect preview(caption, limit) == plain_preview.preview(caption, limit, standard_joins)
       expect preview(caption, limit, custom) == plain_preview.preview(caption, limit, custom)
     }
+  }
+}
+
+test "folds of punctuation match the plain version" (seed: u64) {
+  var rng = random.new(seed)
+  custom = make_table(edit rng)
+  for _ in 0..5 {
+    caption = make_caption(edit rng)
+    for limit in 1..=caption.char_count() {
+      max_lines = rng.between(1, 3)
+      ending = ["…", "…", " ", ""][rng.below(4)]
+      expect fold(caption, limit, max_lines, ending)
+        == plain_fold.fold(caption, limit, max_lines, ending, standard_joins)
+      expect fold(caption, limit, max_lines, ending, custom)
+        == plain_fold.fold(caption, limit, max_lines, ending, custom)
+    }
+  }
+}
+
+// An ending that's a space has the same room as an ellipsis, and drops nothing.
+test "dropping only takes punctuation and blanks, from a caption that's cut" (seed: u64) {
+  var rng = random.new(seed)
+  caption = make_caption(edit rng)
+  for limit in 1..=caption.char_count() {
+    max_lines = rng.between(1, 3)
+    (dropped, whole) = (fold(caption, limit, max_lines, "…"), fold(caption, limit, max_lines, " "))
+    expect dropped.kept <= whole.kept and dropped.has_more == whole.has_more
+    expect dropped.has_more or dropped == whole
+    for char in caption[dropped.kept..whole.kept].chars {
+      expect dropped_marks.contains("{char}") or plain_fold.is_blank("{char}")
+    }
+
+    expect unicode.grapheme_count(dropped.text)
+      == unicode.grapheme_count(caption[..dropped.kept]) + Int(dropped.has_more)
   }
 }

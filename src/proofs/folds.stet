@@ -36,7 +36,7 @@ pub proof fn Fold.has_lines_to(self, end: Int) {
 pub proof fn Fold.is_harmless(self, ending: Str, kept: Int, has_more: Bool, shown: Str) {
   require characters.is_role_map(@roles), @max_lines > 0, 0 <= kept <= @caption.size
   require stands_apart(ending), line_count(ending) == 1, character_count(ending, @roles) <= @limit
-  require @is_right(character_count(ending, @roles), kept, has_more)
+  require @is_right(ending, kept, has_more)
   require shown == @caption.bytes[..kept] + if has_more { ending.bytes } else { [] }
 
   claim character_count(shown, @roles) <= @limit and line_count(shown) <= @max_lines
@@ -44,7 +44,7 @@ pub proof fn Fold.is_harmless(self, ending: Str, kept: Int, has_more: Bool, show
   claim not tags.splits_a_tag(@caption, kept) and not addresses.splits_an_address(@caption, kept)
   claim has_more == not gaps.is_blank_from(@caption, kept)
 
-  @keeps_what_fits(character_count(ending, @roles), kept, has_more)
+  @keeps_what_fits(ending, kept, has_more)
   cuts.reads_alike(@caption, shown, @roles, kept, kept)
   lines.reads_alike(@caption, shown, kept, kept)
   if has_more {
@@ -54,15 +54,17 @@ pub proof fn Fold.is_harmless(self, ending: Str, kept: Int, has_more: Bool, show
   }
 }
 
-proof fn Fold.keeps_what_fits(self, ending_length: Int, kept: Int, has_more: Bool) {
-  require @max_lines > 0, 0 <= ending_length <= @limit, @is_right(ending_length, kept, has_more)
+proof fn Fold.keeps_what_fits(self, ending: Str, kept: Int, has_more: Bool) {
+  require @max_lines > 0,
+    character_count(ending, @roles) <= @limit,
+    @is_right(ending, kept, has_more)
 
   claim @fits_before(kept) and is_stop(@caption, @roles, kept)
   claim not tags.splits_a_tag(@caption, kept) and not addresses.splits_an_address(@caption, kept)
   claim has_more == not gaps.is_blank_from(@caption, kept)
   claim if has_more {
     (kept == 0 or cuts.is_clean(@caption, @roles, kept))
-      and count_before(@caption, @roles, kept) + ending_length <= @limit
+      and count_before(@caption, @roles, kept) + character_count(ending, @roles) <= @limit
   }
 
   blank_end = blank_end_from(@caption, @roles, 0)
