@@ -23,6 +23,7 @@ table Feed | words: Str {
   pointed  | "שְׁקִיעָה עַל הָאֲגַם עִם הָאֲנָשִׁים שֶׁלִּי #עֶרֶב"
   jamo     | "\u{1112}\u{1161}\u{11ab} \u{1102}\u{1169}\u{110b}\u{1173}\u{11af} \u{1112}\u{1169}"
   crlf     | "golden hour at the lake\r\n with my favorite people.\r\n #sunset"
+  list     | "flour, butter, sugar, eggs. Method: whisk, fold... bake. #recipe"
   tiny     | "Hi ❤️ ok 😍"
 }
 

@@ -58,6 +58,13 @@ fn main() -> u8 {
     }
   }
 
+  padded = "Sunday" + ".\n".repeat(2_000_000) + "#sunset"
+  if captions.preview(padded, padded.size - 1) != "Sunday…"
+      or captions.fold(padded, padded.size, 2_000_000, "… more").text != "Sunday… more" {
+    Log.line("megabytes of punctuation weren't dropped")
+    return 1
+  }
+
   0
 }
 END

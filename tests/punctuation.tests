@@ -164,3 +164,32 @@ test "dropping only takes punctuation and blanks, from a caption that's cut" (se
       == unicode.grapheme_count(caption[..dropped.kept]) + Int(dropped.has_more)
   }
 }
+
+// Work that grew with the square of the size would take hours on these.
+test "a huge run of punctuation is dropped in one pass" {
+  n = 100_000
+  (fillers, dots) = ("\u{3164}".repeat(n), ".".repeat(n))
+  for (kept, dropped) in [
+    ("", dots),
+    ("a", dots),
+    ("a", ".\n".repeat(n) + "."),
+    ("a", "{fillers},"),
+    ("t.co{dots}", " {dots}"),
+    ("#a{fillers}", dots),
+    ("@a" + ".\u{3164}".repeat(n), dots),
+    ("a\u{600} {fillers}.", dots),
+  ] {
+    shown = kept + dropped
+    caption = "{shown}\nmore"
+    expect preview(caption, captions.length(shown) + 1) == "{kept}…"
+    expect fold(caption, caption.size, plain_fold.line_count(shown), "… more").text
+      == "{kept}… more"
+  }
+}
+
+// Each cut before the dots follows a prefix or a space.
+test "a huge run of punctuation is passed in one pass, when a table makes its marks prefixes" {
+  joins = JoinTable.new(['é', '。'].map(char => Entry { first: char, last: char, role: :prefix }))
+  kept = "aé" + "\t\u{2063}。".repeat(100_000) + "\t."
+  expect fold("{kept}..\nmore", kept.size, 1, "…", joins).text == "{kept}…"
+}
