@@ -47,7 +47,7 @@ pub data Run { start: Size, last_mark: Size }
 
 // Returns the longest run of marks, spaces and invisible code points that ends at byte `end`, if it
 // has a mark.
-pub inline fn run_before(caption: Str, end: Size) -> Run? {
+pub fn run_before(caption: Str, end: Size) -> Run? {
   require caption.is_boundary(end)
 
   claim if result is some(run) { run.start <= run.last_mark < end }

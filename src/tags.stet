@@ -139,6 +139,10 @@ pub fn end_around(caption: Str, at: Size) -> Size? {
     not splits_a_tag(caption, at)
   }
 
+  // Most punctuation has no part of a tag after it, so it's worth not reading the word before it.
+  is_link = caption.get(at) is some('-' | '.')
+  if not has_part_at(caption, :hashtag, at + Int(is_link)) { return none }
+
   start = try start_around(caption, at)
   var tag = caption[start..]
   kind = kind_of(tag.next_char() else never) else never

@@ -212,6 +212,9 @@ internal inline fn drop_punctuation(
 
   claim result <= end and punctuation.is_left(caption, roles, end, result)
 
+  // Most cuts follow one of these, which needn't be looked up.
+  if caption.get(end - 1) is some('a'..='z') { return end }
+
   run = punctuation.run_before(caption, end) else return end
   if run.start == 0 { return 0 }
 
