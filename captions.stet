@@ -93,6 +93,9 @@ pub fn preview(caption: Str, limit: Size, joins: JoinTable = standard_joins) -> 
   // It's the best cut, less the punctuation before that.
   claim if not fits and limit > 0 { punctuation.is_left_of_best(caption, roles, limit - 1, kept) }
 
+  // Dropping punctuation only shortens it, and takes nothing else that's visible.
+  claim if not fits and limit > 0 { punctuation.loses_no_word(caption, roles, limit - 1, kept) }
+
   claim never panics
   claim terminates
 
@@ -103,6 +106,7 @@ pub fn preview(caption: Str, limit: Size, joins: JoinTable = standard_joins) -> 
 
   end = trimming.cut(caption, limit, joins) else return caption
   shown = "{caption[..end]}{join_table.ellipsis}"
+  proof punctuation.leaves_allowed_cut(caption, roles, limit - 1, end)
   proof cuts.is_harmless(caption, roles, limit - 1, end, shown)
   proof addresses.makes_no_new_one(caption, end, shown)
   shown
@@ -166,6 +170,16 @@ pub fn fold(
   spec wanted = folds.Fold { caption, roles, limit, max_lines }
   claim if succeeds { wanted.is_right(ending, result.kept, result.has_more) }
 
+  // Dropping punctuation only shortens it, and takes nothing else that's visible. If nothing is
+  // hidden, no punctuation is lost.
+  claim if succeeds {
+    if result.has_more {
+      punctuation.loses_no_word(caption, roles, wanted.room(ending), result.kept)
+    } else {
+      not punctuation.has_mark(caption, result.kept, caption.size)
+    }
+  }
+
   claim never panics
   claim terminates
 
@@ -177,6 +191,7 @@ pub fn fold(
   text.reserve(cut.kept + added.size)
   text.add(caption[..cut.kept])
   text.add(added)
+  proof wanted.loses_no_word(ending, cut.kept, cut.has_more)
   proof wanted.is_harmless(ending, cut.kept, cut.has_more, text)
   Folded { text, kept: cut.kept, has_more: cut.has_more }
 }

@@ -22,15 +22,18 @@ pub spec fn Fold.is_right(self, ending: Str, kept: Int, has_more: Bool) -> Bool 
   blank_end = blank_end_from(@caption, @roles, 0)
   if @fits_before(@caption.size) { return kept == @caption.size and not has_more }
   if @fits_before(blank_end) { return kept == blank_end and not has_more }
+  if not (has_more and 0 <= kept < @caption.size) { return false }
 
-  room = min(@limit - character_count(ending, @roles), @characters_on_lines())
-  has_more
-    and 0 <= kept < @caption.size
-    and if char_at(ending, 0) == '…' {
-      punctuation.is_left_of_best(@caption, @roles, room, kept)
-    } else {
-      cuts.is_best(@caption, @roles, room, kept)
-    }
+  if char_at(ending, 0) == '…' {
+    punctuation.is_left_of_best(@caption, @roles, @room(ending), kept)
+  } else {
+    cuts.is_best(@caption, @roles, @room(ending), kept)
+  }
+}
+
+// Returns how many characters can come before the ending.
+pub spec fn Fold.room(self, ending: Str) -> Int {
+  min(@limit - character_count(ending, @roles), @characters_on_lines())
 }
 
 // Says whether what's before byte `end` is within both limits.

@@ -40,6 +40,14 @@ pub fn end_from(caption: Str, at: Size) -> Size {
 
   var end = at
   for char in caption[at..].chars {
+    invariant at <= end <= caption.size
+      and _rest == caption.bytes[end..]
+      and caption.is_boundary(end)
+    invariant if follows_space(caption, at) {
+      every later in at..end + 1 { follows_space(caption, later) }
+    }
+
+    proof cuts.reads_space(caption, end, char)
     if not (is_space(char) or is_invisible(char)) { break }
     end += char.utf8_size()
   }

@@ -1,5 +1,8 @@
 // The punctuation that's dropped before an ellipsis. A caller's table doesn't change what that is.
 
+part proofs/punctuation
+
+import ./characters { count_before }
 import ./code_map { CodeMap }
 import ./cuts
 import ./letters { is_invisible, is_space }
@@ -15,6 +18,14 @@ pub fn is_mark(char: Char) -> Bool {
 pub spec fn is_left_of_best(caption: Str, roles: CodeMap, room: Int, kept: Int) -> Bool {
   any cut in kept..caption.size {
     cuts.is_best(caption, roles, room, cut) and is_left(caption, roles, cut, kept)
+  }
+}
+
+// Says whether keeping `kept` bytes goes no further than the best cut, and loses nothing from it
+// but marks, spaces and invisible code points.
+pub spec fn loses_no_word(caption: Str, roles: CodeMap, room: Int, kept: Int) -> Bool {
+  any cut in kept..caption.size {
+    cuts.is_best(caption, roles, room, cut) and is_run(caption, kept, cut)
   }
 }
 
@@ -60,6 +71,18 @@ pub fn run_before(caption: Str, end: Size) -> Run? {
 
   var before = caption[..end], start = end, last_mark: Size? = none
   while before.next_back() is some(char) {
+    invariant start <= end and before == caption.bytes[..start] and caption.is_boundary(start)
+    invariant is_run(caption, start, end)
+    invariant if last_mark is some(mark) {
+      start <= mark < end
+        and char_at(caption, mark) is some(found)
+        and is_mark(found)
+        and not has_mark(caption, mark + 1, end)
+    } else {
+      not has_mark(caption, start, end)
+    }
+
+    prove char_at(caption, before.size) == char
     if is_mark(char) {
       last_mark = last_mark else before.size
     } else if not (is_space(char) or is_invisible(char)) {

@@ -159,6 +159,7 @@ pub fn end_around(caption: Str, at: Size) -> Size? {
     end += char.utf8_size()
   }
 
+  prove at < end and not tag_reaches(caption, start, end)
   proof is_only_tag(caption, start, at, end)
   end
 }

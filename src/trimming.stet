@@ -213,9 +213,22 @@ internal inline fn drop_punctuation(
   claim result <= end and punctuation.is_left(caption, roles, end, result)
 
   // Most cuts follow one of these, which needn't be looked up.
-  if caption.get(end - 1) is some('a'..='z') { return end }
+  if caption.get(end - 1) is some('a'..='z') {
+    proof punctuation.stops_at_letter(caption, roles, end)
+    return end
+  }
 
-  run = punctuation.run_before(caption, end) else return end
+  found = punctuation.run_before(caption, end)
+  prove every from in 0..end {
+    punctuation.can_drop(caption, roles, from, end)
+      == (found is some(run)
+        and run.start <= from <= run.last_mark
+        and (from == 0 or cuts.is_clean(caption, roles, from)))
+  } by {
+    prove if from == 0 or cuts.is_clean(caption, roles, from) { caption.is_boundary(from) }
+  }
+
+  run = found else return end
   if run.start == 0 { return 0 }
 
   first_clean_cut(caption, starts, run.start, run.last_mark, joins) else end

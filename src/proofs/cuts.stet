@@ -152,12 +152,12 @@ pub proof fn has_character_before(caption: Str, roles: CodeMap, at: Int) {
   if at > 1 { has_character_before(caption, roles, at - 1) }
 }
 
-// What the best cut and an ellipsis come to.
+// What an allowed cut and an ellipsis come to.
 pub proof fn is_harmless(caption: Str, roles: CodeMap, room: Int, cut: Int, shown: Str) {
   require characters.is_role_map(roles),
     room >= 0,
     0 <= cut < caption.size,
-    is_best(caption, roles, room, cut)
+    cut == 0 or is_allowed(caption, roles, room, cut)
   require shown == caption.bytes[..cut] + "…"
 
   claim characters.character_count(shown, roles) <= room + 1

@@ -54,6 +54,18 @@ pub proof fn Fold.is_harmless(self, ending: Str, kept: Int, has_more: Bool, show
   }
 }
 
+pub proof fn Fold.loses_no_word(self, ending: Str, kept: Int, has_more: Bool) {
+  require @is_right(ending, kept, has_more)
+
+  claim if has_more {
+    punctuation.loses_no_word(@caption, @roles, @room(ending), kept)
+  } else {
+    not punctuation.has_mark(@caption, kept, @caption.size)
+  }
+
+  punctuation.marks_are_visible()
+}
+
 proof fn Fold.keeps_what_fits(self, ending: Str, kept: Int, has_more: Bool) {
   require @max_lines > 0,
     character_count(ending, @roles) <= @limit,
@@ -69,6 +81,10 @@ proof fn Fold.keeps_what_fits(self, ending: Str, kept: Int, has_more: Bool) {
 
   blank_end = blank_end_from(@caption, @roles, 0)
   if has_more {
+    if char_at(ending, 0) == '…' {
+      punctuation.leaves_allowed_cut(@caption, @roles, @room(ending), kept)
+    }
+
     @fits_by_count(kept)
 
     // If the rest were blank, the caption would have fitted without its blank end.
