@@ -106,6 +106,8 @@ pub fn preview(caption: Str, limit: Size, joins: JoinTable = standard_joins) -> 
 
   end = trimming.cut(caption, limit, joins) else return caption
   shown = "{caption[..end]}{join_table.ellipsis}"
+
+  // What's left without the punctuation is an allowed cut too.
   proof punctuation.leaves_allowed_cut(caption, roles, limit - 1, end)
   proof cuts.is_harmless(caption, roles, limit - 1, end, shown)
   proof addresses.makes_no_new_one(caption, end, shown)

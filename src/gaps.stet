@@ -47,7 +47,6 @@ pub fn end_from(caption: Str, at: Size) -> Size {
       every later in at..end + 1 { follows_space(caption, later) }
     }
 
-    proof cuts.reads_space(caption, end, char)
     if not (is_space(char) or is_invisible(char)) { break }
     end += char.utf8_size()
   }

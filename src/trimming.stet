@@ -224,8 +224,6 @@ internal inline fn drop_punctuation(
       == (found is some(run)
         and run.start <= from <= run.last_mark
         and (from == 0 or cuts.is_clean(caption, roles, from)))
-  } by {
-    prove if from == 0 or cuts.is_clean(caption, roles, from) { caption.is_boundary(from) }
   }
 
   run = found else return end

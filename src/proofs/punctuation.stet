@@ -8,12 +8,6 @@ pub proof fn leaves_allowed_cut(caption: Str, roles: CodeMap, room: Int, kept: I
 
   claim kept == 0 or cuts.is_allowed(caption, roles, room, kept)
   claim loses_no_word(caption, roles, room, kept)
-
-  prove every cut in kept..caption.size {
-    count_before(caption, roles, kept) <= count_before(caption, roles, cut)
-  } by {
-    cuts.counts_grow(caption, roles, kept, cut)
-  }
 }
 
 pub proof fn marks_are_visible() {
@@ -26,8 +20,4 @@ pub proof fn stops_at_letter(caption: Str, roles: CodeMap, cut: Int) {
   require 0 < cut <= caption.size, caption[cut - 1] is 'a'..='z'
 
   claim is_left(caption, roles, cut, cut)
-
-  prove char_at(caption, cut - 1) == Char(caption[cut - 1])
-
-  letters.knows_visible(Char(caption[cut - 1]))
 }
