@@ -14,8 +14,8 @@ fn main() {
 
   // At most 125 characters, on 2 lines.
   folded = captions.fold("Sunday.\n\n#sunset", 125, 2, "… more")
-  Console.print(folded.text)  // Sunday.… more
-  Console.print("{folded.kept} bytes kept, more to reveal: {folded.has_more}")  // 7, true
+  Console.print(folded.text)  // Sunday… more
+  Console.print("{folded.kept} bytes kept, more to reveal: {folded.has_more}")  // 6, true
 }
 ```
 
@@ -37,6 +37,7 @@ To try your own captions, build the demo with `stet build demo/main.stet -o tmp/
 - It never ends inside a hashtag, a mention or an address, and no space is left before the ellipsis, even with something invisible between them.
 - The Braille blank (U+2800), which creators put on empty lines, is an ordinary space here. It still counts as one character.
 - If nothing can be kept, as when the caption begins with a hashtag or an address that's too long, the preview is just `…`. With a limit of 0 it's empty.
+- Once the cut is chosen, the punctuation before it is dropped, as the next section says.
 
 A hashtag is `#` and a mention is `@`, or their full-width forms, followed by letters, marks, digits and underscores in any script. Either may have single hyphens inside it. A mention may have single dots too (`@ann.lee`), and a hashtag may have emoji (`#pizza🍕`). Any other symbol or punctuation ends a tag, unless a language writes it inside words. So `#LGBTQ+` can be cut to `#LGBTQ…`, and `#l'amour` to `#l…`. An invisible mark that's no part of a word or an emoji, such as a direction mark, ends one too.
 
@@ -46,15 +47,24 @@ Any other code point ends the run, so an address with `ö` in it can still be cu
 
 A preview adds nothing to close a change of direction. It can keep a control that starts right-to-left text, such as U+202E, and drop the one that ends it. So isolate a preview from the text that follows it, as HTML's `<bdi>` does.
 
+## Punctuation before an ellipsis
+A caption that's cut after `the top.` is shown as `the top…`. The marks that are dropped are `.`, `,`, `:`, `;`, `…`, `。`, `、`, `，`, the Arabic comma (U+060C) and the danda (U+0964). Any others stay, such as `!`, `?`, quotes and brackets.
+
+What goes is the longest run of whole characters, at the end of what's kept, that holds only those marks, spaces and invisible code points, if it has at least one mark. The room that this frees isn't filled again, even if over half is then unused. If nothing is left, the ellipsis or the ending stands alone.
+
+The run can only start where a cut could be. So it's never inside a tag or an address, and leaves no space or prefix before the ellipsis. **An address keeps the ASCII punctuation that touches it,** as in `example.com.…`, since that's part of it.
+
+This applies to a preview that's cut, and to a fold that hides something and whose ending begins with `…`. A fold with any other ending keeps its punctuation, and so does a caption with nothing hidden.
+
 ## What a fold shows
 A line break is LF, CR, CR LF (which is one), U+000B, U+000C, U+0085, U+2028 or U+2029, whatever the table says. A text has one more line than it has line breaks, so empty lines count. **Wrapping isn't counted,** since only your app knows where a long line wraps.
 
 A fold shows the first of these that applies:
 1. A caption that's within both limits is unchanged, and nothing is hidden.
 2. One that fits without its blank end is shown without it and with no ending, and nothing is hidden. The blank end is the longest run of whole characters at its end that holds only spaces and invisible code points, and doesn't start inside a hashtag or a mention. Line breaks and the Braille blank are spaces.
-3. Any other is cut where a preview would be in the same room, and followed by the ending. The room is the limit less the ending's length. If fewer whole characters than that come before the line break that would start one line too many, it's their number. If nothing can be kept, the ending stands alone.
+3. Any other is cut where a preview would be in the same room, and followed by the ending. The room is the limit less the ending's length. If fewer whole characters than that come before the line break that would start one line too many, it's their number. If the ending begins with `…`, the punctuation before the cut is dropped. If nothing can be kept, the ending stands alone.
 
-Only the last sets `has_more`. The ending is then `text[kept..]`, for you to style, and `caption[kept..]` is the rest to reveal. As with a preview, isolate what's kept from the text that follows it, which here includes the ending.
+Only the last sets `has_more`. The ending is then `text[kept..]`, for you to style, and `caption[kept..]` is the rest to reveal, with any punctuation that was dropped. As with a preview, isolate what's kept from the text that follows it, which here includes the ending.
 
 The ending can be in any language, and is counted with the same table. It can be empty, if you draw your own button. Whatever the caption is, `fold` fails with the first `FoldError` that applies:
 
@@ -96,6 +106,8 @@ These are nanoseconds for a caption of about 200 code points, from bench/main.st
 | Mostly joined emoji | 1,750 | 220 | 310 | 120 |
 | Korean stored in parts | 1,570 | 920 | 860 | 620 |
 
+Looking for punctuation adds about 5 ns to those previews. Where nearly every word ends with a mark, dropping it adds about 25 ns to a preview or a fold.
+
 A fold usually takes 30 to 60 ns more than a preview, which on that feed is about a third more. Where most captions are cut at a line break, it takes about twice as long, since it has to cut short ones that a preview would just copy.
 
 All of those times are from a 2.7 GHz Xeon, and depend on AVX-512's byte shuffles. With only AVX2, the feed takes a little over three times as long, and `length` takes 4 to 10 times as long on most text.
@@ -110,7 +122,8 @@ Proved, for every caption, limit, ending and table, of the SIMD code as it ships
 - A preview shows a caption that fits unchanged. Any other is shown as its own beginning and an ellipsis, or as nothing at a limit of 0.
 - The cut is never inside a visible character, a hashtag, a mention or an address, and the ellipsis doesn't join what's before it.
 - Each address in a preview is one of the caption's, with the same start and end.
-- The cut is the best one, by the rules under "Where a preview ends" and in [NOTES.md](NOTES.md).
+- The cut is the best one, by the rules under "Where a preview ends" and in [NOTES.md](NOTES.md), less what "Punctuation before an ellipsis" says is dropped.
+- Dropping punctuation only shortens what a preview or a fold keeps, and takes nothing but the marks, spaces and invisible code points. A caption with nothing hidden keeps all of its marks.
 - A fold never exceeds either limit, ending included.
 - It's the caption's own beginning, of the size that it reports, and then the ending if something is hidden. It never splits a visible character, a hashtag, a mention or an address, and the ending doesn't join what's before it.
 - It reports something hidden exactly when what it leaves out has more than spaces and invisible code points.
@@ -128,6 +141,7 @@ The proofs stop at these definitions. That they say what people expect is only t
 | What a hashtag or a mention is | The spec functions in [src/tags.stet](src/tags.stet) and [src/keycaps.stet](src/keycaps.stet) | On examples, with every emoji and all that Unicode allows in a name, and on generated captions whose tags the test put there |
 | What an address is | The spec functions in [src/addresses.stet](src/addresses.stet) | On examples, with every ASCII code point in each place of a short one, and on generated captions whose addresses the test put there |
 | Which cut is best | [src/cuts.stet](src/cuts.stet) | On examples, with every emoji, kind of space and invisible code point, and against a version that's written separately and tries every cut |
+| Which marks are dropped, and in what run | `is_mark` and the spec functions in [src/punctuation.stet](src/punctuation.stet) | On examples, with every code point, and against a version that's written separately, on generated captions and tables |
 | What a line break is | The spec functions in [src/lines.stet](src/lines.stet) | With every code point, and each line break in every place of a block |
 | A fold's blank end and room | [src/folds.stet](src/folds.stet) | On examples, and against a version that's written separately, on generated captions and tables |
 
@@ -136,4 +150,4 @@ Also only tested:
 - That the time only grows in proportion to the caption and the ending, and that everyday text takes the quick paths. The times and the memory under "Speed" were measured.
 - That the compiled vector instructions do what the source says. [test/importer.sh](test/importer.sh) runs a built program on captions of megabytes, with and without AVX-512.
 
-`stet add` tells you of 48 guards, 2 loops and 2 calls of `panic`, since it doesn't use the claims. The guards stay as checks at run time, but the proofs show that none can fail in those five calls, and that the loops end there. The two panics are in the code that lists Unicode's ranges, which is only tested. It takes no input from you, and has already run once when your program is built.
+`stet add` tells you of 54 guards, 3 loops and 2 calls of `panic`, since it doesn't use the claims. The guards stay as checks at run time, but the proofs show that none can fail in those five calls, and that the loops end there. The two panics are in the code that lists Unicode's ranges, which is only tested. It takes no input from you, and has already run once when your program is built.
