@@ -115,21 +115,34 @@ All of those times are from a 2.7 GHz Xeon, and depend on AVX-512's byte shuffle
 `length` allocates nothing. `preview` and `fold` allocate only their answer, unless they have to count more than 1 KB of the caption, and then they need about a bit for each of the caption's bytes at most. The list from `cursor_stops` has room for a stop at every byte, so call `shrink_to_fit` on one that you keep.
 
 ## What's proved, and what's tested
-Proved, for every caption, limit, ending and table, of the SIMD code as it ships (the claims are in [captions.stet](captions.stet)):
-- `length` gives the count of a plain version, which reads every code point in turn and applies the joining rules.
+These are proved of the SIMD code as it ships, for every caption, limit, ending and table. The claims are in [captions.stet](captions.stet).
+
+Counting:
+- `length` gives the same count as a plain version, which reads every code point in turn and applies the joining rules.
 - `cursor_stops` gives the start of each of those characters, in order, and then the caption's end.
-- A preview never exceeds the limit, ellipsis included.
-- A preview shows a caption that fits unchanged. Any other is shown as its own beginning and an ellipsis, or as nothing at a limit of 0.
-- The cut is never inside a visible character, a hashtag, a mention or an address, and the ellipsis doesn't join what's before it.
-- Each address in a preview is one of the caption's, with the same start and end.
-- The cut is the best one, by the rules under "Where a preview ends" and in [NOTES.md](NOTES.md), less what "Punctuation before an ellipsis" says is dropped.
-- Dropping punctuation only shortens what a preview or a fold keeps, and takes nothing but the marks, spaces and invisible code points. A caption with nothing hidden keeps all of its marks.
-- A fold never exceeds either limit, ending included.
-- It's the caption's own beginning, of the size that it reports, and then the ending if something is hidden. It never splits a visible character, a hashtag, a mention or an address, and the ending doesn't join what's before it.
+
+A preview:
+- It never exceeds the limit, ellipsis included.
+- A caption that fits is unchanged. Any other is shown as its own beginning and an ellipsis, or as nothing at a limit of 0.
+- It's cut at the best break, by the rules under "Where a preview ends" and in [NOTES.md](NOTES.md). It then loses just the punctuation that "Punctuation before an ellipsis" says.
+- Each address in it is one of the caption's, whole.
+
+A fold:
+- It never exceeds either limit, ending included.
+- It's the caption's own beginning, of the size that it reports, and then the ending if something is hidden.
 - It reports something hidden exactly when what it leaves out has more than spaces and invisible code points.
 - What it shows, and when and why it's refused, are as "What a fold shows" says.
+
+Both a preview and a fold:
+- They never split a visible character, a hashtag, a mention or an address, and the ellipsis or the ending doesn't join the character before it.
+- Dropping punctuation only shortens what's kept, and takes nothing but the listed marks, spaces and invisible code points. A caption with nothing hidden keeps all of its punctuation.
+
+A table:
 - `JoinTable.new` fails exactly when "The table" says it does. Otherwise each code point outside ASCII has the role of the last entry that covers it, or is plain if none does.
-- None of those five calls panics or runs forever, unless memory runs out.
+
+None of those five calls panics or runs forever, unless memory runs out. A limit has to be a `Size`, from 0 to 2^56, and your program panics at the call if it passes any other number.
+
+**A tag or an address here is only what "Where a preview ends" calls one.** Other links can still be cut so that they point somewhere else, such as `https://пример.рф` and `http://192.168.10.123`.
 
 The proofs stop at these definitions. That they say what people expect is only tested:
 
@@ -147,7 +160,8 @@ The proofs stop at these definitions. That they say what people expect is only t
 
 Also only tested:
 - Which entry and fault a refused table reports.
-- That the time only grows in proportion to the caption and the ending, and that everyday text takes the quick paths. The times and the memory under "Speed" were measured.
+- That the time only grows in proportion to the caption and the ending. [REVIEWS.md](REVIEWS.md) has an unusual table for which it doesn't.
+- That everyday text takes the quick paths. The times and the memory under "Speed" were measured.
 - That the compiled vector instructions do what the source says. [test/importer.sh](test/importer.sh) runs a built program on captions of megabytes, with and without AVX-512.
 
 `stet add` tells you of 54 guards, 3 loops and 2 calls of `panic`, since it doesn't use the claims. The guards stay as checks at run time, but the proofs show that none can fail in those five calls, and that the loops end there. The two panics are in the code that lists Unicode's ranges, which is only tested. It takes no input from you, and has already run once when your program is built.
