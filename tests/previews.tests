@@ -470,3 +470,18 @@ test "a huge caption is shortened in one pass, whatever roles a table gives its 
   limit = length(caption, joins) - 1
   expect limit - 2 <= length(preview(caption, limit, joins), joins) <= limit
 }
+
+// Each end of a word is inside an address, and nothing before it would end a tag.
+test "a huge caption is shortened in one pass, when a table joins its words to addresses" {
+  joins = JoinTable.new(
+    captions.standard_entries()
+      + ['猫', '👩'].map(char => Entry { first: char, last: char, role: :prefix })
+  )
+
+  n = 125_000
+  cats = "猫t.co-".repeat(n)
+  expect preview(cats, 624_999, joins) == "猫t.co-".repeat(n - 1) + "…"
+  expect captions.fold(cats, 624_999, 2, "… more", joins)
+    == captions.Folded { text: "猫t.co-".repeat(n - 2) + "… more", kept: 999_984, has_more: true }
+  expect preview("t.co-👩".repeat(n), 624_999, joins) == "t.co-👩".repeat(n - 2) + "t.co-…"
+}
