@@ -13,7 +13,7 @@
 7. A fold keeps my caption's own beginning, of the size that it reports. It drops just the blank end if that's enough to fit, and otherwise cuts as a preview would and adds the ending. It only drops punctuation if the ending begins with `…`.
 8. A fold reports something hidden exactly when what it leaves out has more than spaces and invisible code points.
 9. Whether a fold is refused, and why, never depends on my caption.
-10. A call takes time in proportion to the size of my caption, and of a fold's ending, at most.
+10. A call takes time in proportion to the size of my caption, and of a fold's ending, at most, with every table that's accepted.
 11. Dropping punctuation only ever shortens what's kept, and takes nothing from it but the marks that README.md lists, spaces and invisible code points.
 12. A caption with nothing hidden keeps all of its punctuation.
 

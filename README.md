@@ -160,7 +160,7 @@ The proofs stop at these definitions. That they say what people expect is only t
 
 Also only tested:
 - Which entry and fault a refused table reports.
-- That the time only grows in proportion to the caption and the ending. [REVIEWS.md](REVIEWS.md) has an unusual table for which it doesn't.
+- That the time only grows in proportion to the caption and the ending. [test/time.sh](test/time.sh) times short patterns that repeat, under tables with every role.
 - That everyday text takes the quick paths. The times and the memory under "Speed" were measured.
 - That the compiled vector instructions do what the source says. [test/importer.sh](test/importer.sh) runs a built program on captions of megabytes, with and without AVX-512.
 

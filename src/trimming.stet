@@ -135,16 +135,14 @@ internal fn best_cut(
     previous = bitmap.last_up_to(starts, at - 1)
     proof cuts.follows_character(caption, roles, previous, at)
 
-    // Looking for a clean cut from each prefix could read the same long word again and again.
-    if ends_word(caption, previous, at) and not follows_prefix(caption, at, joins) {
-      clean = last_clean_cut(caption, starts, at, joins)
-      if clean == at {
+    if ends_word(caption, previous, at) {
+      earlier = back_if_unclean(caption, starts, at, joins) else {
         proof cuts.is_last_good(caption, roles, most, room, at)
         return at
       }
 
-      wasted += bitmap.count_between(starts, clean, at)
-      at = clean
+      wasted += bitmap.count_between(starts, earlier, at)
+      at = earlier
     } else {
       wasted += 1
       at = previous
@@ -178,23 +176,42 @@ fn last_clean_cut(caption: Str, starts: [u64], most: Size, joins: JoinTable) -> 
     invariant starts_character(caption, roles, at)
     decreases at
 
-    // A prefix would join the ellipsis, and a space would leave it adrift.
-    if follows_prefix(caption, at, joins) {
-      at = bitmap.last_up_to(starts, at - 1)
-    } else if gaps.space_before(caption, at) is some(space) {
-      at = bitmap.last_up_to(starts, space)
-    } else if tags.start_around(caption, at) is some(start) {
-      // Going back over the whole tag at once means that it's only read once.
-      proof tags.is_split_throughout(caption, start, at)
-      at = bitmap.last_up_to(starts, start)
-    } else if addresses.start_around(caption, at) is some(start) {
-      at = bitmap.last_up_to(starts, start)
-    } else {
-      return at
-    }
+    at = back_if_unclean(caption, starts, at, joins) else return at
   }
 
   0
+}
+
+// Returns the cut before whatever keeps the one at `at` from being clean, or none if it's clean.
+inline fn back_if_unclean(caption: Str, starts: [u64], at: Size, joins: JoinTable) -> Size? {
+  require 0 < at < caption.size, at / block_size < starts.size
+
+  spec roles = roles_of(joins)
+  proved require starts_character(caption, roles, at),
+    cuts.is_bitmap(starts, caption, roles, at + 1)
+
+  claim if result is some(earlier) {
+    earlier < at
+      and starts_character(caption, roles, earlier)
+      and every later in earlier + 1..at + 1 { not cuts.is_clean(caption, roles, later) }
+  } else {
+    cuts.is_clean(caption, roles, at)
+  }
+
+  proof cuts.bitmap_begins(starts, caption, roles, at + 1)
+
+  // A prefix would join the ellipsis, and a space would leave it adrift.
+  if follows_prefix(caption, at, joins) { return bitmap.last_up_to(starts, at - 1) }
+  if gaps.space_before(caption, at) is some(space) { return bitmap.last_up_to(starts, space) }
+
+  // Going back over a whole address or tag at once means that it's only read once.
+  if addresses.start_around(caption, at) is some(start) { return bitmap.last_up_to(starts, start) }
+
+  // This has to be last. It can read back to the caption's start and find no tag, so a search can
+  // only afford that answer if it then stops.
+  start = try tags.start_around(caption, at)
+  proof tags.is_split_throughout(caption, start, at)
+  bitmap.last_up_to(starts, start)
 }
 
 // Returns how many bytes a cut keeps, once the punctuation before it is dropped.
