@@ -11,6 +11,7 @@ import ./src/folds
 import ./src/gaps
 import ./src/join_table { roles_of }
 import ./src/lines
+import ./src/numbers
 import ./src/punctuation
 import ./src/rules
 import ./src/scan
@@ -79,16 +80,20 @@ pub fn preview(caption: Str, limit: Size, joins: JoinTable = standard_joins) -> 
     0 <= kept < caption.size and result == caption.bytes[..kept] + "…"
   }
 
-  // The cut splits no character, tag or address, and the ellipsis joins nothing.
+  // The cut splits no character, tag, address or number, and the ellipsis joins nothing.
   claim if not fits and limit > 0 {
     starts_character(caption, roles, kept)
       and not tags.splits_a_tag(caption, kept)
       and not addresses.splits_an_address(caption, kept)
+      and not numbers.splits_a_number(caption, kept)
       and starts_character(result, roles, kept)
   }
 
   // It points nowhere new: each address in it is one of the caption's, and ends where that does.
   claim addresses.are_all_in(result, caption)
+
+  // It misquotes no number: each one in it is one of the caption's, and ends where that does.
+  claim numbers.are_all_in(result, caption)
 
   // It's the best cut, less the punctuation before that.
   claim if not fits and limit > 0 { punctuation.is_left_of_best(caption, roles, limit - 1, kept) }
@@ -154,11 +159,12 @@ pub fn fold(
       and result.text == caption.bytes[..result.kept] + if result.has_more { ending } else { "" }
   }
 
-  // It splits no character, tag or address, and the ending joins nothing.
+  // It splits no character, tag, address or number, and the ending joins nothing.
   claim if succeeds {
     folds.is_stop(caption, roles, result.kept)
       and not tags.splits_a_tag(caption, result.kept)
       and not addresses.splits_an_address(caption, result.kept)
+      and not numbers.splits_a_number(caption, result.kept)
       and folds.is_stop(result.text, roles, result.kept)
   }
 

@@ -1,4 +1,5 @@
-import captions { fold, preview }
+import captions { Entry, JoinTable, Role, fold, preview, standard_joins }
+import random { Rng }
 
 fn shown(caption: Str, limit: Size) -> Text { preview(caption, limit) }
 
@@ -39,4 +40,62 @@ test "a fold keeps a number whole or leaves it out" {
   expect fold(caption, 18, 2, "… more")
     == captions.Folded { text: "Price… more", kept: 5, has_more: true }
   expect fold(caption, 12, 2, "") == captions.Folded { text: "Price", kept: 5, has_more: true }
+}
+
+const neighbors = [
+  " ",
+  "\n",
+  "a",
+  "$",
+  "#",
+  "@",
+  "-",
+  ".",
+  ",",
+  ":",
+  "t.co",
+  "é",
+  "猫",
+  "\u{20e3}",
+  "\u{600}",
+]
+
+// A caption, and where its numbers were put.
+data Sample { caption: Text, spans: List<(Int, Int)> }
+
+fn make_sample(edit rng: Rng) -> Sample {
+  var caption = "", spans = List<(Int, Int)>()
+  for _ in 0..rng.below(12) {
+    if rng.chance(0.4) {
+      start = caption.size
+      caption.add_int(rng.below(200))
+      while rng.chance(0.5) {
+        caption.add("{[".", ",", ":"][rng.below(3)]}{rng.below(20)}")
+      }
+
+      spans.push((start, caption.size))
+    } else {
+      caption.add(neighbors[rng.below(neighbors.size)])
+    }
+  }
+
+  Sample { caption, spans }
+}
+
+// The test knows where the numbers are because it put them there, and not by parsing.
+test "no preview or fold shows part of a number" (seed: u64, role: Role) {
+  var rng = random.new(seed)
+  Sample { caption, spans } = make_sample(edit rng)
+  custom = JoinTable.new([Entry { first: 'é', last: 'é', role }])
+  for joins in [standard_joins, custom] {
+    for limit in 1..=caption.char_count() {
+      ending = ["…", " ", ""][rng.below(3)]
+      for kept in [
+        preview(caption, limit, joins).trim_suffix("…").size,
+        fold(caption, limit, rng.between(1, 3), ending, joins).kept,
+      ] {
+        expect not spans.any(((start, end)) => start < kept < end)
+      }
+    }
+  }
 }
