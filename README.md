@@ -34,9 +34,9 @@ To try your own captions, build the demo with `stet build demo/main.stet -o tmp/
 - It ends at the last end of a word that fits. If that would waste over half of the room, it ends after the last visible character that fits.
 - A word ends before a space, unless only no-break spaces lie between it and the next word. Each emoji and each Chinese or Japanese character counts as a word.
 - A word also ends where a letter or a digit runs into one of those, a `#` or an `@`. Punctuation doesn't end one.
-- It never ends inside a hashtag, a mention or an address, and no space is left before the ellipsis, even with something invisible between them.
+- It never ends inside a hashtag, a mention, an address or a number, and no space is left before the ellipsis, even with something invisible between them.
 - The Braille blank (U+2800), which creators put on empty lines, is an ordinary space here. It still counts as one character.
-- If nothing can be kept, as when the caption begins with a hashtag or an address that's too long, the preview is just `…`. With a limit of 0 it's empty.
+- If nothing can be kept, as when the caption begins with a hashtag, an address or a number that's too long, the preview is just `…`. With a limit of 0 it's empty.
 - Once the cut is chosen, the punctuation before it is dropped, as the next section says.
 
 A hashtag is `#` and a mention is `@`, or their full-width forms, followed by letters, marks, digits and underscores in any script. Either may have single hyphens inside it. A mention may have single dots too (`@ann.lee`), and a hashtag may have emoji (`#pizza🍕`). Any other symbol or punctuation ends a tag, unless a language writes it inside words. So `#LGBTQ+` can be cut to `#LGBTQ…`, and `#l'amour` to `#l…`. An invisible mark that's no part of a word or an emoji, such as a direction mark, ends one too.
@@ -45,6 +45,10 @@ An address is a run of the ASCII code points from `!` to `~`, taken as far as it
 
 Any other code point ends the run, so an address with `ö` in it can still be cut from there on: `example.com/schön` can become `example.com/sch…`. If the `ö` comes before any such dot, as in `schön.de`, what's before it can be cut too.
 
+A number is a run of the digits 0 to 9, taken as far as it goes each way, which may have a single `.`, `,` or `:` between two digits. That covers `1,000,000`, `1,299.99` and `10:30`. Whatever is around it, such as a currency sign or a final comma, is no part of it, so `$1,299.99` can become `$…`. A number adds no new end of a word.
+
+**Other digits, and groups that are set apart by spaces, can still be cut:** `１２３４` can become `１２…`, and `1 000 000` can become `1 000…`.
+
 A preview adds nothing to close a change of direction. It can keep a control that starts right-to-left text, such as U+202E, and drop the one that ends it. So isolate a preview from the text that follows it, as HTML's `<bdi>` does.
 
 ## Punctuation before an ellipsis
@@ -52,7 +56,7 @@ A caption that's cut after `the top.` is shown as `the top…`. The marks that a
 
 What goes is the longest run of whole characters, at the end of what's kept, that holds only those marks, spaces and invisible code points, if it has at least one mark. The room that this frees isn't filled again, even if over half is then unused. If nothing is left, the ellipsis or the ending stands alone.
 
-The run can only start where a cut could be. So it's never inside a tag or an address, and leaves no space or prefix before the ellipsis. **An address keeps the ASCII punctuation that touches it,** as in `example.com.…`, since that's part of it.
+The run can only start where a cut could be. So it's never inside a tag, an address or a number, and leaves no space or prefix before the ellipsis. **An address keeps the ASCII punctuation that touches it,** as in `example.com.…`, since that's part of it.
 
 This applies to a preview that's cut, and to a fold that hides something and whose ending begins with `…`. A fold with any other ending keeps its punctuation, and so does a caption with nothing hidden.
 
@@ -125,7 +129,7 @@ A preview:
 - It never exceeds the limit, ellipsis included.
 - A caption that fits is unchanged. Any other is shown as its own beginning and an ellipsis, or as nothing at a limit of 0.
 - It's cut at the best break, by the rules under "Where a preview ends" and in [NOTES.md](NOTES.md). It then loses just the punctuation that "Punctuation before an ellipsis" says.
-- Each address in it is one of the caption's, whole.
+- Each address or number in it is one of the caption's, whole.
 
 A fold:
 - It never exceeds either limit, ending included.
@@ -134,7 +138,7 @@ A fold:
 - What it shows, and when and why it's refused, are as "What a fold shows" says.
 
 Both a preview and a fold:
-- They never split a visible character, a hashtag, a mention or an address, and the ellipsis or the ending doesn't join the character before it.
+- They never split a visible character, a hashtag, a mention, an address or a number, and the ellipsis or the ending doesn't join the character before it.
 - Dropping punctuation only shortens what's kept, and takes nothing but the listed marks, spaces and invisible code points. A caption with nothing hidden keeps all of its punctuation.
 
 A table:
@@ -142,7 +146,7 @@ A table:
 
 None of those five calls panics or runs forever, unless memory runs out. A limit has to be a `Size`, from 0 to 2^56, and your program panics at the call if it passes any other number.
 
-**A tag or an address here is only what "Where a preview ends" calls one.** Other links can still be cut so that they point somewhere else, such as `https://пример.рф` and `http://192.168.10.123`.
+**A tag, an address or a number here is only what "Where a preview ends" calls one.** Other links can still be cut so that they point somewhere else, such as `https://пример.рф` and `http://192.168.10.123/photos`.
 
 The proofs stop at these definitions. That they say what people expect is only tested:
 
@@ -153,6 +157,7 @@ The proofs stop at these definitions. That they say what people expect is only t
 | Which code points are letters, emoji, spaces and invisible | [src/letters.stet](src/letters.stet) | Against Unicode's properties and a short list of exceptions, for every code point |
 | What a hashtag or a mention is | The spec functions in [src/tags.stet](src/tags.stet) and [src/keycaps.stet](src/keycaps.stet) | On examples, with every emoji and all that Unicode allows in a name, and on generated captions whose tags the test put there |
 | What an address is | The spec functions in [src/addresses.stet](src/addresses.stet) | On examples, with every ASCII code point in each place of a short one, and on generated captions whose addresses the test put there |
+| What a number is | The spec functions in [src/numbers.stet](src/numbers.stet) | On examples, with every ASCII code point in each place of a short one, and on generated captions whose numbers the test put there |
 | Which cut is best | [src/cuts.stet](src/cuts.stet) | On examples, with every emoji, kind of space and invisible code point, and against a version that's written separately and tries every cut |
 | Which marks are dropped, and in what run | `is_mark` and the spec functions in [src/punctuation.stet](src/punctuation.stet) | On examples, with every code point, and against a version that's written separately, on generated captions and tables |
 | What a line break is | The spec functions in [src/lines.stet](src/lines.stet) | With every code point, and each line break in every place of a block |

@@ -61,8 +61,8 @@ pub fn cursor_stops(caption: Str, joins: JoinTable = standard_joins) -> List<Siz
 // and an ellipsis (…), which have at most `limit` between them, or nothing if the limit is 0.
 //
 // The cut is at the end of a word, unless that would waste over half of the room. It's never inside
-// a visible character, a hashtag, a mention or an address. Punctuation such as a full stop or a
-// comma is then dropped from before the ellipsis, unless it's part of an address.
+// a visible character, a hashtag, a mention, an address or a number. Punctuation such as a full
+// stop or a comma is then dropped from before the ellipsis, unless it's part of an address.
 pub fn preview(caption: Str, limit: Size, joins: JoinTable = standard_joins) -> Text {
   spec roles = roles_of(joins)
   spec kept = result.size - "…".size
@@ -116,6 +116,7 @@ pub fn preview(caption: Str, limit: Size, joins: JoinTable = standard_joins) -> 
   proof punctuation.leaves_allowed_cut(caption, roles, limit - 1, end)
   proof cuts.is_harmless(caption, roles, limit - 1, end, shown)
   proof addresses.makes_no_new_one(caption, end, shown)
+  proof numbers.makes_no_new_one(caption, end, shown)
   shown
 }
 

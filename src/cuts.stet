@@ -8,6 +8,7 @@ import ./characters { count_before, is_start_number, role_of, starts_character, 
 import ./code_map { CodeMap }
 import ./keycaps { is_keycap }
 import ./letters { is_invisible, is_space, is_word_alone, is_word_part }
+import ./numbers
 import ./tags
 import ./utf8 { char_at }
 
@@ -34,13 +35,14 @@ pub spec fn is_allowed(caption: Str, roles: CodeMap, room: Int, at: Int) -> Bool
   is_clean(caption, roles, at) and count_before(caption, roles, at) <= room
 }
 
-// Says whether a cut is between two characters, is outside every tag and address, and follows
-// neither a space nor a prefix.
+// Says whether a cut is between two characters, is outside every tag, address and number, and
+// follows neither a space nor a prefix.
 pub spec fn is_clean(caption: Str, roles: CodeMap, at: Int) -> Bool {
   last = char_before(caption, at) else return false
   starts_character(caption, roles, at)
     and not tags.splits_a_tag(caption, at)
     and not addresses.splits_an_address(caption, at)
+    and not numbers.splits_a_number(caption, at)
     and not follows_space(caption, at)
     and role_of(roles, Int(last)) is not :prefix
 }

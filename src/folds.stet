@@ -9,6 +9,7 @@ import ./cuts
 import ./gaps
 import ./letters
 import ./lines { breaks_before, line_count }
+import ./numbers
 import ./punctuation
 import ./tags
 import ./utf8 { char_at }

@@ -1,6 +1,8 @@
 // Recognizes numbers, such as 1,299.99 and 10:30. They're all ASCII, so a caller's table doesn't
 // change them.
 
+part proofs/numbers
+
 // Says whether a cut at byte `at` would leave part of any number.
 pub spec fn splits_a_number(caption: Str, at: Int) -> Bool {
   any start in 0..at {
@@ -32,4 +34,20 @@ spec fn is_part(caption: Str, at: Int) -> Bool {
 
 spec fn is_digit(caption: Str, at: Int) -> Bool {
   0 <= at < caption.size and caption[at] is '0'..='9'
+}
+
+// Says whether cutting the caption at byte `at` would leave part of a number. The nearest bytes
+// tell, so a long number isn't read again from each cut.
+pub inline fn is_split_at(caption: Str, at: Size) -> Bool {
+  require 0 < at < caption.size
+
+  claim result == splits_a_number(caption, at)
+
+  proof is_split_between_parts(caption, at)
+  match (caption[at - 1], caption[at]) {
+    ('0'..='9', '0'..='9') => true
+    ('0'..='9', '.' | ',' | ':') => caption.get(at + 1) is some('0'..='9')
+    ('.' | ',' | ':', '0'..='9') => caption.get(at - 2) is some('0'..='9')
+    else => false
+  }
 }

@@ -12,6 +12,7 @@ import ./gaps
 import ./join_table { JoinTable, roles_of }
 import ./keycaps
 import ./letters { is_no_break_space, is_space, is_word_alone, is_word_part }
+import ./numbers
 import ./punctuation
 import ./quick_cut
 import ./scan
@@ -154,8 +155,8 @@ internal fn best_cut(
   last
 }
 
-// Returns the last cut, up to `most`, that's outside every tag and address, and can be followed by
-// an ellipsis.
+// Returns the last cut, up to `most`, that's outside every tag, address and number, and can be
+// followed by an ellipsis.
 fn last_clean_cut(caption: Str, starts: [u64], most: Size, joins: JoinTable) -> Size {
   require most < caption.size, most / block_size < starts.size
 
@@ -182,7 +183,7 @@ fn last_clean_cut(caption: Str, starts: [u64], most: Size, joins: JoinTable) -> 
   0
 }
 
-// Returns the cut before whatever keeps the one at `at` from being clean, or none if it's clean.
+// Returns none if the cut at `at` is clean, and otherwise an earlier one to try.
 inline fn back_if_unclean(caption: Str, starts: [u64], at: Size, joins: JoinTable) -> Size? {
   require 0 < at < caption.size, at / block_size < starts.size
 
@@ -203,6 +204,7 @@ inline fn back_if_unclean(caption: Str, starts: [u64], at: Size, joins: JoinTabl
   // A prefix would join the ellipsis, and a space would leave it adrift.
   if follows_prefix(caption, at, joins) { return bitmap.last_up_to(starts, at - 1) }
   if gaps.space_before(caption, at) is some(space) { return bitmap.last_up_to(starts, space) }
+  if numbers.is_split_at(caption, at) { return bitmap.last_up_to(starts, at - 1) }
 
   // Going back over a whole address or tag at once means that it's only read once.
   if addresses.start_around(caption, at) is some(start) { return bitmap.last_up_to(starts, start) }
@@ -272,7 +274,9 @@ fn first_clean_cut(
   while at <= most {
     decreases caption.size - at
 
-    if not bitmap.has(starts, at) or follows_prefix(caption, at, joins) {
+    if not bitmap.has(starts, at)
+        or follows_prefix(caption, at, joins)
+        or numbers.is_split_at(caption, at) {
       at += 1
     } else if gaps.space_before(caption, at) is not none {
       at = gaps.end_from(caption, at) + 1

@@ -47,6 +47,12 @@ fn main() -> u8 {
     return 1
   }
 
+  number = "1,".repeat(2_000_000) + "1"
+  if captions.preview("Price {number}", number.size) != "Price…" {
+    Log.line("a long number was cut")
+    return 1
+  }
+
   for line_break in ["\n", "\r", "\r\n", "\u{b}", "\u{c}", "\u{85}", "\u{2028}", "\u{2029}"] {
     lines = 1_000_000
     body = "it’s{line_break}".repeat(lines - 1) + "end"

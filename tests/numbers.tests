@@ -1,5 +1,7 @@
 import captions { Entry, JoinTable, Role, fold, preview, standard_joins }
 import random { Rng }
+import ./plain_fold
+import ./plain_preview
 
 fn shown(caption: Str, limit: Size) -> Text { preview(caption, limit) }
 
@@ -22,6 +24,14 @@ test beside_number {
   "It costs 1,000, really", 16 => "It costs 1,000…"
   "Top 1...2...3...4", 12      => "Top 1...2…"
   "Run 10,000metres", 14       => "Run 10,000met…"
+}
+
+fn not_one_number(caption: Str, limit: Size) -> Text { preview(caption, limit) }
+
+// Other digits can be cut, and so can groups that are set apart by spaces.
+test not_one_number {
+  "Price 1 000 000 dollars", 13    => "Price 1 000…"
+  "Price １２３４５６７８ yen", 12 => "Price １２３４５…"
 }
 
 fn overlapping(caption: Str, limit: Size) -> Text { preview(caption, limit) }
@@ -97,5 +107,43 @@ test "no preview or fold shows part of a number" (seed: u64, role: Role) {
         expect not spans.any(((start, end)) => start < kept < end)
       }
     }
+  }
+}
+
+// The table gives é each role in turn, so that it can join either end of a number.
+test "previews and folds of numbers match the plain version" (seed: u64, role: Role) {
+  var rng = random.new(seed)
+  caption = make_sample(edit rng).caption
+  custom = JoinTable.new([Entry { first: 'é', last: 'é', role }])
+  for joins in [standard_joins, custom] {
+    for limit in 1..=caption.char_count() {
+      max_lines = rng.between(1, 3)
+      ending = ["…", " ", ""][rng.below(3)]
+      expect preview(caption, limit, joins) == plain_preview.preview(caption, limit, joins)
+      expect fold(caption, limit, max_lines, ending, joins)
+        == plain_fold.fold(caption, limit, max_lines, ending, joins)
+    }
+  }
+}
+
+test "previews match the plain version, with anything in any place of a short number" {
+  place = each(0..5)
+  for code in List.filled_by(0x180, i => i)
+      + [0x660, 0x66c, 0x202f, 0xff0c, 0xff0e, 0xff11, 0xff1a] {
+    var chars = "12,34".char_list()
+    chars[place] = Char.of(u32(code)) else continue
+    caption = "--{Text.from_chars(chars)}--"
+    for limit in 3..9 {
+      expect preview(caption, limit) == plain_preview.preview(caption, limit, standard_joins)
+    }
+  }
+}
+
+test "a huge number is left out in one pass" {
+  n = 200_000
+  for number in ["1".repeat(n), "1,".repeat(n) + "1"] {
+    expect preview("a {number}", number.size + 1) == "a…"
+    expect preview("a #{number}", number.size + 2) == "a…"
+    expect fold("a ${number}", number.size + 2, 1, "… more").text == "a $… more"
   }
 }

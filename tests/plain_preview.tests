@@ -1,5 +1,5 @@
-// A plain version of `preview`, written from the README. It finds every tag and address, and then
-// tries every cut.
+// A plain version of `preview`, written from the README. It finds every tag, address and number,
+// and then tries every cut.
 
 import captions { JoinTable, standard_joins }
 import unicode
@@ -15,7 +15,7 @@ pub fn preview(caption: Str, limit: Size, joins: JoinTable) -> Text {
 
 // Returns how many bytes a cut keeps without its punctuation. It tries the longest run first.
 pub fn drop_punctuation(caption: Str, cut: Size, joins: JoinTable) -> Size {
-  whole = tag_spans(caption) + address_spans(caption)
+  whole = tag_spans(caption) + address_spans(caption) + number_spans(caption)
   for kept, at in plain.cursor_stops(caption[..cut], joins) {
     seen = caption[at..cut].char_list().filter(char => is_seen(char) and not is_space(char))
     if seen.is_empty() or not seen.all(char => dropped_marks.contains("{char}")) { continue }
@@ -35,7 +35,7 @@ fn can_end(kept: Str, length: Int, whole: [(Int, Int)], joins: JoinTable) -> Boo
 // Returns the best cut that keeps at most `room` characters, which is fewer than the caption has.
 pub fn best_cut(caption: Str, room: Size, joins: JoinTable) -> Size {
   stops = plain.cursor_stops(caption, joins)
-  whole = tag_spans(caption) + address_spans(caption)
+  whole = tag_spans(caption) + address_spans(caption) + number_spans(caption)
   var last_cut = 0, last_word_end: Int? = none
   for kept in 1..=room {
     at = stops[kept]
@@ -88,6 +88,21 @@ fn address_spans(caption: Str) -> List<(Int, Int)> {
     }
 
     at += char.utf8_size()
+  }
+
+  spans
+}
+
+// Returns the byte offsets where each number starts and ends.
+fn number_spans(caption: Str) -> List<(Int, Int)> {
+  var spans = List<(Int, Int)>(), at = 0
+  while at < caption.size {
+    start = at
+    at += 1
+    if not caption[start].is_digit() { continue }
+
+    while caption.bytes[at..] is ['0'..='9', ..] | ['.' | ',' | ':', '0'..='9', ..] { at += 1 }
+    spans.push((start, at))
   }
 
   spans

@@ -31,9 +31,12 @@ test at_word {
   "abcd efghijklm", 9                   => "abcd…"
   "abcd efghijklm", 10                  => "abcd efgh…"
   "We hiked 10\u{a0}km", 13             => "We hiked…"
-  "only 10\u{2007}000 left", 10         => "only 10\u{2007}0…"
-  "only 10\u{202f}000 left", 10         => "only 10\u{202f}0…"
+  "only 10\u{2007}000 left", 10         => "only 10…"
+  "only 10\u{202f}000 left", 10         => "only 10…"
   "only 10\u{2009}000 left", 10         => "only 10…"
+  "only 10\u{2007}mph left", 10         => "only 10\u{2007}m…"
+  "only 10\u{202f}mph left", 10         => "only 10\u{202f}m…"
+  "only 10\u{2009}mph left", 10         => "only 10…"
   "We don't know", 8                    => "We don'…"
   "So tasty🍕🍕🍕", 9                   => "So tasty…"
   "So tasty🍕🍕🍕", 10                  => "So tasty🍕…"
@@ -127,7 +130,7 @@ test whole_addresses {
 fn not_addresses(caption: Str, limit: Size) -> Text { preview(caption, limit) }
 
 test not_addresses {
-  "v1.2.3.4.5.6", 8     => "v1.2.3…"
+  "v1.x.3.y.5.z", 8     => "v1.x.3…"
   "Wait...whatever", 13 => "Wait...whate…"
 }
 
@@ -352,7 +355,12 @@ test "previews match the plain version beside every kind of space" {
     space = Char.of(code) else continue
     if not space.is_space() and not other_spaces.contains("{space}") { continue }
 
-    for caption in ["only 10{space}000 left", "only 10{space} left", "only {space}#10{space}left"] {
+    for caption in [
+      "only 10{space}000 left",
+      "only 10{space}mph left",
+      "only 10{space} left",
+      "only {space}#10{space}left",
+    ] {
       for limit in 0..16 {
         expect preview(caption, limit) == plain_preview.preview(caption, limit, standard_joins)
       }

@@ -42,6 +42,7 @@ pub proof fn Fold.is_harmless(self, ending: Str, kept: Int, has_more: Bool, show
   claim character_count(shown, @roles) <= @limit and line_count(shown) <= @max_lines
   claim is_stop(@caption, @roles, kept) and is_stop(shown, @roles, kept)
   claim not tags.splits_a_tag(@caption, kept) and not addresses.splits_an_address(@caption, kept)
+  claim not numbers.splits_a_number(@caption, kept)
   claim has_more == not gaps.is_blank_from(@caption, kept)
 
   @keeps_what_fits(ending, kept, has_more)
@@ -73,6 +74,7 @@ proof fn Fold.keeps_what_fits(self, ending: Str, kept: Int, has_more: Bool) {
 
   claim @fits_before(kept) and is_stop(@caption, @roles, kept)
   claim not tags.splits_a_tag(@caption, kept) and not addresses.splits_an_address(@caption, kept)
+  claim not numbers.splits_a_number(@caption, kept)
   claim has_more == not gaps.is_blank_from(@caption, kept)
   claim if has_more {
     (kept == 0 or cuts.is_clean(@caption, @roles, kept))
