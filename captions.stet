@@ -70,14 +70,25 @@ pub fn preview(caption: Str, limit: Size, joins: JoinTable = standard_joins) -> 
   // It never exceeds the limit, ellipsis included.
   claim character_count(result, roles) <= limit
 
-  // A caption that fits is unchanged. Any other is its own beginning and an ellipsis.
-  spec fits = character_count(caption, roles) <= limit
-  claim if fits {
+  // A caption that fits is unchanged, and one that fits without its blank end just loses that. Any
+  // other is its own beginning and an ellipsis.
+  spec blank_end = folds.blank_end_from(caption, roles, 0)
+  spec fits = characters.count_before(caption, roles, blank_end) <= limit
+  claim if character_count(caption, roles) <= limit {
     result == caption
+  } else if fits {
+    result == caption.bytes[..blank_end]
   } else if limit == 0 {
     result == ""
   } else {
     0 <= kept < caption.size and result == caption.bytes[..kept] + "…"
+  }
+
+  // There's an ellipsis exactly when what's left out isn't all spaces and invisible code points.
+  claim if fits {
+    gaps.is_blank_from(caption, result.size)
+  } else {
+    limit == 0 or not gaps.is_blank_from(caption, kept)
   }
 
   // The cut splits no character, tag, address or number, and the ellipsis joins nothing.

@@ -1,4 +1,6 @@
-import captions { preview }
+import captions { Entry, JoinTable, Role, fold, preview, standard_joins }
+import random
+import ./plain_fold { is_blank }
 
 fn shown(caption: Str, limit: Size) -> Text { preview(caption, limit) }
 
@@ -24,4 +26,28 @@ test after_whole {
   "Hi ab\u{3164}\n", 6  => "Hi ab"
   "Hi ❤\u{fe0f} \n", 4  => "Hi ❤\u{fe0f}"
   "Hi\u{600} \n", 3     => "Hi\u{600} "
+}
+
+const words = ["a", "night", ".", "#", "@a", "t.co", "10", "❤", "\u{301}", "\u{600}"]
+const blanks = [" ", "\n", "\r\n", "\u{a0}", "\u{2800}", "\u{200d}", "\u{fe0f}", "\u{3164}"]
+
+// No caption here has an ellipsis of its own. The second table gives any roles to its blanks.
+test "a preview's ellipsis hides something visible, just where a fold's would" (seed: u64) {
+  var rng = random.new(seed), caption = ""
+  for _ in 0..rng.below(5) {
+    caption.add(words[rng.below(words.size)])
+    while rng.chance(0.7) { caption.add(blanks[rng.below(blanks.size)]) }
+  }
+
+  custom = JoinTable.new("\u{a0}\u{2800}\u{200d}\u{fe0f}\u{3164}".char_list().map(char => {
+    Entry { first: char, last: char, role: Role.all[rng.below(Role.all.size)] }
+  }))
+
+  for joins in [standard_joins, custom] {
+    for limit in 1..=caption.char_count() {
+      text = preview(caption, limit, joins)
+      expect text.ends_with("…") == not is_blank(caption[text.trim_suffix("…").size..])
+      expect text == fold(caption, limit, 1 << 56, "…", joins).text
+    }
+  }
 }
