@@ -161,7 +161,7 @@ The proofs stop at these definitions. That they say what people expect is only t
 | Which cut is best | [src/cuts.stet](src/cuts.stet) | On examples, with every emoji, kind of space and invisible code point, and against a version that's written separately and tries every cut |
 | Which marks are dropped, and in what run | `is_mark` and the spec functions in [src/punctuation.stet](src/punctuation.stet) | On examples, with every code point, and against a version that's written separately, on generated captions and tables |
 | What a line break is | The spec functions in [src/lines.stet](src/lines.stet) | With every code point, and each line break in every place of a block |
-| A fold's blank end and room | [src/folds.stet](src/folds.stet) | On examples, and against a version that's written separately, on generated captions and tables |
+| A blank end, and a fold's room | The spec functions in [src/blank_ends.stet](src/blank_ends.stet) and [src/folds.stet](src/folds.stet) | On examples, and against a version that's written separately, on generated captions and tables |
 
 Also only tested:
 - Which entry and fault a refused table reports.

@@ -4,6 +4,7 @@
 pub module
 
 import ./src/addresses
+import ./src/blank_ends
 import ./src/characters { character_count, starts_character }
 import ./src/cuts
 import ./src/folding
@@ -72,7 +73,7 @@ pub fn preview(caption: Str, limit: Size, joins: JoinTable = standard_joins) -> 
 
   // A caption that fits is unchanged, and one that fits without its blank end just loses that. Any
   // other is its own beginning and an ellipsis.
-  spec blank_end = folds.blank_end_from(caption, roles, 0)
+  spec blank_end = blank_ends.start_from(caption, roles, 0)
   spec fits = characters.count_before(caption, roles, blank_end) <= limit
   claim if character_count(caption, roles) <= limit {
     result == caption

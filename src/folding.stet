@@ -1,16 +1,15 @@
 // Chooses where a folded caption ends.
 
 import ./bitmap
+import ./blank_ends
 import ./characters { character_count, count_before }
 import ./code_map { CodeMap }
 import ./cuts
 import ./folds { Fold }
-import ./gaps
 import ./join_table { JoinTable, roles_of }
 import ./lines
 import ./scan
-import ./tags
-import ./trimming
+import ./trimming { Cut }
 import ./window { block_size }
 
 // Why a fold was refused. Where several of these apply, it's the first.
@@ -39,9 +38,6 @@ pub spec fn reason_to_refuse(
   if lines.line_count(ending) > 1 { return :ending_has_line_break }
   if character_count(ending, roles) > limit { :ending_too_long } else { none }
 }
-
-// How many of a caption's bytes are shown, and whether the ending follows them.
-pub data Cut { kept: Size, has_more: Bool }
 
 // Returns where to fold a caption, or refuses to.
 pub simd fn cut(caption: Str, limit: Size, max_lines: Size, ending: Str, joins: JoinTable) -> Cut
@@ -133,10 +129,10 @@ simd fn cut_within(
     proof fold.has_lines_to(end)
   }
 
-  spec blank = folds.blank_end_from(caption, roles, 0)
+  spec blank = blank_ends.start_from(caption, roles, 0)
   proof fold.fits_by_count(blank)
   proof cuts.counts_grow(caption, roles, min(end, blank), blank)
-  if blank_end(caption, starts, end, proof_only(roles)) is some(kept)
+  if blank_ends.start_before(caption, starts, end, proof_only(roles)) is some(kept)
       and bitmap.count_between(starts, 0, kept) <= min(limit, on_lines) {
     return Cut { kept, has_more: false }
   }
@@ -152,25 +148,4 @@ simd fn cut_within(
 
   if not ending.starts_with("…") { return Cut { kept: best, has_more: true } }
   Cut { kept: trimming.drop_punctuation(caption, starts, best, joins), has_more: true }
-}
-
-// Returns where a caption's blank end starts, if that's before byte `end`.
-inline fn blank_end(caption: Str, starts: [u64], end: Size, roles: ProofOnly<CodeMap>) -> Size? {
-  require end <= caption.size
-  proved require cuts.is_bitmap(starts, caption, roles, end)
-
-  spec blank = folds.blank_end_from(caption, roles, 0)
-  claim if result is some(at) { at == blank and at < end } else { blank >= end }
-
-  gap = gaps.trailing_start(caption)
-  if gap >= end { return none }
-
-  // A tag can hold some invisible code points, such as joiners.
-  outside = tags.end_around(caption, gap) else gap
-  proof tags.stays_outside(caption, outside)
-  for at in outside..end {
-    if bitmap.has(starts, at) { return at }
-  }
-
-  none
 }

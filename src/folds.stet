@@ -3,6 +3,7 @@
 part proofs/folds
 
 import ./addresses
+import ./blank_ends
 import ./characters { character_count, count_before, starts_character, state_at }
 import ./code_map { CodeMap }
 import ./cuts
@@ -20,7 +21,7 @@ pub spec data Fold { caption: Text, roles: CodeMap, limit: Int, max_lines: Int }
 // Says whether the caption's first `kept` bytes are the ones to show, and whether the ending
 // should follow them.
 pub spec fn Fold.is_right(self, ending: Str, kept: Int, has_more: Bool) -> Bool {
-  blank_end = blank_end_from(@caption, @roles, 0)
+  blank_end = blank_ends.start_from(@caption, @roles, 0)
   if @fits_before(@caption.size) { return kept == @caption.size and not has_more }
   if @fits_before(blank_end) { return kept == blank_end and not has_more }
   if not (has_more and 0 <= kept < @caption.size) { return false }
@@ -63,29 +64,6 @@ spec fn end_of_lines(caption: Str, max_lines: Int, end: Int) -> Int {
   } else {
     end_of_lines(caption, max_lines, end - 1)
   }
-}
-
-// Returns the first offset, from `from` on, where the blank end could start. From 0, that's where
-// it does.
-pub spec fn blank_end_from(caption: Str, roles: CodeMap, from: Int) -> Int {
-  decreases caption.size - from
-
-  claim min(from, caption.size) <= result <= caption.size
-  claim result == caption.size or can_start_blank_end(caption, roles, result)
-  claim every at in from..result { not can_start_blank_end(caption, roles, at) }
-
-  if from >= caption.size { return caption.size }
-  if can_start_blank_end(caption, roles, from) {
-    from
-  } else {
-    blank_end_from(caption, roles, from + 1)
-  }
-}
-
-pub spec fn can_start_blank_end(caption: Str, roles: CodeMap, at: Int) -> Bool {
-  starts_character(caption, roles, at)
-    and gaps.is_blank_from(caption, at)
-    and not tags.splits_a_tag(caption, at)
 }
 
 // Says whether byte `at` is the start of a visible character, or the caption's end.

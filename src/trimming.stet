@@ -23,6 +23,9 @@ import ./window { block_size }
 // Nearly every preview ends within this many blocks, whose bitmap is kept on the stack.
 pub const usual_blocks = 16
 
+// How many of a caption's bytes are shown, and whether an ellipsis or an ending follows them.
+pub data Cut { kept: Size, has_more: Bool }
+
 // Returns where to cut a caption so that it and an ellipsis have at most `limit` characters, or
 // none if the whole caption fits.
 pub fn cut(caption: Str, limit: Size, joins: JoinTable) -> Size? {

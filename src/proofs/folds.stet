@@ -81,7 +81,7 @@ proof fn Fold.keeps_what_fits(self, ending: Str, kept: Int, has_more: Bool) {
       and count_before(@caption, @roles, kept) + character_count(ending, @roles) <= @limit
   }
 
-  blank_end = blank_end_from(@caption, @roles, 0)
+  blank_end = blank_ends.start_from(@caption, @roles, 0)
   if has_more {
     if char_at(ending, 0) == '…' {
       punctuation.leaves_allowed_cut(@caption, @roles, @room(ending), kept)
