@@ -23,7 +23,7 @@ fn main() {
 |-|-|
 | `length(caption)` | The number of visible characters. |
 | `cursor_stops(caption)` | The byte offset where each of them starts, and then the caption's end. |
-| `preview(caption, limit)` | The caption if it fits. Otherwise its beginning and `…`, in at most `limit` visible characters. |
+| `preview(caption, limit)` | The caption if it fits, or else without its blank end if that's enough. Otherwise its beginning and `…`, in at most `limit` visible characters. |
 | `fold(caption, limit, max_lines, ending)` | What a feed shows: a `text` within both limits, how many of the caption's bytes it `kept`, and whether the caption `has_more`. |
 
 A caption is a `Str`, so it's always valid UTF-8. If you have bytes, check them with `bytes.utf8()` first. Each call takes time in proportion to the size of the caption and any ending at most, and there's no limit on those sizes.
@@ -31,6 +31,9 @@ A caption is a `Str`, so it's always valid UTF-8. If you have bytes, check them 
 To try your own captions, build the demo with `stet build demo/main.stet -o tmp/demo`, and run `tmp/demo "Your caption"`.
 
 ## Where a preview ends
+A caption that fits is unchanged. One that only fits without its blank end is shown without it and with no ellipsis, so `Good night.` keeps its full stop when the line break after it is one character too many. The blank end is the longest run of whole characters at a caption's end that holds only spaces and invisible code points, and doesn't start inside a hashtag or a mention. Line breaks and the Braille blank are spaces.
+
+Any other caption is cut, and gets an ellipsis:
 - It ends at the last end of a word that fits. If that would waste over half of the room, it ends after the last visible character that fits.
 - A word ends before a space, unless only no-break spaces lie between it and the next word. Each emoji and each Chinese or Japanese character counts as a word.
 - A word also ends where a letter or a digit runs into one of those, a `#` or an `@`. Punctuation doesn't end one.
@@ -65,7 +68,7 @@ A line break is LF, CR, CR LF (which is one), U+000B, U+000C, U+0085, U+2028 or 
 
 A fold shows the first of these that applies:
 1. A caption that's within both limits is unchanged, and nothing is hidden.
-2. One that fits without its blank end is shown without it and with no ending, and nothing is hidden. The blank end is the longest run of whole characters at its end that holds only spaces and invisible code points, and doesn't start inside a hashtag or a mention. Line breaks and the Braille blank are spaces.
+2. One that fits without its blank end is shown without it and with no ending, and nothing is hidden. The blank end is the same as a preview's.
 3. Any other is cut where a preview would be in the same room, and followed by the ending. The room is the limit less the ending's length. If fewer whole characters than that come before the line break that would start one line too many, it's their number. If the ending begins with `…`, the punctuation before the cut is dropped. If nothing can be kept, the ending stands alone.
 
 Only the last sets `has_more`. The ending is then `text[kept..]`, for you to style, and `caption[kept..]` is the rest to reveal, with any punctuation that was dropped. As with a preview, isolate what's kept from the text that follows it, which here includes the ending.
@@ -127,8 +130,9 @@ Counting:
 
 A preview:
 - It never exceeds the limit, ellipsis included.
-- A caption that fits is unchanged. Any other is shown as its own beginning and an ellipsis, or as nothing at a limit of 0.
-- It's cut at the best break, by the rules under "Where a preview ends" and in [NOTES.md](NOTES.md). It then loses just the punctuation that "Punctuation before an ellipsis" says.
+- A caption that fits is unchanged, and one that only fits without its blank end just loses that. Any other is shown as its own beginning and an ellipsis, or as nothing at a limit of 0.
+- It only adds an ellipsis if what it leaves out has more than spaces and invisible code points.
+- One with an ellipsis is cut at the best break, by the rules under "Where a preview ends" and in [NOTES.md](NOTES.md). It then loses just the punctuation that "Punctuation before an ellipsis" says.
 - Each address or number in it is one of the caption's, whole.
 
 A fold:

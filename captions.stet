@@ -58,8 +58,9 @@ pub fn cursor_stops(caption: Str, joins: JoinTable = standard_joins) -> List<Siz
   scan.stops(caption, joins)
 }
 
-// Returns the caption if it has at most `limit` visible characters. Otherwise returns its beginning
-// and an ellipsis (…), which have at most `limit` between them, or nothing if the limit is 0.
+// Returns the caption if it has at most `limit` visible characters, or else the caption without its
+// blank end if that has. Otherwise returns its beginning and an ellipsis (…), which have at most
+// `limit` between them, or nothing if the limit is 0.
 //
 // The cut is at the end of a word, unless that would waste over half of the room. It's never inside
 // a visible character, a hashtag, a mention, an address or a number. Punctuation such as a full
@@ -92,7 +93,15 @@ pub fn preview(caption: Str, limit: Size, joins: JoinTable = standard_joins) -> 
     limit == 0 or not gaps.is_blank_from(caption, kept)
   }
 
-  // The cut splits no character, tag, address or number, and the ellipsis joins nothing.
+  // Leaving out a blank end splits no character, tag, address or number.
+  claim if fits {
+    folds.is_stop(caption, roles, result.size)
+      and not tags.splits_a_tag(caption, result.size)
+      and not addresses.splits_an_address(caption, result.size)
+      and not numbers.splits_a_number(caption, result.size)
+  }
+
+  // Nor does any other cut, and the ellipsis joins nothing.
   claim if not fits and limit > 0 {
     starts_character(caption, roles, kept)
       and not tags.splits_a_tag(caption, kept)
@@ -121,12 +130,18 @@ pub fn preview(caption: Str, limit: Size, joins: JoinTable = standard_joins) -> 
   proof cuts.counts_grow(caption, roles, 0, caption.size)
   if limit == 0 { return "" }
 
-  end = trimming.cut(caption, limit, joins) else return caption
+  trimming.Cut { kept: end, has_more } = trimming.cut(caption, limit, joins)
+  if not has_more {
+    proof blank_ends.is_harmless(caption, roles, end, caption[..end])
+    return caption[..end]
+  }
+
   shown = "{caption[..end]}{join_table.ellipsis}"
 
   // What's left without the punctuation is an allowed cut too.
   proof punctuation.leaves_allowed_cut(caption, roles, limit - 1, end)
   proof cuts.is_harmless(caption, roles, limit - 1, end, shown)
+  proof blank_ends.cut_hides_more(caption, roles, limit - 1, end)
   proof addresses.makes_no_new_one(caption, end, shown)
   proof numbers.makes_no_new_one(caption, end, shown)
   shown

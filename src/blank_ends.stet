@@ -1,12 +1,18 @@
 // A caption's blank end is the longest run of whole characters at its end that holds only spaces
 // and invisible code points, and doesn't start inside a tag.
 
+part proofs/blank_ends
+
+import ./addresses
 import ./bitmap
-import ./characters { starts_character }
+import ./characters { character_count, count_before, starts_character }
 import ./code_map { CodeMap }
 import ./cuts
 import ./gaps
+import ./letters
+import ./numbers
 import ./tags
+import ./utf8 { char_at }
 
 // Returns the first offset, from `from` on, where the blank end could start. From 0, that's where
 // it does.

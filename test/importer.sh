@@ -62,6 +62,11 @@ fn main() -> u8 {
       Log.line("a million lines were folded wrongly")
       return 1
     }
+
+    if captions.preview(caption, captions.length(body)) != body {
+      Log.line("a preview lost more than its blank end")
+      return 1
+    }
   }
 
   padded = "Sunday" + ".\n".repeat(2_000_000) + "#sunset"

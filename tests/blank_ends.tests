@@ -1,6 +1,6 @@
 import captions { Entry, JoinTable, Role, fold, preview, standard_joins }
 import random
-import ./plain_fold { is_blank }
+import ./plain_preview { is_blank }
 
 fn shown(caption: Str, limit: Size) -> Text { preview(caption, limit) }
 
@@ -50,4 +50,26 @@ test "a preview's ellipsis hides something visible, just where a fold's would" (
       expect text == fold(caption, limit, 1 << 56, "…", joins).text
     }
   }
+}
+
+// The bitmap has room for 1 KB at first, and for 16 times as much at each further try.
+test "a blank end can start at the edge of the bitmap" {
+  edge = each(64, 1024, 16 * 1024)
+  for size in edge - 2..=edge + 2 {
+    text = "a".repeat(size)
+    expect preview("{text}\r\n ", size) == text
+    expect preview("{text}\r\n ", size - 1) == "{text[2..]}…"
+  }
+}
+
+test "a huge blank end is left out in one pass" {
+  n = 200_000
+  fillers = "\u{3164}".repeat(n)
+  for limit in [125, n] {
+    expect preview("a" + " ".repeat(n), limit) == "a"
+    expect preview("a " + "\u{2063}".repeat(n), limit) == "a"
+    expect preview("a #b{fillers}\n", limit) == "a…"
+  }
+
+  expect preview("a #b{fillers}\n", n + 4) == "a #b{fillers}"
 }

@@ -2,7 +2,8 @@ import captions { Entry, JoinTable, Role, fold, length, standard_joins }
 import random { Rng }
 import unicode
 import ../bench/feed
-import ./plain_fold { is_blank, line_count }
+import ./plain_fold { line_count }
+import ./plain_preview { is_blank }
 import ./samples { family, sample_addresses, sample_tags, sample_words, scotland }
 
 // Returns the text, the bytes that it keeps, and whether anything is hidden.

@@ -1,19 +1,12 @@
-// A plain version of `fold`, written from the README, for calls that aren't refused. It tries every
-// start of a blank end, and measures each text anew.
+// A plain version of `fold`, written from the README, for calls that aren't refused. It measures
+// each text anew.
 
 import captions { Folded, JoinTable }
-import unicode
 import ./plain
 import ./plain_preview
 
 pub fn fold(caption: Str, limit: Size, max_lines: Size, ending: Str, joins: JoinTable) -> Folded {
-  stops = plain.cursor_stops(caption, joins)
-  tags = plain_preview.tag_spans(caption)
-  blank_end = stops.first_where(at => {
-    is_blank(caption[at..]) and not tags.any(((start, end)) => start < at < end)
-  }) else panic("an empty end is blank")
-
-  for kept in [caption.size, blank_end] {
+  for kept in [caption.size, plain_preview.blank_end(caption, joins)] {
     text = caption[..kept]
     if length(text, joins) <= limit and line_count(text) <= max_lines {
       return Folded { text, kept, has_more: false }
@@ -22,16 +15,12 @@ pub fn fold(caption: Str, limit: Size, max_lines: Size, ending: Str, joins: Join
 
   var room = limit - length(ending, joins)
   if line_breaks(caption).get(max_lines - 1) is some(line_break) {
-    room = min(room, stops[1..].count(end => end <= line_break))
+    room = min(room, plain.cursor_stops(caption, joins)[1..].count(end => end <= line_break))
   }
 
   var kept = plain_preview.best_cut(caption, room, joins)
   if ending.starts_with("…") { kept = plain_preview.drop_punctuation(caption, kept, joins) }
   Folded { text: "{caption[..kept]}{ending}", kept, has_more: true }
-}
-
-pub fn is_blank(text: Str) -> Bool {
-  text.char_list().all(char => plain_preview.is_space(char) or unicode.is_default_ignorable(char))
 }
 
 pub fn line_count(text: Str) -> Int { line_breaks(text).size + 1 }

@@ -7,10 +7,25 @@ import ./plain
 import ./samples { dropped_marks, inside_words, other_spaces, without_script }
 
 pub fn preview(caption: Str, limit: Size, joins: JoinTable) -> Text {
-  if plain.cursor_stops(caption, joins).size - 1 <= limit { return caption }
+  for kept in [caption.size, blank_end(caption, joins)] {
+    if plain.cursor_stops(caption[..kept], joins).size - 1 <= limit { return caption[..kept] }
+  }
+
   if limit == 0 { return "" }
   cut = best_cut(caption, limit - 1, joins)
   "{caption[..drop_punctuation(caption, cut, joins)]}…"
+}
+
+// Returns where a caption's blank end starts. It tries the longest first.
+pub fn blank_end(caption: Str, joins: JoinTable) -> Size {
+  tags = tag_spans(caption)
+  plain.cursor_stops(caption, joins).first_where(at => {
+    is_blank(caption[at..]) and not tags.any(((start, end)) => start < at < end)
+  }) else panic("an empty end is blank")
+}
+
+pub fn is_blank(text: Str) -> Bool {
+  text.char_list().all(char => is_space(char) or unicode.is_default_ignorable(char))
 }
 
 // Returns how many bytes a cut keeps without its punctuation. It tries the longest run first.
@@ -52,7 +67,7 @@ pub fn best_cut(caption: Str, room: Size, joins: JoinTable) -> Size {
 }
 
 // Returns the byte offsets where each tag starts and ends.
-pub fn tag_spans(caption: Str) -> List<(Int, Int)> {
+fn tag_spans(caption: Str) -> List<(Int, Int)> {
   chars = caption.char_list() + [' ', ' ']
   var spans = List<(Int, Int)>()
   for start, sign in chars {

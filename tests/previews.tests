@@ -60,7 +60,7 @@ test at_gap {
   "Wonderful\u{a0} afternoon", 15     => "Wonderful…"
   "Wonderful\u{a0}\nafternoon", 15    => "Wonderful…"
   "Golden hour\u{a0} at the lake", 12 => "Golden hour…"
-  "Golden hour\u{a0}\u{a0}", 12       => "Golden hour…"
+  "Golden hour\u{a0}\u{a0}", 12       => "Golden hour"
 }
 
 fn past_invisible(caption: Str, limit: Size) -> Text { preview(caption, limit) }
@@ -79,7 +79,7 @@ fn at_braille_blank(caption: Str, limit: Size) -> Text { preview(caption, limit)
 test at_braille_blank {
   "Golden hour\n\u{2800}\nWonderful light", 18 => "Golden hour…"
   "Golden\u{2800}hour\u{2800}today", 15        => "Golden\u{2800}hour…"
-  "\u{2800}".repeat(5), 3                      => "…"
+  "\u{2800}".repeat(5) + "x", 3                => "…"
 }
 
 test "a Braille blank counts as one character" {
@@ -267,9 +267,15 @@ fn expect_harmless_preview(caption: Str, limit: Size) -> Int {
   if text == caption or limit == 0 { return text.size }
 
   characters = unicode.graphemes(text).list()
+  if caption.strip_prefix(text) is some(rest) and plain_preview.is_blank(rest) {
+    expect characters == unicode.graphemes(caption).list()[..characters.size]
+    return text.size
+  }
+
   kept = characters[..characters.size - 1]
   expect characters.last() == "…"
   expect kept == unicode.graphemes(caption).list()[..kept.size]
+  expect not plain_preview.is_blank(caption[text.size - "…".size..])
 
   visible = text.char_list().filter(char => not unicode.is_default_ignorable(char))
   expect not (visible.get(visible.size - 2) is some(last)
@@ -440,8 +446,8 @@ test "a huge caption is shortened in one pass" {
   expect preview("a".repeat(n), n - 1) == "a".repeat(n - 2) + "…"
   expect preview("猫".repeat(n), n - 1) == "猫".repeat(n - 2) + "…"
   expect preview("a #" + "猫".repeat(n), n) == "a…"
-  expect preview("a" + " ".repeat(n), n) == "a…"
-  expect preview("a " + "\u{2063}".repeat(n), n) == "a…"
+  expect preview("a" + " ".repeat(n) + "b", n) == "a…"
+  expect preview("a " + "\u{2063}".repeat(n) + "b", n) == "a…"
   expect preview("a" + "\u{a0}\u{2063}".repeat(n) + "b", n) == "a…"
   expect preview("\u{600}#a".repeat(n), n) == "\u{600}#a".repeat(n / 2 - 1) + "…"
   expect preview("e" + "\u{301}".repeat(n) + "xy", 2) == "e" + "\u{301}".repeat(n) + "…"

@@ -157,7 +157,7 @@ test "dropping only takes punctuation and blanks, from a caption that's cut" (se
     expect dropped.kept <= whole.kept and dropped.has_more == whole.has_more
     expect dropped.has_more or dropped == whole
     for char in caption[dropped.kept..whole.kept].chars {
-      expect dropped_marks.contains("{char}") or plain_fold.is_blank("{char}")
+      expect dropped_marks.contains("{char}") or plain_preview.is_blank("{char}")
     }
 
     expect unicode.grapheme_count(dropped.text)

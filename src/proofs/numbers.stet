@@ -10,10 +10,10 @@ pub proof fn is_split_between_parts(caption: Str, at: Int) {
   }
 }
 
-// Cutting outside every number, and adding an ellipsis, makes no new one.
+// Cutting outside every number, with or without an ellipsis, makes no new one.
 pub proof fn makes_no_new_one(caption: Str, cut: Int, shown: Str) {
   require 0 <= cut < caption.size,
-    shown == caption.bytes[..cut] + "…",
+    shown == caption.bytes[..cut] or shown == caption.bytes[..cut] + "…",
     not splits_a_number(caption, cut)
 
   claim are_all_in(shown, caption)

@@ -1,0 +1,32 @@
+// Why leaving out a blank end does no harm, and why any other cut hides something.
+
+part of blank_ends
+
+pub proof fn is_harmless(caption: Str, roles: CodeMap, kept: Int, shown: Str) {
+  require kept == caption.size or can_start_at(caption, roles, kept)
+  require shown == caption.bytes[..kept]
+
+  claim character_count(shown, roles) == count_before(caption, roles, kept)
+  claim not addresses.splits_an_address(caption, kept)
+    and not numbers.splits_a_number(caption, kept)
+  claim addresses.are_all_in(shown, caption) and numbers.are_all_in(shown, caption)
+
+  cuts.reads_alike(caption, shown, roles, kept, kept)
+  if char_at(caption, kept) is some(char) {
+    letters.knows_visible(char)
+    addresses.makes_no_new_one(caption, kept, shown)
+    numbers.makes_no_new_one(caption, kept, shown)
+  }
+}
+
+// If the rest were blank, the caption would have fitted without its blank end.
+pub proof fn cut_hides_more(caption: Str, roles: CodeMap, room: Int, kept: Int) {
+  require 0 <= room < count_before(caption, roles, start_from(caption, roles, 0))
+  require kept == 0 or cuts.is_allowed(caption, roles, room, kept)
+
+  claim not gaps.is_blank_from(caption, kept)
+
+  blank_end = start_from(caption, roles, 0)
+  if blank_end <= kept { cuts.counts_grow(caption, roles, blank_end, kept) }
+  prove starts_character(caption, roles, 0)
+}
