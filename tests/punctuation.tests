@@ -19,6 +19,13 @@ test shown {
   "Wait...", 7                             => "Wait..."
 }
 
+test "a Greek question keeps its question mark, and so any semicolon stays" {
+  expect preview("Πού είσαι; Σε περιμένω εδώ", 12) == "Πού είσαι;…"
+  expect preview("Flour; butter and eggs", 10) == "Flour;…"
+  expect fold("Πού είσαι;\nΣε περιμένω", 125, 1, "… more")
+    == captions.Folded { text: "Πού είσαι;… more", kept: 18, has_more: true }
+}
+
 fn among_blanks(caption: Str, limit: Size) -> Text { preview(caption, limit) }
 
 // A run is only dropped if it has a mark, and only in whole characters.
