@@ -26,6 +26,22 @@ test "a Greek question keeps its question mark, and so any semicolon stays" {
     == captions.Folded { text: "Πού είσαι;… more", kept: 18, has_more: true }
 }
 
+// All the punctuation that Unicode calls a question mark.
+const question_marks =
+  "?¿\u{37e}\u{55e}\u{61f}\u{1367}\u{1945}⁇⁈⁉\u{2cfa}\u{2cfb}\u{2e2e}\u{2e54}\u{a60f}\u{a6f7}"
+    + "\u{fe16}\u{fe56}？\u{11143}\u{1e95f}"
+
+// Keyboards and services often store a mark as the one that Unicode normalizes it to.
+test "no question loses its question mark, however that's stored" {
+  for mark in question_marks.chars {
+    for question in ["Where{mark}", unicode.nfkc("Where{mark}")] {
+      caption = "{question}\nI'm waiting"
+      expect preview(caption, 9) == "{question}…"
+      expect fold(caption, 125, 1, "… more").text == "{question}… more"
+    }
+  }
+}
+
 fn among_blanks(caption: Str, limit: Size) -> Text { preview(caption, limit) }
 
 // A run is only dropped if it has a mark, and only in whole characters.
