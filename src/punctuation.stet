@@ -8,9 +8,10 @@ import ./cuts
 import ./letters { is_invisible, is_space }
 import ./utf8 { char_at }
 
-// The last two are the Arabic comma and the danda.
+// The last two are the Arabic comma and the danda. `;` is left out, since it's also Greek's
+// question mark.
 pub fn is_mark(char: Char) -> Bool {
-  char is '.' | ',' | ':' | ';' | '…' | '。' | '、' | '，' | '\u{60c}' | '\u{964}'
+  char is '.' | ',' | ':' | '…' | '。' | '、' | '，' | '\u{60c}' | '\u{964}'
 }
 
 // Says whether the first `kept` bytes are what the best cut leaves, once its punctuation is

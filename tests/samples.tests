@@ -19,7 +19,7 @@ pub const without_script = "〆〱〲〳〴〵〼ーｰﾞﾟ"
 pub const other_spaces = "\u{200b}\u{2800}"
 
 // The punctuation that's dropped before an ellipsis.
-pub const dropped_marks = ".,:;…。、，\u{60c}\u{964}"
+pub const dropped_marks = ".,:…。、，\u{60c}\u{964}"
 
 pub const sample_tags: List<Text> = [
   "#a",
