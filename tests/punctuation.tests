@@ -42,6 +42,16 @@ test "no question loses its question mark, however that's stored" {
   }
 }
 
+test "a full-width colon and Urdu's full stop are dropped" {
+  expect preview("Note： wonderful", 8) == "Note…"
+  expect preview("Note\u{6d4} wonderful", 8) == "Note…"
+
+  caption = "材料：\n卵と砂糖"
+  expect fold(caption, 125, 1, "… more")
+    == captions.Folded { text: "材料… more", kept: 6, has_more: true }
+  expect fold(caption, 125, 1, "") == captions.Folded { text: "材料：", kept: 9, has_more: true }
+}
+
 fn among_blanks(caption: Str, limit: Size) -> Text { preview(caption, limit) }
 
 // A run is only dropped if it has a mark, and only in whole characters.
