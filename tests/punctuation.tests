@@ -113,6 +113,24 @@ test "the listed marks are dropped, and nothing else that's visible" {
     == dropped_marks.char_list().sorted()
 }
 
+test "previews and folds drop each listed mark" {
+  for mark in dropped_marks.chars {
+    expect preview("Note{mark} wonderful", 8) == "Note…"
+    expect fold("Note{mark}\nwonderful", 125, 1, "… more").text == "Note… more"
+  }
+}
+
+fn is_dropped(mark: Str) -> Bool { preview("Note{mark}\twonderful", 8) == "Note…" }
+
+test "a full-width or half-width form is dropped just when its ordinary form is" {
+  for code in u32(0xff01)..=0xffee {
+    form = Char.of(code) else continue
+    if unicode.category(form).label[0] != 'P' { continue }
+
+    expect is_dropped("{form}") == is_dropped(unicode.nfkc("{form}"))
+  }
+}
+
 const pieces = [
   "a",
   "猫",
