@@ -55,7 +55,13 @@ A number is a run of the digits 0 to 9, taken as far as it goes each way, which 
 A preview adds nothing to close a change of direction. It can keep a control that starts right-to-left text, such as U+202E, and drop the one that ends it. So isolate a preview from the text that follows it, as HTML's `<bdi>` does.
 
 ## Punctuation before an ellipsis
-A caption that's cut after `the top.` is shown as `the top…`. The marks that are dropped are `.`, `,`, `:`, `…`, `。`, `、`, `，`, the Arabic comma (U+060C) and the danda (U+0964). Any others stay, such as `!`, `?`, quotes and brackets. So does `;`, in every language, since it's also how Greek's question mark is typed.
+A caption that's cut after `the top.` is shown as `the top…`. The marks that are dropped are:
+- `.`, `,`, `:`, `…`, `。` and `、`;
+- the full-width `．`, `，` and `：`, and the half-width `｡` and `､`;
+- the Arabic comma (U+060C), Urdu's full stop (U+06D4), the danda (U+0964) and the double danda (U+0965);
+- Armenian's U+0589, Ethiopic's U+1362 and U+1363, Burmese's U+104A and U+104B, and Khmer's U+17D4.
+
+Any others stay, such as `!`, `?`, quotes and brackets. So does `;`, in every language, since it's also how Greek's question mark is typed.
 
 What goes is the longest run of whole characters, at the end of what's kept, that holds only those marks, spaces and invisible code points, if it has at least one mark. The room that this frees isn't filled again, even if over half is then unused. If nothing is left, the ellipsis or the ending stands alone.
 

@@ -8,10 +8,18 @@ import ./cuts
 import ./letters { is_invisible, is_space }
 import ./utf8 { char_at }
 
-// The last two are the Arabic comma and the danda. `;` is left out, since it's also Greek's
-// question mark.
-pub fn is_mark(char: Char) -> Bool {
-  char is '.' | ',' | ':' | '…' | '。' | '、' | '，' | '\u{60c}' | '\u{964}'
+// `;` is left out, since it's also Greek's question mark.
+pub table is_mark(char: Char) -> Bool {
+  '.' or ',' or ':' or '…'           => true
+  '。' or '、'                       => true  // Chinese and Japanese
+  '．' or '，' or '：' or '｡' or '､' => true  // Full-width and half-width forms
+  '\u{589}'                          => true  // Armenian
+  '\u{60c}' or '\u{6d4}'             => true  // Arabic and Urdu
+  '\u{964}' or '\u{965}'             => true  // The danda and the double danda
+  '\u{104a}' or '\u{104b}'           => true  // Burmese
+  '\u{1362}' or '\u{1363}'           => true  // Ethiopic
+  '\u{17d4}'                         => true  // Khmer
+  else                               => false
 }
 
 // Says whether the first `kept` bytes are what the best cut leaves, once its punctuation is
