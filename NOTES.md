@@ -1,7 +1,7 @@
 # Notes
 
 ## Open questions about the spec
-- Should the punctuation that ends an address be dropped before an ellipsis? The ticket "Drop the punctuation before an ellipsis" makes no exception for it, but ASCII punctuation that touches an address is part of it, and rule 5 keeps an address whole. So the rule wins, and a feed can still show `example.com.…` or `@ann.lee,… more`. To drop those, the owner would have to say that an address ends before its last marks.
+None.
 
 ## Rules that must always hold
 1. My caption's length is the number of characters that I see, and it matches a plain version that examines every character.

@@ -65,7 +65,7 @@ Any others stay, such as `!`, `?`, quotes and brackets. So does `;`, in every la
 
 What goes is the longest run of whole characters, at the end of what's kept, that holds only those marks, spaces and invisible code points, if it has at least one mark. The room that this frees isn't filled again, even if over half is then unused. If nothing is left, the ellipsis or the ending stands alone.
 
-The run can only start where a cut could be. So it's never inside a tag, an address or a number, and leaves no space or prefix before the ellipsis. **An address keeps the ASCII punctuation that touches it,** as in `example.com.…`, since that's part of it.
+The run can only start where a cut could be. So it's never inside a tag, an address or a number, and leaves no space or prefix before the ellipsis. **An address keeps the ASCII punctuation that touches it,** as in `example.com.…`, since that's part of it, and a link can end in a dot.
 
 This applies to a preview that's cut, and to a fold that hides something and whose ending begins with `…`. A fold with any other ending keeps its punctuation, and so does a caption with nothing hidden.
 
