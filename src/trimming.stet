@@ -37,13 +37,6 @@ pub fn cut(caption: Str, limit: Size, joins: JoinTable) -> Cut {
   var near = [u64(0); usual_blocks], blocks = usual_blocks
   var outcome = cut_within(caption, limit, joins, edit near)
   loop {
-    invariant blocks > 0
-      and if outcome is some(found) {
-        is_right(found, caption, limit, roles)
-      } else {
-        blocks * block_size < caption.size
-      }
-
     decreases caption.size - blocks
 
     if outcome is some(found) { return found }
@@ -85,7 +78,6 @@ simd fn cut_within(caption: Str, limit: Size, joins: JoinTable, edit starts: [u6
 
   proof cuts.is_made_of_blocks(starts, caption, roles, scanned.blocks)
   proof cuts.bitmap_counts(starts, caption, roles, block_size * scanned.blocks)
-  proof cuts.bitmap_counts(starts[..scanned.blocks], caption, roles, block_size * scanned.blocks)
   spec blank = blank_ends.start_from(caption, roles, 0)
   proof cuts.counts_grow(caption, roles, min(end, blank), blank)
   if blank_ends.start_before(caption, starts, end, proof_only(roles)) is some(kept)
@@ -184,10 +176,8 @@ fn last_clean_cut(caption: Str, starts: [u64], most: Size, joins: JoinTable) -> 
   claim never panics
   claim terminates
 
-  proof cuts.bitmap_begins(starts, caption, roles, most + 1)
   var at = most
   while at > 0 {
-    invariant starts_character(caption, roles, at)
     decreases at
 
     at = back_if_unclean(caption, starts, at, joins) else return at
@@ -225,6 +215,8 @@ inline fn back_if_unclean(caption: Str, starts: [u64], at: Size, joins: JoinTabl
   // This has to be last. It can read back to the caption's start and find no tag, so a search can
   // only afford that answer if it then stops.
   start = try tags.start_around(caption, at)
+
+  // No cut that this skips is clean.
   proof tags.is_split_throughout(caption, start, at)
   bitmap.last_up_to(starts, start)
 }

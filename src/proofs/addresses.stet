@@ -2,10 +2,10 @@
 
 part of addresses
 
-// Cutting outside every address, with or without an ellipsis, makes no new one.
+// Cutting outside every address, and adding an ellipsis, makes no new one.
 pub proof fn makes_no_new_one(caption: Str, cut: Int, shown: Str) {
   require 0 <= cut < caption.size,
-    shown == caption.bytes[..cut] or shown == caption.bytes[..cut] + "…",
+    shown == caption.bytes[..cut] + "…",
     not splits_an_address(caption, cut)
 
   claim are_all_in(shown, caption)

@@ -12,11 +12,7 @@ pub proof fn is_harmless(caption: Str, roles: CodeMap, kept: Int, shown: Str) {
   claim addresses.are_all_in(shown, caption) and numbers.are_all_in(shown, caption)
 
   cuts.reads_alike(caption, shown, roles, kept, kept)
-  if char_at(caption, kept) is some(char) {
-    letters.knows_visible(char)
-    addresses.makes_no_new_one(caption, kept, shown)
-    numbers.makes_no_new_one(caption, kept, shown)
-  }
+  if char_at(caption, kept) is some(char) { letters.knows_visible(char) }
 }
 
 // If the rest were blank, the caption would have fitted without its blank end.
@@ -28,5 +24,4 @@ pub proof fn cut_hides_more(caption: Str, roles: CodeMap, room: Int, kept: Int) 
 
   blank_end = start_from(caption, roles, 0)
   if blank_end <= kept { cuts.counts_grow(caption, roles, blank_end, kept) }
-  prove starts_character(caption, roles, 0)
 }
