@@ -34,16 +34,16 @@ pub fn cut(caption: Str, limit: Size, joins: JoinTable) -> Cut {
   spec roles = roles_of(joins)
   claim is_right(result, caption, limit, roles)
 
-  var near = [u64(0); usual_blocks], blocks = usual_blocks
-  var outcome = cut_within(caption, limit, joins, edit near)
+  var near = [u64(0); usual_blocks]
+  if cut_within(caption, limit, joins, edit near) is some(found) { return found }
+
+  var blocks = usual_blocks
   loop {
     decreases caption.size - blocks
 
-    if outcome is some(found) { return found }
-
     blocks = min(16 * blocks, caption.size.ceil_div(block_size))
     var far = List.filled(blocks, u64(0))
-    outcome = cut_within(caption, limit, joins, edit far)
+    if cut_within(caption, limit, joins, edit far) is some(found) { return found }
   }
 }
 
