@@ -38,6 +38,7 @@ Any other caption is cut, and gets an ellipsis:
 - A word ends before a space, unless only no-break spaces lie between it and the next word. Each emoji and each Chinese or Japanese character counts as a word.
 - A word also ends where a letter or a digit runs into one of those, a `#` or an `@`. Punctuation doesn't end one.
 - It never ends inside a hashtag, a mention, an address or a number, and no space is left before the ellipsis, even with something invisible between them.
+- It never ends after a prefix, such as the Arabic number sign, since that would join the ellipsis. Nor does a fold that hides something, even if its ending is empty.
 - The Braille blank (U+2800), which creators put on empty lines, is an ordinary space here. It still counts as one character.
 - If nothing can be kept, as when the caption begins with a hashtag, an address or a number that's too long, the preview is just `…`. With a limit of 0 it's empty.
 - Once the cut is chosen, the punctuation before it is dropped, as the next section says.
@@ -65,7 +66,7 @@ Any others stay, such as `!`, `?`, quotes and brackets. So does `;`, in every la
 
 What goes is the longest run of whole characters, at the end of what's kept, that holds only those marks, spaces and invisible code points, if it has at least one mark. The room that this frees isn't filled again, even if over half is then unused. If nothing is left, the ellipsis or the ending stands alone.
 
-The run can only start where a cut could be. So it's never inside a tag, an address or a number, and leaves no space or prefix before the ellipsis. **An address keeps the ASCII punctuation that touches it,** as in `example.com.…`, since that's part of it, and a link can end in a dot.
+The run can only start where a cut could be. So it's never inside a tag, an address or a number, and leaves no space or prefix before the ellipsis. Where it would, as when a space is joined to a prefix, the first mark after that stays. **An address keeps the ASCII punctuation that touches it,** as in `example.com.…`, since that's part of it, and a link can end in a dot.
 
 This applies to a preview that's cut, and to a fold that hides something and whose ending begins with `…`. A fold with any other ending keeps its punctuation, and so does a caption with nothing hidden.
 
