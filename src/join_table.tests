@@ -34,3 +34,16 @@ test "a bad entry is refused by its position" {
   expect JoinTable.new([good, entry('…', '…', :mark)]) fails :covers_ellipsis(1)
   expect "{TableError.backwards(1)}" == "entry 1 ends before it begins"
 }
+
+fn refusal_of(entries: [Entry]) -> Text {
+  _ = JoinTable.new(entries) catch reason { return "{reason}" }
+  "not refused"
+}
+
+test "a table is refused for its first bad entry" {
+  good = entry('é', 'é', :mark)
+  (backwards, from_ascii) = (entry('é', 'a', :mark), entry('a', '猫', :mark))
+  expect refusal_of([good, backwards, from_ascii]) == "entry 1 ends before it begins"
+  expect refusal_of([good, from_ascii, backwards]) == "entry 1 covers ASCII, whose roles are fixed"
+  expect refusal_of([entry('é', '猫', :mark)]) == "entry 0 covers the ellipsis, whose role is fixed"
+}

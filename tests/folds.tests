@@ -43,6 +43,13 @@ test "the ending takes its room from the limit" {
   expect folded(caption, 28, 2, " (more)") == ("Golden hour at the (more)", 18, true)
 }
 
+test "only a fold limits lines, and only a preview takes a limit of 0 with an ellipsis" {
+  expect captions.preview("a\nb\nc\nd", 6) == "a\nb\nc…"
+  expect folded("a\nb\nc\nd", 6, 2, "…") == ("a\nb…", 3, true)
+  expect captions.preview("Hi", 0) == ""
+  expect fold("Hi", 0, 2, "…") fails :ending_too_long
+}
+
 test "an address is kept whole or left out" {
   caption = "Prints: example.com/photos\nAsk me"
   expect folded(caption, 32, 1) == ("Prints: example.com/photos… more", 26, true)
@@ -151,6 +158,18 @@ test "a fold is refused for the first reason that applies, whatever the caption 
   for ending in ["...", "\u{a0}more", "\u{2025}", "\u{301}…"] {
     expect fold(caption, 125, 2, ending) fails :ending_begins_wrongly
   }
+}
+
+fn reason_as_text(limit: Size, max_lines: Size, ending: Str) -> Text {
+  _ = fold("Hi", limit, max_lines, ending) catch reason { return "{reason}" }
+  "not refused"
+}
+
+test reason_as_text {
+  125, 0, "… more"  => "the limit on lines is 0"
+  125, 2, "more"    => "the ending begins with neither an ellipsis nor a space"
+  125, 2, "…\nmore" => "the ending holds a line break"
+  5, 2, "… more"    => "the ending is longer than the limit"
 }
 
 test "an ending can be as long as the limit" { expect folded("Hi", 6, 2) == ("Hi", 2, false) }
@@ -274,6 +293,14 @@ test "a caption can be folded at the edge of the bitmap" {
       expect folded("{text}\u{2028}b", limit, 1, "") == (text, size, true)
     }
   }
+}
+
+test "a long first line is folded at its end, or at the limit" {
+  n = each(16_384, 16_385, 262_144, 262_145)
+  line = "a".repeat(n)
+  expect folded("{line}\nb", 300_000, 1) == ("{line}… more", n, true)
+  expect folded("{line}\nb", n, 1) == ("{line[6..]}… more", n - 6, true)
+  expect folded("{line}\n ", n, 1) == (line, n, false)
 }
 
 // Work that grew with the square of the size would take hours on these.

@@ -52,6 +52,14 @@ test "a fold keeps a number whole or leaves it out" {
   expect fold(caption, 12, 2, "") == captions.Folded { text: "Price", kept: 5, has_more: true }
 }
 
+test "a fold drops the full stop after a time, and never cuts at its colon" {
+  caption = "Doors at 10:30.\nBring ID"
+  expect fold(caption, 125, 1, "… more")
+    == captions.Folded { text: "Doors at 10:30… more", kept: 14, has_more: true }
+  expect fold(caption, 19, 1, "… more")
+    == captions.Folded { text: "Doors at… more", kept: 8, has_more: true }
+}
+
 const neighbors = [
   " ",
   "\n",

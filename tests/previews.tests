@@ -134,6 +134,10 @@ test not_addresses {
   "Wait...whatever", 13 => "Wait...whate…"
 }
 
+test "in text without spaces, a tag takes in the sentence after it" {
+  expect preview("@小明今天天气很好我们一起去了长城看日出", 18) == "…"
+}
+
 test "a hashtag is whole with a keycap or a half-width middle dot in it" {
   tag = each("#my*\u{fe0f}\u{20e3}hotel", "#my{keycap}one", "#ｱﾝ･ﾘｰ")
   expect preview("Hi {tag} there", 8) == "Hi…"
@@ -248,6 +252,27 @@ test "a tag is whole with anything that Unicode allows in a name" {
 test "a preview follows the caller's table" {
   joins = JoinTable.new([Entry { first: '①', last: '⑨', role: :flag_letter }])
   expect preview("①②③④⑤⑥⑦", 3, joins) == "①②③④…"
+}
+
+test "a table can make a skin tone a character by itself" {
+  tones = Entry { first: '\u{1f3fb}', last: '\u{1f3ff}', role: :plain }
+  joins = JoinTable.new(captions.standard_entries() + [tones])
+  expect captions.cursor_stops("a👍🏽b", joins) == [0, 1, 5, 9, 10]
+  expect preview("a👍🏽b", 3, joins) == "a👍…"
+  expect preview("a👍🏽b", 3) == "a👍🏽b"
+}
+
+test "a table can join the Kannada conjuncts that Unicode splits" {
+  word = "ಕನ್ನಡ"
+  expect length(word) == 4
+  expect preview(word, 3) == "ಕನ್…"
+
+  consonants = Entry { first: '\u{c95}', last: '\u{cb9}', role: :consonant }
+  linker = Entry { first: '\u{ccd}', last: '\u{ccd}', role: :linker }
+  joins = JoinTable.new(captions.standard_entries() + [consonants, linker])
+  expect length(word, joins) == 3
+  expect preview(word, 3, joins) == word
+  expect preview(word, 2, joins) == "ಕ…"
 }
 
 test "a preview matches the plain version, whatever the role of what comes before a space" {
@@ -438,6 +463,14 @@ test "a caption that ends at the edge of the bitmap is only shown whole if it fi
       expect preview(caption, rest) == first + "a".repeat(rest - 2) + "…"
     }
   }
+}
+
+test "nothing limits a preview's bytes" {
+  letter = "e" + "\u{301}".repeat(500_000)
+  caption = letter + " wonderful".repeat(30)
+  expect length(caption) == 301
+  expect preview(caption, 125) == letter + " wonderful".repeat(12) + "…"
+  expect preview(caption, 125).size == 1_000_124
 }
 
 // Work that grew with the square of the caption's size would take hours on these.

@@ -64,6 +64,10 @@ test among_blanks {
   "Love ❤\u{fe0f}. Wonderful", 12       => "Love ❤\u{fe0f}…"
 }
 
+test "dropping can take the control that closes a change of direction" {
+  expect preview("\u{2068}Acme Inc.\u{2069} sponsored this", 13) == "\u{2068}Acme Inc…"
+}
+
 fn room_unused(caption: Str, limit: Size) -> Text { preview(caption, limit) }
 
 test room_unused {
