@@ -16,9 +16,9 @@ import ./src/numbers
 import ./src/punctuation
 import ./src/rules
 import ./src/scan
+import ./src/shortening { Shortened }
 import ./src/standard
 import ./src/tags
-import ./src/trimming
 
 // Says which code points join their neighbors. Build one with `JoinTable.new(entries)`.
 pub type JoinTable = join_table.JoinTable
@@ -130,7 +130,7 @@ pub fn preview(caption: Str, limit: Size, joins: JoinTable = standard_joins) -> 
   proof cuts.counts_grow(caption, roles, 0, caption.size)
   if limit == 0 { return "" }
 
-  trimming.Cut { kept: end, has_more } = trimming.cut(caption, limit, joins)
+  Shortened { kept: end, has_more } = shortening.for_preview(caption, limit, joins)
   if not has_more {
     proof blank_ends.is_harmless(caption, roles, end, caption[..end])
     return caption[..end]
@@ -219,15 +219,15 @@ pub fn fold(
   claim never panics
   claim terminates
 
-  cut = folding.cut(caption, limit, max_lines, ending, joins)
-  added = if cut.has_more { ending } else { "" }
+  Shortened { kept, has_more } = shortening.for_fold(caption, limit, max_lines, ending, joins)
+  added = if has_more { ending } else { "" }
 
   // Interpolation would allocate twice, since it doesn't know the ending's size.
   var text = ""
-  text.reserve(cut.kept + added.size)
-  text.add(caption[..cut.kept])
+  text.reserve(kept + added.size)
+  text.add(caption[..kept])
   text.add(added)
-  proof wanted.loses_no_word(ending, cut.kept, cut.has_more)
-  proof wanted.is_harmless(ending, cut.kept, cut.has_more, text)
-  Folded { text, kept: cut.kept, has_more: cut.has_more }
+  proof wanted.loses_no_word(ending, kept, has_more)
+  proof wanted.is_harmless(ending, kept, has_more, text)
+  Folded { text, kept, has_more }
 }

@@ -1,4 +1,4 @@
-// What a fold should show, for claims to use. None of this is compiled.
+// What a fold or a preview should show, for claims to use. None of this is compiled.
 
 part proofs/folds
 
@@ -31,6 +31,20 @@ pub spec fn Fold.is_right(self, ending: Str, kept: Int, has_more: Bool) -> Bool 
   } else {
     cuts.is_best(@caption, @roles, @room(ending), kept)
   }
+}
+
+// The same for a preview, whose limit is at least 1.
+pub spec fn is_right_preview(
+  caption: Str,
+  roles: CodeMap,
+  limit: Int,
+  kept: Int,
+  has_more: Bool,
+) -> Bool {
+  blank_end = blank_ends.start_from(caption, roles, 0)
+  if character_count(caption, roles) <= limit { return kept == caption.size and not has_more }
+  if count_before(caption, roles, blank_end) <= limit { return kept == blank_end and not has_more }
+  has_more and punctuation.is_left_of_best(caption, roles, limit - 1, kept)
 }
 
 // Returns how many characters can come before the ending.

@@ -99,6 +99,39 @@ pub inline fn record(caption: Str, limit: Size, joins: JoinTable, edit masks: [u
   Scanned { blocks, characters: total }
 }
 
+// The same for any size of caption, into a new list. A limit may need very little of a huge caption
+// or all of it. Room that's reserved and never written costs almost nothing, where filling a bitmap
+// with zeros would slow the first case, and retrying with larger ones the second.
+pub simd fn record_long(caption: Str, limit: Size, joins: JoinTable) -> (List<u64>, Scanned) {
+  spec roles = join_table.roles_of(joins)
+  spec blocks = result.0.size
+  claim result.1
+    == Scanned { blocks, characters: characters.count_before(caption, roles, block_size * blocks) }
+  claim every i in 0..blocks {
+    Block { caption, roles, at: block_size * i }.has_starts(result.0[i])
+  }
+
+  claim result.1.characters > limit or block_size * blocks >= caption.size
+
+  var masks = List<u64>()
+  masks.reserve_exact(caption.size.ceil_div(block_size))
+  var total = 0
+  each_block(caption, joins, (at, starts) => {
+    invariant at == block_size * masks.size and total == characters.count_before(caption, roles, at)
+    invariant every i in 0..masks.size {
+      Block { caption, roles, at: block_size * i }.has_starts(masks[i])
+    }
+
+    proof characters.counts_block(Block { caption, roles, at }, starts, 64)
+    masks.push(starts)
+    total += starts.count_ones()
+    total <= limit
+  })
+
+  scanned = Scanned { blocks: masks.size, characters: total }
+  (masks, scanned)
+}
+
 // Writing whole groups, and then dropping the excess, saves a branch for each offset.
 inline fn push_offsets(edit found: List<Size>, at: Size, starts: u64) {
   claim found.size == old found.size + starts.count_ones() and found[..old found.size] == old found

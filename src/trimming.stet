@@ -1,4 +1,4 @@
-// Chooses where a preview ends.
+// Searches for where to cut a caption that has to be shortened.
 //
 // A cut is a byte offset. `starts` is a bitmap of the offsets where visible characters start, and
 // every cut is one of those.
@@ -7,7 +7,6 @@ import ./addresses
 import ./bitmap
 import ./blank_ends
 import ./characters { character_count, count_before, is_start_number, starts_character }
-import ./code_map { CodeMap }
 import ./cuts
 import ./gaps
 import ./join_table { JoinTable, roles_of }
@@ -20,75 +19,6 @@ import ./scan
 import ./tags
 import ./utf8 { char_at }
 import ./window { block_size }
-
-// Nearly every preview ends within this many blocks, whose bitmap is kept on the stack.
-pub const usual_blocks = 16
-
-// How many of a caption's bytes are shown, and whether an ellipsis or an ending follows them.
-pub data Cut { kept: Size, has_more: Bool }
-
-// Returns where to end a preview of at most `limit` characters, including any ellipsis.
-pub fn cut(caption: Str, limit: Size, joins: JoinTable) -> Cut {
-  require limit > 0
-
-  spec roles = roles_of(joins)
-  claim is_right(result, caption, limit, roles)
-
-  var near = [u64(0); usual_blocks]
-  if cut_within(caption, limit, joins, edit near) is some(found) { return found }
-
-  var blocks = usual_blocks
-  loop {
-    decreases caption.size - blocks
-
-    blocks = min(16 * blocks, caption.size.ceil_div(block_size))
-    var far = List.filled(blocks, u64(0))
-    if cut_within(caption, limit, joins, edit far) is some(found) { return found }
-  }
-}
-
-pub spec fn is_right(found: Cut, caption: Str, limit: Int, roles: CodeMap) -> Bool {
-  Cut { kept, has_more } = found
-  blank_end = blank_ends.start_from(caption, roles, 0)
-  if character_count(caption, roles) <= limit { return kept == caption.size and not has_more }
-  if count_before(caption, roles, blank_end) <= limit { return kept == blank_end and not has_more }
-  has_more and punctuation.is_left_of_best(caption, roles, limit - 1, kept)
-}
-
-// Returns none if it would have to scan more blocks than `starts` has room for.
-simd fn cut_within(caption: Str, limit: Size, joins: JoinTable, edit starts: [u64]) -> Cut? {
-  require limit > 0, starts.size > 0
-
-  spec roles = roles_of(joins)
-  claim if result is some(found) {
-    is_right(found, caption, limit, roles)
-  } else {
-    starts.size * block_size < caption.size
-  }
-
-  claim never panics
-  claim terminates
-
-  scanned = scan.record(caption, limit, joins, edit starts)
-  end = min(scanned.blocks * block_size, caption.size)
-  proof cuts.counts_whole(caption, roles, block_size * scanned.blocks)
-  if scanned.characters <= limit {
-    return if end == caption.size { Cut { kept: caption.size, has_more: false } } else { none }
-  }
-
-  proof cuts.is_made_of_blocks(starts, caption, roles, scanned.blocks)
-  proof cuts.bitmap_counts(starts, caption, roles, block_size * scanned.blocks)
-  spec blank = blank_ends.start_from(caption, roles, 0)
-  proof cuts.counts_grow(caption, roles, min(end, blank), blank)
-  if blank_ends.start_before(caption, starts, end, proof_only(roles)) is some(kept)
-      and bitmap.count_between(starts, 0, kept) <= limit {
-    return Cut { kept, has_more: false }
-  }
-
-  most = bitmap.select_from_end(starts[..scanned.blocks], scanned.characters - limit)
-  best = cut_up_to(caption, starts, most, limit - 1, joins)
-  Cut { kept: drop_punctuation(caption, starts, best, joins), has_more: true }
-}
 
 // Returns what `best_cut` does, by the quick search if that can tell.
 internal inline fn cut_up_to(

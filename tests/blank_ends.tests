@@ -52,7 +52,7 @@ test "a preview's ellipsis hides something visible, just where a fold's would" (
   }
 }
 
-// The bitmap has room for 1 KB at first, and for 16 times as much at each further try.
+// The bitmap on the stack has room for 1 KB, and a longer scan starts again with a list.
 test "a blank end can start at the edge of the bitmap" {
   edge = each(64, 1024, 16 * 1024)
   for size in edge - 2..=edge + 2 {

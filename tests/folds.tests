@@ -281,7 +281,7 @@ test "folds of a made-up feed match the plain version" (seed: u64) {
   }
 }
 
-// The bitmap has room for 1 KB at first.
+// The bitmap on the stack has room for 1 KB, and a longer scan starts again with a list.
 test "a caption can be folded at the edge of the bitmap" {
   edge = each(64, 1024, 2048)
   for size in edge - 2..=edge + 2 {

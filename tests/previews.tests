@@ -452,7 +452,7 @@ test "a preview can end in any block" {
   }
 }
 
-// The bitmap has room for 1 KB at first, and for 16 times as much at each further try.
+// The bitmap on the stack has room for 1 KB, and a longer scan starts again with a list.
 test "a caption that ends at the edge of the bitmap is only shown whole if it fits" {
   edge = each(64, 1024, 16 * 1024, 256 * 1024)
   for first in ["a", "é", family] {

@@ -2,6 +2,25 @@
 
 part of folds
 
+// No caption has more line breaks than bytes, so this fold is never short of lines.
+pub proof fn preview_is_a_fold(caption: Str, roles: CodeMap, limit: Int) {
+  require characters.is_role_map(roles), limit > 0
+
+  spec fold = Fold { caption, roles, limit, max_lines: caption.size + 1 }
+  claim character_count("…", roles) == 1
+  claim every kept in 0..caption.size + 1 {
+    every has_more: Bool {
+      if fold.is_right("…", kept, has_more) {
+        is_right_preview(caption, roles, limit, kept, has_more)
+      }
+    }
+  }
+
+  ellipsis_counts_once(roles)
+}
+
+pub proof fn ellipsis_counts_once(roles: CodeMap) { claim character_count("…", roles) == 1 }
+
 // A text of whole characters fits if it has no more of them than both limits allow.
 pub proof fn Fold.fits_by_count(self, end: Int) {
   require @max_lines > 0, 0 <= end <= @caption.size, is_stop(@caption, @roles, end)
