@@ -8,7 +8,6 @@ import ./characters { character_count, count_before, starts_character, state_at 
 import ./code_map { CodeMap }
 import ./cuts
 import ./gaps
-import ./letters
 import ./lines { breaks_before, line_count }
 import ./numbers
 import ./punctuation

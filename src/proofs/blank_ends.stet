@@ -2,6 +2,17 @@
 
 part of blank_ends
 
+// Addresses and numbers are made of visible ASCII, so none goes on into a blank end.
+pub proof fn splits_nothing(caption: Str, roles: CodeMap, kept: Int) {
+  require kept == caption.size or can_start_at(caption, roles, kept)
+
+  claim caption.get(kept) is not some('!'..='~')
+  claim not addresses.splits_an_address(caption, kept)
+    and not numbers.splits_a_number(caption, kept)
+
+  if char_at(caption, kept) is some(char) { letters.knows_visible(char) }
+}
+
 pub proof fn is_harmless(caption: Str, roles: CodeMap, kept: Int, shown: Str) {
   require kept == caption.size or can_start_at(caption, roles, kept)
   require shown == caption.bytes[..kept]
@@ -12,7 +23,7 @@ pub proof fn is_harmless(caption: Str, roles: CodeMap, kept: Int, shown: Str) {
   claim addresses.are_all_in(shown, caption) and numbers.are_all_in(shown, caption)
 
   cuts.reads_alike(caption, shown, roles, kept, kept)
-  if char_at(caption, kept) is some(char) { letters.knows_visible(char) }
+  splits_nothing(caption, roles, kept)
 }
 
 // If the rest were blank, the caption would have fitted without its blank end.

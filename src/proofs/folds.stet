@@ -100,21 +100,16 @@ proof fn Fold.keeps_what_fits(self, ending: Str, kept: Int, has_more: Bool) {
       and count_before(@caption, @roles, kept) + character_count(ending, @roles) <= @limit
   }
 
-  blank_end = blank_ends.start_from(@caption, @roles, 0)
   if has_more {
     if char_at(ending, 0) == '…' {
       punctuation.leaves_allowed_cut(@caption, @roles, @room(ending), kept)
     }
 
     @fits_by_count(kept)
-
-    // If the rest were blank, the caption would have fitted without its blank end.
-    if blank_end <= kept {
-      cuts.counts_grow(@caption, @roles, blank_end, kept)
-      lines.breaks_grow(@caption, blank_end, kept)
-    }
-  } else if char_at(@caption, kept) is some(char) {
-    letters.knows_visible(char)
+    @fits_by_count(blank_ends.start_from(@caption, @roles, 0))
+    blank_ends.cut_hides_more(@caption, @roles, @room(ending), kept)
+  } else {
+    blank_ends.splits_nothing(@caption, @roles, kept)
   }
 }
 
