@@ -10,7 +10,7 @@ import ./keycaps { is_keycap }
 import ./letters { is_invisible, is_space, is_word_alone, is_word_part }
 import ./numbers
 import ./tags
-import ./utf8 { char_at }
+import ./utf8 { char_at, char_before }
 
 // Says whether a cut is the best that keeps at most `room` characters. That's the last good one, or
 // else the last that's allowed, or else the caption's start.
@@ -82,13 +82,6 @@ pub spec fn is_tied(caption: Str, at: Int) -> Bool {
 }
 
 spec fn is_no_break(char: Char) -> Bool { char is '\u{a0}' | '\u{2007}' | '\u{202f}' }
-
-// Returns the last code point that starts before byte `at`.
-pub spec fn char_before(caption: Str, at: Int) -> Char? {
-  decreases at
-
-  if at <= 0 { none } else { char_at(caption, at - 1) else char_before(caption, at - 1) }
-}
 
 // Returns the last start of a visible character before byte `at`.
 pub spec fn start_before(caption: Str, roles: CodeMap, at: Int) -> Int? {

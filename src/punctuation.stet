@@ -2,11 +2,14 @@
 
 part proofs/punctuation
 
-import ./characters { count_before }
+import ./characters { count_before, starts_character }
+import ./clean_cuts
 import ./code_map { CodeMap }
 import ./cuts
+import ./join_table { JoinTable, roles_of }
 import ./letters { is_invisible, is_space }
 import ./utf8 { char_at }
+import ./window { block_size }
 
 // `;` is left out, since it's also Greek's question mark.
 pub table is_mark(char: Char) -> Bool {
@@ -62,12 +65,42 @@ pub spec fn has_mark(caption: Str, from: Int, to: Int) -> Bool {
   any at in from..to { char_at(caption, at) is some(char) and is_mark(char) }
 }
 
+// Returns how many bytes a cut keeps, once the punctuation before it is dropped.
+internal inline fn drop_before(caption: Str, starts: [u64], end: Size, joins: JoinTable) -> Size {
+  require end < caption.size, end / block_size < starts.size
+
+  spec roles = roles_of(joins)
+  proved require starts_character(caption, roles, end),
+    cuts.is_bitmap(starts, caption, roles, end + 1)
+
+  claim result <= end and is_left(caption, roles, end, result)
+
+  // Most cuts follow one of these, which needn't be looked up.
+  if caption.get(end - 1) is some('a'..='z') {
+    proof stops_at_letter(caption, roles, end)
+    return end
+  }
+
+  found = run_before(caption, end)
+  prove every from in 0..end {
+    can_drop(caption, roles, from, end)
+      == (found is some(run)
+        and run.start <= from <= run.last_mark
+        and (from == 0 or cuts.is_clean(caption, roles, from)))
+  }
+
+  run = found else return end
+  if run.start == 0 { return 0 }
+
+  clean_cuts.first_between(caption, starts, run.start, run.last_mark, joins) else end
+}
+
 // The byte offsets where a run starts, and where its last mark does.
-pub data Run { start: Size, last_mark: Size }
+data Run { start: Size, last_mark: Size }
 
 // Returns the longest run of marks, spaces and invisible code points that ends at byte `end`, if it
 // has a mark.
-pub fn run_before(caption: Str, end: Size) -> Run? {
+fn run_before(caption: Str, end: Size) -> Run? {
   require caption.is_boundary(end)
 
   claim if result is some(run) { run.start <= run.last_mark < end }

@@ -9,6 +9,7 @@ import ./folding { FoldError }
 import ./folds { Fold }
 import ./join_table { JoinTable, roles_of }
 import ./lines
+import ./punctuation
 import ./scan
 import ./trimming
 import ./window { block_size }
@@ -129,5 +130,5 @@ inline fn shorten(
   }
 
   if not ending.starts_with("…") { return Shortened { kept: best, has_more: true } }
-  Shortened { kept: trimming.drop_punctuation(caption, starts, best, joins), has_more: true }
+  Shortened { kept: punctuation.drop_before(caption, starts, best, joins), has_more: true }
 }

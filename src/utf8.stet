@@ -1,4 +1,4 @@
-// Helpers for building tables of code points, and for saying what a text holds.
+// Helpers for decoding code points, building tables of them, and saying what a text holds.
 
 import ./code_map { Code }
 
@@ -24,6 +24,34 @@ pub spec fn char_at(text: Str, at: Int) -> Char? {
   } else {
     none
   }
+}
+
+// Returns the last code point that starts before byte `at`.
+pub spec fn char_before(text: Str, at: Int) -> Char? {
+  decreases at
+
+  if at <= 0 { none } else { char_at(text, at - 1) else char_before(text, at - 1) }
+}
+
+// Decodes the code point that starts at byte `at`.
+pub fn char_from(text: Str, at: Size) -> Char {
+  require at < text.size, text.is_boundary(at)
+
+  claim char_at(text, at) == result
+
+  var rest = text[at..]
+  rest.next_char() else never
+}
+
+// Decodes the code point that ends just before byte `at`.
+pub fn char_until(text: Str, at: Size) -> Char {
+  require at > 0, text.is_boundary(at)
+
+  claim char_before(text, at) == result
+
+  var rest = text[..at]
+  char = rest.next_back() else never
+  char
 }
 
 // Returns the low six bits of one of a character's bytes, or 0 if it doesn't have that many.

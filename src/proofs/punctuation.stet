@@ -16,7 +16,7 @@ pub proof fn marks_are_visible() {
   }
 }
 
-pub proof fn stops_at_letter(caption: Str, roles: CodeMap, cut: Int) {
+proof fn stops_at_letter(caption: Str, roles: CodeMap, cut: Int) {
   require 0 < cut <= caption.size, caption[cut - 1] is 'a'..='z'
 
   claim is_left(caption, roles, cut, cut)
