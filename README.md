@@ -163,16 +163,16 @@ The proofs stop at these definitions. That they say what people expect is only t
 
 | The definition | Where it is | How it's tested |
 |-|-|-|
-| Which roles join | [src/rules.stet](src/rules.stet), as [src/characters.stet](src/characters.stet) applies it | Against a version that's written separately from UAX 29, and against Stet's `unicode.graphemes`: on every run of four roles, and on generated captions |
+| Which roles join | [src/rules.stet](src/rules.stet), as [src/character_spec.stet](src/character_spec.stet) applies it | Against a version that's written separately from UAX 29, and against Stet's `unicode.graphemes`: on every run of four roles, and on generated captions |
 | The roles in the default table | [src/standard.stet](src/standard.stet) | Against `unicode.graphemes`, for every code point in a range of settings |
 | Which code points are letters, emoji, spaces and invisible | [src/letters.stet](src/letters.stet) | Against Unicode's properties and a short list of exceptions, for every code point |
 | What a hashtag or a mention is | The spec functions in [src/tags.stet](src/tags.stet) and [src/keycaps.stet](src/keycaps.stet) | On examples, with every emoji and all that Unicode allows in a name, and on generated captions whose tags the test put there |
 | What an address is | The spec functions in [src/addresses.stet](src/addresses.stet) | On examples, with every ASCII code point in each place of a short one, and on generated captions whose addresses the test put there |
 | What a number is | The spec functions in [src/numbers.stet](src/numbers.stet) | On examples, with every ASCII code point in each place of a short one, and on generated captions whose numbers the test put there |
-| Which cut is best | [src/cuts.stet](src/cuts.stet) | On examples, with every emoji, kind of space and invisible code point, and against a version that's written separately and tries every cut |
+| Which cut is best | [src/cut_spec.stet](src/cut_spec.stet) | On examples, with every emoji, kind of space and invisible code point, and against a version that's written separately and tries every cut |
 | Which marks are dropped, and in what run | `is_mark` and the spec functions in [src/punctuation.stet](src/punctuation.stet) | On examples, with every code point, and against a version that's written separately, on generated captions and tables |
 | What a line break is | The spec functions in [src/lines.stet](src/lines.stet) | With every code point, and each line break in every place of a block |
-| A blank end, and a fold's room | The spec functions in [src/blank_ends.stet](src/blank_ends.stet) and [src/folds.stet](src/folds.stet) | On examples, and against a version that's written separately, on generated captions and tables |
+| A blank end, and a fold's room | The spec functions in [src/blank_ends.stet](src/blank_ends.stet) and [src/fold_spec.stet](src/fold_spec.stet) | On examples, and against a version that's written separately, on generated captions and tables |
 
 Also only tested:
 - Which entry and fault a refused table reports.

@@ -5,15 +5,15 @@ pub module
 
 import ./src/addresses
 import ./src/blank_ends
-import ./src/characters { character_count, starts_character }
-import ./src/cuts
-import ./src/folding
-import ./src/folds
+import ./src/character_spec { character_count, starts_character }
+import ./src/cut_spec
+import ./src/fold_spec
 import ./src/gaps
 import ./src/join_table { roles_of }
 import ./src/lines
 import ./src/numbers
 import ./src/punctuation
+import ./src/refusals
 import ./src/rules
 import ./src/scan
 import ./src/shortening { Shortened }
@@ -25,7 +25,7 @@ pub type JoinTable = join_table.JoinTable
 pub type Entry = join_table.Entry
 pub type Role = rules.Role
 pub type TableError = join_table.TableError
-pub type FoldError = folding.FoldError
+pub type FoldError = refusals.FoldError
 
 // What a feed shows of a caption. `text` is the caption's first `kept` bytes, and then the ending
 // if there's more to reveal.
@@ -51,7 +51,10 @@ pub fn length(caption: Str, joins: JoinTable = standard_joins) -> Size {
 pub fn cursor_stops(caption: Str, joins: JoinTable = standard_joins) -> List<Size> {
   spec roles = roles_of(joins)
   claim result.size == character_count(caption, roles) + 1 and result.last() == caption.size
-  claim every i in 0..result.size - 1 { characters.is_start_number(caption, roles, result[i], i) }
+  claim every i in 0..result.size - 1 {
+    character_spec.is_start_number(caption, roles, result[i], i)
+  }
+
   claim never panics
   claim terminates
 
@@ -75,7 +78,7 @@ pub fn preview(caption: Str, limit: Size, joins: JoinTable = standard_joins) -> 
   // A caption that fits is unchanged, and one that fits without its blank end just loses that. Any
   // other is its own beginning and an ellipsis.
   spec blank_end = blank_ends.start_from(caption, roles, 0)
-  spec fits = characters.count_before(caption, roles, blank_end) <= limit
+  spec fits = character_spec.count_before(caption, roles, blank_end) <= limit
   claim if character_count(caption, roles) <= limit {
     result == caption
   } else if fits {
@@ -95,7 +98,7 @@ pub fn preview(caption: Str, limit: Size, joins: JoinTable = standard_joins) -> 
 
   // Leaving out a blank end splits no character, tag, address or number.
   claim if fits {
-    folds.is_stop(caption, roles, result.size)
+    fold_spec.is_stop(caption, roles, result.size)
       and not tags.splits_a_tag(caption, result.size)
       and not addresses.splits_an_address(caption, result.size)
       and not numbers.splits_a_number(caption, result.size)
@@ -127,7 +130,7 @@ pub fn preview(caption: Str, limit: Size, joins: JoinTable = standard_joins) -> 
 
   if caption.size <= limit { return caption }
 
-  proof cuts.counts_grow(caption, roles, 0, caption.size)
+  proof cut_spec.counts_grow(caption, roles, 0, caption.size)
   if limit == 0 { return "" }
 
   Shortened { kept: end, has_more } = shortening.for_preview(caption, limit, joins)
@@ -140,7 +143,7 @@ pub fn preview(caption: Str, limit: Size, joins: JoinTable = standard_joins) -> 
 
   // What's left without the punctuation is an allowed cut too.
   proof punctuation.leaves_allowed_cut(caption, roles, limit - 1, end)
-  proof cuts.is_harmless(caption, roles, limit - 1, end, shown)
+  proof cut_spec.is_harmless(caption, roles, limit - 1, end, shown)
   proof blank_ends.cut_hides_more(caption, roles, limit - 1, end)
   proof addresses.makes_no_new_one(caption, end, shown)
   proof numbers.makes_no_new_one(caption, end, shown)
@@ -166,7 +169,7 @@ pub fn fold(
   // It's refused for the first reason that applies, and for no other.
   claim if max_lines == 0 {
     fails :no_lines
-  } else if not folds.stands_apart(ending) {
+  } else if not fold_spec.stands_apart(ending) {
     fails :ending_begins_wrongly
   } else if lines.line_count(ending) > 1 {
     fails :ending_has_line_break
@@ -189,11 +192,11 @@ pub fn fold(
 
   // It splits no character, tag, address or number, and the ending joins nothing.
   claim if succeeds {
-    folds.is_stop(caption, roles, result.kept)
+    fold_spec.is_stop(caption, roles, result.kept)
       and not tags.splits_a_tag(caption, result.kept)
       and not addresses.splits_an_address(caption, result.kept)
       and not numbers.splits_a_number(caption, result.kept)
-      and folds.is_stop(result.text, roles, result.kept)
+      and fold_spec.is_stop(result.text, roles, result.kept)
   }
 
   // There's more exactly when what's left out isn't all spaces and invisible code points.
@@ -203,7 +206,7 @@ pub fn fold(
 
   // It's the whole caption if that fits, or else all but its blank end, or else the best cut, less
   // its punctuation if the ending begins with an ellipsis.
-  spec wanted = folds.Fold { caption, roles, limit, max_lines }
+  spec wanted = fold_spec.Fold { caption, roles, limit, max_lines }
   claim if succeeds { wanted.is_right(ending, result.kept, result.has_more) }
 
   // Dropping punctuation only shortens it, and takes nothing else that's visible. If nothing is

@@ -5,9 +5,9 @@ part proofs/blank_ends
 
 import ./addresses
 import ./bitmap
-import ./characters { character_count, count_before, starts_character }
+import ./character_spec { character_count, count_before, starts_character }
 import ./code_map { CodeMap }
-import ./cuts
+import ./cut_spec
 import ./gaps
 import ./letters
 import ./numbers
@@ -41,7 +41,7 @@ internal inline fn start_before(
   roles: ProofOnly<CodeMap>,
 ) -> Size? {
   require end <= caption.size
-  proved require cuts.is_bitmap(starts, caption, roles, end)
+  proved require cut_spec.is_bitmap(starts, caption, roles, end)
 
   spec blank = start_from(caption, roles, 0)
   claim if result is some(at) { at == blank and at < end } else { blank >= end }

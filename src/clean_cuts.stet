@@ -9,8 +9,8 @@
 
 import ./addresses
 import ./bitmap
-import ./characters { starts_character }
-import ./cuts
+import ./character_spec { starts_character }
+import ./cut_spec
 import ./gaps
 import ./join_table { JoinTable, roles_of }
 import ./numbers
@@ -24,12 +24,12 @@ internal fn last_up_to(caption: Str, starts: [u64], most: Size, joins: JoinTable
 
   spec roles = roles_of(joins)
   proved require starts_character(caption, roles, most),
-    cuts.is_bitmap(starts, caption, roles, most + 1)
+    cut_spec.is_bitmap(starts, caption, roles, most + 1)
 
   claim result <= most
   claim starts_character(caption, roles, result)
-  claim result == 0 or cuts.is_clean(caption, roles, result)
-  claim every later in result + 1..most + 1 { not cuts.is_clean(caption, roles, later) }
+  claim result == 0 or cut_spec.is_clean(caption, roles, result)
+  claim every later in result + 1..most + 1 { not cut_spec.is_clean(caption, roles, later) }
   claim never panics
   claim terminates
 
@@ -54,17 +54,17 @@ internal inline fn back_if_unclean(
 
   spec roles = roles_of(joins)
   proved require starts_character(caption, roles, at),
-    cuts.is_bitmap(starts, caption, roles, at + 1)
+    cut_spec.is_bitmap(starts, caption, roles, at + 1)
 
   claim if result is some(earlier) {
     earlier < at
       and starts_character(caption, roles, earlier)
-      and every later in earlier + 1..at + 1 { not cuts.is_clean(caption, roles, later) }
+      and every later in earlier + 1..at + 1 { not cut_spec.is_clean(caption, roles, later) }
   } else {
-    cuts.is_clean(caption, roles, at)
+    cut_spec.is_clean(caption, roles, at)
   }
 
-  proof cuts.bitmap_begins(starts, caption, roles, at + 1)
+  proof cut_spec.bitmap_begins(starts, caption, roles, at + 1)
 
   if follows_prefix(caption, at, joins) { return bitmap.last_up_to(starts, at - 1) }
   if gaps.space_before(caption, at) is some(space) { return bitmap.last_up_to(starts, space) }
@@ -92,10 +92,13 @@ internal fn first_between(
   require least > 0, most < caption.size, most / block_size < starts.size
 
   spec roles = roles_of(joins)
-  proved require cuts.is_bitmap(starts, caption, roles, most + 1)
+  proved require cut_spec.is_bitmap(starts, caption, roles, most + 1)
 
-  claim if result is some(at) { least <= at <= most and cuts.is_clean(caption, roles, at) }
-  claim every at in least..(result else most + 1) { not cuts.is_clean(caption, roles, at) }
+  claim if result is some(at) {
+    least <= at <= most and cut_spec.is_clean(caption, roles, at)
+  }
+
+  claim every at in least..(result else most + 1) { not cut_spec.is_clean(caption, roles, at) }
   claim never panics
   claim terminates
 

@@ -3,7 +3,7 @@
 part proofs/emoji
 
 import masks
-import ./characters { Block, is_role_map, role_of }
+import ./character_spec { Block, is_role_map, role_of }
 import ./code_map { Code, CodeMap }
 import ./rules { Role, State }
 import ./runs { Reached }

@@ -1,6 +1,6 @@
 // Looks along a gap between words, which may have invisible code points among its spaces.
 
-import ./cuts { follows_space, is_tied }
+import ./cut_spec { follows_space, is_tied }
 import ./letters { is_invisible, is_no_break_space, is_space }
 import ./utf8 { char_at }
 
@@ -21,7 +21,7 @@ pub inline fn space_before(caption: Str, at: Size) -> Size? {
       follows_space(caption, later) == follows_space(caption, before.size)
     }
 
-    proof cuts.reads_space(caption, before.size, char)
+    proof cut_spec.reads_space(caption, before.size, char)
     if is_space(char) { return before.size }
     if not is_invisible(char) { return none }
   }
@@ -68,7 +68,7 @@ pub fn ties_across(caption: Str, at: Size) -> Bool {
     invariant is_tied(caption, next) == is_tied(caption, at)
 
     proof letters.knows_spaces()
-    proof cuts.reads_tie(caption, next, char)
+    proof cut_spec.reads_tie(caption, next, char)
     spec next += char.utf8_size()
     if is_no_break_space(char) { continue }
     if is_space(char) { return false }

@@ -4,7 +4,7 @@
 part proofs/join_filter
 
 import masks
-import ./characters { Block, is_role_map, role_of }
+import ./character_spec { Block, is_role_map, role_of }
 import ./code_map { Code, CodeMap }
 import ./rules { Role }
 import ./sieve { Bucket, Sieve }

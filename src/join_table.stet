@@ -1,6 +1,6 @@
 // A table that gives each code point its role.
 
-import ./characters { Block, is_role_map, role_of }
+import ./character_spec { Block, is_role_map, role_of }
 import ./code_map { Code, CodeMap, Span, code_count, merged }
 import ./emoji { EmojiSieves }
 import ./join_filter { JoinFilter }
@@ -67,7 +67,7 @@ pub fn JoinTable.new(entries: [Entry]) -> JoinTable fails TableError {
     invariant every code in 0..code_count {
       merged(spans, code, later) == Int(
         if code < 128 {
-          characters.role_of_ascii(code)
+          character_spec.role_of_ascii(code)
         } else {
           listed_role(entries[..index], code)
         }

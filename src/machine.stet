@@ -4,7 +4,7 @@
 part proofs/machine
 
 import masks
-import ./characters { Block, role_of, state_at }
+import ./character_spec { Block, role_of, state_at }
 import ./code_map { CodeMap }
 import ./join_table { JoinTable, roles_of }
 import ./rules { Role, State }
@@ -69,7 +69,7 @@ internal simd fn Machine.find_joins(
   }
 
   proof skips(block, starts, suspects, done, block_size, state)
-  proof characters.keeps_state(
+  proof character_spec.keeps_state(
     caption,
     block.roles,
     min(at + block_size, caption.size),
@@ -104,8 +104,8 @@ fn Machine.catch_up(edit self, caption: Str, to: Size, joins: JoinTable) {
   claim @state == state_at(caption, roles, to)
 
   (start, end) = (next_boundary(caption, @at), next_boundary(caption, to))
-  proof characters.keeps_state(caption, roles, @at, start)
-  proof characters.keeps_state(caption, roles, to, end)
+  proof character_spec.keeps_state(caption, roles, @at, start)
+  proof character_spec.keeps_state(caption, roles, to, end)
 
   from = last_inactive(caption, start, end, joins)
   spec var at = from
@@ -114,14 +114,14 @@ fn Machine.catch_up(edit self, caption: Str, to: Size, joins: JoinTable) {
     invariant @state == state_at(caption, roles, at)
       or (at < end and is_inactive(caption, roles, at))
 
-    proof characters.reads_char(caption, roles, at, char)
+    proof character_spec.reads_char(caption, roles, at, char)
     @state = rules.next_state(@state, joins.role(char))
     spec at += char.utf8_size()
   }
 }
 
 spec fn is_inactive(caption: Str, roles: CodeMap, at: Int) -> Bool {
-  characters.role_at(caption, roles, at) is some(role) and not rules.is_active(role)
+  character_spec.role_at(caption, roles, at) is some(role) and not rules.is_active(role)
 }
 
 // Returns where the last code point that isn't active starts, or `start` if they all are.

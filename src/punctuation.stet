@@ -2,10 +2,10 @@
 
 part proofs/punctuation
 
-import ./characters { count_before, starts_character }
+import ./character_spec { count_before, starts_character }
 import ./clean_cuts
 import ./code_map { CodeMap }
-import ./cuts
+import ./cut_spec
 import ./join_table { JoinTable, roles_of }
 import ./letters { is_invisible, is_space }
 import ./utf8 { char_at }
@@ -29,7 +29,7 @@ pub table is_mark(char: Char) -> Bool {
 // dropped.
 pub spec fn is_left_of_best(caption: Str, roles: CodeMap, room: Int, kept: Int) -> Bool {
   any cut in kept..caption.size {
-    cuts.is_best(caption, roles, room, cut) and is_left(caption, roles, cut, kept)
+    cut_spec.is_best(caption, roles, room, cut) and is_left(caption, roles, cut, kept)
   }
 }
 
@@ -37,7 +37,7 @@ pub spec fn is_left_of_best(caption: Str, roles: CodeMap, room: Int, kept: Int) 
 // but marks, spaces and invisible code points.
 pub spec fn loses_no_word(caption: Str, roles: CodeMap, room: Int, kept: Int) -> Bool {
   any cut in kept..caption.size {
-    cuts.is_best(caption, roles, room, cut) and is_run(caption, kept, cut)
+    cut_spec.is_best(caption, roles, room, cut) and is_run(caption, kept, cut)
   }
 }
 
@@ -51,7 +51,7 @@ pub spec fn is_left(caption: Str, roles: CodeMap, cut: Int, kept: Int) -> Bool {
 pub spec fn can_drop(caption: Str, roles: CodeMap, from: Int, cut: Int) -> Bool {
   is_run(caption, from, cut)
     and has_mark(caption, from, cut)
-    and (from == 0 or cuts.is_clean(caption, roles, from))
+    and (from == 0 or cut_spec.is_clean(caption, roles, from))
 }
 
 // Says whether the bytes from `from` up to `to` hold only marks, spaces and invisible code points.
@@ -71,7 +71,7 @@ internal inline fn drop_before(caption: Str, starts: [u64], end: Size, joins: Jo
 
   spec roles = roles_of(joins)
   proved require starts_character(caption, roles, end),
-    cuts.is_bitmap(starts, caption, roles, end + 1)
+    cut_spec.is_bitmap(starts, caption, roles, end + 1)
 
   claim result <= end and is_left(caption, roles, end, result)
 
@@ -86,7 +86,7 @@ internal inline fn drop_before(caption: Str, starts: [u64], end: Size, joins: Jo
     can_drop(caption, roles, from, end)
       == (found is some(run)
         and run.start <= from <= run.last_mark
-        and (from == 0 or cuts.is_clean(caption, roles, from)))
+        and (from == 0 or cut_spec.is_clean(caption, roles, from)))
   }
 
   run = found else return end

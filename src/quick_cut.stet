@@ -1,13 +1,13 @@
-// Most previews end before the last space that fits. This tells when that's surely the best cut, by
-// one look at the bytes before the limit.
+// Most previews and folds are cut before the last space that fits. This tells when that's surely
+// the best cut, by one look at the bytes before the limit.
 
 part proofs/quick_cut
 
 import masks
 import ./bitmap { bits_through, last_set_bit }
-import ./characters { Block, count_before, is_role_map, is_start_number, starts_character }
+import ./character_spec { Block, count_before, is_role_map, is_start_number, starts_character }
 import ./code_map { CodeMap }
-import ./cuts
+import ./cut_spec
 import ./gaps
 import ./keycaps
 import ./letters
@@ -81,9 +81,9 @@ internal inline fn at_space(
   require most < caption.size, most / block_size < starts.size
   proved require is_role_map(roles),
     is_start_number(caption, roles, most, room),
-    cuts.is_bitmap(starts, caption, roles, most + 1)
+    cut_spec.is_bitmap(starts, caption, roles, most + 1)
 
-  claim if result is some(cut) { cut <= most and cuts.is_best(caption, roles, room, cut) }
+  claim if result is some(cut) { cut <= most and cut_spec.is_best(caption, roles, room, cut) }
 
   bytes = caption.bytes
   from = max(most - reach, 0)

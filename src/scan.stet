@@ -5,7 +5,7 @@
 // in which it also finds a suspect, the rest of the caption gets closer study.
 
 import ./bitmap
-import ./characters { Block }
+import ./character_spec { Block }
 import ./join_filter { Sifted }
 import ./join_table { JoinTable, block_at }
 import ./study
@@ -15,14 +15,14 @@ const group_size = 8
 
 pub simd fn count(caption: Str, joins: JoinTable) -> Size {
   spec roles = join_table.roles_of(joins)
-  claim result == characters.character_count(caption, roles)
+  claim result == character_spec.character_count(caption, roles)
 
   var total: Size = 0
   spec var done = 0
   each_block(caption, joins, (at, starts) => {
-    invariant at == done and total == characters.count_before(caption, roles, done)
+    invariant at == done and total == character_spec.count_before(caption, roles, done)
 
-    proof characters.counts_block(Block { caption, roles, at }, starts, 64)
+    proof character_spec.counts_block(Block { caption, roles, at }, starts, 64)
     spec done += block_size
     total += starts.count_ones()
     true
@@ -34,24 +34,26 @@ pub simd fn count(caption: Str, joins: JoinTable) -> Size {
 // Returns the start of each character, and then the caption's end.
 pub simd fn stops(caption: Str, joins: JoinTable) -> List<Size> {
   spec roles = join_table.roles_of(joins)
-  claim result.size == characters.character_count(caption, roles) + 1
+  claim result.size == character_spec.character_count(caption, roles) + 1
     and result.last() == caption.size
-  claim every i in 0..result.size - 1 { characters.is_start_number(caption, roles, result[i], i) }
+  claim every i in 0..result.size - 1 {
+    character_spec.is_start_number(caption, roles, result[i], i)
+  }
 
   var found = List<Size>()
   found.reserve(caption.size + group_size)
   spec var done = 0
   each_block(caption, joins, (at, starts) => {
-    invariant at == done and found.size == characters.count_before(caption, roles, done)
+    invariant at == done and found.size == character_spec.count_before(caption, roles, done)
 
     spec block = Block { caption, roles, at }
     spec before = found.size
     push_offsets(edit found, at, starts)
-    proof characters.counts_block(block, starts, 64)
+    proof character_spec.counts_block(block, starts, 64)
     prove every i in before..found.size {
-      characters.is_start_number(caption, roles, found[i], i)
+      character_spec.is_start_number(caption, roles, found[i], i)
     } by {
-      characters.counts_block(block, starts, found[i] - at)
+      character_spec.counts_block(block, starts, found[i] - at)
     }
 
     spec done += block_size
@@ -71,7 +73,7 @@ pub inline fn record(caption: Str, limit: Size, joins: JoinTable, edit masks: [u
 
   spec roles = join_table.roles_of(joins)
   claim 0 <= result.blocks <= masks.size
-    and result.characters == characters.count_before(caption, roles, block_size * result.blocks)
+    and result.characters == character_spec.count_before(caption, roles, block_size * result.blocks)
   claim every i in 0..result.blocks {
     Block { caption, roles, at: block_size * i }.has_starts(masks[i])
   }
@@ -84,12 +86,12 @@ pub inline fn record(caption: Str, limit: Size, joins: JoinTable, edit masks: [u
   each_block(caption, joins, (at, starts) => {
     invariant at == block_size * blocks
       and 0 <= blocks <= masks.size
-      and total == characters.count_before(caption, roles, at)
+      and total == character_spec.count_before(caption, roles, at)
     invariant every i in 0..blocks {
       Block { caption, roles, at: block_size * i }.has_starts(masks[i])
     }
 
-    proof characters.counts_block(Block { caption, roles, at }, starts, 64)
+    proof character_spec.counts_block(Block { caption, roles, at }, starts, 64)
     masks[blocks] = starts
     blocks += 1
     total += starts.count_ones()
@@ -105,8 +107,11 @@ pub inline fn record(caption: Str, limit: Size, joins: JoinTable, edit masks: [u
 pub simd fn record_long(caption: Str, limit: Size, joins: JoinTable) -> (List<u64>, Scanned) {
   spec roles = join_table.roles_of(joins)
   spec blocks = result.0.size
-  claim result.1
-    == Scanned { blocks, characters: characters.count_before(caption, roles, block_size * blocks) }
+  claim result.1 == Scanned {
+    blocks,
+    characters: character_spec.count_before(caption, roles, block_size * blocks),
+  }
+
   claim every i in 0..blocks {
     Block { caption, roles, at: block_size * i }.has_starts(result.0[i])
   }
@@ -117,12 +122,13 @@ pub simd fn record_long(caption: Str, limit: Size, joins: JoinTable) -> (List<u6
   masks.reserve_exact(caption.size.ceil_div(block_size))
   var total = 0
   each_block(caption, joins, (at, starts) => {
-    invariant at == block_size * masks.size and total == characters.count_before(caption, roles, at)
+    invariant at == block_size * masks.size
+      and total == character_spec.count_before(caption, roles, at)
     invariant every i in 0..masks.size {
       Block { caption, roles, at: block_size * i }.has_starts(masks[i])
     }
 
-    proof characters.counts_block(Block { caption, roles, at }, starts, 64)
+    proof character_spec.counts_block(Block { caption, roles, at }, starts, 64)
     masks.push(starts)
     total += starts.count_ones()
     total <= limit

@@ -4,7 +4,7 @@
 part proofs/script
 
 import masks
-import ./characters { Block, is_role_map, role_of }
+import ./character_spec { Block, is_role_map, role_of }
 import ./code_map { CodeMap, Row, row_size }
 import ./rules { Role, State }
 import ./runs { Reached }

@@ -3,15 +3,15 @@
 
 import ./bitmap
 import ./blank_ends
-import ./characters { character_count }
-import ./cuts
-import ./folding { FoldError }
-import ./folds { Fold }
+import ./character_spec { character_count }
+import ./cut_search
+import ./cut_spec
+import ./fold_spec { Fold }
 import ./join_table { JoinTable, roles_of }
 import ./lines
 import ./punctuation
+import ./refusals { FoldError }
 import ./scan
-import ./trimming
 import ./window { block_size }
 
 // Nearly every preview and fold ends within this many blocks, whose bitmap is kept on the stack.
@@ -25,11 +25,11 @@ pub simd fn for_preview(caption: Str, limit: Size, joins: JoinTable) -> Shortene
   require limit > 0
 
   spec roles = roles_of(joins)
-  claim folds.is_right_preview(caption, roles, limit, result.kept, result.has_more)
+  claim fold_spec.is_right_preview(caption, roles, limit, result.kept, result.has_more)
   claim never panics
   claim terminates
 
-  proof folds.preview_is_a_fold(caption, roles, limit)
+  proof fold_spec.preview_is_a_fold(caption, roles, limit)
   shorten(caption, limit, none, "…", joins)
 }
 
@@ -43,7 +43,7 @@ pub simd fn for_fold(
 ) -> Shortened fails FoldError {
   spec roles = roles_of(joins)
   spec fold = Fold { caption, roles, limit, max_lines }
-  claim match folding.reason_to_refuse(limit, max_lines, ending, roles) {
+  claim match refusals.reason_to_refuse(limit, max_lines, ending, roles) {
     none => succeeds and fold.is_right(ending, result.kept, result.has_more)
     some(:no_lines) => fails :no_lines
     some(:ending_begins_wrongly) => fails :ending_begins_wrongly
@@ -54,7 +54,7 @@ pub simd fn for_fold(
   claim never panics
   claim terminates
 
-  if folding.refusal(limit, max_lines, ending, joins) is some(reason) { fail reason }
+  if refusals.refusal(limit, max_lines, ending, joins) is some(reason) { fail reason }
 
   // No text has more characters than bytes, so a short caption needn't be counted.
   if caption.size <= limit and lines.end_of(caption, max_lines, caption.size) is none {
@@ -89,20 +89,20 @@ inline fn shorten(
 
   starts = if is_long { far[..] } else { near[..scanned.blocks] }
   end = min(scanned.blocks * block_size, caption.size)
-  proof cuts.counts_whole(caption, roles, block_size * scanned.blocks)
-  proof cuts.is_made_of_blocks(starts, caption, roles, scanned.blocks)
-  proof cuts.bitmap_counts(starts, caption, roles, block_size * scanned.blocks)
+  proof cut_spec.counts_whole(caption, roles, block_size * scanned.blocks)
+  proof cut_spec.is_made_of_blocks(starts, caption, roles, scanned.blocks)
+  proof cut_spec.bitmap_counts(starts, caption, roles, block_size * scanned.blocks)
 
   // See how many of them are on the lines allowed. A caller's table can put a line break inside a
   // character.
   var line_end = end, on_lines = scanned.characters
   if max_lines is some(count) and lines.end_of(caption, count, end) is some(line_break) {
-    proof cuts.bitmap_begins(starts, caption, roles, end)
+    proof cut_spec.bitmap_begins(starts, caption, roles, end)
     line_end = bitmap.last_up_to(starts, line_break)
     on_lines = bitmap.count_between(starts, 0, line_end)
     proof fold.ends_at_break(line_end, line_break)
     proof lines.breaks_grow(caption, line_break, caption.size)
-    proof cuts.counts_grow(caption, roles, line_end, end)
+    proof cut_spec.counts_grow(caption, roles, line_end, end)
   } else if scanned.characters <= limit {
     return Shortened { kept: caption.size, has_more: false }
   } else {
@@ -112,21 +112,21 @@ inline fn shorten(
   // Leave out the blank end, if that's enough.
   spec blank = blank_ends.start_from(caption, roles, 0)
   proof fold.fits_by_count(blank)
-  proof cuts.counts_grow(caption, roles, min(end, blank), blank)
+  proof cut_spec.counts_grow(caption, roles, min(end, blank), blank)
   if blank_ends.start_before(caption, starts, end, proof_only(roles)) is some(kept)
       and bitmap.count_between(starts, 0, kept) <= min(limit, on_lines) {
     return Shortened { kept, has_more: false }
   }
 
   // Otherwise cut it, and drop the punctuation before an ellipsis.
-  proof folds.ellipsis_counts_once(roles)
+  proof fold_spec.ellipsis_counts_once(roles)
   room = limit - if ending == "…" { 1 } else { scan.count(ending, joins) }
   best = if on_lines <= room {
     // The quick search only looks for ordinary spaces, and would give up at the line break.
-    trimming.best_cut(caption, starts, line_end, on_lines, joins)
+    cut_search.best_cut(caption, starts, line_end, on_lines, joins)
   } else {
     most = bitmap.select_from_end(starts, scanned.characters - 1 - room)
-    trimming.cut_up_to(caption, starts, most, room, joins)
+    cut_search.cut_up_to(caption, starts, most, room, joins)
   }
 
   if not ending.starts_with("…") { return Shortened { kept: best, has_more: true } }

@@ -4,7 +4,7 @@
 part proofs/study
 
 import masks
-import ./characters { Block }
+import ./character_spec { Block }
 import ./emoji
 import ./join_filter { Sifted }
 import ./join_table { JoinTable, block_at, roles_of }

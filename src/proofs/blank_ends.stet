@@ -22,17 +22,17 @@ pub proof fn is_harmless(caption: Str, roles: CodeMap, kept: Int, shown: Str) {
     and not numbers.splits_a_number(caption, kept)
   claim addresses.are_all_in(shown, caption) and numbers.are_all_in(shown, caption)
 
-  cuts.reads_alike(caption, shown, roles, kept, kept)
+  cut_spec.reads_alike(caption, shown, roles, kept, kept)
   splits_nothing(caption, roles, kept)
 }
 
 // If the rest were blank, the caption would have fitted without its blank end.
 pub proof fn cut_hides_more(caption: Str, roles: CodeMap, room: Int, kept: Int) {
   require 0 <= room < count_before(caption, roles, start_from(caption, roles, 0))
-  require kept == 0 or cuts.is_allowed(caption, roles, room, kept)
+  require kept == 0 or cut_spec.is_allowed(caption, roles, room, kept)
 
   claim not gaps.is_blank_from(caption, kept)
 
   blank_end = start_from(caption, roles, 0)
-  if blank_end <= kept { cuts.counts_grow(caption, roles, blank_end, kept) }
+  if blank_end <= kept { cut_spec.counts_grow(caption, roles, blank_end, kept) }
 }

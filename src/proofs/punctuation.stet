@@ -6,7 +6,7 @@ part of punctuation
 pub proof fn leaves_allowed_cut(caption: Str, roles: CodeMap, room: Int, kept: Int) {
   require kept >= 0, is_left_of_best(caption, roles, room, kept)
 
-  claim kept == 0 or cuts.is_allowed(caption, roles, room, kept)
+  claim kept == 0 or cut_spec.is_allowed(caption, roles, room, kept)
   claim loses_no_word(caption, roles, room, kept)
 }
 

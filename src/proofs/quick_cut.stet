@@ -16,7 +16,7 @@ spec fn Seen.fits_lane(self, block: Block, k: Int) -> Bool {
 spec fn tells(block: Block, k: Int, is_edge: Bool) -> Bool {
   char = char_at(block.caption, block.at + k) else return true
   if letters.is_space(char) and char != ' ' { return is_edge }
-  is_edge or not (cuts.has_word_alone(block.caption, block.at + k) or char is '＃' | '＠')
+  is_edge or not (cut_spec.has_word_alone(block.caption, block.at + k) or char is '＃' | '＠')
 }
 
 proof fn sees_lane(edges: WordEdges, block: Block, window: Window, k: masks.Lane64) {
@@ -69,11 +69,11 @@ proof fn is_best_if_near(
 
   spec cut = block.at + position
 
-  require cut > 0, not cuts.follows_space(block.caption, cut)
+  require cut > 0, not cut_spec.follows_space(block.caption, cut)
 
   claim if 2 * ((seen.code_points & dropped).count_ones() - 1) <= room
       and starts_character(block.caption, block.roles, cut) {
-    cuts.is_best(block.caption, block.roles, room, cut)
+    cut_spec.is_best(block.caption, block.roles, room, cut)
   }
 
   if 2 * ((seen.code_points & dropped).count_ones() - 1) <= room
@@ -82,9 +82,9 @@ proof fn is_best_if_near(
     prove char_at(block.caption, cut) == ' '
 
     // The cut is clean, and ends a word.
-    cuts.has_character_before(block.caption, block.roles, cut)
+    cut_spec.has_character_before(block.caption, block.roles, cut)
     tags.space_splits_no_tag(block.caption, cut)
-    cuts.tells_prefix(block.caption, block.roles, cut)
+    cut_spec.tells_prefix(block.caption, block.roles, cut)
     block.read_ascii(position)
     letters.knows_spaces()
 
@@ -96,8 +96,8 @@ proof fn is_best_if_near(
     }
 
     prove every at in cut + 1..block.at + last + 1 {
-      not (cuts.is_clean(block.caption, block.roles, at)
-        and cuts.is_word_end(block.caption, block.roles, at))
+      not (cut_spec.is_clean(block.caption, block.roles, at)
+        and cut_spec.is_word_end(block.caption, block.roles, at))
     } by {
       ends_no_word(block, seen, position, at - block.at)
     }
@@ -106,7 +106,7 @@ proof fn is_best_if_near(
     wastes_at_most(block, seen, position, last, last)
     bitmap.one_more_bit(seen.code_points & dropped, last)
     bitmap.ones_grow(seen.code_points & dropped, last + 1, 64)
-    cuts.is_last_good(block.caption, block.roles, block.at + last, room, cut)
+    cut_spec.is_last_good(block.caption, block.roles, block.at + last, room, cut)
   }
 }
 
@@ -119,8 +119,8 @@ proof fn ends_no_word(block: Block, seen: Seen, position: Int, end: Int) {
     or not (has_bit(seen.spaces, end) or has_bit(seen.signs, end))
 
   spec at = block.at + end
-  claim not (cuts.is_clean(block.caption, block.roles, at)
-    and cuts.is_word_end(block.caption, block.roles, at))
+  claim not (cut_spec.is_clean(block.caption, block.roles, at)
+    and cut_spec.is_word_end(block.caption, block.roles, at))
 
   letters.knows_spaces()
   follows_no_word_alone(block, seen, position, end)
@@ -133,8 +133,8 @@ proof fn follows_no_word_alone(block: Block, seen: Seen, position: Int, end: Int
   require every k in position..end { seen.fits_lane(block, k) and not has_bit(seen.edges, k) }
   decreases end
 
-  claim cuts.start_before(block.caption, block.roles, block.at + end) is some(start)
-    and not cuts.has_word_alone(block.caption, start)
+  claim cut_spec.start_before(block.caption, block.roles, block.at + end) is some(start)
+    and not cut_spec.has_word_alone(block.caption, start)
 
   if end - 1 > position { follows_no_word_alone(block, seen, position, end - 1) }
 }

@@ -64,7 +64,10 @@ spec fn is_handled(block: Block, k: Int, is_joined: Bool) -> Bool {
 
 // Each active code point is a mark, is settled, or is a carriage return.
 proof fn misses_nothing(block: Block, parts: Parts, k: Int) {
-  require 0 <= k < 64, characters.is_role_map(block.roles), parts.fits(block), parts.is_sure(block)
+  require 0 <= k < 64,
+    character_spec.is_role_map(block.roles),
+    parts.fits(block),
+    parts.is_sure(block)
 
   claim if emoji.is_needed(block, k) { has_bit(parts.in_emoji.settled, k) }
   claim if block.role(k) == :linker { has_bit(parts.in_script.settled, k) }
@@ -88,7 +91,7 @@ proof fn reads_lane(parts: Parts, k: Int) {
 }
 
 proof fn handles_every_lane(block: Block, parts: Parts) {
-  require characters.is_role_map(block.roles), parts.fits(block), parts.is_sure(block)
+  require character_spec.is_role_map(block.roles), parts.fits(block), parts.is_sure(block)
 
   claim every k in 0..64 { is_handled(block, k, has_bit(parts.joined(), k)) }
   claim every k in 0..64 { (block.byte(k) == '\r') == has_bit(parts.unsettled(), k) }
@@ -113,7 +116,7 @@ proof fn stays_usual(block: Block, joined: u64, end: Int) {
   require 0 <= end <= 64,
     block.at >= 0,
     block.has(end),
-    characters.is_role_map(block.roles),
+    character_spec.is_role_map(block.roles),
     is_usual(block, 0)
   require every k in 0..64 { is_handled(block, k, has_bit(joined, k)) }
   decreases end
@@ -127,7 +130,7 @@ proof fn stays_usual(block: Block, joined: u64, end: Int) {
 }
 
 proof fn joins_lane(block: Block, joined: u64, k: Int) {
-  require 0 <= k < 64, block.at >= 0, characters.is_role_map(block.roles), is_usual(block, 0)
+  require 0 <= k < 64, block.at >= 0, character_spec.is_role_map(block.roles), is_usual(block, 0)
   require every j in 0..64 { is_handled(block, j, has_bit(joined, j)) }
 
   claim block.is_joined(k)

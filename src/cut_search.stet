@@ -4,9 +4,9 @@
 // every cut is one of those.
 
 import ./bitmap
-import ./characters { is_start_number }
+import ./character_spec { is_start_number }
 import ./clean_cuts
-import ./cuts
+import ./cut_spec
 import ./join_table { JoinTable, roles_of }
 import ./quick_cut
 import ./window { block_size }
@@ -24,9 +24,9 @@ internal inline fn cut_up_to(
 
   spec roles = roles_of(joins)
   proved require is_start_number(caption, roles, most, room),
-    cuts.is_bitmap(starts, caption, roles, most + 1)
+    cut_spec.is_bitmap(starts, caption, roles, most + 1)
 
-  claim result <= most and cuts.is_best(caption, roles, room, result)
+  claim result <= most and cut_spec.is_best(caption, roles, room, result)
 
   quick_cut.at_space(caption, starts, most, room, proof_only(roles))
     else best_cut(caption, starts, most, room, joins)
@@ -46,14 +46,14 @@ internal fn best_cut(
 
   spec roles = roles_of(joins)
   proved require is_start_number(caption, roles, most, room),
-    cuts.is_bitmap(starts, caption, roles, most + 1)
+    cut_spec.is_bitmap(starts, caption, roles, most + 1)
 
-  claim result <= most and cuts.is_best(caption, roles, room, result)
+  claim result <= most and cut_spec.is_best(caption, roles, room, result)
   claim never panics
   claim terminates
 
-  proof cuts.bitmap_counts(starts, caption, roles, most + 1)
-  proof cuts.bitmap_begins(starts, caption, roles, most + 1)
+  proof cut_spec.bitmap_counts(starts, caption, roles, most + 1)
+  proof cut_spec.bitmap_begins(starts, caption, roles, most + 1)
   var at = most, wasted = 0
   while at > 0 and 2 * wasted <= room {
     invariant at <= most
@@ -61,11 +61,11 @@ internal fn best_cut(
     decreases at
 
     previous = bitmap.last_up_to(starts, at - 1)
-    proof cuts.follows_character(caption, roles, previous, at)
+    proof cut_spec.follows_character(caption, roles, previous, at)
 
     if words.ends_between(caption, previous, at) {
       earlier = clean_cuts.back_if_unclean(caption, starts, at, joins) else {
-        proof cuts.is_last_good(caption, roles, most, room, at)
+        proof cut_spec.is_last_good(caption, roles, most, room, at)
         return at
       }
 
@@ -78,6 +78,6 @@ internal fn best_cut(
   }
 
   last = clean_cuts.last_up_to(caption, starts, most, joins)
-  proof cuts.is_last_allowed(caption, roles, most, room, at, last)
+  proof cut_spec.is_last_allowed(caption, roles, most, room, at, last)
   last
 }

@@ -1,6 +1,6 @@
 // Facts about cuts, which the full search and the quick one both use.
 
-part of cuts
+part of cut_spec
 
 pub proof fn counts_grow(caption: Str, roles: CodeMap, from: Int, to: Int) {
   require 0 <= from <= to
@@ -134,7 +134,7 @@ pub proof fn counts_whole(caption: Str, roles: CodeMap, end: Int) {
 pub proof fn is_made_of_blocks(starts: [u64], caption: Str, roles: CodeMap, blocks: Int) {
   require 0 <= blocks <= starts.size
   require every i in 0..blocks {
-    characters.Block { caption, roles, at: 64 * i }.has_starts(starts[i])
+    character_spec.Block { caption, roles, at: 64 * i }.has_starts(starts[i])
   }
 
   claim is_bitmap(starts, caption, roles, 64 * blocks)
@@ -154,13 +154,13 @@ pub proof fn has_character_before(caption: Str, roles: CodeMap, at: Int) {
 
 // What an allowed cut and an ellipsis come to.
 pub proof fn is_harmless(caption: Str, roles: CodeMap, room: Int, cut: Int, shown: Str) {
-  require characters.is_role_map(roles),
+  require character_spec.is_role_map(roles),
     room >= 0,
     0 <= cut < caption.size,
     cut == 0 or is_allowed(caption, roles, room, cut)
   require shown == caption.bytes[..cut] + "…"
 
-  claim characters.character_count(shown, roles) <= room + 1
+  claim character_spec.character_count(shown, roles) <= room + 1
   claim starts_character(shown, roles, cut) and not tags.splits_a_tag(caption, cut)
 
   reads_alike(caption, shown, roles, cut, cut)

@@ -1,8 +1,8 @@
 // Decides whether a fold is refused, which never depends on its caption.
 
-import ./characters { character_count }
+import ./character_spec { character_count }
 import ./code_map { CodeMap }
-import ./folds
+import ./fold_spec
 import ./join_table { JoinTable, roles_of }
 import ./lines
 import ./scan
@@ -29,7 +29,7 @@ pub spec fn reason_to_refuse(
   roles: CodeMap,
 ) -> FoldError? {
   if max_lines == 0 { return :no_lines }
-  if not folds.stands_apart(ending) { return :ending_begins_wrongly }
+  if not fold_spec.stands_apart(ending) { return :ending_begins_wrongly }
   if lines.line_count(ending) > 1 { return :ending_has_line_break }
   if character_count(ending, roles) > limit { :ending_too_long } else { none }
 }

@@ -1,12 +1,12 @@
 // What a fold or a preview should show, for claims to use. None of this is compiled.
 
-part proofs/folds
+part proofs/fold_spec
 
 import ./addresses
 import ./blank_ends
-import ./characters { character_count, count_before, starts_character, state_at }
+import ./character_spec { character_count, count_before, starts_character, state_at }
 import ./code_map { CodeMap }
-import ./cuts
+import ./cut_spec
 import ./gaps
 import ./lines { breaks_before, line_count }
 import ./numbers
@@ -28,7 +28,7 @@ pub spec fn Fold.is_right(self, ending: Str, kept: Int, has_more: Bool) -> Bool 
   if char_at(ending, 0) == '…' {
     punctuation.is_left_of_best(@caption, @roles, @room(ending), kept)
   } else {
-    cuts.is_best(@caption, @roles, @room(ending), kept)
+    cut_spec.is_best(@caption, @roles, @room(ending), kept)
   }
 }
 

@@ -1,10 +1,11 @@
-// Where a preview should end, for claims to use. None of this is compiled.
+// Where a preview or a fold should be cut, for claims to use. None of this is compiled. A cut is a
+// byte offset.
 
-part proofs/cuts
+part proofs/cut_spec
 
 import ./addresses
 import ./bitmap
-import ./characters { count_before, is_start_number, role_of, starts_character, state_at }
+import ./character_spec { count_before, is_start_number, role_of, starts_character, state_at }
 import ./code_map { CodeMap }
 import ./keycaps { is_keycap }
 import ./letters { is_invisible, is_space, is_word_alone, is_word_part }

@@ -1,10 +1,10 @@
 // Why a fold's search finds the right cut, and why that cut does no harm.
 
-part of folds
+part of fold_spec
 
 // No caption has more line breaks than bytes, so this fold is never short of lines.
 pub proof fn preview_is_a_fold(caption: Str, roles: CodeMap, limit: Int) {
-  require characters.is_role_map(roles), limit > 0
+  require character_spec.is_role_map(roles), limit > 0
 
   spec fold = Fold { caption, roles, limit, max_lines: caption.size + 1 }
   claim character_count("…", roles) == 1
@@ -41,7 +41,9 @@ pub proof fn Fold.ends_at_break(self, start: Int, line_break: Int) {
 
   last = end_of_lines(@caption, @max_lines, @caption.size)
   if line_break < last { lines.breaks_grow(@caption, line_break, last) }
-  if start < line_break { cuts.follows_character(@caption, @roles, start, line_break) }
+  if start < line_break {
+    cut_spec.follows_character(@caption, @roles, start, line_break)
+  }
 }
 
 // If no line break too many comes before byte `end`, only a character that reaches past it can fail
@@ -53,7 +55,7 @@ pub proof fn Fold.has_lines_to(self, end: Int) {
 }
 
 pub proof fn Fold.is_harmless(self, ending: Str, kept: Int, has_more: Bool, shown: Str) {
-  require characters.is_role_map(@roles), @max_lines > 0, 0 <= kept <= @caption.size
+  require character_spec.is_role_map(@roles), @max_lines > 0, 0 <= kept <= @caption.size
   require stands_apart(ending), line_count(ending) == 1, character_count(ending, @roles) <= @limit
   require @is_right(ending, kept, has_more)
   require shown == @caption.bytes[..kept] + if has_more { ending.bytes } else { [] }
@@ -65,10 +67,10 @@ pub proof fn Fold.is_harmless(self, ending: Str, kept: Int, has_more: Bool, show
   claim has_more == not gaps.is_blank_from(@caption, kept)
 
   @keeps_what_fits(ending, kept, has_more)
-  cuts.reads_alike(@caption, shown, @roles, kept, kept)
+  cut_spec.reads_alike(@caption, shown, @roles, kept, kept)
   lines.reads_alike(@caption, shown, kept, kept)
   if has_more {
-    cuts.tells_prefix(@caption, @roles, kept)
+    cut_spec.tells_prefix(@caption, @roles, kept)
     counts_ending(shown, @roles, kept, ending, ending.size)
     lines.adds_no_break(shown, kept, ending, ending.size)
   }
@@ -96,7 +98,7 @@ proof fn Fold.keeps_what_fits(self, ending: Str, kept: Int, has_more: Bool) {
   claim not numbers.splits_a_number(@caption, kept)
   claim has_more == not gaps.is_blank_from(@caption, kept)
   claim if has_more {
-    (kept == 0 or cuts.is_clean(@caption, @roles, kept))
+    (kept == 0 or cut_spec.is_clean(@caption, @roles, kept))
       and count_before(@caption, @roles, kept) + character_count(ending, @roles) <= @limit
   }
 
@@ -115,7 +117,9 @@ proof fn Fold.keeps_what_fits(self, ending: Str, kept: Int, has_more: Bool) {
 
 // An ending that stands apart has the same characters after a cut as it has alone.
 proof fn counts_ending(shown: Str, roles: CodeMap, cut: Int, ending: Str, end: Int) {
-  require characters.is_role_map(roles), 0 <= cut <= shown.size, shown.bytes[cut..] == ending.bytes
+  require character_spec.is_role_map(roles),
+    0 <= cut <= shown.size,
+    shown.bytes[cut..] == ending.bytes
   require stands_apart(ending), state_at(shown, roles, cut) is not :after_prefix
   require 0 <= end <= ending.size
   decreases end
@@ -129,8 +133,8 @@ proof fn counts_ending(shown: Str, roles: CodeMap, cut: Int, ending: Str, end: I
   if end > 0 {
     counts_ending(shown, roles, cut, ending, end - 1)
     prove char_at(shown, cut + end - 1) == char_at(ending, end - 1)
-    prove characters.role_at(shown, roles, cut + end - 1)
-      == characters.role_at(ending, roles, end - 1)
-    prove characters.role_at(ending, roles, 0) == :plain
+    prove character_spec.role_at(shown, roles, cut + end - 1)
+      == character_spec.role_at(ending, roles, end - 1)
+    prove character_spec.role_at(ending, roles, 0) == :plain
   }
 }
