@@ -170,7 +170,7 @@ The proofs stop at these definitions. That they say what people expect is only t
 | What an address is | The spec functions in [src/addresses.stet](src/addresses.stet) | On examples, with every ASCII code point in each place of a short one, and on generated captions whose addresses the test put there |
 | What a number is | The spec functions in [src/numbers.stet](src/numbers.stet) | On examples, with every ASCII code point in each place of a short one, and on generated captions whose numbers the test put there |
 | Which cut is best | [src/cut_spec.stet](src/cut_spec.stet) | On examples, with every emoji, kind of space and invisible code point, and against a version that's written separately and tries every cut |
-| Which marks are dropped, and in what run | `is_mark` and the spec functions in [src/punctuation.stet](src/punctuation.stet) | On examples, with every code point, and against a version that's written separately, on generated captions and tables |
+| Which marks are dropped, and in what run | `is_droppable` and the spec functions in [src/punctuation.stet](src/punctuation.stet) | On examples, with every code point, and against a version that's written separately, on generated captions and tables |
 | What a line break is | The spec functions in [src/lines.stet](src/lines.stet) | With every code point, and each line break in every place of a block |
 | A blank end, and a fold's room | The spec functions in [src/blank_ends.stet](src/blank_ends.stet) and [src/fold_spec.stet](src/fold_spec.stet) | On examples, and against a version that's written separately, on generated captions and tables |
 

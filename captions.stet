@@ -5,8 +5,9 @@ pub module
 
 import ./src/addresses
 import ./src/blank_ends
-import ./src/character_spec { character_count, starts_character }
+import ./src/character_spec { character_count, is_stop, starts_character }
 import ./src/cut_spec
+import ./src/ellipsis
 import ./src/fold_spec
 import ./src/gaps
 import ./src/join_table { roles_of }
@@ -98,7 +99,7 @@ pub fn preview(caption: Str, limit: Size, joins: JoinTable = standard_joins) -> 
 
   // Leaving out a blank end splits no character, tag, address or number.
   claim if fits {
-    fold_spec.is_stop(caption, roles, result.size)
+    is_stop(caption, roles, result.size)
       and not tags.splits_a_tag(caption, result.size)
       and not addresses.splits_an_address(caption, result.size)
       and not numbers.splits_a_number(caption, result.size)
@@ -139,7 +140,7 @@ pub fn preview(caption: Str, limit: Size, joins: JoinTable = standard_joins) -> 
     return caption[..end]
   }
 
-  shown = "{caption[..end]}{join_table.ellipsis}"
+  shown = "{caption[..end]}{ellipsis.char}"
 
   // What's left without the punctuation is an allowed cut too.
   proof punctuation.leaves_allowed_cut(caption, roles, limit - 1, end)
@@ -192,11 +193,11 @@ pub fn fold(
 
   // It splits no character, tag, address or number, and the ending joins nothing.
   claim if succeeds {
-    fold_spec.is_stop(caption, roles, result.kept)
+    is_stop(caption, roles, result.kept)
       and not tags.splits_a_tag(caption, result.kept)
       and not addresses.splits_an_address(caption, result.kept)
       and not numbers.splits_a_number(caption, result.kept)
-      and fold_spec.is_stop(result.text, roles, result.kept)
+      and is_stop(result.text, roles, result.kept)
   }
 
   // There's more exactly when what's left out isn't all spaces and invisible code points.
@@ -215,7 +216,7 @@ pub fn fold(
     if result.has_more {
       punctuation.loses_no_word(caption, roles, wanted.room(ending), result.kept)
     } else {
-      not punctuation.has_mark(caption, result.kept, caption.size)
+      not punctuation.has_droppable(caption, result.kept, caption.size)
     }
   }
 

@@ -12,6 +12,11 @@ pub spec fn starts_character(caption: Str, roles: CodeMap, at: Int) -> Bool {
     and not rules.continues(state_at(caption, roles, at), role)
 }
 
+// Says whether byte `at` is the start of a visible character, or the caption's end.
+pub spec fn is_stop(caption: Str, roles: CodeMap, at: Int) -> Bool {
+  at == caption.size or starts_character(caption, roles, at)
+}
+
 pub spec fn character_count(caption: Str, roles: CodeMap) -> Int {
   count_before(caption, roles, caption.size)
 }

@@ -1,4 +1,4 @@
-// Searches for where to cut a caption that has to be shortened.
+// Searches for the cut that `cut_spec.is_best` defines, for a preview or a fold.
 //
 // A cut is a byte offset. `starts` is a bitmap of the offsets where visible characters start, and
 // every cut is one of those.
@@ -12,8 +12,8 @@ import ./quick_cut
 import ./window { block_size }
 import ./words
 
-// Returns what `best_cut` does, by the quick search if that can tell.
-internal inline fn cut_up_to(
+// Returns the same cut as `full`, but first tries the quick search, which can usually tell.
+internal inline fn quick_or_full(
   caption: Str,
   starts: [u64],
   most: Size,
@@ -29,19 +29,13 @@ internal inline fn cut_up_to(
   claim result <= most and cut_spec.is_best(caption, roles, room, result)
 
   quick_cut.at_space(caption, starts, most, room, proof_only(roles))
-    else best_cut(caption, starts, most, room, joins)
+    else full(caption, starts, most, room, joins)
 }
 
 // Returns the best cut up to `most`, which keeps `room` characters. It's the last clean cut at the
 // end of a word, unless that wastes over half of the room, and otherwise the last clean cut of any
 // kind.
-internal fn best_cut(
-  caption: Str,
-  starts: [u64],
-  most: Size,
-  room: Size,
-  joins: JoinTable,
-) -> Size {
+internal fn full(caption: Str, starts: [u64], most: Size, room: Size, joins: JoinTable) -> Size {
   require most < caption.size, most / block_size < starts.size
 
   spec roles = roles_of(joins)

@@ -4,7 +4,7 @@ part proofs/fold_spec
 
 import ./addresses
 import ./blank_ends
-import ./character_spec { character_count, count_before, starts_character, state_at }
+import ./character_spec { character_count, count_before, is_stop, starts_character, state_at }
 import ./code_map { CodeMap }
 import ./cut_spec
 import ./gaps
@@ -77,11 +77,6 @@ spec fn end_of_lines(caption: Str, max_lines: Int, end: Int) -> Int {
   } else {
     end_of_lines(caption, max_lines, end - 1)
   }
-}
-
-// Says whether byte `at` is the start of a visible character, or the caption's end.
-pub spec fn is_stop(caption: Str, roles: CodeMap, at: Int) -> Bool {
-  at == caption.size or starts_character(caption, roles, at)
 }
 
 // Says whether an ending is empty, or begins with an ellipsis or a space.

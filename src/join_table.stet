@@ -2,11 +2,10 @@
 
 import ./character_spec { Block, is_role_map, role_of }
 import ./code_map { Code, CodeMap, Span, code_count, merged }
+import ./ellipsis
 import ./emoji { EmojiSieves }
 import ./join_filter { JoinFilter }
 import ./rules { Role }
-
-pub const ellipsis: Char = '…'
 
 // Gives a role to the code points from `first` to `last`, inclusive.
 pub data Entry { first: Char, last: Char, role: Role }
@@ -115,7 +114,7 @@ table ascii_role(code: Int) -> Role {
 fn check_entry(entry: Entry, index: Size) fails TableError {
   if entry.first > entry.last { fail :backwards(index) }
   if Int(entry.first) < 128 { fail :covers_ascii(index) }
-  if entry.first <= ellipsis <= entry.last { fail :covers_ellipsis(index) }
+  if entry.first <= ellipsis.char <= entry.last { fail :covers_ellipsis(index) }
 }
 
 pub fn JoinTable.role(self, char: Char) -> Role {

@@ -12,7 +12,7 @@ import ./utf8 { char_at }
 import ./window { block_size }
 
 // `;` is left out, since it's also Greek's question mark.
-pub table is_mark(char: Char) -> Bool {
+pub table is_droppable(char: Char) -> Bool {
   '.' or ',' or ':' or '…'           => true
   '。' or '、'                       => true  // Chinese and Japanese
   '．' or '，' or '：' or '｡' or '､' => true  // Full-width and half-width forms
@@ -34,7 +34,7 @@ pub spec fn is_left_of_best(caption: Str, roles: CodeMap, room: Int, kept: Int) 
 }
 
 // Says whether keeping `kept` bytes goes no further than the best cut, and loses nothing from it
-// but marks, spaces and invisible code points.
+// but droppable punctuation, spaces and invisible code points.
 pub spec fn loses_no_word(caption: Str, roles: CodeMap, room: Int, kept: Int) -> Bool {
   any cut in kept..caption.size {
     cut_spec.is_best(caption, roles, room, cut) and is_run(caption, kept, cut)
@@ -47,22 +47,25 @@ pub spec fn is_left(caption: Str, roles: CodeMap, cut: Int, kept: Int) -> Bool {
     and every from in 0..kept { not can_drop(caption, roles, from, cut) }
 }
 
-// What's left has to end as cleanly as any cut, so an address keeps the marks that are part of it.
+// What's left has to end as cleanly as any cut, so an address keeps its own punctuation.
 pub spec fn can_drop(caption: Str, roles: CodeMap, from: Int, cut: Int) -> Bool {
   is_run(caption, from, cut)
-    and has_mark(caption, from, cut)
+    and has_droppable(caption, from, cut)
     and (from == 0 or cut_spec.is_clean(caption, roles, from))
 }
 
-// Says whether the bytes from `from` up to `to` hold only marks, spaces and invisible code points.
+// Says whether the bytes from `from` up to `to` hold only droppable punctuation, spaces and
+// invisible code points.
 pub spec fn is_run(caption: Str, from: Int, to: Int) -> Bool {
   every at in from..to {
-    if char_at(caption, at) is some(char) { is_mark(char) or is_space(char) or is_invisible(char) }
+    if char_at(caption, at) is some(char) {
+      is_droppable(char) or is_space(char) or is_invisible(char)
+    }
   }
 }
 
-pub spec fn has_mark(caption: Str, from: Int, to: Int) -> Bool {
-  any at in from..to { char_at(caption, at) is some(char) and is_mark(char) }
+pub spec fn has_droppable(caption: Str, from: Int, to: Int) -> Bool {
+  any at in from..to { char_at(caption, at) is some(char) and is_droppable(char) }
 }
 
 // Returns how many bytes a cut keeps, once the punctuation before it is dropped.
@@ -85,48 +88,48 @@ internal inline fn drop_before(caption: Str, starts: [u64], end: Size, joins: Jo
   prove every from in 0..end {
     can_drop(caption, roles, from, end)
       == (found is some(run)
-        and run.start <= from <= run.last_mark
+        and run.start <= from <= run.last_droppable
         and (from == 0 or cut_spec.is_clean(caption, roles, from)))
   }
 
   run = found else return end
   if run.start == 0 { return 0 }
 
-  clean_cuts.first_between(caption, starts, run.start, run.last_mark, joins) else end
+  clean_cuts.first_between(caption, starts, run.start, run.last_droppable, joins) else end
 }
 
-// The byte offsets where a run starts, and where its last mark does.
-data Run { start: Size, last_mark: Size }
+// The byte offsets where a run starts, and where its last droppable punctuation does.
+data Run { start: Size, last_droppable: Size }
 
-// Returns the longest run of marks, spaces and invisible code points that ends at byte `end`, if it
-// has a mark.
+// Returns the longest run of droppable punctuation, spaces and invisible code points that ends at
+// byte `end`, if it has any such punctuation.
 fn run_before(caption: Str, end: Size) -> Run? {
   require caption.is_boundary(end)
 
-  claim if result is some(run) { run.start <= run.last_mark < end }
+  claim if result is some(run) { run.start <= run.last_droppable < end }
   claim every from in 0..end {
     if caption.is_boundary(from) {
-      (is_run(caption, from, end) and has_mark(caption, from, end))
-        == (result is some(run) and run.start <= from <= run.last_mark)
+      (is_run(caption, from, end) and has_droppable(caption, from, end))
+        == (result is some(run) and run.start <= from <= run.last_droppable)
     }
   }
 
-  var before = caption[..end], start = end, last_mark: Size? = none
+  var before = caption[..end], start = end, last_droppable: Size? = none
   while before.next_back() is some(char) {
     invariant start <= end and before == caption.bytes[..start] and caption.is_boundary(start)
     invariant is_run(caption, start, end)
-    invariant if last_mark is some(mark) {
-      start <= mark < end
-        and char_at(caption, mark) is some(found)
-        and is_mark(found)
-        and not has_mark(caption, mark + 1, end)
+    invariant if last_droppable is some(last) {
+      start <= last < end
+        and char_at(caption, last) is some(found)
+        and is_droppable(found)
+        and not has_droppable(caption, last + 1, end)
     } else {
-      not has_mark(caption, start, end)
+      not has_droppable(caption, start, end)
     }
 
     prove char_at(caption, before.size) == char
-    if is_mark(char) {
-      last_mark = last_mark else before.size
+    if is_droppable(char) {
+      last_droppable = last_droppable else before.size
     } else if not (is_space(char) or is_invisible(char)) {
       break
     }
@@ -134,5 +137,5 @@ fn run_before(caption: Str, end: Size) -> Run? {
     start = before.size
   }
 
-  Run { start, last_mark: try last_mark }
+  Run { start, last_droppable: try last_droppable }
 }

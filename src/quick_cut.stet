@@ -69,7 +69,7 @@ table bucket_of(first: u8, second: u8) -> Bucket {
   _            | _    => 7
 }
 
-// Returns what `trimming.best_cut` would for the same arguments, or none if it takes a closer
+// Returns what `cut_search.full` would for the same arguments, or none if it takes a closer
 // look to tell.
 internal inline fn at_space(
   caption: Str,

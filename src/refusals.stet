@@ -2,6 +2,7 @@
 
 import ./character_spec { character_count }
 import ./code_map { CodeMap }
+import ./ellipsis
 import ./fold_spec
 import ./join_table { JoinTable, roles_of }
 import ./lines
@@ -38,7 +39,7 @@ pub inline fn refusal(limit: Size, max_lines: Size, ending: Str, joins: JoinTabl
   claim result == reason_to_refuse(limit, max_lines, ending, roles_of(joins))
 
   if max_lines == 0 { return :no_lines }
-  if not (ending.is_empty() or ending.starts_with("…") or ending.starts_with(" ")) {
+  if not (ending.is_empty() or ending.starts_with(ellipsis.text) or ending.starts_with(" ")) {
     return :ending_begins_wrongly
   }
 

@@ -6,6 +6,7 @@ import ./blank_ends
 import ./character_spec { character_count }
 import ./cut_search
 import ./cut_spec
+import ./ellipsis
 import ./fold_spec { Fold }
 import ./join_table { JoinTable, roles_of }
 import ./lines
@@ -30,7 +31,7 @@ pub simd fn for_preview(caption: Str, limit: Size, joins: JoinTable) -> Shortene
   claim terminates
 
   proof fold_spec.preview_is_a_fold(caption, roles, limit)
-  shorten(caption, limit, none, "…", joins)
+  shorten(caption, limit, none, ellipsis.text, joins)
 }
 
 // Returns how much to show in a fold, or refuses to.
@@ -120,15 +121,15 @@ inline fn shorten(
 
   // Otherwise cut it, and drop the punctuation before an ellipsis.
   proof fold_spec.ellipsis_counts_once(roles)
-  room = limit - if ending == "…" { 1 } else { scan.count(ending, joins) }
+  room = limit - if ending == ellipsis.text { 1 } else { scan.count(ending, joins) }
   best = if on_lines <= room {
     // The quick search only looks for ordinary spaces, and would give up at the line break.
-    cut_search.best_cut(caption, starts, line_end, on_lines, joins)
+    cut_search.full(caption, starts, line_end, on_lines, joins)
   } else {
     most = bitmap.select_from_end(starts, scanned.characters - 1 - room)
-    cut_search.cut_up_to(caption, starts, most, room, joins)
+    cut_search.quick_or_full(caption, starts, most, room, joins)
   }
 
-  if not ending.starts_with("…") { return Shortened { kept: best, has_more: true } }
+  if not ending.starts_with(ellipsis.text) { return Shortened { kept: best, has_more: true } }
   Shortened { kept: punctuation.drop_before(caption, starts, best, joins), has_more: true }
 }

@@ -4,7 +4,7 @@
 import captions { JoinTable, standard_joins }
 import unicode
 import ./plain
-import ./samples { dropped_marks, inside_words, other_spaces, without_script }
+import ./samples { droppable, inside_words, other_spaces, without_script }
 
 pub fn preview(caption: Str, limit: Size, joins: JoinTable) -> Text {
   for kept in [caption.size, blank_end(caption, joins)] {
@@ -33,7 +33,7 @@ pub fn drop_punctuation(caption: Str, cut: Size, joins: JoinTable) -> Size {
   whole = tag_spans(caption) + address_spans(caption) + number_spans(caption)
   for kept, at in plain.cursor_stops(caption[..cut], joins) {
     seen = caption[at..cut].char_list().filter(char => is_seen(char) and not is_space(char))
-    if seen.is_empty() or not seen.all(char => dropped_marks.contains("{char}")) { continue }
+    if seen.is_empty() or not seen.all(char => droppable.contains("{char}")) { continue }
     if can_end(caption[..at], kept, whole, joins) { return at }
   }
 

@@ -3,7 +3,7 @@ import random { Rng }
 import unicode
 import ./plain_fold
 import ./plain_preview
-import ./samples { dropped_marks }
+import ./samples { droppable }
 
 fn shown(caption: Str, limit: Size) -> Text { preview(caption, limit) }
 
@@ -54,7 +54,7 @@ test "a full-width colon and Urdu's full stop are dropped" {
 
 fn among_blanks(caption: Str, limit: Size) -> Text { preview(caption, limit) }
 
-// A run is only dropped if it has a mark, and only in whole characters.
+// A run is only dropped if it has punctuation, and only in whole characters.
 test among_blanks {
   "Bonjour\u{a0}: voici la plage", 12   => "Bonjour…"
   "Bonjour.\u{200e} Voici la plage", 12 => "Bonjour…"
@@ -102,7 +102,7 @@ test after_prefix {
   "ab\u{600}... wonderful", 9   => "ab\u{600}.…"
 }
 
-test "the listed marks are dropped, and nothing else that's visible" {
+test "the listed punctuation is dropped, and nothing else that's visible" {
   set_time_limit(120s)
   var dropped = List<Char>()
   for code in u32(0)..0x110000 {
@@ -114,17 +114,17 @@ test "the listed marks are dropped, and nothing else that's visible" {
 
   // A prefix never comes before an ellipsis.
   expect dropped.filter(char => standard_joins.role(char) is not :prefix)
-    == dropped_marks.char_list().sorted()
+    == droppable.char_list().sorted()
 }
 
-test "previews and folds drop each listed mark" {
-  for mark in dropped_marks.chars {
-    expect preview("Note{mark} wonderful", 8) == "Note…"
-    expect fold("Note{mark}\nwonderful", 125, 1, "… more").text == "Note… more"
+test "previews and folds drop all the listed punctuation" {
+  for char in droppable.chars {
+    expect preview("Note{char} wonderful", 8) == "Note…"
+    expect fold("Note{char}\nwonderful", 125, 1, "… more").text == "Note… more"
   }
 }
 
-fn is_dropped(mark: Str) -> Bool { preview("Note{mark}\twonderful", 8) == "Note…" }
+fn is_dropped(text: Str) -> Bool { preview("Note{text}\twonderful", 8) == "Note…" }
 
 test "a full-width or half-width form is dropped just when its ordinary form is" {
   for code in u32(0xff01)..=0xffee {
@@ -160,14 +160,15 @@ const pieces = [
   "\u{600}",
 ]
 
-// Returns a caption that's thick with marks, and with all that can get in the way of dropping them.
+// Returns a caption that's thick with punctuation, and with all that can keep it from being
+// dropped.
 fn make_caption(edit rng: Rng) -> Text {
   var caption = ""
   for _ in 0..rng.below(16) { caption.add(pieces[rng.below(pieces.size)]) }
   caption
 }
 
-// Gives any roles to some marks, spaces and invisible code points.
+// Gives any roles to some punctuation, spaces and invisible code points.
 fn make_table(edit rng: Rng) -> JoinTable {
   JoinTable.new("。\u{964}\u{a0}\u{200e}\u{3164}".char_list().map(char => {
     Entry { first: char, last: char, role: Role.all[rng.below(Role.all.size)] }
@@ -212,7 +213,7 @@ test "dropping only takes punctuation and blanks, from a caption that's cut" (se
     expect dropped.kept <= whole.kept and dropped.has_more == whole.has_more
     expect dropped.has_more or dropped == whole
     for char in caption[dropped.kept..whole.kept].chars {
-      expect dropped_marks.contains("{char}") or plain_preview.is_blank("{char}")
+      expect droppable.contains("{char}") or plain_preview.is_blank("{char}")
     }
 
     expect unicode.grapheme_count(dropped.text)
@@ -243,7 +244,7 @@ test "a huge run of punctuation is dropped in one pass" {
 }
 
 // Each cut before the dots follows a prefix or a space.
-test "a huge run of punctuation is passed in one pass, when a table makes its marks prefixes" {
+test "a huge run of punctuation is passed in one pass, when a table makes prefixes of it" {
   joins = JoinTable.new(['é', '。'].map(char => Entry { first: char, last: char, role: :prefix }))
   kept = "aé" + "\t\u{2063}。".repeat(100_000) + "\t."
   expect fold("{kept}..\nmore", kept.size, 1, "…", joins).text == "{kept}…"

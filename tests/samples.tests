@@ -19,7 +19,7 @@ pub const without_script = "〆〱〲〳〴〵〼ーｰﾞﾟ"
 pub const other_spaces = "\u{200b}\u{2800}"
 
 // The punctuation that's dropped before an ellipsis.
-pub const dropped_marks =
+pub const droppable =
   ".,:…。、．，：｡､" + "\u{589}\u{60c}\u{6d4}\u{964}\u{965}\u{104a}\u{104b}\u{1362}\u{1363}\u{17d4}"
 
 pub const sample_tags: List<Text> = [

@@ -82,10 +82,10 @@ pub proof fn Fold.loses_no_word(self, ending: Str, kept: Int, has_more: Bool) {
   claim if has_more {
     punctuation.loses_no_word(@caption, @roles, @room(ending), kept)
   } else {
-    not punctuation.has_mark(@caption, kept, @caption.size)
+    not punctuation.has_droppable(@caption, kept, @caption.size)
   }
 
-  punctuation.marks_are_visible()
+  punctuation.droppable_is_visible()
 }
 
 proof fn Fold.keeps_what_fits(self, ending: Str, kept: Int, has_more: Bool) {

@@ -10,9 +10,9 @@ pub proof fn leaves_allowed_cut(caption: Str, roles: CodeMap, room: Int, kept: I
   claim loses_no_word(caption, roles, room, kept)
 }
 
-pub proof fn marks_are_visible() {
+pub proof fn droppable_is_visible() {
   claim every char: Char {
-    if is_mark(char) { not is_space(char) and not is_invisible(char) }
+    if is_droppable(char) { not is_space(char) and not is_invisible(char) }
   }
 }
 
