@@ -1,5 +1,6 @@
 import captions { Entry, JoinTable, Role, fold, preview, standard_joins }
 import random
+import ./generators { make_table }
 import ./plain_preview { is_blank }
 
 fn shown(caption: Str, limit: Size) -> Text { preview(caption, limit) }
@@ -39,10 +40,7 @@ test "a preview's ellipsis hides something visible, just where a fold's would" (
     while rng.chance(0.7) { caption.add(blanks[rng.below(blanks.size)]) }
   }
 
-  custom = JoinTable.new("\u{a0}\u{2800}\u{200d}\u{fe0f}\u{3164}".char_list().map(char => {
-    Entry { first: char, last: char, role: Role.all[rng.below(Role.all.size)] }
-  }))
-
+  custom = make_table(edit rng, "\u{a0}\u{2800}\u{200d}\u{fe0f}\u{3164}".char_list())
   for joins in [standard_joins, custom] {
     for limit in 1..=caption.char_count() {
       text = preview(caption, limit, joins)

@@ -2,7 +2,8 @@ import captions { Entry, JoinTable, Role, cursor_stops, length, standard_joins }
 import random
 import unicode
 import ../bench/feed
-import ./plain
+import ./generators { make_table }
+import ./plain_stops
 import ./samples { char_with, chars_with, family, keycap, scotland }
 
 fn seen(caption: Str) -> Int { length(caption) }
@@ -45,7 +46,7 @@ test "the samples have the roles that they stand for" {
 }
 
 fn expect_plain_answers(caption: Str, joins: JoinTable = standard_joins) {
-  expected = plain.cursor_stops(caption, joins)
+  expected = plain_stops.cursor_stops(caption, joins)
   expect cursor_stops(caption, joins) == expected
   expect length(caption, joins) == expected.size - 1
 }
@@ -191,16 +192,14 @@ test "any roles for everyday code points give the plain version's answers" (seed
   var rng = random.new(seed), caption = ""
   everyday = "कखग्ि\u{5d0}\u{5d1}\u{5b8}\u{301}\u{64b}\u{fe0f}\u{200d}\u{200c}’🏽🇯🇵👩👧❤".char_list()
   chars = rng.sample(everyday, rng.between(2, 8))
-  changes = rng.sample(chars, rng.between(1, 2)).map(char => {
-    Entry { first: char, last: char, role: Role.all[rng.below(Role.all.size)] }
-  })
-
+  changed = rng.sample(chars, rng.between(1, 2))
   nearby = captions.standard_entries()
     .filter(entry => everyday.any(char => entry.first <= char <= entry.last))
+  joins = make_table(edit rng, changed, nearby)
   alphabet = chars + chars + ['a', '\n']
   for _ in 0..rng.below(100) { caption.push_char(alphabet[rng.below(alphabet.size)]) }
 
-  expect_plain_answers(caption, JoinTable.new(nearby + changes))
+  expect_plain_answers(caption, joins)
 }
 
 test "a character or a run of flags can span many blocks" {
@@ -213,10 +212,9 @@ test "any table gives the plain version's answers" (seed: u64) {
   var rng = random.new(seed), caption = ""
   codes = List.filled_by(12, _ => rng.between(0x80, [0x7ff, 0xffff, 0x10ffff][rng.below(3)]))
   chars = codes.filter_map(code => Char.of(u32(code))).filter(char => char != '…')
-  entries =
-    chars.map(char => Entry { first: char, last: char, role: Role.all[rng.below(Role.all.size)] })
+  joins = make_table(edit rng, chars)
   alphabet = chars + ['a', '\r', '\n']
   for _ in 0..rng.below(300) { caption.push_char(alphabet[rng.below(alphabet.size)]) }
 
-  expect_plain_answers(caption, JoinTable.new(entries))
+  expect_plain_answers(caption, joins)
 }

@@ -1,7 +1,9 @@
 import captions { Entry, JoinTable, Role, fold, length, standard_joins }
-import random { Rng }
+import random
 import unicode
 import ../bench/feed
+import ./checks { expect_plain_fold }
+import ./generators { Mix, make_sample, make_table }
 import ./plain_fold { line_count }
 import ./plain_preview { is_blank }
 import ./samples { family, sample_addresses, sample_tags, sample_words, scotland }
@@ -176,7 +178,7 @@ test "an ending can be as long as the limit" { expect folded("Hi", 6, 2) == ("Hi
 
 const endings = ["… more", "…", "", " (more)", " \u{301}", "…続きを読む", "…\u{3164}\u{2800}"]
 
-const blanks = [
+const blanks: List<Text> = [
   "\n",
   "\r",
   "\r\n",
@@ -197,31 +199,19 @@ const blanks = [
   "\u{e0067}",
 ]
 
-// A caption, and where its tags and addresses were put.
-data Sample { caption: Text, spans: List<(Int, Int)> }
-
-fn make_sample(edit rng: Rng) -> Sample {
-  var caption = "", spans = List<(Int, Int)>()
-  wholes = sample_tags + sample_addresses
-  for _ in 0..rng.below(8) {
-    if rng.chance(0.3) {
-      whole = wholes[rng.below(wholes.size)]
-      spans.push((caption.size, caption.size + whole.size))
-      caption.add(whole)
-    } else {
-      caption.add(sample_words[rng.below(sample_words.size)])
-    }
-
-    while rng.chance(0.6) { caption.add(blanks[rng.below(blanks.size)]) }
-  }
-
-  Sample { caption, spans }
+const mix = Mix {
+  most_pieces: 7,
+  wholes: sample_tags + sample_addresses,
+  share_of_wholes: 0.3,
+  others: sample_words,
+  blanks,
 }
 
 // Stet's own segmenter is the judge of what people see.
 test "no fold is too long, splits anything, or is wrong about what it hides" (seed: u64) {
   var rng = random.new(seed)
-  Sample { caption, spans } = make_sample(edit rng)
+  sample = make_sample(edit rng, mix)
+  caption = sample.caption
   ending = endings[rng.below(endings.size)]
   characters = unicode.graphemes(caption).list()
   for max_lines in 1..=line_count(caption) {
@@ -230,7 +220,7 @@ test "no fold is too long, splits anything, or is wrong about what it hides" (se
       expect unicode.grapheme_count(text) <= limit and line_count(text) <= max_lines
       expect text == caption[..kept] + if has_more { ending } else { "" }
       expect has_more == not is_blank(caption[kept..])
-      expect not spans.any(((start, end)) => start < kept < end)
+      expect not sample.is_split_at(kept)
 
       shown = unicode.graphemes(caption[..kept]).list()
       expect shown == characters[..shown.size]
@@ -238,23 +228,15 @@ test "no fold is too long, splits anything, or is wrong about what it hides" (se
   }
 }
 
-fn expect_plain_fold(caption: Str, limit: Size, max_lines: Size, ending: Str, joins: JoinTable) {
-  expect fold(caption, limit, max_lines, ending, joins)
-    == plain_fold.fold(caption, limit, max_lines, ending, joins)
-}
-
 // The second table gives any roles to line breaks, spaces and invisible code points.
 test "folds match the plain version" (seed: u64) {
   var rng = random.new(seed)
-  caption = make_sample(edit rng).caption
+  caption = make_sample(edit rng, mix).caption
   ending = endings[rng.below(endings.size)]
-  custom = JoinTable.new("\u{85}\u{2028}\u{2800}\u{200d}\u{fe0f}\u{3164}".char_list().map(char => {
-    Entry { first: char, last: char, role: Role.all[rng.below(Role.all.size)] }
-  }))
-
+  custom = make_table(edit rng, "\u{85}\u{2028}\u{2800}\u{200d}\u{fe0f}\u{3164}".char_list())
   for spare in 0..=caption.char_count() {
     max_lines = 1 + rng.below(line_count(caption))
-    expect_plain_fold(caption, length(ending) + spare, max_lines, ending, standard_joins)
+    expect_plain_fold(caption, length(ending) + spare, max_lines, ending)
     expect_plain_fold(caption, length(ending, custom) + spare, max_lines, ending, custom)
   }
 }
@@ -266,7 +248,7 @@ test "every short caption's fold matches the plain version" {
     for fourth in pieces {
       for limit in 1..=4 {
         for max_lines in [1, 2] {
-          expect_plain_fold("{start}{third}{fourth}", limit, max_lines, "…", standard_joins)
+          expect_plain_fold("{start}{third}{fourth}", limit, max_lines, "…")
         }
       }
     }
@@ -275,9 +257,7 @@ test "every short caption's fold matches the plain version" {
 
 test "folds of a made-up feed match the plain version" (seed: u64) {
   for caption in feed.make(3, seed) {
-    for max_lines in [1, 3] {
-      expect_plain_fold(caption, 125, max_lines, "… more", standard_joins)
-    }
+    for max_lines in [1, 3] { expect_plain_fold(caption, 125, max_lines, "… more") }
   }
 }
 

@@ -1,7 +1,7 @@
 import captions { Entry, JoinTable, Role, fold, preview, standard_joins }
 import random { Rng }
-import ./plain_fold
-import ./plain_preview
+import ./checks { expect_plain_fold, expect_plain_preview }
+import ./generators { Mix, make_sample }
 
 fn shown(caption: Str, limit: Size) -> Text { preview(caption, limit) }
 
@@ -60,7 +60,7 @@ test "a fold drops the full stop after a time, and never cuts at its colon" {
     == captions.Folded { text: "Doors at… more", kept: 8, has_more: true }
 }
 
-const neighbors = [
+const neighbors: List<Text> = [
   " ",
   "\n",
   "a",
@@ -78,32 +78,22 @@ const neighbors = [
   "\u{600}",
 ]
 
-// A caption, and where its numbers were put.
-data Sample { caption: Text, spans: List<(Int, Int)> }
-
-fn make_sample(edit rng: Rng) -> Sample {
-  var caption = "", spans = List<(Int, Int)>()
-  for _ in 0..rng.below(12) {
-    if rng.chance(0.4) {
-      start = caption.size
-      caption.add_int(rng.below(200))
-      while rng.chance(0.5) {
-        caption.add("{[".", ",", ":"][rng.below(3)]}{rng.below(20)}")
-      }
-
-      spans.push((start, caption.size))
-    } else {
-      caption.add(neighbors[rng.below(neighbors.size)])
-    }
-  }
-
-  Sample { caption, spans }
+fn make_number(edit rng: Rng) -> Text {
+  var number = "{rng.below(200)}"
+  while rng.chance(0.5) { number.add("{[".", ",", ":"][rng.below(3)]}{rng.below(20)}") }
+  number
 }
 
-// The test knows where the numbers are because it put them there, and not by parsing.
+fn make_mix(edit rng: Rng) -> Mix {
+  wholes = List.filled_by(20, _ => make_number(edit rng))
+  Mix { most_pieces: 11, wholes, share_of_wholes: 0.4, others: neighbors }
+}
+
 test "no preview or fold shows part of a number" (seed: u64, role: Role) {
   var rng = random.new(seed)
-  Sample { caption, spans } = make_sample(edit rng)
+  mix = make_mix(edit rng)
+  sample = make_sample(edit rng, mix)
+  caption = sample.caption
   custom = JoinTable.new([Entry { first: 'é', last: 'é', role }])
   for joins in [standard_joins, custom] {
     for limit in 1..=caption.char_count() {
@@ -112,7 +102,7 @@ test "no preview or fold shows part of a number" (seed: u64, role: Role) {
         preview(caption, limit, joins).trim_suffix("…").size,
         fold(caption, limit, rng.between(1, 3), ending, joins).kept,
       ] {
-        expect not spans.any(((start, end)) => start < kept < end)
+        expect not sample.is_split_at(kept)
       }
     }
   }
@@ -121,15 +111,15 @@ test "no preview or fold shows part of a number" (seed: u64, role: Role) {
 // The table gives é each role in turn, so that it can join either end of a number.
 test "previews and folds of numbers match the plain version" (seed: u64, role: Role) {
   var rng = random.new(seed)
-  caption = make_sample(edit rng).caption
+  mix = make_mix(edit rng)
+  caption = make_sample(edit rng, mix).caption
   custom = JoinTable.new([Entry { first: 'é', last: 'é', role }])
   for joins in [standard_joins, custom] {
     for limit in 1..=caption.char_count() {
       max_lines = rng.between(1, 3)
       ending = ["…", " ", ""][rng.below(3)]
-      expect preview(caption, limit, joins) == plain_preview.preview(caption, limit, joins)
-      expect fold(caption, limit, max_lines, ending, joins)
-        == plain_fold.fold(caption, limit, max_lines, ending, joins)
+      expect_plain_preview(caption, limit, joins)
+      expect_plain_fold(caption, limit, max_lines, ending, joins)
     }
   }
 }
@@ -141,9 +131,7 @@ test "previews match the plain version, with anything in any place of a short nu
     var chars = "12,34".char_list()
     chars[place] = Char.of(u32(code)) else continue
     caption = "--{Text.from_chars(chars)}--"
-    for limit in 3..9 {
-      expect preview(caption, limit) == plain_preview.preview(caption, limit, standard_joins)
-    }
+    for limit in 3..9 { expect_plain_preview(caption, limit) }
   }
 }
 

@@ -2,8 +2,8 @@
 // each text anew.
 
 import captions { Folded, JoinTable }
-import ./plain
 import ./plain_preview
+import ./plain_stops
 
 pub fn fold(caption: Str, limit: Size, max_lines: Size, ending: Str, joins: JoinTable) -> Folded {
   for kept in [caption.size, plain_preview.blank_end(caption, joins)] {
@@ -15,7 +15,7 @@ pub fn fold(caption: Str, limit: Size, max_lines: Size, ending: Str, joins: Join
 
   var room = limit - length(ending, joins)
   if line_breaks(caption).get(max_lines - 1) is some(line_break) {
-    room = min(room, plain.cursor_stops(caption, joins)[1..].count(end => end <= line_break))
+    room = min(room, plain_stops.cursor_stops(caption, joins)[1..].count(end => end <= line_break))
   }
 
   var kept = plain_preview.best_cut(caption, room, joins)
@@ -38,4 +38,4 @@ fn line_breaks(text: Str) -> List<Int> {
   found
 }
 
-fn length(text: Str, joins: JoinTable) -> Int { plain.cursor_stops(text, joins).size - 1 }
+fn length(text: Str, joins: JoinTable) -> Int { plain_stops.cursor_stops(text, joins).size - 1 }

@@ -3,12 +3,12 @@
 
 import captions { JoinTable, standard_joins }
 import unicode
-import ./plain
+import ./plain_stops
 import ./samples { droppable, inside_words, other_spaces, without_script }
 
 pub fn preview(caption: Str, limit: Size, joins: JoinTable) -> Text {
   for kept in [caption.size, blank_end(caption, joins)] {
-    if plain.cursor_stops(caption[..kept], joins).size - 1 <= limit { return caption[..kept] }
+    if plain_stops.cursor_stops(caption[..kept], joins).size - 1 <= limit { return caption[..kept] }
   }
 
   if limit == 0 { return "" }
@@ -19,7 +19,7 @@ pub fn preview(caption: Str, limit: Size, joins: JoinTable) -> Text {
 // Returns where a caption's blank end starts. It tries the longest first.
 pub fn blank_end(caption: Str, joins: JoinTable) -> Size {
   tags = tag_spans(caption)
-  plain.cursor_stops(caption, joins).first_where(at => {
+  plain_stops.cursor_stops(caption, joins).first_where(at => {
     is_blank(caption[at..]) and not tags.any(((start, end)) => start < at < end)
   }) else panic("an empty end is blank")
 }
@@ -31,7 +31,7 @@ pub fn is_blank(text: Str) -> Bool {
 // Returns how many bytes a cut keeps without its punctuation. It tries the longest run first.
 pub fn drop_punctuation(caption: Str, cut: Size, joins: JoinTable) -> Size {
   whole = tag_spans(caption) + address_spans(caption) + number_spans(caption)
-  for kept, at in plain.cursor_stops(caption[..cut], joins) {
+  for kept, at in plain_stops.cursor_stops(caption[..cut], joins) {
     seen = caption[at..cut].char_list().filter(char => is_seen(char) and not is_space(char))
     if seen.is_empty() or not seen.all(char => droppable.contains("{char}")) { continue }
     if can_end(caption[..at], kept, whole, joins) { return at }
@@ -44,12 +44,12 @@ pub fn drop_punctuation(caption: Str, cut: Size, joins: JoinTable) -> Size {
 fn can_end(kept: Str, length: Int, whole: [(Int, Int)], joins: JoinTable) -> Bool {
   if whole.any(((start, end)) => start < kept.size < end) { return false }
   if kept.char_list().last_where(is_seen) is some(last) and is_space(last) { return false }
-  plain.cursor_stops("{kept}…", joins).size == length + 2
+  plain_stops.cursor_stops("{kept}…", joins).size == length + 2
 }
 
 // Returns the best cut that keeps at most `room` characters, which is fewer than the caption has.
 pub fn best_cut(caption: Str, room: Size, joins: JoinTable) -> Size {
-  stops = plain.cursor_stops(caption, joins)
+  stops = plain_stops.cursor_stops(caption, joins)
   whole = tag_spans(caption) + address_spans(caption) + number_spans(caption)
   var last_cut = 0, last_word_end: Int? = none
   for kept in 1..=room {

@@ -2,6 +2,8 @@ import captions { Entry, JoinTable, Role, length, preview, standard_joins }
 import random
 import unicode
 import ../bench/feed
+import ./checks { expect_plain_preview }
+import ./generators { Mix, make_sample }
 import ./plain_preview
 import ./samples {
   char_with, chars_having, every_emoji, family, inside_words, keycap, other_spaces,
@@ -148,9 +150,7 @@ test "a tag is whole with any punctuation that's written inside words" {
   for inner in inside_words.chars {
     expect preview("Hi {sign}ab{inner}cdef", 8) == "Hi…"
     for caption in ["Hi {sign}ab{inner}cd ef", "Hi abc{inner}{sign}de", "Hi abc{inner}猫def"] {
-      for limit in 0..14 {
-        expect preview(caption, limit) == plain_preview.preview(caption, limit, standard_joins)
-      }
+      for limit in 0..14 { expect_plain_preview(caption, limit) }
     }
   }
 }
@@ -194,9 +194,7 @@ test "previews match the plain version, with anything in any place of a short ad
     var chars = "(t.co)".char_list()
     chars[place] = Char.of(code) else continue
     for caption in ["----{Text.from_chars(chars)}--", "----{Text.from_chars(chars[..5])}"] {
-      for limit in [3, 7, 11] {
-        expect preview(caption, limit) == plain_preview.preview(caption, limit, standard_joins)
-      }
+      for limit in [3, 7, 11] { expect_plain_preview(caption, limit) }
     }
   }
 }
@@ -209,8 +207,8 @@ test "previews of tags among addresses match the plain version" (seed: u64, role
 
   joins = JoinTable.new([Entry { first: 'é', last: 'é', role }])
   for limit in 0..=length(caption) + 1 {
-    expect preview(caption, limit) == plain_preview.preview(caption, limit, standard_joins)
-    expect preview(caption, limit, joins) == plain_preview.preview(caption, limit, joins)
+    expect_plain_preview(caption, limit)
+    expect_plain_preview(caption, limit, joins)
   }
 }
 
@@ -278,9 +276,7 @@ test "a table can join the Kannada conjuncts that Unicode splits" {
 test "a preview matches the plain version, whatever the role of what comes before a space" {
   joins = JoinTable.new([Entry { first: 'é', last: 'é', role: each(Role.all) }])
   caption = "one café{each(" ", "\n", "\n ", " é ", " \u{301}")}and more"
-  for limit in 0..20 {
-    expect preview(caption, limit, joins) == plain_preview.preview(caption, limit, joins)
-  }
+  for limit in 0..20 { expect_plain_preview(caption, limit, joins) }
 }
 
 // Checks what would hurt a creator, with Stet's own segmenter as the judge of what people see.
@@ -308,27 +304,13 @@ fn expect_harmless_preview(caption: Str, limit: Size) -> Int {
   text.size - "…".size
 }
 
-// The test knows where the tags and addresses are because it put them there, and not by parsing.
 test "no preview is too long, or splits a character, a tag or an address" (seed: u64) {
-  var rng = random.new(seed), caption = "", spans = List<(Int, Int)>()
-  for _ in 0..rng.below(30) {
-    caption.add(sample_words[rng.below(sample_words.size)])
-    if rng.chance(0.3) {
-      tag = sample_tags[rng.below(sample_tags.size)]
-      spans.push((caption.size, caption.size + tag.size))
-      caption.add(tag)
-    }
-
-    if rng.chance(0.1) {
-      address = sample_addresses[rng.below(sample_addresses.size)]
-      spans.push((caption.size, caption.size + address.size))
-      caption.add(address)
-    }
-  }
-
-  for limit in 0..=length(caption) + 1 {
-    kept = expect_harmless_preview(caption, limit)
-    expect not spans.any(((start, end)) => start < kept < end)
+  var rng = random.new(seed)
+  wholes = sample_tags + sample_addresses
+  mix = Mix { most_pieces: 50, wholes, share_of_wholes: 0.3, others: sample_words }
+  sample = make_sample(edit rng, mix)
+  for limit in 0..=length(sample.caption) + 1 {
+    expect not sample.is_split_at(expect_harmless_preview(sample.caption, limit))
   }
 }
 
@@ -349,16 +331,14 @@ test "previews match the plain version" (seed: u64) {
   // The second table takes emoji apart, and makes the no-break space a mark.
   custom = JoinTable.new([Entry { first: '\u{a0}', last: '\u{a0}', role: :mark }])
   for limit in 0..=length(caption) + 1 {
-    expect preview(caption, limit) == plain_preview.preview(caption, limit, standard_joins)
-    expect preview(caption, limit, custom) == plain_preview.preview(caption, limit, custom)
+    expect_plain_preview(caption, limit)
+    expect_plain_preview(caption, limit, custom)
   }
 }
 
 test "previews of a made-up feed match the plain version" (seed: u64) {
   for caption in feed.make(3, seed) {
-    for limit in [40, 125] {
-      expect preview(caption, limit) == plain_preview.preview(caption, limit, standard_joins)
-    }
+    for limit in [40, 125] { expect_plain_preview(caption, limit) }
   }
 }
 
@@ -377,7 +357,7 @@ test "previews of words and spaces match the plain version" (seed: u64) {
   }
 
   for limit in rng.sample(List.filled_by(length(caption) + 1, i => i), 20) {
-    expect preview(caption, limit) == plain_preview.preview(caption, limit, standard_joins)
+    expect_plain_preview(caption, limit)
   }
 }
 
@@ -392,9 +372,7 @@ test "previews match the plain version beside every kind of space" {
       "only 10{space} left",
       "only {space}#10{space}left",
     ] {
-      for limit in 0..16 {
-        expect preview(caption, limit) == plain_preview.preview(caption, limit, standard_joins)
-      }
+      for limit in 0..16 { expect_plain_preview(caption, limit) }
     }
   }
 }

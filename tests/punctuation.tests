@@ -1,6 +1,8 @@
 import captions { Entry, JoinTable, Role, fold, preview, standard_joins }
 import random { Rng }
 import unicode
+import ./checks { expect_plain_fold, expect_plain_preview }
+import ./generators { make_table }
 import ./plain_fold
 import ./plain_preview
 import ./samples { droppable }
@@ -168,37 +170,31 @@ fn make_caption(edit rng: Rng) -> Text {
   caption
 }
 
-// Gives any roles to some punctuation, spaces and invisible code points.
-fn make_table(edit rng: Rng) -> JoinTable {
-  JoinTable.new("。\u{964}\u{a0}\u{200e}\u{3164}".char_list().map(char => {
-    Entry { first: char, last: char, role: Role.all[rng.below(Role.all.size)] }
-  }))
-}
+// A table gives any roles to this punctuation, and these spaces and invisible code points.
+const with_any_role = ['。', '\u{964}', '\u{a0}', '\u{200e}', '\u{3164}']
 
 test "previews of punctuation match the plain version" (seed: u64) {
   var rng = random.new(seed)
-  custom = make_table(edit rng)
+  custom = make_table(edit rng, with_any_role)
   for _ in 0..5 {
     caption = make_caption(edit rng)
     for limit in 0..=caption.char_count() {
-      expect preview(caption, limit) == plain_preview.preview(caption, limit, standard_joins)
-      expect preview(caption, limit, custom) == plain_preview.preview(caption, limit, custom)
+      expect_plain_preview(caption, limit)
+      expect_plain_preview(caption, limit, custom)
     }
   }
 }
 
 test "folds of punctuation match the plain version" (seed: u64) {
   var rng = random.new(seed)
-  custom = make_table(edit rng)
+  custom = make_table(edit rng, with_any_role)
   for _ in 0..5 {
     caption = make_caption(edit rng)
     for limit in 1..=caption.char_count() {
       max_lines = rng.between(1, 3)
       ending = ["…", "…", " ", ""][rng.below(4)]
-      expect fold(caption, limit, max_lines, ending)
-        == plain_fold.fold(caption, limit, max_lines, ending, standard_joins)
-      expect fold(caption, limit, max_lines, ending, custom)
-        == plain_fold.fold(caption, limit, max_lines, ending, custom)
+      expect_plain_fold(caption, limit, max_lines, ending)
+      expect_plain_fold(caption, limit, max_lines, ending, custom)
     }
   }
 }

@@ -1,5 +1,6 @@
-// The plain version, which examines every code point and looks back for whatever a rule needs. It's
-// written from the rules of UAX 29, and shares only the table of roles with the real code.
+// A plain version of `cursor_stops`, which examines every code point and looks back for whatever a
+// rule needs. It's written from the rules of UAX 29, and shares only the table of roles with the
+// real code.
 
 import captions { JoinTable, Role }
 
