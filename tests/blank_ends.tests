@@ -1,7 +1,9 @@
-import captions { Entry, JoinTable, Role, fold, preview, standard_joins }
+import captions { Entry, JoinTable, fold, length, preview, standard_joins }
 import random
+import ./checks { folded }
 import ./generators { make_table }
 import ./plain_preview { is_blank }
+import ./samples { scotland }
 
 fn shown(caption: Str, limit: Size) -> Text { preview(caption, limit) }
 
@@ -27,6 +29,43 @@ test after_whole {
   "Hi ab\u{3164}\n", 6  => "Hi ab"
   "Hi ❤\u{fe0f} \n", 4  => "Hi ❤\u{fe0f}"
   "Hi\u{600} \n", 3     => "Hi\u{600} "
+}
+
+test "a blank end is dropped if that's enough, and isn't hidden" {
+  caption = "Good night\n\u{2800}\n\n"
+  expect folded(caption, 125, 1) == ("Good night", 10, false)
+  expect folded(caption, 125, 3) == ("Good night", 10, false)
+  expect folded(caption, 125, 4) == (caption, 16, false)
+  expect folded(caption, 10, 4) == ("Good night", 10, false)
+  expect folded(caption, 9, 4) == ("Goo… more", 3, true)
+  expect folded("\n\n\n", 125, 1) == ("", 0, false)
+  expect folded("", 125, 1) == ("", 0, false)
+  expect folded(" ", 0, 1, "") == ("", 0, false)
+}
+
+test "a blank end is made of whole characters" {
+  for text in ["Hi ❤\u{fe0f}", "Hi {scotland}", "Hi\u{600} ", "Hi \u{301}"] {
+    expect folded("{text} \u{fe0f}\n", 125, 1) == (text, text.size, false)
+  }
+
+  expect folded("Hi\n\u{301}", 125, 1) == ("Hi… more", 2, true)
+}
+
+test "a blank end doesn't start inside a tag" {
+  for tag in ["#sun", "@ann", "＃", "#a-"] {
+    text = "Hi {tag}\u{3164}\u{3164}"
+    expect folded("{text} \u{3164}\n", 125, 1) == (text, text.size, false)
+    expect folded(text, length(text) - 1, 1, "…") == ("Hi…", 2, true)
+  }
+
+  expect folded("Hi sun\u{3164}\u{3164}\n", 125, 1) == ("Hi sun", 6, false)
+}
+
+// An emoji's tag characters are invisible, and only a hashtag can hold them.
+test "a blank end starts where each kind of tag ends" {
+  joins = JoinTable.new([Entry { first: '\u{e0067}', last: '\u{e0067}', role: :plain }])
+  expect fold("#a\u{3164}\u{e0067}\n", 125, 1, "…", joins).text == "#a\u{3164}\u{e0067}"
+  expect fold("@a\u{3164}\u{e0067}\n", 125, 1, "…", joins).text == "@a\u{3164}"
 }
 
 const words = ["a", "night", ".", "#", "@a", "t.co", "10", "❤", "\u{301}", "\u{600}"]
@@ -70,4 +109,14 @@ test "a huge blank end is left out in one pass" {
   }
 
   expect preview("a #b{fillers}\n", n + 4) == "a #b{fillers}"
+}
+
+test "a huge blank end is left out of a fold in one pass" {
+  n = 200_000
+  fillers = "\u{3164}".repeat(n)
+  expect folded("a" + "\r\n".repeat(n), n, n) == ("a", 1, false)
+  expect folded("a{fillers}\n", 2 * n, 1) == ("a", 1, false)
+  expect folded("a #b{fillers}\n", 2 * n, 1) == ("a #b{fillers}", 4 + 3 * n, false)
+  expect folded("a #b{fillers}\n", n, 1) == ("a… more", 1, true)
+  expect folded("a" + "\u{fe0f}".repeat(n) + "\n", 125, 1).1 == 1 + 3 * n
 }

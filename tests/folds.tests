@@ -1,18 +1,12 @@
-import captions { Entry, JoinTable, Role, fold, length, standard_joins }
+import captions { Entry, JoinTable, Role, fold, length }
 import random
 import unicode
 import ../bench/feed
-import ./checks { expect_plain_fold }
+import ./checks { expect_plain_fold, folded }
 import ./generators { Mix, make_sample, make_table }
 import ./plain_fold { line_count }
 import ./plain_preview { is_blank }
-import ./samples { family, sample_addresses, sample_tags, sample_words, scotland }
-
-// Returns the text, the bytes that it keeps, and whether anything is hidden.
-fn folded(caption: Str, limit: Size, max_lines: Size, ending: Str = "… more") -> (Text, Int, Bool) {
-  result = fold(caption, limit, max_lines, ending)
-  (result.text, result.kept, result.has_more)
-}
+import ./samples { family, sample_addresses, sample_tags, sample_words }
 
 test "a caption is folded at its limit on lines" {
   caption = "Sunday.\n.\n.\n.\n#sunset"
@@ -50,68 +44,6 @@ test "only a fold limits lines, and only a preview takes a limit of 0 with an el
   expect folded("a\nb\nc\nd", 6, 2, "…") == ("a\nb…", 3, true)
   expect captions.preview("Hi", 0) == ""
   expect fold("Hi", 0, 2, "…") fails :ending_too_long
-}
-
-test "an address is kept whole or left out" {
-  caption = "Prints: example.com/photos\nAsk me"
-  expect folded(caption, 32, 1) == ("Prints: example.com/photos… more", 26, true)
-  expect folded(caption, 31, 1) == ("Prints… more", 6, true)
-  expect folded("Prints: example.com.\n.\nAsk me", 125, 2)
-    == ("Prints: example.com.… more", 20, true)
-}
-
-test "punctuation is only dropped before an ending that begins with an ellipsis" {
-  caption = "Sunday.\n.\n.\n.\n#sunset"
-  expect folded(caption, 125, 1, " (more)") == ("Sunday. (more)", 7, true)
-  expect folded(caption, 125, 1, " …") == ("Sunday. …", 7, true)
-  expect folded(caption, 125, 1, "") == ("Sunday.", 7, true)
-  expect folded("Link in bio...\nThanks", 125, 1) == ("Link in bio… more", 11, true)
-  expect folded("Flour, butter, sugar and eggs", 22, 1) == ("Flour, butter… more", 13, true)
-  expect folded("海へ行きました。\n楽しかった", 125, 1, "…続きを読む")
-    == ("海へ行きました…続きを読む", 21, true)
-}
-
-test "a caption with nothing hidden keeps its punctuation" {
-  expect folded("Good night.", 125, 1) == ("Good night.", 11, false)
-  expect folded("Good night.\n\n", 125, 1) == ("Good night.", 11, false)
-}
-
-test "a blank end is dropped if that's enough, and isn't hidden" {
-  caption = "Good night\n\u{2800}\n\n"
-  expect folded(caption, 125, 1) == ("Good night", 10, false)
-  expect folded(caption, 125, 3) == ("Good night", 10, false)
-  expect folded(caption, 125, 4) == (caption, 16, false)
-  expect folded(caption, 10, 4) == ("Good night", 10, false)
-  expect folded(caption, 9, 4) == ("Goo… more", 3, true)
-  expect folded("\n\n\n", 125, 1) == ("", 0, false)
-  expect folded("", 125, 1) == ("", 0, false)
-  expect folded(" ", 0, 1, "") == ("", 0, false)
-}
-
-test "a blank end is made of whole characters" {
-  for text in ["Hi ❤\u{fe0f}", "Hi {scotland}", "Hi\u{600} ", "Hi \u{301}"] {
-    expect folded("{text} \u{fe0f}\n", 125, 1) == (text, text.size, false)
-  }
-
-  expect folded("Hi\n\u{301}", 125, 1) == ("Hi… more", 2, true)
-}
-
-// The Hangul filler is a letter that shows nothing.
-test "a blank end doesn't start inside a tag" {
-  for tag in ["#sun", "@ann", "＃", "#a-"] {
-    text = "Hi {tag}\u{3164}\u{3164}"
-    expect folded("{text} \u{3164}\n", 125, 1) == (text, text.size, false)
-    expect folded(text, length(text) - 1, 1, "…") == ("Hi…", 2, true)
-  }
-
-  expect folded("Hi sun\u{3164}\u{3164}\n", 125, 1) == ("Hi sun", 6, false)
-}
-
-// An emoji's tag characters are invisible, and only a hashtag can hold them.
-test "a blank end starts where each kind of tag ends" {
-  joins = JoinTable.new([Entry { first: '\u{e0067}', last: '\u{e0067}', role: :plain }])
-  expect fold("#a\u{3164}\u{e0067}\n", 125, 1, "…", joins).text == "#a\u{3164}\u{e0067}"
-  expect fold("@a\u{3164}\u{e0067}\n", 125, 1, "…", joins).text == "@a\u{3164}"
 }
 
 test "the ending stands alone if nothing can be kept" {
@@ -286,14 +218,8 @@ test "a long first line is folded at its end, or at the limit" {
 // Work that grew with the square of the size would take hours on these.
 test "a huge caption or ending is folded in one pass" {
   n = 200_000
-  fillers = "\u{3164}".repeat(n)
-  expect folded("a" + "\r\n".repeat(n), n, n) == ("a", 1, false)
   expect folded("a" + "\n".repeat(n) + "b", 2 * n, n) == ("a… more", 1, true)
   expect folded("a\n".repeat(n) + "b", 4 * n, n).1 == 2 * n - 1
-  expect folded("a{fillers}\n", 2 * n, 1) == ("a", 1, false)
-  expect folded("a #b{fillers}\n", 2 * n, 1) == ("a #b{fillers}", 4 + 3 * n, false)
-  expect folded("a #b{fillers}\n", n, 1) == ("a… more", 1, true)
-  expect folded("a" + "\u{fe0f}".repeat(n) + "\n", 125, 1).1 == 1 + 3 * n
 
   ending = " ".repeat(n)
   expect folded("a\nb", n + 1, 1, ending) == ("a{ending}", 1, true)

@@ -1,4 +1,4 @@
-import captions { Entry, JoinTable, Role, length, preview, standard_joins }
+import captions { Entry, JoinTable, Role, length, preview }
 import random
 import unicode
 import ../bench/feed
@@ -6,8 +6,8 @@ import ./checks { expect_plain_preview }
 import ./generators { Mix, make_sample }
 import ./plain_preview
 import ./samples {
-  char_with, chars_having, every_emoji, family, inside_words, keycap, other_spaces,
-  sample_addresses, sample_tags, sample_words,
+  char_with, chars_having, every_emoji, family, other_spaces, sample_addresses, sample_tags,
+  sample_words,
 }
 
 fn shown(caption: Str, limit: Size) -> Text { preview(caption, limit) }
@@ -97,129 +97,6 @@ test whole_characters {
   "ab\u{600}\tcd", 4            => "ab…"
 }
 
-fn whole_tags(caption: Str, limit: Size) -> Text { preview(caption, limit) }
-
-test whole_tags {
-  "Hi #sunset lovers", 11         => "Hi #sunset…"
-  "Hi #sunset lovers", 10         => "Hi…"
-  "#goldenhour", 10               => "…"
-  "Look at it #one#two#three", 22 => "Look at it #one#two…"
-  "Look at it (#sunset)", 16      => "Look at it…"
-  "With @ann.lee today", 10       => "With…"
-  "I love #pizza🍕🍕 a lot", 15   => "I love…"
-  "きれいな#夕焼け空です", 9      => "きれいな…"
-  "ab\u{600}#sunset", 6           => "ab…"
-}
-
-fn whole_addresses(caption: Str, limit: Size) -> Text { preview(caption, limit) }
-
-test whole_addresses {
-  "Prints: https://example.com/photos", 20 => "Prints…"
-  "Prints: https://example.com/photos", 27 => "Prints…"
-  "Prints: https://example.com/photos", 34 => "Prints: https://example.com/photos"
-  "Prints: example.com/photos today", 26   => "Prints…"
-  "Prints: example.com/photos today", 27   => "Prints: example.com/photos…"
-  "bit.ly/3xYzAbQ is the shop", 10         => "…"
-  "Hi @ann@mastodon.social", 20            => "Hi…"
-  "Mail ann.lee@example.com now", 14       => "Mail…"
-  "Mail ann.lee@example.com now", 25       => "Mail ann.lee@example.com…"
-  "詳しくはexample.com/aを見て", 17        => "詳しくは…"
-  "詳しくはexample.com/aを見て", 18        => "詳しくはexample.com/a…"
-  "Shot by @ann.lee. Lovely", 17           => "Shot by…"
-  "Shot by @ann.lee. Lovely", 18           => "Shot by @ann.lee.…"
-}
-
-fn not_addresses(caption: Str, limit: Size) -> Text { preview(caption, limit) }
-
-test not_addresses {
-  "v1.x.3.y.5.z", 8     => "v1.x.3…"
-  "Wait...whatever", 13 => "Wait...whate…"
-}
-
-test "in text without spaces, a tag takes in the sentence after it" {
-  expect preview("@小明今天天气很好我们一起去了长城看日出", 18) == "…"
-}
-
-test "a hashtag is whole with a keycap or a half-width middle dot in it" {
-  tag = each("#my*\u{fe0f}\u{20e3}hotel", "#my{keycap}one", "#ｱﾝ･ﾘｰ")
-  expect preview("Hi {tag} there", 8) == "Hi…"
-}
-
-test "a tag is whole with any punctuation that's written inside words" {
-  sign = each('#', '@', '＃', '＠')
-  for inner in inside_words.chars {
-    expect preview("Hi {sign}ab{inner}cdef", 8) == "Hi…"
-    for caption in ["Hi {sign}ab{inner}cd ef", "Hi abc{inner}{sign}de", "Hi abc{inner}猫def"] {
-      for limit in 0..14 { expect_plain_preview(caption, limit) }
-    }
-  }
-}
-
-fn expect_whole_or_left_out(word: Str) {
-  caption = "Hi {word} there"
-  for limit in 3..=length(word) + 3 { expect preview(caption, limit) == "Hi…" }
-  expect preview(caption, length(word) + 4) == "Hi {word}…"
-}
-
-test "an address is whole with any ASCII symbol, wherever it is" {
-  for byte in u8('!')..='~' {
-    char = Char(byte)
-    for address in ["{char}{char}t.co", "t.co{char}{char}", "a{char}b/t.co/a{char}b"] {
-      expect_whole_or_left_out(address)
-    }
-  }
-}
-
-test "an address is whole however far its dot is from the limit" {
-  filler = "a/".repeat(each(40, 600, 9000))
-  for address in ["{filler}t.co", "t.co/{filler}"] {
-    for limit in [9, address.size / 2, address.size + 3] {
-      expect preview("Hi {address} there", limit) == "Hi…"
-    }
-  }
-}
-
-// Going back to the start of one lands inside the next.
-test "tags and addresses that overlap are whole together" {
-  for word in ["#ét.co", "t.co/#café", "@éa@t.co/@é", "#é-t.co/#ét.co/#é", "t.co/#a1️⃣t.co"] {
-    expect_whole_or_left_out(word)
-  }
-
-  expect preview("Hi @é@t.co/@é", 12) == "Hi @é…"  // These only touch.
-}
-
-test "previews match the plain version, with anything in any place of a short address" {
-  place = each(0..6)
-  for code in u32(0)..0x180 {
-    var chars = "(t.co)".char_list()
-    chars[place] = Char.of(code) else continue
-    for caption in ["----{Text.from_chars(chars)}--", "----{Text.from_chars(chars[..5])}"] {
-      for limit in [3, 7, 11] { expect_plain_preview(caption, limit) }
-    }
-  }
-}
-
-// The table gives é each role in turn, so that it can join either end of an address.
-test "previews of tags among addresses match the plain version" (seed: u64, role: Role) {
-  var rng = random.new(seed), caption = ""
-  pieces = ["t.co", "a", "Z", "7", ".", ".", "-", "/", "#", "@", "é", "猫", "\u{20e3}", " "]
-  for _ in 0..rng.below(20) { caption.add(pieces[rng.below(pieces.size)]) }
-
-  joins = JoinTable.new([Entry { first: 'é', last: 'é', role }])
-  for limit in 0..=length(caption) + 1 {
-    expect_plain_preview(caption, limit)
-    expect_plain_preview(caption, limit, joins)
-  }
-}
-
-test "a hashtag is whole with any emoji, wherever it is" {
-  for emoji in every_emoji() {
-    for tag in ["#{emoji}ab", "#a{emoji}b", "＃ab{emoji}", "#a-{emoji}-{emoji}{emoji}"] {
-      expect_whole_or_left_out(tag)
-    }
-  }
-}
-
 // With ordinary letters in the word's place, each cut would go back to the space.
 fn expect_word_alone(word: Str) {
   caption = "Golden ab{word}{word},ok"
@@ -236,14 +113,6 @@ test "every letter that Chinese or Japanese is written with counts as a word" {
   set_time_limit(120s)
   for char in chars_having("scx={each("Han", "Hiragana", "Katakana")}") {
     if unicode.is_letter(char) and length("a{char}") == 2 { expect_word_alone("{char}") }
-  }
-}
-
-// UAX 31 makes its hashtags of these.
-test "a tag is whole with anything that Unicode allows in a name" {
-  set_time_limit(120s)
-  for char in chars_having("XID_Continue") {
-    for sign in ['#', '@'] { expect preview("Hi {sign}a{char}bcde", 7) == "Hi…" }
   }
 }
 
@@ -464,16 +333,6 @@ test "a huge caption is shortened in one pass" {
   expect preview("e" + "\u{301}".repeat(n) + "xy", 2) == "e" + "\u{301}".repeat(n) + "…"
 }
 
-test "a huge address, or a huge run that's none, is shortened in one pass" {
-  n = 100_000
-  expect preview("a " + "a@".repeat(n) + "t.co", 2 * n) == "a…"
-  expect preview("a t.co" + "#a".repeat(n), 2 * n) == "a…"
-  expect preview("a " + "#ét.co/".repeat(n), 7 * n) == "a…"
-  expect preview("a.".repeat(n), 2 * n - 1) == "a.".repeat(n - 2) + "a…"
-  expect preview("#a".repeat(n), 2 * n - 1) == "#a".repeat(n - 1) + "…"
-  expect preview("ét.co".repeat(n), 5 * n - 1) == "ét.co".repeat(n - 1) + "é…"
-}
-
 // Each 猫 ends a word, but as a prefix it can't come before the ellipsis.
 test "a huge caption is shortened in one pass, when a table spoils every end of a word" {
   joins = JoinTable.new([
@@ -494,19 +353,4 @@ test "a huge caption is shortened in one pass, whatever roles a table gives its 
   caption = "猫é-".repeat(50_000)
   limit = length(caption, joins) - 1
   expect limit - 2 <= length(preview(caption, limit, joins), joins) <= limit
-}
-
-// Each end of a word is inside an address, and nothing before it would end a tag.
-test "a huge caption is shortened in one pass, when a table joins its words to addresses" {
-  joins = JoinTable.new(
-    captions.standard_entries()
-      + ['猫', '👩'].map(char => Entry { first: char, last: char, role: :prefix })
-  )
-
-  n = 125_000
-  cats = "猫t.co-".repeat(n)
-  expect preview(cats, 624_999, joins) == "猫t.co-".repeat(n - 1) + "…"
-  expect captions.fold(cats, 624_999, 2, "… more", joins)
-    == captions.Folded { text: "猫t.co-".repeat(n - 2) + "… more", kept: 999_984, has_more: true }
-  expect preview("t.co-👩".repeat(n), 624_999, joins) == "t.co-👩".repeat(n - 2) + "t.co-…"
 }

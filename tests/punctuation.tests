@@ -1,7 +1,7 @@
-import captions { Entry, JoinTable, Role, fold, preview, standard_joins }
+import captions { Entry, JoinTable, fold, preview, standard_joins }
 import random { Rng }
 import unicode
-import ./checks { expect_plain_fold, expect_plain_preview }
+import ./checks { expect_plain_fold, expect_plain_preview, folded }
 import ./generators { make_table }
 import ./plain_fold
 import ./plain_preview
@@ -19,6 +19,22 @@ test shown {
   "Really?! I had no idea", 10             => "Really?!…"
   "\"Go on.\" So we did", 10               => "\"Go on.\"…"
   "Wait...", 7                             => "Wait..."
+}
+
+test "punctuation is only dropped before an ending that begins with an ellipsis" {
+  caption = "Sunday.\n.\n.\n.\n#sunset"
+  expect folded(caption, 125, 1, " (more)") == ("Sunday. (more)", 7, true)
+  expect folded(caption, 125, 1, " …") == ("Sunday. …", 7, true)
+  expect folded(caption, 125, 1, "") == ("Sunday.", 7, true)
+  expect folded("Link in bio...\nThanks", 125, 1) == ("Link in bio… more", 11, true)
+  expect folded("Flour, butter, sugar and eggs", 22, 1) == ("Flour, butter… more", 13, true)
+  expect folded("海へ行きました。\n楽しかった", 125, 1, "…続きを読む")
+    == ("海へ行きました…続きを読む", 21, true)
+}
+
+test "a caption with nothing hidden keeps its punctuation" {
+  expect folded("Good night.", 125, 1) == ("Good night.", 11, false)
+  expect folded("Good night.\n\n", 125, 1) == ("Good night.", 11, false)
 }
 
 test "a Greek question keeps its question mark, and so any semicolon stays" {
