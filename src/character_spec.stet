@@ -141,19 +141,6 @@ pub proof fn Block.read_ascii(self, k: Int) {
   }
 }
 
-pub proof fn Block.read_four(self, k: Int) {
-  claim if @byte(k) >= 0xf0 {
-    @role(k + 1) is none
-      and @role(k + 2) is none
-      and @role(k + 3) is none
-      and (@role(k + 4) is not none or not @has(k + 4))
-  }
-
-  prove if @byte(k) >= 0xf0 {
-    char_at(@caption, @at + k) is some(char) and char.utf8_size() == 4
-  }
-}
-
 // No code point has more than four bytes.
 pub proof fn Block.has_start_near(self, k: Int) {
   require @at + k >= 0, @has(k + 3)

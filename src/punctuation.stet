@@ -2,7 +2,7 @@
 
 part proofs/punctuation
 
-import ./character_spec { count_before, starts_character }
+import ./character_spec { starts_character }
 import ./clean_cuts
 import ./code_map { CodeMap }
 import ./cut_spec

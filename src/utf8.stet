@@ -117,14 +117,6 @@ proof fn is_well_formed(text: Str, at: Int) {
   }
 }
 
-// A character's digits are in the text that holds it.
-pub proof fn has_digits(text: Str, at: Int, char: Char) {
-  require char_at(text, at) == char
-
-  claim (text[at] >= 0xc0) == (Int(char) >= 0x80)
-  claim every place in 0..char.utf8_size() { (text[at + place] & 63) == digit(char, place) }
-}
-
 // Each byte belongs to a code point that starts at most three bytes before it.
 pub proof fn is_in_code_point(text: Str, at: Int) {
   require 0 <= at < text.size

@@ -43,17 +43,6 @@ pub proof fn follows_character(caption: Str, roles: CodeMap, start: Int, at: Int
   if start + 1 < at { follows_character(caption, roles, start, at - 1) }
 }
 
-pub proof fn follows_char(caption: Str, start: Int, at: Int) {
-  require start < at,
-    char_at(caption, start) is not none,
-    every i in start + 1..at { char_at(caption, i) is none }
-  decreases at - start
-
-  claim char_before(caption, at) == char_at(caption, start)
-
-  if start + 1 < at { follows_char(caption, start, at - 1) }
-}
-
 pub proof fn reads_space(caption: Str, start: Int, char: Char) {
   require char_at(caption, start) == char
 

@@ -1,4 +1,5 @@
-// Checks that no short pattern, repeated, makes a call slow under any kind of table.
+// Checks that no short pattern, repeated, makes a call slow under any kind of table. test/time.sh
+// builds and runs this.
 //
 // Each call is compared with a preview that walks back over a word of the same size, so the speed
 // of the machine doesn't matter. At this size, work that grows with the square takes hundreds of
