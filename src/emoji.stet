@@ -194,6 +194,10 @@ internal inline fn EmojiSieves.find_joins(
   tied = after_joiner.bits & ~inside
   paired = second_letters(letters, inside, carry.half_flag)
   proof finds_joins(block, known, carry)
+
+  // A flag letter has four bytes, so it's the block's last code point just when it starts at byte
+  // 60 or later. If that one isn't paired, the next block begins with half of a flag.
+  ends_in_half_flag = (letters ^ paired) >> 60 != 0
   Joins {
     joined: joiners | tied | paired,
     settled: joiners | letters,
@@ -201,7 +205,7 @@ internal inline fn EmojiSieves.find_joins(
     carry: Carry {
       emoji: after_emoji.carry,
       joined_emoji: after_joiner.carry,
-      half_flag: u64(Int((letters ^ paired) >> 60 != 0)),
+      half_flag: u64(Int(ends_in_half_flag)),
     },
   }
 }
@@ -213,6 +217,10 @@ inline fn second_letters(letters: u64, inside: u64, half_flag: u64) -> u64 {
   carried = letters & runs.from(half_flag, inside).bits
   rest = letters ^ carried
   run_starts = rest & ~(rest <<% 4)
-  in_high_runs = runs.from(run_starts & low_halves, rest *% 15).bits
+
+  // 15 is four bits, and letters are at least four bytes apart, so this spreads each letter's bit
+  // over its own bytes with no carry. What wraps away is past the block's end.
+  letter_bytes = rest *% 15
+  in_high_runs = runs.from(run_starts & low_halves, letter_bytes).bits
   carried | (rest & ~(in_high_runs ^ low_halves))
 }
