@@ -20,5 +20,5 @@ None.
 - The keycap emoji that's made from `#` doesn't start a hashtag, but can be inside one, as any emoji can.
 - The digit of a keycap emoji is a digit like any other, so `12️⃣` is kept whole. The keycap's own marks end the number, so a row of keycaps can be cut between any two.
 - A tag can hold the joiners and punctuation that Persian, Catalan, Hebrew, Tibetan and Japanese write inside words, and anything else that Unicode allows in a name (XID_Continue).
-- A caller's table changes what counts as one character, but not what counts as a tag, an address, a number, a word or a line break.
-- Line breaks and invisible controls count as one character each, and so does CR LF. A line break ends a word as a space does, and so does a zero-width space.
+- Line breaks and invisible controls count as one character each, and so does CR LF.
+- A zero-width space ends a word as any other space does.
