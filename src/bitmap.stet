@@ -166,8 +166,6 @@ internal inline fn last_up_to(masks: [u64], most: Size) -> Size {
 
   var block = most / 64, mask = masks[block] & bits_through(most % 64)
   while mask == 0 {
-    invariant 0 <= block <= most / 64
-
     // The mask is what this block holds, up to `most`.
     invariant every k in 0..64 {
       has_bit(mask, k) == (64 * block + k <= most and holds(masks, 64 * block + k))

@@ -115,7 +115,3 @@ pub proof fn knows_ascii(char: Char) {
 
   claim not is_word_alone(char) and (char <= ' ' or not is_space(char))
 }
-
-pub proof fn knows_visible(char: Char) {
-  claim if char is '!'..='~' { not is_space(char) and not is_invisible(char) }
-}

@@ -30,7 +30,6 @@ pub simd fn for_preview(caption: Str, limit: Size, joins: JoinTable) -> Shortene
   claim never panics
   claim terminates
 
-  proof fold_spec.preview_is_a_fold(caption, roles, limit)
   shorten(caption, limit, none, ellipsis.text, joins)
 }
 
@@ -76,6 +75,7 @@ inline fn shorten(
 ) -> Shortened {
   require max_lines != 0
 
+  // No caption has more line breaks than bytes, so a preview is never short of lines.
   spec roles = roles_of(joins)
   spec fold = Fold { caption, roles, limit, max_lines: max_lines else caption.size + 1 }
   proved require character_count(ending, roles) <= limit

@@ -9,8 +9,6 @@ pub proof fn splits_nothing(caption: Str, roles: CodeMap, kept: Int) {
   claim caption.get(kept) is not some('!'..='~')
   claim not addresses.splits_an_address(caption, kept)
     and not numbers.splits_a_number(caption, kept)
-
-  if char_at(caption, kept) is some(char) { letters.knows_visible(char) }
 }
 
 pub proof fn is_harmless(caption: Str, roles: CodeMap, kept: Int, shown: Str) {

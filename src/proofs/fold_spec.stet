@@ -2,23 +2,6 @@
 
 part of fold_spec
 
-// No caption has more line breaks than bytes, so this fold is never short of lines.
-pub proof fn preview_is_a_fold(caption: Str, roles: CodeMap, limit: Int) {
-  require character_spec.is_role_map(roles), limit > 0
-
-  spec fold = Fold { caption, roles, limit, max_lines: caption.size + 1 }
-  claim character_count("…", roles) == 1
-  claim every kept in 0..caption.size + 1 {
-    every has_more: Bool {
-      if fold.is_right("…", kept, has_more) {
-        is_right_preview(caption, roles, limit, kept, has_more)
-      }
-    }
-  }
-
-  ellipsis_counts_once(roles)
-}
-
 pub proof fn ellipsis_counts_once(roles: CodeMap) { claim character_count("…", roles) == 1 }
 
 // A text of whole characters fits if it has no more of them than both limits allow.
@@ -108,7 +91,8 @@ proof fn Fold.keeps_what_fits(self, ending: Str, kept: Int, has_more: Bool) {
     }
 
     @fits_by_count(kept)
-    @fits_by_count(blank_ends.start_from(@caption, @roles, 0))
+
+    // As in a preview, the cut comes before the blank end, so something visible is hidden.
     blank_ends.cut_hides_more(@caption, @roles, @room(ending), kept)
   } else {
     blank_ends.splits_nothing(@caption, @roles, kept)
